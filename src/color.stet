@@ -1,0 +1,26 @@
+// Colors, with 8 bits for each of red, green and blue.
+
+pub type Color = distinct Int where 0 <= it <= 0xFF_FFFF
+
+pub const black = Color(0x00_0000)
+pub const white = Color(0xFF_FFFF)
+
+// Reads "#RRGGBB" in either case. The "#" may be left out.
+pub fn parse(word: Str) -> Color? {
+  digits = word.trim_prefix("#")
+  if digits.size != 6 { return none }
+  Color.of(try digits.parse_digits(16))
+}
+
+pub fn Color.code(self) -> Text { "#{Int(self).hex(6).upper_ascii()}" }
+
+// What a reserved color is kept for.
+pub type Purpose = outline | transparency
+
+pub type Reserved = Map<Color, Purpose>
+
+expect parse("#0a0B0c") == Color(0x0A_0B0C)
+expect parse("0A0B0C")?.code() == "#0A0B0C"
+expect parse(each("", "#", "#FFF", "#1234567", "##123456", "#12345G", "+12345", "-12345")) is none
+
+test "a color reads back from its code" (color: Color) { expect parse(color.code()) == color }
