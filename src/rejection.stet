@@ -1,0 +1,14 @@
+// Why a request was refused. The client gets "ERR", the code for programs, and a message for
+// people.
+
+pub type Code =
+  | unknown   // There's no such command.
+  | usage     // An argument is missing, extra or malformed.
+  | denied    // The command is for color designers.
+  | missing   // Something that the command names doesn't exist.
+  | conflict  // It would break a rule about colors.
+  | full      // It would go over a limit.
+
+pub data Rejection { code: Code, message: Text }
+
+pub fn Rejection.new(code: Code, take message: Text) -> Rejection { Rejection { code, message } }
