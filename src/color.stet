@@ -5,6 +5,16 @@ pub type Color = distinct Int where 0 <= it <= 0xFF_FFFF
 pub const black = Color(0x00_0000)
 pub const white = Color(0xFF_FFFF)
 
+pub type Channel = Int where 0 <= it <= 255
+
+pub fn of_channels(red: Channel, green: Channel, blue: Channel) -> Color {
+  Color(red * 0x1_0000 + green * 0x100 + blue)
+}
+
+pub fn Color.red(self) -> Channel { Int(self) / 0x1_0000 }
+pub fn Color.green(self) -> Channel { Int(self) / 0x100 % 0x100 }
+pub fn Color.blue(self) -> Channel { Int(self) % 0x100 }
+
 // Reads "#RRGGBB" in either case. The "#" may be left out.
 pub fn parse(word: Str) -> Color? {
   digits = word.trim_prefix("#")

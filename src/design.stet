@@ -1,0 +1,153 @@
+// All that the color designer decides about one character in one costume. Its palettes are
+// calculated from this, and hand-picked colors are kept apart from anything that's calculated.
+import server/store
+import ./color { Color }
+import ./light { Light }
+import ./name { Name }
+import ./palette { Palette, Tone, Tones }
+import ./rejection { Rejection }
+
+const max_parts = 200
+const max_lightings = 100
+const max_picks = 10_000
+
+// Every design has this lighting, whose colors are the parts' own.
+pub const normal: Name = "normal"
+
+// One color's place in a design.
+pub data Spot { lighting: Name, part: Name, tone: Tone }
+
+pub type Design {
+  pub readonly parts: Map<Name, Tones>,
+  pub readonly lightings: Map<Name, Light>,
+  pub readonly picks: Map<Spot, Color>,
+}
+  claim every spot, _ in @picks { @parts.has(spot.part) and @lightings.has(spot.lighting) }
+
+pub Design is store.Row
+
+pub fn Design.new() -> Design {
+  Design { parts: Map(), lightings: Map.of_pairs([(normal, light.neutral)]), picks: Map() }
+}
+
+// ## Edits
+
+pub type Edit =
+  | set_part(part: Name, tones: Tones)
+  | remove_part(part: Name)
+  | derive(lighting: Name, light: Light)
+  | remove_lighting(lighting: Name)
+  | pick(spot: Spot, color: Color)
+  | unpick(spot: Spot)
+
+// Whether the designer is asking for the pick at this spot to be replaced or removed.
+spec fn gives_up_pick(change: Edit, spot: Spot) -> Bool {
+  match change {
+    :pick(target, _) | :unpick(target) => target == spot
+    :remove_part(part) => part == spot.part
+    :remove_lighting(lighting) => lighting == spot.lighting
+    else => false
+  }
+}
+
+pub fn Design.apply(edit self, change: Edit) {
+  // **Hand picks.** A pick is recorded, and it stays until the designer gives it up.
+  claim if succeeds and change is :pick(spot, color) { @picks.get(spot) == color }
+  claim every spot, color in old @picks { gives_up_pick(change, spot) or @picks.get(spot) == color }
+
+  match change {
+    :set_part(part, tones) => {
+      if @parts.size >= max_parts and not @parts.has(part) {
+        fail Rejection(:full, "a costume can have at most {max_parts} parts")
+      }
+
+      @parts[part] = tones
+    }
+    :remove_part(part) => {
+      @check_has_part(part)
+      @picks.retain((spot, _) => spot.part != part)
+      @parts.retain((each, _) => each != part)
+    }
+    :derive(lighting, light) => {
+      check_is_derived(lighting)
+      if @lightings.size >= max_lightings and not @lightings.has(lighting) {
+        fail Rejection(:full, "a costume can have at most {max_lightings} lightings")
+      }
+
+      @lightings[lighting] = light
+    }
+    :remove_lighting(lighting) => {
+      check_is_derived(lighting)
+      @check_has_lighting(lighting)
+      @picks.retain((spot, _) => spot.lighting != lighting)
+      @lightings.retain((each, _) => each != lighting)
+    }
+    :pick(spot, color) => {
+      check_is_derived(spot.lighting)
+      @check_has_lighting(spot.lighting)
+      @check_has_part(spot.part)
+      if @picks.size >= max_picks and not @picks.has(spot) {
+        fail Rejection(:full, "a costume can have at most {max_picks} hand-picked colors")
+      }
+
+      @picks[spot] = color
+    }
+    :unpick(spot) => {
+      if not @picks.has(spot) { fail Rejection(:missing, "that color isn't hand-picked") }
+      @picks.retain((each, _) => each != spot)
+    }
+  }
+}
+
+fn Design.check_has_part(self, part: Name) {
+  if not @parts.has(part) { fail Rejection(:missing, "the draft has no part {part}") }
+}
+
+pub fn Design.check_has_lighting(self, lighting: Name) {
+  if not @lightings.has(lighting) {
+    fail Rejection(:missing, "the draft has no lighting {lighting}")
+  }
+}
+
+fn check_is_derived(lighting: Name) {
+  if lighting == normal { fail Rejection(:usage, "the normal colors are set by PART") }
+}
+
+// ## Palettes
+
+// Whether the palette has each color that was picked by hand for this lighting.
+pub spec fn Design.picks_are_in(self, lighting: Name, palette: Palette) -> Bool {
+  every spot, color in @picks {
+    if spot.lighting == lighting { palette.color(spot.part, spot.tone) == color }
+  }
+}
+
+pub fn Design.calculate(self, lighting: Name) -> Palette {
+  require @lightings.has(lighting)
+
+  // **Hand picks.** No light and no normal color has any effect on a hand-picked color.
+  claim @picks_are_in(lighting, result)
+
+  var parts = Map<Name, Tones>()
+  for part, _ in @parts {
+    invariant every done, _ in @parts {
+      _rest.has(done) or parts.get(done) == @tones_under(lighting, done)
+    }
+
+    parts[part] = @tones_under(lighting, part)
+  }
+
+  Palette { parts }
+}
+
+fn Design.tones_under(self, lighting: Name, part: Name) -> Tones {
+  require @lightings.has(lighting), @parts.has(part)
+
+  light = @lightings[lighting]
+  Tones { base, shadow, highlight } = @parts[part]
+  Tones {
+    base: @picks.get(Spot { lighting, part, tone: :base }) else light.shine_on(base),
+    shadow: @picks.get(Spot { lighting, part, tone: :shadow }) else light.shine_on(shadow),
+    highlight: @picks.get(Spot { lighting, part, tone: :highlight }) else light.shine_on(highlight),
+  }
+}

@@ -1,0 +1,81 @@
+fn tones(base: Int, shadow: Int, highlight: Int) -> Tones {
+  Tones { base: Color(base), shadow: Color(shadow), highlight: Color(highlight) }
+}
+
+// A light that removes all green and blue.
+const red_light = Light { tint: Color(0xFF_0000), saturation: 100 }
+const hair_shadow = Spot { lighting: "dusk", part: "hair", tone: :shadow }
+
+fn design_with_pick() -> Design {
+  var design = Design()
+  design.apply(:set_part("hair", tones(0x40_4040, 0x20_2020, 0x80_8080)))
+  design.apply(:derive("dusk", red_light))
+  design.apply(:pick(hair_shadow, Color(0x12_3456)))
+  design
+}
+
+test "a pick changes one tone under one lighting" {
+  design = design_with_pick()
+  expect design.calculate("dusk").parts["hair"] == tones(0x40_0000, 0x12_3456, 0x80_0000)
+  expect design.calculate("normal").parts["hair"] == tones(0x40_4040, 0x20_2020, 0x80_8080)
+}
+
+test "a pick survives a new light and new normal colors, until it's unpicked" {
+  var design = design_with_pick()
+  design.apply(:derive("dusk", Light { tint: Color(0x00_00FF), saturation: 100 }))
+  design.apply(:set_part("hair", tones(0x55_5555, 0x33_3333, 0x99_9999)))
+  expect design.calculate("dusk").parts["hair"] == tones(0x55, 0x12_3456, 0x99)
+
+  design.apply(:unpick(hair_shadow))
+  expect design.calculate("dusk").parts["hair"] == tones(0x55, 0x33, 0x99)
+}
+
+test "removing a part or a lighting removes its picks" {
+  var design = design_with_pick()
+  design.apply(each(Edit.remove_part("hair"), Edit.remove_lighting("dusk")))
+  expect design.picks.is_empty()
+}
+
+test "an edit has to name what the design has" {
+  var design = design_with_pick()
+  change = each(
+    Edit.remove_part("cape"),
+    Edit.remove_lighting("night"),
+    Edit.pick(Spot { ..hair_shadow, part: "cape" }, Color(1)),
+    Edit.pick(Spot { ..hair_shadow, lighting: "night" }, Color(1)),
+    Edit.unpick(Spot { ..hair_shadow, tone: :base }),
+  )
+  expect design.apply(change) fails Rejection { code: :missing, .. }
+}
+
+test "the normal lighting can't be derived, picked in or removed" {
+  var design = design_with_pick()
+  change = each(
+    Edit.derive("normal", red_light),
+    Edit.remove_lighting("normal"),
+    Edit.pick(Spot { ..hair_shadow, lighting: "normal" }, Color(1)),
+  )
+  expect design.apply(change) fails Rejection { code: :usage, .. }
+}
+
+test "a full design takes nothing new, but what it has can still be changed" {
+  var design = design_with_pick()
+  for i in 1..200 { design.apply(:set_part("part{i}", tones(1, 2, 3))) }
+  for i in 2..100 { design.apply(:derive("light{i}", red_light)) }
+  for i in 1..10_000 {
+    spot = Spot { lighting: "light{2 + i / 199}", part: "part{1 + i % 199}", tone: :base }
+    design.apply(:pick(spot, Color(1)))
+  }
+
+  expect design.apply(:set_part("cape", tones(1, 2, 3))) fails Rejection { code: :full, .. }
+  expect design.apply(:derive("night", red_light)) fails Rejection { code: :full, .. }
+  expect design.apply(:pick(Spot { ..hair_shadow, tone: :base }, Color(1))) fails Rejection {
+    code: :full,
+    ..,
+  }
+
+  design.apply(:set_part("hair", tones(1, 2, 3)))
+  design.apply(:derive("dusk", light.neutral))
+  design.apply(:pick(hair_shadow, Color(9)))
+  expect design.calculate("dusk").parts["hair"] == tones(1, 9, 3)
+}
