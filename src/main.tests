@@ -1,4 +1,5 @@
 // These tests run the real main on a simulated network, disk and clock.
+import tasks
 import server/scenarios { checkpoint, power_loss, send_sigterm, start, wait, write_bytes }
 import ./protocol
 
@@ -112,5 +113,118 @@ test "black and white are reserved from the start, and the designer's changes ar
     start([])
     sign_in_painter("after")
     expect send("after", "RESERVED") == "LIST 2\n#FFFFFF transparency\n#0000FF outline"
+  })
+}
+
+// ## Drafts
+
+// Sends each line, and expects it to be accepted.
+fn send_all(connection: Str, requests: Str) {
+  for request in requests.lines() {
+    reply = send(connection, request)
+    expect (request, reply.starts_with("OK") or reply.starts_with("LIST")) == (request, true)
+  }
+}
+
+// Returns the code that the request is refused with, or else its whole reply.
+fn refusal(connection: Str, request: Str) -> Text {
+  reply = send(connection, request)
+  reply.strip_prefix("ERR ")?.cut(' ').0 else reply
+}
+
+fn draft_aoi() {
+  send_all(
+    "designer",
+    """
+      DRAFT aoi uniform
+      PART hair #404040 #202020 #808080
+      PART skin #FFE0C0 #E0B090 #FFF0E0
+      DERIVE dusk #FF8080 100
+      PICK dusk hair shadow #301828
+      """,
+  )
+}
+
+test "a preview stars the hand-picked color, which survives a recalculation" {
+  with_server(() => {
+    draft_aoi()
+    expect send("designer", "PREVIEW dusk")
+      == "LIST 2\nhair #402020 #301828* #804040\nskin #FF7060 #E05848 #FF7870"
+
+    send_all("designer", "DERIVE dusk #8080FF 100\nPART hair #606060 #303030 #A0A0A0\nUNPART skin")
+    expect send("designer", "PREVIEW dusk") == "LIST 1\nhair #303060 #301828* #5050A0"
+  })
+}
+
+test "a draft outlasts a power failure, and its review can be pasted into another" {
+  with_server(() => {
+    draft_aoi()
+    send_all("designer", "DERIVE night")
+    power_loss()
+    start([])
+
+    sign_in_designer("after")
+    expect send("after", "DRAFT AOI Uniform") == "OK drafting aoi uniform"
+    commands = """
+      PART hair #404040 #202020 #808080
+      PART skin #FFE0C0 #E0B090 #FFF0E0
+      DERIVE dusk #FF8080 100
+      DERIVE night #6478B4 60
+      PICK dusk hair shadow #301828
+      """
+    expect send("after", "REVIEW") == "LIST 5\n{commands}"
+
+    send_all("after", "DRAFT ｱｵｲ 水着\n{commands}")
+    expect send("after", "REVIEW") == "LIST 5\n{commands}"
+    expect send("after", "DRAFTS") == "LIST 2\naoi uniform\nアオイ 水着"
+  })
+}
+
+test "LEAVE, DISCARD and a refused DRAFT each end drafting mode" {
+  with_server(() => {
+    draft_aoi()
+    ending = each("LEAVE", "DISCARD", "DRAFT aoi")
+    _ = send("designer", ending)
+    expect refusal("designer", "UNPART hair") == "mode"
+    expect send("designer", "DRAFTS")
+      == if ending == "DISCARD" { "LIST 0" } else { "LIST 1\naoi uniform" }
+  })
+}
+
+test "a malformed edit is refused" {
+  with_server(() => {
+    draft_aoi()
+    for request in [
+      "DERIVE dawn",
+      "DERIVE dusk #808080 101",
+      "PICK dusk hair rim #123456",
+      "PART hair #123456",
+    ] {
+      expect refusal("designer", request) == "usage"
+    }
+
+    expect refusal("designer", "PREVIEW dawn") == "missing"
+  })
+}
+
+test "when two designers edit one draft at once, the second has to look at it again" {
+  with_server(() => {
+    draft_aoi()
+    sign_in_designer("other")
+    send_all("other", "DRAFT aoi uniform")
+    replies = simulate(
+      only: [],
+      () => tasks.map(["designer", "other"], who => refusal(who, "DERIVE night")),
+    )
+    expect replies.sorted() == ["OK", "stale"]
+  })
+}
+
+test "a draft that's discarded and started again is stale to whoever had the first" {
+  with_server(() => {
+    sign_in_designer("other")
+    send_all("other", "DRAFT aoi uniform")
+    send_all("designer", "DRAFT aoi uniform\nDISCARD\nDRAFT aoi uniform")
+    expect refusal("other", "DISCARD") == "stale"
   })
 }

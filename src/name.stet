@@ -5,6 +5,13 @@ pub const max_size = 64  // in bytes, which is 21 kanji
 
 pub type Name = Text where 1 <= it.size <= max_size
 
+// A character in a costume.
+pub data Look { character: Name, costume: Name }
+
+pub Look is Ordered
+
+pub fn Look.text(self) -> Text { "{@character} {@costume}" }
+
 // Invisible characters are dropped, so that two names that look the same are the same.
 pub fn parse(word: Str) -> Name? {
   var visible = ""

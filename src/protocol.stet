@@ -1,6 +1,10 @@
 // Parses a line into a request.
 import unicode
 import ./color { Color, Purpose }
+import ./design { Edit, Spot }
+import ./light { Light, Percent }
+import ./name { Look, Name }
+import ./palette { Tone, Tones }
 import ./rejection { Rejection }
 import ./staff { Role }
 
@@ -11,13 +15,36 @@ pub table Verb | role: Role | arguments: Str {
   reserved     | :painter   | ""
   reserve      | :designer  | "color outline|transparency"
   unreserve    | :designer  | "color"
+  drafts       | :designer  | ""
+  draft        | :designer  | "character costume"
+  part         | :designer  | "part base shadow highlight"
+  unpart       | :designer  | "part"
+  derive       | :designer  | "lighting [tint saturation]"
+  underive     | :designer  | "lighting"
+  pick         | :designer  | "lighting part tone color"
+  unpick       | :designer  | "lighting part tone"
+  preview      | :designer  | "lighting"
+  review       | :designer  | ""
+  discard      | :designer  | ""
+  leave        | :designer  | ""
 }
 
 pub fn Verb.usage(self) -> Text { "{@name.upper_ascii()} {@arguments}".trim_end() }
 
 pub fn Verb.is_allowed(self, role: Role) -> Bool { role is :designer or @role is :painter }
 
-pub type Request = help | quit | list_reserved | reserve(Color, Purpose) | unreserve(Color)
+pub type Request =
+  | help
+  | quit
+  | list_reserved
+  | reserve(Color, Purpose)
+  | unreserve(Color)
+  | list_drafts
+  | enter_draft(Look)
+  | in_draft(DraftRequest)
+
+// The requests of drafting mode.
+pub type DraftRequest = change(Edit) | preview(lighting: Name) | review | discard | leave
 
 // Returns the token from a connection's first line.
 pub fn parse_login(line: [u8]) -> Text? {
@@ -43,8 +70,63 @@ pub fn parse(verb: Verb, arguments: [Text]) -> Request {
     (:reserved, []) => :list_reserved
     (:reserve, [color, purpose]) => :reserve(parse_color(color), parse_purpose(purpose))
     (:unreserve, [color]) => :unreserve(parse_color(color))
+    (:drafts, []) => :list_drafts
+    (:draft, [character, costume]) => :enter_draft(parse_look(character, costume))
+    (:preview, [lighting]) => :in_draft(:preview(parse_name(lighting)))
+    (:review, []) => :in_draft(:review)
+    (:discard, []) => :in_draft(:discard)
+    (:leave, []) => :in_draft(:leave)
+    else => :in_draft(:change(parse_edit(verb, arguments)))
+  }
+}
+
+fn parse_edit(verb: Verb, arguments: [Text]) -> Edit {
+  match (verb, arguments) {
+    (:part, [part, base, shadow, highlight]) => :set_part(parse_name(part), Tones {
+      base: parse_color(base),
+      shadow: parse_color(shadow),
+      highlight: parse_color(highlight),
+    })
+    (:unpart, [part]) => :remove_part(parse_name(part))
+    (:derive, [lighting]) => :derive(parse_name(lighting), parse_preset(lighting))
+    (:derive, [lighting, tint, saturation]) =>
+      :derive(parse_name(lighting), parse_light(tint, saturation))
+    (:underive, [lighting]) => :remove_lighting(parse_name(lighting))
+    (:pick, [lighting, part, tone, color]) =>
+      :pick(parse_spot(lighting, part, tone), parse_color(color))
+    (:unpick, [lighting, part, tone]) => :unpick(parse_spot(lighting, part, tone))
     else => fail Rejection(:usage, verb.usage())
   }
+}
+
+fn parse_name(word: Str) -> Name {
+  name.parse(word)
+    else fail Rejection(:usage, "a name is 1 to {name.max_size} bytes of printable UTF-8")
+}
+
+fn parse_look(character: Str, costume: Str) -> Look {
+  Look { character: parse_name(character), costume: parse_name(costume) }
+}
+
+fn parse_spot(lighting: Str, part: Str, tone: Str) -> Spot {
+  Spot { lighting: parse_name(lighting), part: parse_name(part), tone: parse_tone(tone) }
+}
+
+fn parse_tone(word: Str) -> Tone {
+  Tone.from_name(word) else fail Rejection(:usage, "a tone is base, shadow or highlight")
+}
+
+fn parse_preset(lighting: Str) -> Light {
+  light.preset(lighting)
+    else fail Rejection(:usage, "only dusk and night have a standard tint and saturation")
+}
+
+fn parse_light(tint: Str, saturation: Str) -> Light {
+  if saturation.parse_digits(10) is some(number) and Percent.of(number) is some(percent) {
+    return Light { tint: parse_color(tint), saturation: percent }
+  }
+
+  fail Rejection(:usage, "a saturation is from 0 to 100")
 }
 
 fn parse_color(word: Str) -> Color {

@@ -6,6 +6,8 @@ pub type Code =
   | usage     // An argument is missing, extra or malformed.
   | denied    // The command is for color designers.
   | missing   // Something that the command names doesn't exist.
+  | mode      // The command is for drafting mode.
+  | stale     // Another connection has changed the draft.
   | conflict  // It would break a rule about colors.
   | full      // It would go over a limit.
 

@@ -1,20 +1,33 @@
 // Answers the requests of someone who has signed in. A write gets its reply only once it's safely
 // on disk, and a read sees only what's on disk.
 import server/rules
-import ./protocol { Request, Verb }
+import ./drafts
+import ./listings
+import ./protocol { DraftRequest, Request, Verb }
 import ./rejection { Rejection }
 import ./reply
 import ./staff { Role }
 import ./state { database, State }
 
-pub type Session { role: Role, pub readonly has_quit: Bool = false }
+pub type Session {
+  role: Role,
+  draft: drafts.Handle? = none,  // This is set in drafting mode.
+  pub readonly has_quit: Bool = false,
+}
 
 pub fn Session.new(role: Role) -> Session { Session { role } }
 
 pub fn Session.respond(edit self, line: [u8]) -> Text {
   (verb, arguments) = protocol.split(line)
   if not verb.is_allowed(@role) { fail Rejection(:denied, "only a color designer may do that") }
+  @forget_choice(verb)
   @run(protocol.parse(verb, arguments))
+}
+
+// A client may send more lines before it sees that a choice was refused, and they mustn't go to
+// what it had chosen before.
+fn Session.forget_choice(edit self, verb: Verb) {
+  if verb is :draft { @draft = none }
 }
 
 fn Session.run(edit self, request: Request) -> Text {
@@ -24,15 +37,46 @@ fn Session.run(edit self, request: Request) -> Text {
       @has_quit = true
       reply.ok()
     }
-    :list_reserved =>
-      reply.list(database.state().reserved.map((color, purpose) => "{color.code()} {purpose.name}"))
+    :list_reserved => reply.list(listings.reserved(database.state()))
     :reserve(color, purpose) => confirm(state => state.reserve(color, purpose))
     :unreserve(color) => confirm(state => state.unreserve(color))
+    :list_drafts => reply.list(listings.drafts(database.state()))
+    :enter_draft(look) => {
+      @draft = save(state => drafts.enter(edit state, look))
+      reply.ok("drafting {look.text()}")
+    }
+    :in_draft(draft_request) => @run_in_draft(draft_request)
+  }
+}
+
+fn Session.run_in_draft(edit self, request: DraftRequest) -> Text {
+  handle = @draft else fail Rejection(:mode, "send DRAFT character costume first")
+  match request {
+    :change(change) => {
+      @draft = save(state => drafts.apply(edit state, handle, change))
+      reply.ok()
+    }
+    :preview(lighting) =>
+      reply.list(listings.preview(drafts.design_of(database.state(), handle), lighting))
+    :review => reply.list(listings.review(drafts.design_of(database.state(), handle)))
+    :discard => {
+      save(state => drafts.discard(edit state, handle))
+      @draft = none
+      reply.ok()
+    }
+    :leave => {
+      @draft = none
+      reply.ok()
+    }
   }
 }
 
 // Makes a change, and waits until it's on disk. If `apply` fails, its edits are discarded.
-fn confirm(apply: pure fn(edit State) fails Rejection uses nothing) -> Text {
+fn save<T: Copy + Owned>(apply: pure fn(edit State) -> T fails Rejection uses nothing) -> T {
   database.change(rules.no_caller(), (state, _) => apply(edit state))
+}
+
+fn confirm(apply: pure fn(edit State) fails Rejection uses nothing) -> Text {
+  save(apply)
   reply.ok()
 }

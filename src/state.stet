@@ -2,13 +2,19 @@
 import server/saved_state
 import server/store
 import ./color { Color, Purpose, Reserved }
+import ./design { Design }
+import ./name { Look }
 import ./rejection { Rejection }
 
 const max_reserved = 256
 
+pub data Draft { design: Design, revision: Int }
+
 pub type State {
   pub readonly reserved: Reserved =
     Map.of_pairs([(color.black, Purpose.outline), (color.white, Purpose.transparency)]),
+  pub drafts: store.Table<Look, Draft> = store.Table(),
+  pub last_revision: Int = 0,  // One count serves all drafts, so a revision is never reused.
 }
 
 pub State is store.Tables

@@ -1,0 +1,50 @@
+// Drafts, which painters never see. A costume has at most one, and it outlasts the connection that
+// made it.
+import ./design { Design, Edit }
+import ./name { Look }
+import ./rejection { Rejection }
+import ./state { Draft, State }
+
+const max_drafts = 10_000
+
+// A draft as one connection last saw it. It stops working if another connection changes the draft,
+// so that nobody edits or approves colors that they haven't seen.
+pub data Handle { look: Look, revision: Int }
+
+// Resumes the costume's draft, or starts one.
+pub fn enter(edit state: State, look: Look) -> Handle {
+  if state.drafts.read(look, draft => draft.revision) is some(revision) {
+    return Handle { look, revision }
+  }
+
+  if state.drafts.size() >= max_drafts {
+    fail Rejection(:full, "there can be at most {max_drafts} drafts")
+  }
+
+  save(edit state, look, Design())
+}
+
+pub fn design_of(state: State, handle: Handle) -> Design {
+  if state.drafts.get(handle.look) is some(draft) and draft.revision == handle.revision {
+    return draft.design
+  }
+
+  fail Rejection(:stale, "another connection has changed the draft, so send DRAFT and review it")
+}
+
+pub fn apply(edit state: State, handle: Handle, change: Edit) -> Handle {
+  var design = design_of(state, handle)
+  design.apply(change)
+  save(edit state, handle.look, design)
+}
+
+pub fn discard(edit state: State, handle: Handle) {
+  _ = design_of(state, handle)
+  state.drafts.remove(handle.look)
+}
+
+fn save(edit state: State, look: Look, take design: Design) -> Handle {
+  state.last_revision += 1
+  state.drafts.put(look, Draft { design, revision: state.last_revision })
+  Handle { look, revision: state.last_revision }
+}
