@@ -4,12 +4,13 @@ import server/store
 import ./color { Color }
 import ./light { Light }
 import ./name { Name }
-import ./palette { Palette, Tone, Tones }
+import ./palette { Mark, Palette, Tone, Tones }
 import ./rejection { Rejection }
 
 const max_parts = 200
 const max_lightings = 100
 const max_picks = 10_000
+const max_marks = 2_000
 
 // Every design has this lighting, whose colors are the parts' own.
 pub const normal: Name = "normal"
@@ -21,13 +22,19 @@ pub type Design {
   pub readonly parts: Map<Name, Tones>,
   pub readonly lightings: Map<Name, Light>,
   pub readonly picks: Map<Spot, Color>,
+  pub readonly marks: List<Mark>,
 }
   claim every spot, _ in @picks { @parts.has(spot.part) and @lightings.has(spot.lighting) }
 
 pub Design is store.Row
 
 pub fn Design.new() -> Design {
-  Design { parts: Map(), lightings: Map.of_pairs([(normal, light.neutral)]), picks: Map() }
+  Design {
+    parts: Map(),
+    lightings: Map.of_pairs([(normal, light.neutral)]),
+    picks: Map(),
+    marks: [],
+  }
 }
 
 // ## Edits
@@ -39,6 +46,8 @@ pub type Edit =
   | remove_lighting(lighting: Name)
   | pick(spot: Spot, color: Color)
   | unpick(spot: Spot)
+  | mark(Mark)
+  | unmark(Mark)
 
 // Whether the designer is asking for the pick at this spot to be replaced or removed.
 spec fn gives_up_pick(change: Edit, spot: Spot) -> Bool {
@@ -50,10 +59,22 @@ spec fn gives_up_pick(change: Edit, spot: Spot) -> Bool {
   }
 }
 
+spec fn gives_up_mark(change: Edit, mark: Mark) -> Bool {
+  match change {
+    :unmark(target) => target == mark
+    :remove_part(part) => part == mark.first or part == mark.second
+    else => false
+  }
+}
+
 pub fn Design.apply(edit self, change: Edit) {
   // **Hand picks.** A pick is recorded, and it stays until the designer gives it up.
   claim if succeeds and change is :pick(spot, color) { @picks.get(spot) == color }
   claim every spot, color in old @picks { gives_up_pick(change, spot) or @picks.get(spot) == color }
+
+  // **Distinct parts.** So is a mark.
+  claim if succeeds and change is :mark(mark) { @marks.has(mark) }
+  claim every mark in old @marks { gives_up_mark(change, mark) or @marks.has(mark) }
 
   match change {
     :set_part(part, tones) => {
@@ -66,6 +87,7 @@ pub fn Design.apply(edit self, change: Edit) {
     :remove_part(part) => {
       @check_has_part(part)
       @picks.retain((spot, _) => spot.part != part)
+      @marks.retain(mark => mark.first != part and mark.second != part)
       @parts.retain((each, _) => each != part)
     }
     :derive(lighting, light) => {
@@ -95,6 +117,22 @@ pub fn Design.apply(edit self, change: Edit) {
     :unpick(spot) => {
       if not @picks.has(spot) { fail Rejection(:missing, "that color isn't hand-picked") }
       @picks.retain((each, _) => each != spot)
+    }
+    :mark(mark) => {
+      @check_has_part(mark.first)
+      @check_has_part(mark.second)
+      if @marks.size >= max_marks and not @marks.has(mark) {
+        fail Rejection(:full, "a costume can have at most {max_marks} pairs of distinct parts")
+      }
+
+      @marks.push_unique(mark)
+    }
+    :unmark(mark) => {
+      if not @marks.has(mark) {
+        fail Rejection(:missing, "those parts aren't marked as distinct")
+      }
+
+      @marks.retain(each => each != mark)
     }
   }
 }

@@ -79,3 +79,14 @@ test "a full design takes nothing new, but what it has can still be changed" {
   design.apply(:pick(hair_shadow, Color(9)))
   expect design.calculate("dusk").parts["hair"] == tones(1, 9, 3)
 }
+
+test "a mark has one spelling, and goes when either of its parts does" {
+  var design = design_with_pick()
+  design.apply(:set_part("skin", tones(1, 2, 3)))
+  design.apply(:mark(Mark.between("skin", "hair") else panic("they differ")))
+  design.apply(:mark(Mark.between("hair", "skin") else panic("they differ")))
+  expect design.marks == [Mark { first: "hair", second: "skin" }]
+
+  design.apply(:remove_part(each("hair", "skin")))
+  expect design.marks.is_empty()
+}

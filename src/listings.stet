@@ -1,8 +1,12 @@
 // The rows of the replies that are lists.
+import ./color { Reserved }
+import ./conflicts
 import ./design { Design, Spot }
 import ./name { Name }
 import ./palette { Tone }
 import ./state { State }
+
+const max_conflicts = 1_000
 
 pub fn reserved(state: State) -> List<Text> {
   state.reserved.map((color, purpose) => "{color.code()} {purpose.name}")
@@ -33,6 +37,19 @@ pub fn review(draft: Design) -> List<Text> {
 
   for spot, color in draft.picks {
     rows.push("PICK {spot.lighting} {spot.part} {spot.tone.name} {color.code()}")
+  }
+
+  rows + draft.marks.map(mark => "DISTINCT {mark.first} {mark.second}")
+}
+
+// Lists only the first conflicts, since a black tint can make hundreds of thousands.
+pub fn check(design: Design, reserved_colors: Reserved) -> List<Text> {
+  var rows = List<Text>()
+  for lighting, _ in design.lightings {
+    for conflict in conflicts.find(design.calculate(lighting), reserved_colors, design.marks) {
+      if rows.size == max_conflicts { return rows }
+      rows.push("{lighting} {conflict.text()}")
+    }
   }
 
   rows

@@ -228,3 +228,33 @@ test "a draft that's discarded and started again is stale to whoever had the fir
     expect refusal("other", "DISCARD") == "stale"
   })
 }
+
+// ## Conflicts
+
+test "CHECK finds reserved colors, and distinct parts that a dark light has made equal" {
+  with_server(() => {
+    send_all(
+      "designer",
+      """
+        DRAFT aoi uniform
+        PART hair #404040 #010101 #808080
+        PART ribbon #818181 #606060 #FFFFFF
+        DISTINCT ribbon hair
+        DERIVE night #404040 100
+        """,
+    )
+    expect send("designer", "CHECK") == """
+      LIST 3
+      normal #FFFFFF ribbon highlight is transparency
+      night #000000 hair shadow is outline
+      night #202020 hair highlight equals ribbon base
+      """
+    expect send("designer", "REVIEW").ends_with("\nDISTINCT hair ribbon")
+
+    send_all("designer", "UNDISTINCT hair ribbon\nPICK night hair shadow #000001")
+    expect send("designer", "CHECK") == "LIST 1\nnormal #FFFFFF ribbon highlight is transparency"
+    expect refusal("designer", "UNDISTINCT hair ribbon") == "missing"
+    expect refusal("designer", "DISTINCT hair cape") == "missing"
+    expect refusal("designer", "DISTINCT hair HAIR") == "usage"
+  })
+}

@@ -1,5 +1,5 @@
 // The colors of one character in one costume, under one lighting.
-import ./color { Color }
+import ./color { Color, Reserved }
 import ./name { Name }
 
 pub type Tone = base | shadow | highlight
@@ -14,9 +14,70 @@ pub fn Tones.get(self, tone: Tone) -> Color {
   }
 }
 
+// Returns the first tone that has this color.
+pub fn Tones.tone_of(self, color: Color) -> Tone? {
+  if color == @base { return :base }
+  if color == @shadow { return :shadow }
+  if color == @highlight { :highlight } else { none }
+}
+
 pub fn Tones.codes(self) -> Text { "{@base.code()} {@shadow.code()} {@highlight.code()}" }
 
 // The parts are in the order that the designer added them.
 pub data Palette { parts: Map<Name, Tones> }
 
 pub fn Palette.color(self, part: Name, tone: Tone) -> Color? { @parts.get(part)?.get(tone) }
+
+// ## The rules for an approved palette
+// Claims and the store's rules use these. Approval finds its conflicts without them, so that one
+// slip can't be in both.
+
+// Two parts that the designer has marked as distinct. They're in order, so a mark has one spelling.
+pub data Mark { first: Name, second: Name } where first < second
+
+pub fn Mark.between(a: Name, b: Name) -> Mark? {
+  if a < b {
+    Mark { first: a, second: b }
+  } else if b < a {
+    Mark { first: b, second: a }
+  } else {
+    none
+  }
+}
+
+pub fn Tones.avoids(self, reserved: Reserved) -> Bool {
+  not reserved.has(@base) and not reserved.has(@shadow) and not reserved.has(@highlight)
+}
+
+pub fn Tones.has(self, color: Color) -> Bool {
+  color == @base or color == @shadow or color == @highlight
+}
+
+pub fn Tones.is_apart_from(self, other: Tones) -> Bool {
+  not other.has(@base) and not other.has(@shadow) and not other.has(@highlight)
+}
+
+pub fn Palette.avoids(self, reserved: Reserved) -> Bool {
+  every _, tones in @parts { tones.avoids(reserved) }
+}
+
+pub fn Palette.keeps_apart(self, marks: [Mark]) -> Bool {
+  marks.all(mark => match (@parts.get(mark.first), @parts.get(mark.second)) {
+    (some(first), some(second)) => first.is_apart_from(second)
+    else => true
+  })
+}
+
+// This says what those two rules mean to a painter, whichever parts and tones they look up.
+pub proof fn what_the_rules_mean(palette: Palette, reserved: Reserved, marks: [Mark]) {
+  require palette.avoids(reserved), palette.keeps_apart(marks)
+  claim every part: Name, tone: Tone {
+    if palette.color(part, tone) is some(color) { not reserved.has(color) }
+  }
+
+  claim every mark in marks {
+    every a: Tone, b: Tone {
+      if palette.color(mark.first, a) is some(color) { palette.color(mark.second, b) != color }
+    }
+  }
+}

@@ -4,7 +4,7 @@ import ./color { Color, Purpose }
 import ./design { Edit, Spot }
 import ./light { Light, Percent }
 import ./name { Look, Name }
-import ./palette { Tone, Tones }
+import ./palette { Mark, Tone, Tones }
 import ./rejection { Rejection }
 import ./staff { Role }
 
@@ -23,8 +23,11 @@ pub table Verb | role: Role | arguments: Str {
   underive     | :designer  | "lighting"
   pick         | :designer  | "lighting part tone color"
   unpick       | :designer  | "lighting part tone"
+  distinct     | :designer  | "part part"
+  undistinct   | :designer  | "part part"
   preview      | :designer  | "lighting"
   review       | :designer  | ""
+  check        | :designer  | ""
   discard      | :designer  | ""
   leave        | :designer  | ""
 }
@@ -44,7 +47,7 @@ pub type Request =
   | in_draft(DraftRequest)
 
 // The requests of drafting mode.
-pub type DraftRequest = change(Edit) | preview(lighting: Name) | review | discard | leave
+pub type DraftRequest = change(Edit) | preview(lighting: Name) | review | check | discard | leave
 
 // Returns the token from a connection's first line.
 pub fn parse_login(line: [u8]) -> Text? {
@@ -74,6 +77,7 @@ pub fn parse(verb: Verb, arguments: [Text]) -> Request {
     (:draft, [character, costume]) => :enter_draft(parse_look(character, costume))
     (:preview, [lighting]) => :in_draft(:preview(parse_name(lighting)))
     (:review, []) => :in_draft(:review)
+    (:check, []) => :in_draft(:check)
     (:discard, []) => :in_draft(:discard)
     (:leave, []) => :in_draft(:leave)
     else => :in_draft(:change(parse_edit(verb, arguments)))
@@ -95,6 +99,8 @@ fn parse_edit(verb: Verb, arguments: [Text]) -> Edit {
     (:pick, [lighting, part, tone, color]) =>
       :pick(parse_spot(lighting, part, tone), parse_color(color))
     (:unpick, [lighting, part, tone]) => :unpick(parse_spot(lighting, part, tone))
+    (:distinct, [a, b]) => :mark(parse_mark(a, b))
+    (:undistinct, [a, b]) => :unmark(parse_mark(a, b))
     else => fail Rejection(:usage, verb.usage())
   }
 }
@@ -110,6 +116,10 @@ fn parse_look(character: Str, costume: Str) -> Look {
 
 fn parse_spot(lighting: Str, part: Str, tone: Str) -> Spot {
   Spot { lighting: parse_name(lighting), part: parse_name(part), tone: parse_tone(tone) }
+}
+
+fn parse_mark(a: Str, b: Str) -> Mark {
+  Mark.between(parse_name(a), parse_name(b)) else fail Rejection(:usage, "name two different parts")
 }
 
 fn parse_tone(word: Str) -> Tone {

@@ -59,6 +59,10 @@ fn Session.run_in_draft(edit self, request: DraftRequest) -> Text {
     :preview(lighting) =>
       reply.list(listings.preview(drafts.design_of(database.state(), handle), lighting))
     :review => reply.list(listings.review(drafts.design_of(database.state(), handle)))
+    :check => {
+      state = database.state()
+      reply.list(listings.check(drafts.design_of(state, handle), state.reserved))
+    }
     :discard => {
       save(state => drafts.discard(edit state, handle))
       @draft = none

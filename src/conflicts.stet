@@ -1,0 +1,66 @@
+// Finds what stops a palette from being approved.
+import ./color { Color, Purpose, Reserved }
+import ./name { Name }
+import ./palette { Mark, Palette, Tone, Tones }
+
+pub type Conflict =
+  | reserved(part: Name, tone: Tone, color: Color, purpose: Purpose)
+  | same(mark: Mark, first_tone: Tone, second_tone: Tone, color: Color)
+
+pub fn Conflict.text(self) -> Text {
+  match self {
+    :reserved(part, tone, color, purpose) => "{color.code()} {part} {tone.name} is {purpose.name}"
+    :same(mark, first_tone, second_tone, color) =>
+      "{color.code()} {mark.first} {first_tone.name} equals {mark.second} {second_tone.name}"
+  }
+}
+
+pub fn find(palette: Palette, reserved: Reserved, marks: [Mark]) -> List<Conflict> {
+  // Every palette that breaks a rule has a conflict, and no other does.
+  claim result.is_empty() == (palette.avoids(reserved) and palette.keeps_apart(marks))
+
+  var found = List<Conflict>()
+  for part, tones in palette.parts {
+    invariant found.is_empty()
+      == every done, its in palette.parts { _rest.has(done) or its.avoids(reserved) }
+
+    found.append(reserved_tones(part, tones, reserved))
+  }
+
+  for at, mark in marks {
+    invariant found.is_empty() == (palette.avoids(reserved) and palette.keeps_apart(marks[..at]))
+
+    if palette.parts.get(mark.first) is some(first)
+        and palette.parts.get(mark.second) is some(second) {
+      found.append(shared_tones(mark, first, second))
+    }
+  }
+
+  found
+}
+
+fn reserved_tones(part: Name, tones: Tones, reserved: Reserved) -> List<Conflict> {
+  claim result.is_empty() == tones.avoids(reserved)
+
+  var found = List<Conflict>()
+  for tone in Tone.all {
+    color = tones.get(tone)
+    if reserved.get(color) is some(purpose) { found.push(:reserved(part, tone, color, purpose)) }
+  }
+
+  found
+}
+
+fn shared_tones(mark: Mark, first: Tones, second: Tones) -> List<Conflict> {
+  claim result.is_empty() == first.is_apart_from(second)
+
+  var found = List<Conflict>()
+  for first_tone in Tone.all {
+    color = first.get(first_tone)
+    if second.tone_of(color) is some(second_tone) {
+      found.push(:same(mark, first_tone, second_tone, color))
+    }
+  }
+
+  found
+}
