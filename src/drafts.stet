@@ -1,5 +1,6 @@
 // Drafts, which painters never see. A costume has at most one, and it outlasts the connection that
 // made it.
+import ./book { PaletteId }
 import ./design { Design, Edit }
 import ./name { Look }
 import ./rejection { Rejection }
@@ -11,7 +12,7 @@ const max_drafts = 10_000
 // so that nobody edits or approves colors that they haven't seen.
 pub data Handle { look: Look, revision: Int }
 
-// Resumes the costume's draft, or starts one.
+// Resumes the costume's draft, or starts one from what was last approved.
 pub fn enter(edit state: State, look: Look) -> Handle {
   if state.drafts.read(look, draft => draft.revision) is some(revision) {
     return Handle { look, revision }
@@ -21,7 +22,7 @@ pub fn enter(edit state: State, look: Look) -> Handle {
     fail Rejection(:full, "there can be at most {max_drafts} drafts")
   }
 
-  save(edit state, look, Design())
+  save(edit state, look, state.book.designs.get(look) else Design())
 }
 
 pub fn design_of(state: State, handle: Handle) -> Design {
@@ -34,6 +35,10 @@ pub fn design_of(state: State, handle: Handle) -> Design {
 
 pub fn apply(edit state: State, handle: Handle, change: Edit) -> Handle {
   var design = design_of(state, handle)
+  if change is :remove_lighting(lighting) and state.book.newest.has((handle.look, lighting)) {
+    fail Rejection(:conflict, "{lighting} has been approved, and shots may need it")
+  }
+
   design.apply(change)
   save(edit state, handle.look, design)
 }
@@ -41,6 +46,13 @@ pub fn apply(edit state: State, handle: Handle, change: Edit) -> Handle {
 pub fn discard(edit state: State, handle: Handle) {
   _ = design_of(state, handle)
   state.drafts.remove(handle.look)
+}
+
+// Ends the draft, and returns the palettes that got a new version.
+pub fn approve(edit state: State, handle: Handle) -> List<PaletteId> {
+  added = state.book.approve(handle.look, design_of(state, handle))
+  state.drafts.remove(handle.look)
+  added
 }
 
 fn save(edit state: State, look: Look, take design: Design) -> Handle {

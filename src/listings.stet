@@ -1,15 +1,27 @@
 // The rows of the replies that are lists.
+import ./book { PaletteId }
 import ./color { Reserved }
 import ./conflicts
 import ./design { Design, Spot }
 import ./name { Name }
-import ./palette { Tone }
+import ./palette { Palette, Tone }
 import ./state { State }
 
 const max_conflicts = 1_000
 
 pub fn reserved(state: State) -> List<Text> {
-  state.reserved.map((color, purpose) => "{color.code()} {purpose.name}")
+  state.book.reserved.map((color, purpose) => "{color.code()} {purpose.name}")
+}
+
+pub fn palettes(state: State) -> List<Text> {
+  state.book.newest.all().map(row => {
+    (look, lighting) = row.key()
+    PaletteId { look, lighting, version: row.value() }.text()
+  })
+}
+
+pub fn parts(palette: Palette) -> List<Text> {
+  palette.parts.map((part, tones) => "{part} {tones.codes()}")
 }
 
 pub fn drafts(state: State) -> List<Text> { state.drafts.all().map(row => row.key().text()) }

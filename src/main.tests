@@ -54,7 +54,7 @@ test "a client that doesn't sign in is closed, and its later lines aren't run" {
 
 test "a painter is refused every command but their own" {
   with_server(() => {
-    allowed = ["help", "quit", "reserved"]
+    allowed = ["help", "quit", "palettes", "newest", "reserved"]
     for verb in protocol.Verb.all {
       if allowed.has(verb.name) { continue }
       expect send("painter", verb.name) == "ERR denied only a color designer may do that"
@@ -256,5 +256,82 @@ test "CHECK finds reserved colors, and distinct parts that a dark light has made
     expect refusal("designer", "UNDISTINCT hair ribbon") == "missing"
     expect refusal("designer", "DISTINCT hair cape") == "missing"
     expect refusal("designer", "DISTINCT hair HAIR") == "usage"
+  })
+}
+
+// ## Approval
+
+fn approve_aoi() {
+  draft_aoi()
+  expect send("designer", "APPROVE") == "OK approved normal:v1 dusk:v1"
+}
+
+test "painters see a draft's colors only once it's approved" {
+  with_server(() => {
+    draft_aoi()
+    expect refusal("painter", "NEWEST aoi uniform dusk") == "missing"
+    expect send("painter", "PALETTES") == "LIST 0"
+
+    send_all("designer", "APPROVE")
+    expect send("painter", "NEWEST aoi uniform dusk")
+      == "LIST 2 aoi uniform dusk v1\nhair #402020 #301828 #804040\nskin #FF7060 #E05848 #FF7870"
+    expect send("designer", "DRAFTS") == "LIST 0"
+    expect refusal("designer", "REVIEW") == "mode"
+  })
+}
+
+test "the next draft keeps the picks, and only a palette that changes gets a new version" {
+  with_server(() => {
+    approve_aoi()
+    send_all("designer", "DRAFT aoi uniform\nPART hair #404040 #222222 #808080\nDERIVE night")
+    expect send("designer", "APPROVE") == "OK approved normal:v2 night:v1"
+    expect send("painter", "PALETTES")
+      == "LIST 3\naoi uniform dusk v1\naoi uniform night v1\naoi uniform normal v2"
+  })
+}
+
+test "a conflict in one lighting stops all of an approval, and leaves the draft to be mended" {
+  with_server(() => {
+    draft_aoi()
+    send_all("designer", "DISTINCT hair skin\nPICK dusk skin base {each("#FFFFFF", "#301828")}")
+    expect refusal("designer", "APPROVE") == "conflict"
+    expect send("painter", "PALETTES") == "LIST 0"
+    send_all("designer", "UNPICK dusk skin base\nAPPROVE")
+  })
+}
+
+test "an empty draft can't be approved, and an approved lighting can't be removed" {
+  with_server(() => {
+    approve_aoi()
+    send_all(
+      "designer",
+      "DRAFT aoi uniform\nUNPART hair\nUNPART skin\nDERIVE night\nUNDERIVE night",
+    )
+    expect refusal("designer", "APPROVE") == "missing"
+    expect refusal("designer", "UNDERIVE dusk") == "conflict"
+  })
+}
+
+test "a color can't be reserved if even an old version has it" {
+  with_server(() => {
+    approve_aoi()
+    send_all("designer", "DRAFT aoi uniform\nUNPICK dusk hair shadow\nAPPROVE")
+    expect send("designer", "RESERVE #301828 outline")
+      == "ERR conflict #301828 is approved in aoi uniform dusk v1"
+  })
+}
+
+test "when a color is approved and reserved at once, only one of them happens" {
+  with_server(() => {
+    draft_aoi()
+    sign_in_designer("other")
+    (approved, reserved) = simulate(
+      only: [],
+      () => tasks.all(
+        () => refusal("designer", "APPROVE"),
+        () => refusal("other", "RESERVE #301828 outline"),
+      ),
+    )
+    expect (approved == "conflict") != (reserved == "conflict")
   })
 }

@@ -12,6 +12,8 @@ import ./staff { Role }
 pub table Verb | role: Role | arguments: Str {
   help         | :painter   | ""
   quit         | :painter   | ""
+  palettes     | :painter   | ""
+  newest       | :painter   | "character costume lighting"
   reserved     | :painter   | ""
   reserve      | :designer  | "color outline|transparency"
   unreserve    | :designer  | "color"
@@ -28,6 +30,7 @@ pub table Verb | role: Role | arguments: Str {
   preview      | :designer  | "lighting"
   review       | :designer  | ""
   check        | :designer  | ""
+  approve      | :designer  | ""
   discard      | :designer  | ""
   leave        | :designer  | ""
 }
@@ -39,6 +42,8 @@ pub fn Verb.is_allowed(self, role: Role) -> Bool { role is :designer or @role is
 pub type Request =
   | help
   | quit
+  | list_palettes
+  | show_newest(look: Look, lighting: Name)
   | list_reserved
   | reserve(Color, Purpose)
   | unreserve(Color)
@@ -47,7 +52,14 @@ pub type Request =
   | in_draft(DraftRequest)
 
 // The requests of drafting mode.
-pub type DraftRequest = change(Edit) | preview(lighting: Name) | review | check | discard | leave
+pub type DraftRequest =
+  | change(Edit)
+  | preview(lighting: Name)
+  | review
+  | check
+  | approve
+  | discard
+  | leave
 
 // Returns the token from a connection's first line.
 pub fn parse_login(line: [u8]) -> Text? {
@@ -70,6 +82,9 @@ pub fn parse(verb: Verb, arguments: [Text]) -> Request {
   match (verb, arguments) {
     (:help, []) => :help
     (:quit, []) => :quit
+    (:palettes, []) => :list_palettes
+    (:newest, [character, costume, lighting]) =>
+      :show_newest(parse_look(character, costume), parse_name(lighting))
     (:reserved, []) => :list_reserved
     (:reserve, [color, purpose]) => :reserve(parse_color(color), parse_purpose(purpose))
     (:unreserve, [color]) => :unreserve(parse_color(color))
@@ -78,6 +93,7 @@ pub fn parse(verb: Verb, arguments: [Text]) -> Request {
     (:preview, [lighting]) => :in_draft(:preview(parse_name(lighting)))
     (:review, []) => :in_draft(:review)
     (:check, []) => :in_draft(:check)
+    (:approve, []) => :in_draft(:approve)
     (:discard, []) => :in_draft(:discard)
     (:leave, []) => :in_draft(:leave)
     else => :in_draft(:change(parse_edit(verb, arguments)))

@@ -37,9 +37,15 @@ fn Session.run(edit self, request: Request) -> Text {
       @has_quit = true
       reply.ok()
     }
+    :list_palettes => reply.list(listings.palettes(database.state()))
+    :show_newest(look, lighting) => {
+      state = database.state()
+      id = state.book.newest_id(look, lighting)
+      reply.list(listings.parts(state.book.palette(id)), id.text())
+    }
     :list_reserved => reply.list(listings.reserved(database.state()))
-    :reserve(color, purpose) => confirm(state => state.reserve(color, purpose))
-    :unreserve(color) => confirm(state => state.unreserve(color))
+    :reserve(color, purpose) => confirm(state => state.book.reserve(color, purpose))
+    :unreserve(color) => confirm(state => state.book.unreserve(color))
     :list_drafts => reply.list(listings.drafts(database.state()))
     :enter_draft(look) => {
       @draft = save(state => drafts.enter(edit state, look))
@@ -61,7 +67,12 @@ fn Session.run_in_draft(edit self, request: DraftRequest) -> Text {
     :review => reply.list(listings.review(drafts.design_of(database.state(), handle)))
     :check => {
       state = database.state()
-      reply.list(listings.check(drafts.design_of(state, handle), state.reserved))
+      reply.list(listings.check(drafts.design_of(state, handle), state.book.reserved))
+    }
+    :approve => {
+      added = save(state => drafts.approve(edit state, handle))
+      @draft = none
+      reply.ok((["approved"] + added.map(id => "{id.lighting}:v{id.version}")).join(" "))
     }
     :discard => {
       save(state => drafts.discard(edit state, handle))

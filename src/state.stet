@@ -1,18 +1,14 @@
 // The stored data, and the rules that every change to it has to follow.
 import server/saved_state
 import server/store
-import ./color { Color, Purpose, Reserved }
+import ./book { Book }
 import ./design { Design }
 import ./name { Look }
-import ./rejection { Rejection }
-
-const max_reserved = 256
 
 pub data Draft { design: Design, revision: Int }
 
 pub type State {
-  pub readonly reserved: Reserved =
-    Map.of_pairs([(color.black, Purpose.outline), (color.white, Purpose.transparency)]),
+  pub book: Book = Book(),
   pub drafts: store.Table<Look, Draft> = store.Table(),
   pub last_revision: Int = 0,  // One count serves all drafts, so a revision is never reused.
 }
@@ -22,20 +18,15 @@ pub State is store.Tables
 pub const database = saved_state.Database<State>.new()
 
 pub State is saved_state.Stored {
-  fn rules(_before: State, _after: State, edit _tx: saved_state.Tx) {}
-}
+  // This runs after every change, and nothing is saved if a rule is broken.
+  fn rules(before: State, after: State, edit tx: saved_state.Tx) {
+    palettes_are_fixed = after.book.palettes.all_old_rows(before.book.palettes, _ => false)
+    kept_palettes_fixed =
+      tx.keeps_rule("an approved palette is never changed or removed", palettes_are_fixed)
+    proved require kept_palettes_fixed
 
-// ## Reserved colors
-
-pub fn State.reserve(edit self, color: Color, purpose: Purpose) {
-  if @reserved.size >= max_reserved and not @reserved.has(color) {
-    fail Rejection(:full, "at most {max_reserved} colors can be reserved")
+    if not tx.skips_proof {
+      proved require if before.book.avoids_reserved() { after.book.avoids_reserved() }
+    }
   }
-
-  @reserved[color] = purpose
-}
-
-pub fn State.unreserve(edit self, color: Color) {
-  if not @reserved.has(color) { fail Rejection(:missing, "{color.code()} isn't reserved") }
-  @reserved.retain((each, _) => each != color)
 }

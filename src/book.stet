@@ -1,0 +1,149 @@
+// The color book: every palette that has been approved, and the colors that none of them may use.
+// Only this module can write to it.
+import server/store
+import ./color { Color, Purpose, Reserved }
+import ./conflicts
+import ./design { Design }
+import ./name { Look, Name }
+import ./palette { Palette }
+import ./rejection { Rejection }
+
+const max_reserved = 256
+
+// Each palette's versions count from 1. An approval adds one only if that palette has changed.
+pub type Version = Int where it >= 1
+
+pub data PaletteId { look: Look, lighting: Name, version: Version }
+
+pub PaletteId is Ordered
+
+pub fn PaletteId.text(self) -> Text { "{@look.text()} {@lighting} v{@version}" }
+
+pub type Book {
+  pub readonly reserved: Reserved =
+    Map.of_pairs([(color.black, Purpose.outline), (color.white, Purpose.transparency)]),
+
+  // Each costume's design as it was last approved, which its next draft starts from.
+  pub readonly designs: store.Table<Look, Design> = store.Table(),
+
+  // The colors are stored and never calculated again, so a new formula can't change a shot.
+  pub readonly palettes: store.Table<PaletteId, Palette> = store.Table(),
+  pub readonly newest: store.Table<(Look, Name), Version> = store.Table(),
+}
+
+pub Book is store.Tables
+
+pub fn Book.new() -> Book { Book {} }
+
+// ## Palettes
+
+pub fn Book.newest_id(self, look: Look, lighting: Name) -> PaletteId {
+  version = @newest.get((look, lighting))
+    else fail Rejection(:missing, "{look.text()} has no approved {lighting} palette")
+  PaletteId { look, lighting, version }
+}
+
+pub fn Book.palette(self, id: PaletteId) -> Palette {
+  @palettes.get(id) else panic("an approved palette is never removed")
+}
+
+pub spec fn Book.newest_palette(self, look: Look, lighting: Name) -> Palette? {
+  @palettes.row(PaletteId { look, lighting, version: try @newest.row((look, lighting)) })
+}
+
+// Whether a shot that opens now gets a palette that has this design's picks and keeps its marks.
+pub spec fn Book.follows(self, look: Look, design: Design, lighting: Name) -> Bool {
+  @newest_palette(look, lighting) is some(palette)
+    and design.picks_are_in(lighting, palette)
+    and palette.keeps_apart(design.marks)
+}
+
+spec fn Book.keeps_palettes_of(self, earlier: Book) -> Bool {
+  every id: PaletteId {
+    if earlier.palettes.row(id) is some(palette) { identical(@palettes.row(id), some(palette)) }
+  }
+}
+
+// Approves every lighting of the design, and returns the palettes that got a new version. If this
+// fails, discard the book, since some may have been added.
+pub fn Book.approve(edit self, look: Look, design: Design) -> List<PaletteId> {
+  // **Hand picks** and **distinct parts**, in what painters are given.
+  claim if succeeds {
+    every lighting, _ in design.lightings { @follows(look, design, lighting) }
+  }
+
+  claim if succeeds { @designs.row(look) == design }
+  claim @keeps_palettes_of(old self)
+
+  if design.parts.is_empty() { fail Rejection(:missing, "the draft has no parts") }
+  var added = List<PaletteId>()
+  for lighting, _ in design.lightings {
+    invariant every done, _ in design.lightings { _rest.has(done) or @follows(look, design, done) }
+    invariant @keeps_palettes_of(old self)
+
+    palette = design.calculate(lighting)
+    if conflicts.find(palette, @reserved, design.marks).first() is some(conflict) {
+      fail Rejection(:conflict, "{lighting} {conflict.text()}, and CHECK lists any others")
+    }
+
+    if @publish(look, lighting, palette) is some(id) { added.push(id) }
+  }
+
+  @designs.put(look, design)
+  added
+}
+
+// Makes this the newest palette. Returns none if it already is.
+fn Book.publish(edit self, look: Look, lighting: Name, palette: Palette) -> PaletteId? {
+  previous = @newest.get((look, lighting))
+  if previous is some(version) and @palette(PaletteId { look, lighting, version }) == palette {
+    return none
+  }
+
+  id = PaletteId { look, lighting, version: (previous else 0) + 1 }
+  @palettes.insert(id, palette)
+  @newest.put((look, lighting), id.version)
+  id
+}
+
+// ## Reserved colors
+
+// **Reserved colors.** This covers old versions too, since shots go on using them.
+pub spec fn Book.avoids_reserved(self) -> Bool {
+  every id: PaletteId {
+    if @palettes.row(id) is some(palette) { palette.avoids(@reserved) }
+  }
+}
+
+pub proof fn new_book_avoids_reserved() { claim Book().avoids_reserved() }
+
+pub fn Book.reserve(edit self, color: Color, purpose: Purpose) {
+  if @reserved.size >= max_reserved and not @reserved.has(color) {
+    fail Rejection(:full, "at most {max_reserved} colors can be reserved")
+  }
+
+  if @palette_with(color) is some(id) {
+    fail Rejection(:conflict, "{color.code()} is approved in {id.text()}")
+  }
+
+  @reserved[color] = purpose
+}
+
+pub fn Book.unreserve(edit self, color: Color) {
+  if not @reserved.has(color) { fail Rejection(:missing, "{color.code()} isn't reserved") }
+  @reserved.retain((each, _) => each != color)
+}
+
+fn Book.palette_with(self, color: Color) -> PaletteId? {
+  claim if result is none {
+    every id: PaletteId {
+      if @palettes.row(id) is some(palette) {
+        every _, tones in palette.parts { not tones.has(color) }
+      }
+    }
+  }
+
+  @palettes.all().keys().first_where(id => {
+    @palette(id).parts.any((_, tones) => tones.tone_of(color) is not none)
+  })
+}
