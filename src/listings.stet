@@ -5,9 +5,38 @@ import ./conflicts
 import ./design { Design, Spot }
 import ./name { Name }
 import ./palette { Palette, Tone }
+import ./shot { Shot }
 import ./state { State }
 
 const max_conflicts = 1_000
+
+pub fn episodes(state: State) -> List<Text> {
+  var rows = List<Text>(), first_shots = state.shots.all().limit(1).keys()
+  while first_shots.first() is some((episode, _)) {
+    rows.push(episode)
+    first_shots = state.shots.all().after(episode).limit(1).keys()
+  }
+
+  rows
+}
+
+pub fn shots(state: State, episode: Name) -> List<Text> {
+  state.shots.all().under(episode).map(row => describe_shot(row.key().1, row.value()))
+}
+
+pub fn describe_shot(name: Name, shot: Shot) -> Text {
+  "{name} {shot.stage.name} {shot.plan.lighting}"
+}
+
+pub fn characters(shot: Shot) -> List<Text> {
+  shot.plan.costumes.map((character, _) => describe_character(character, shot))
+}
+
+// A planned shot has no version yet.
+pub fn describe_character(character: Name, shot: Shot) -> Text {
+  shot.palette_id(character)?.text()
+    else "{character} {shot.plan.costumes[character]} {shot.plan.lighting} -"
+}
 
 pub fn reserved(state: State) -> List<Text> {
   state.book.reserved.map((color, purpose) => "{color.code()} {purpose.name}")

@@ -54,7 +54,8 @@ test "a client that doesn't sign in is closed, and its later lines aren't run" {
 
 test "a painter is refused every command but their own" {
   with_server(() => {
-    allowed = ["help", "quit", "palettes", "newest", "reserved"]
+    allowed = "help quit episodes episode shots shot characters character open finish palettes newest reserved".words()
+      .list()
     for verb in protocol.Verb.all {
       if allowed.has(verb.name) { continue }
       expect send("painter", verb.name) == "ERR denied only a color designer may do that"
@@ -333,5 +334,87 @@ test "when a color is approved and reserved at once, only one of them happens" {
       ),
     )
     expect (approved == "conflict") != (reserved == "conflict")
+  })
+}
+
+// ## Shots
+
+// Leaves the painter with Aoi selected in shot 010 of episode 3, which is at dusk.
+fn plan_aoi() {
+  approve_aoi()
+  send_all("designer", "PLAN 3 010 dusk aoi uniform")
+  send_all("painter", "EPISODE 3\nSHOT 010\nCHARACTER aoi")
+}
+
+fn repick_aoi(color: Str) -> Text {
+  send_all("designer", "DRAFT aoi uniform\nPICK dusk hair shadow {color}")
+  send("designer", "APPROVE")
+}
+
+test "a painter browses episodes, shots and characters" {
+  with_server(() => {
+    plan_aoi()
+    send_all("designer", "PLAN 3 002 night 蓮 私服 aoi uniform\nPLAN 30 001 normal aoi uniform")
+    expect send("painter", "EPISODES") == "LIST 2\n3\n30"
+    expect send("painter", "SHOTS") == "LIST 2\n002 planned night\n010 planned dusk"
+    expect send("painter", "SHOT ００２") == "OK 002 planned night"
+    expect send("painter", "CHARACTERS") == "LIST 2\n蓮 私服 night -\naoi uniform night -"
+    expect send("painter", "OPEN") == "ERR missing 蓮 私服 has no approved night palette"
+
+    send_all("designer", "UNPLAN 30 001")
+    expect refusal("painter", "EPISODE 30") == "missing"
+    expect refusal("painter", "SHOTS") == "select"
+  })
+}
+
+test "a shot takes the newest palette when it opens, and keeps it until it's retaken" {
+  with_server(() => {
+    plan_aoi()
+    _ = repick_aoi("#111111")
+    expect refusal("painter", "FINISH") == "stage"
+    send_all("painter", "OPEN")
+    _ = repick_aoi("#222222")
+    send_all("painter", "OPEN")
+    expect send("painter", "CHARACTER aoi") == "OK aoi uniform dusk v2"
+    for request in ["RETAKE 3 010", "UNPLAN 3 010"] {
+      expect refusal("designer", request) == "stage"
+    }
+
+    send_all("painter", "FINISH")
+    expect refusal("painter", "OPEN") == "stage"
+    expect refusal("designer", "PLAN 3 010 dusk aoi uniform") == "stage"
+    expect send("painter", "CHARACTER aoi") == "OK aoi uniform dusk v2"
+
+    send_all("designer", "RETAKE 3 010")
+    send_all("painter", "OPEN")
+    expect send("painter", "CHARACTER aoi") == "OK aoi uniform dusk v3"
+  })
+}
+
+test "an open shot can gain a character, and nothing else" {
+  with_server(() => {
+    plan_aoi()
+    send_all("painter", "OPEN")
+    _ = repick_aoi("#111111")
+    for plan in ["normal aoi uniform", "dusk aoi yukata", "dusk ren coat"] {
+      expect refusal("designer", "PLAN 3 010 {plan}") == "stage"
+    }
+
+    expect refusal("designer", "PLAN 3 010 dusk ren coat aoi uniform") == "missing"
+    send_all("designer", "DRAFT ren coat\nPART coat #334455 #223344 #556677\nDERIVE dusk\nAPPROVE")
+    send_all("designer", "PLAN 3 010 dusk ren coat aoi uniform")
+    expect send("painter", "CHARACTERS") == "LIST 2\nren coat dusk v1\naoi uniform dusk v1"
+  })
+}
+
+test "a plan names each character once, with a costume" {
+  with_server(() => {
+    for cast in ["", "aoi", "aoi uniform ren", "aoi uniform AOI yukata"] {
+      expect refusal("designer", "PLAN 3 010 dusk {cast}") == "usage"
+    }
+
+    crowd = List.filled_by(101, i => "extra{i} coat")
+    expect refusal("designer", "PLAN 3 010 dusk {crowd.join(" ")}") == "full"
+    expect send("designer", "PLAN 3 010 dusk {crowd[1..].join(" ")}") == "OK"
   })
 }

@@ -6,17 +6,32 @@ import ./light { Light, Percent }
 import ./name { Look, Name }
 import ./palette { Mark, Tone, Tones }
 import ./rejection { Rejection }
+import ./shot { Plan }
 import ./staff { Role }
+import ./state { ShotId }
+
+const max_characters = 100  // in one shot
 
 // A designer may also do all that a painter may.
 pub table Verb | role: Role | arguments: Str {
   help         | :painter   | ""
   quit         | :painter   | ""
+  episodes     | :painter   | ""
+  episode      | :painter   | "episode"
+  shots        | :painter   | ""
+  shot         | :painter   | "shot"
+  characters   | :painter   | ""
+  character    | :painter   | "character"
+  open         | :painter   | ""
+  finish       | :painter   | ""
   palettes     | :painter   | ""
   newest       | :painter   | "character costume lighting"
   reserved     | :painter   | ""
   reserve      | :designer  | "color outline|transparency"
   unreserve    | :designer  | "color"
+  plan         | :designer  | "episode shot lighting character costume [character costume ...]"
+  unplan       | :designer  | "episode shot"
+  retake       | :designer  | "episode shot"
   drafts       | :designer  | ""
   draft        | :designer  | "character costume"
   part         | :designer  | "part base shadow highlight"
@@ -42,14 +57,29 @@ pub fn Verb.is_allowed(self, role: Role) -> Bool { role is :designer or @role is
 pub type Request =
   | help
   | quit
+  | painting(PaintRequest)
   | list_palettes
   | show_newest(look: Look, lighting: Name)
   | list_reserved
   | reserve(Color, Purpose)
   | unreserve(Color)
+  | plan(ShotId, Plan)
+  | unplan(ShotId)
+  | retake(ShotId)
   | list_drafts
   | enter_draft(Look)
   | in_draft(DraftRequest)
+
+// The requests that make or use a selection.
+pub type PaintRequest =
+  | list_episodes
+  | select_episode(Name)
+  | list_shots
+  | select_shot(Name)
+  | list_characters
+  | select_character(Name)
+  | open
+  | finish
 
 // The requests of drafting mode.
 pub type DraftRequest =
@@ -82,12 +112,24 @@ pub fn parse(verb: Verb, arguments: [Text]) -> Request {
   match (verb, arguments) {
     (:help, []) => :help
     (:quit, []) => :quit
+    (:episodes, []) => :painting(:list_episodes)
+    (:episode, [episode]) => :painting(:select_episode(parse_name(episode)))
+    (:shots, []) => :painting(:list_shots)
+    (:shot, [shot]) => :painting(:select_shot(parse_name(shot)))
+    (:characters, []) => :painting(:list_characters)
+    (:character, [character]) => :painting(:select_character(parse_name(character)))
+    (:open, []) => :painting(:open)
+    (:finish, []) => :painting(:finish)
     (:palettes, []) => :list_palettes
     (:newest, [character, costume, lighting]) =>
       :show_newest(parse_look(character, costume), parse_name(lighting))
     (:reserved, []) => :list_reserved
     (:reserve, [color, purpose]) => :reserve(parse_color(color), parse_purpose(purpose))
     (:unreserve, [color]) => :unreserve(parse_color(color))
+    (:plan, [episode, shot, lighting, _, _, ..]) =>
+      :plan(parse_shot_id(episode, shot), parse_plan(lighting, arguments[3..]))
+    (:unplan, [episode, shot]) => :unplan(parse_shot_id(episode, shot))
+    (:retake, [episode, shot]) => :retake(parse_shot_id(episode, shot))
     (:drafts, []) => :list_drafts
     (:draft, [character, costume]) => :enter_draft(parse_look(character, costume))
     (:preview, [lighting]) => :in_draft(:preview(parse_name(lighting)))
@@ -128,6 +170,24 @@ fn parse_name(word: Str) -> Name {
 
 fn parse_look(character: Str, costume: Str) -> Look {
   Look { character: parse_name(character), costume: parse_name(costume) }
+}
+
+fn parse_shot_id(episode: Str, shot: Str) -> ShotId { (parse_name(episode), parse_name(shot)) }
+
+fn parse_plan(lighting: Str, cast: [Text]) -> Plan {
+  var costumes = Map<Name, Name>()
+  for pair in cast.chunks(2) {
+    [character, costume] = pair else fail Rejection(:usage, "each character needs a costume")
+    look = parse_look(character, costume)
+    if costumes.has(look.character) { fail Rejection(:usage, "{look.character} is named twice") }
+    costumes[look.character] = look.costume
+  }
+
+  if costumes.size > max_characters {
+    fail Rejection(:full, "a shot can have at most {max_characters} characters")
+  }
+
+  Plan { lighting: parse_name(lighting), costumes }
 }
 
 fn parse_spot(lighting: Str, part: Str, tone: Str) -> Spot {

@@ -6,6 +6,8 @@ pub type Code =
   | usage     // An argument is missing, extra or malformed.
   | denied    // The command is for color designers.
   | missing   // Something that the command names doesn't exist.
+  | select    // The command needs an episode, a shot or a character to be selected.
+  | stage     // The shot is planned, open or finished, and the command needs it not to be.
   | mode      // The command is for drafting mode.
   | stale     // Another connection has changed the draft.
   | conflict  // It would break a rule about colors.

@@ -3,14 +3,17 @@
 import server/rules
 import ./drafts
 import ./listings
-import ./protocol { DraftRequest, Request, Verb }
+import ./protocol { DraftRequest, PaintRequest, Request, Verb }
 import ./rejection { Rejection }
 import ./reply
+import ./selection { Selection }
+import ./shots
 import ./staff { Role }
 import ./state { database, State }
 
 pub type Session {
   role: Role,
+  selection: Selection = Selection(),
   draft: drafts.Handle? = none,  // This is set in drafting mode.
   pub readonly has_quit: Bool = false,
 }
@@ -27,7 +30,13 @@ pub fn Session.respond(edit self, line: [u8]) -> Text {
 // A client may send more lines before it sees that a choice was refused, and they mustn't go to
 // what it had chosen before.
 fn Session.forget_choice(edit self, verb: Verb) {
-  if verb is :draft { @draft = none }
+  match verb {
+    :episode => @selection.forget_episode()
+    :shot => @selection.forget_shot()
+    :character => @selection.forget_character()
+    :draft => @draft = none
+    else => {}
+  }
 }
 
 fn Session.run(edit self, request: Request) -> Text {
@@ -37,6 +46,7 @@ fn Session.run(edit self, request: Request) -> Text {
       @has_quit = true
       reply.ok()
     }
+    :painting(paint_request) => @run_painting(paint_request)
     :list_palettes => reply.list(listings.palettes(database.state()))
     :show_newest(look, lighting) => {
       state = database.state()
@@ -46,12 +56,41 @@ fn Session.run(edit self, request: Request) -> Text {
     :list_reserved => reply.list(listings.reserved(database.state()))
     :reserve(color, purpose) => confirm(state => state.book.reserve(color, purpose))
     :unreserve(color) => confirm(state => state.book.unreserve(color))
+    :plan(id, plan) => confirm(state => shots.plan(edit state, id, plan))
+    :unplan(id) => confirm(state => shots.unplan(edit state, id))
+    :retake(id) => confirm(state => shots.retake(edit state, id))
     :list_drafts => reply.list(listings.drafts(database.state()))
     :enter_draft(look) => {
       @draft = save(state => drafts.enter(edit state, look))
       reply.ok("drafting {look.text()}")
     }
     :in_draft(draft_request) => @run_in_draft(draft_request)
+  }
+}
+
+fn Session.run_painting(edit self, request: PaintRequest) -> Text {
+  match request {
+    :list_episodes => reply.list(listings.episodes(database.state()))
+    :select_episode(episode) => {
+      @selection.select_episode(database.state(), episode)
+      reply.ok(episode)
+    }
+    :list_shots => reply.list(listings.shots(database.state(), @selection.episode_name()))
+    :select_shot(name) =>
+      reply.ok(listings.describe_shot(name, @selection.select_shot(database.state(), name)))
+    :list_characters =>
+      reply.list(listings.characters(shots.get(database.state(), @selection.shot_id())))
+    :select_character(name) => reply.ok(
+      listings.describe_character(name, @selection.select_character(database.state(), name))
+    )
+    :open => {
+      id = @selection.shot_id()
+      confirm(state => shots.open(edit state, id))
+    }
+    :finish => {
+      id = @selection.shot_id()
+      confirm(state => shots.finish(edit state, id))
+    }
   }
 }
 

@@ -3,12 +3,16 @@ import server/saved_state
 import server/store
 import ./book { Book }
 import ./design { Design }
-import ./name { Look }
+import ./name { Look, Name }
+import ./shot { Shot }
 
 pub data Draft { design: Design, revision: Int }
 
+pub type ShotId = (Name, Name)  // the episode, and then the shot
+
 pub type State {
   pub book: Book = Book(),
+  pub shots: store.Table<ShotId, Shot> = store.Table(),
   pub drafts: store.Table<Look, Draft> = store.Table(),
   pub last_revision: Int = 0,  // One count serves all drafts, so a revision is never reused.
 }
@@ -20,13 +24,33 @@ pub const database = saved_state.Database<State>.new()
 pub State is saved_state.Stored {
   // This runs after every change, and nothing is saved if a rule is broken.
   fn rules(before: State, after: State, edit tx: saved_state.Tx) {
+    // **Open shots.** A shot refers to its palettes, so this takes two rules.
     palettes_are_fixed = after.book.palettes.all_old_rows(before.book.palettes, _ => false)
     kept_palettes_fixed =
       tx.keeps_rule("an approved palette is never changed or removed", palettes_are_fixed)
     proved require kept_palettes_fixed
 
+    shots_keep_palettes =
+      after.shots.all_changes(before.shots, (_, was, now) => may_become(was, now))
+    kept_shots = tx.keeps_rule(
+      "a shot keeps its palettes until it's finished and retaken",
+      shots_keep_palettes,
+    )
+    proved require kept_shots
+
     if not tx.skips_proof {
       proved require if before.book.avoids_reserved() { after.book.avoids_reserved() }
     }
+  }
+}
+
+fn may_become(was: Shot?, now: Shot?) -> Bool {
+  earlier = was else return true
+  if earlier.stage is :planned { return true }
+  later = now else return false
+  if later.stage is :planned {
+    earlier.stage is :finished
+  } else {
+    later.keeps_palettes_of(earlier)
   }
 }

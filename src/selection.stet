@@ -1,0 +1,49 @@
+// The episode, shot and character that a painter has selected. It holds only their names, so each
+// request sees the shot as it's saved.
+import ./name { Name }
+import ./rejection { Rejection }
+import ./shot { Shot }
+import ./shots
+import ./state { ShotId, State }
+
+pub type Selection { episode: Name? = none, shot: Name? = none, character: Name? = none }
+
+pub fn Selection.new() -> Selection { Selection {} }
+
+pub fn Selection.forget_episode(edit self) { self = Selection {} }
+
+pub fn Selection.forget_shot(edit self) { self = Selection { episode: @episode } }
+
+pub fn Selection.forget_character(edit self) { @character = none }
+
+pub fn Selection.select_episode(edit self, state: State, episode: Name) {
+  shots.check_episode(state, episode)
+  self = Selection { episode }
+}
+
+pub fn Selection.select_shot(edit self, state: State, name: Name) -> Shot {
+  shot = shots.get(state, (@episode_name(), name))
+  self = Selection { episode: @episode, shot: name }
+  shot
+}
+
+pub fn Selection.select_character(edit self, state: State, character: Name) -> Shot {
+  shot = shots.get(state, @shot_id())
+  check_is_in(shot, character)
+  @character = character
+  shot
+}
+
+pub fn Selection.episode_name(self) -> Name {
+  @episode else fail Rejection(:select, "select an EPISODE first")
+}
+
+pub fn Selection.shot_id(self) -> ShotId {
+  (@episode_name(), @shot else fail Rejection(:select, "select a SHOT first"))
+}
+
+fn check_is_in(shot: Shot, character: Name) {
+  if not shot.plan.costumes.has(character) {
+    fail Rejection(:missing, "{character} isn't in this shot")
+  }
+}

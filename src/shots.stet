@@ -1,0 +1,49 @@
+// The table of shots.
+import ./book { Book }
+import ./name { Name }
+import ./rejection { Rejection }
+import ./shot { Plan, Shot }
+import ./state { ShotId, State }
+
+const max_shots = 250_000
+
+pub fn get(state: State, id: ShotId) -> Shot {
+  state.shots.get(id) else fail Rejection(:missing, "episode {id.0} has no shot {id.1}")
+}
+
+pub fn check_episode(state: State, episode: Name) {
+  if state.shots.count_under(episode) == 0 {
+    fail Rejection(:missing, "there's no episode {episode}")
+  }
+}
+
+pub fn plan(edit state: State, id: ShotId, new_plan: Plan) {
+  if state.shots.has(id) {
+    return update(edit state, id, (shot, book) => shot.replan(new_plan, book))
+  }
+
+  if state.shots.size() >= max_shots {
+    fail Rejection(:full, "there can be at most {max_shots} shots")
+  }
+
+  state.shots.insert(id, Shot(new_plan))
+}
+
+pub fn unplan(edit state: State, id: ShotId) {
+  if get(state, id).stage is not :planned { fail Rejection(:stage, "the shot has been opened") }
+  state.shots.remove(id)
+}
+
+pub fn open(edit state: State, id: ShotId) {
+  update(edit state, id, (shot, book) => shot.open(book))
+}
+
+pub fn finish(edit state: State, id: ShotId) { update(edit state, id, (shot, _) => shot.finish()) }
+
+pub fn retake(edit state: State, id: ShotId) { update(edit state, id, (shot, _) => shot.retake()) }
+
+fn update(edit state: State, id: ShotId, make_edit: fn(edit Shot, Book) fails Rejection) {
+  var shot = get(state, id)
+  make_edit(edit shot, state.book)
+  state.shots.put(id, shot)
+}
