@@ -54,7 +54,10 @@ test "a client that doesn't sign in is closed, and its later lines aren't run" {
 
 test "a painter is refused every command but their own" {
   with_server(() => {
-    allowed = "help quit episodes episode shots shot characters character open finish palettes newest reserved".words()
+    allowed = """
+      help quit episodes episode shots shot characters character open finish
+      color which palette palettes newest reserved
+      """.words()
       .list()
     for verb in protocol.Verb.all {
       if allowed.has(verb.name) { continue }
@@ -416,5 +419,66 @@ test "a plan names each character once, with a costume" {
     crowd = List.filled_by(101, i => "extra{i} coat")
     expect refusal("designer", "PLAN 3 010 dusk {crowd.join(" ")}") == "full"
     expect send("designer", "PLAN 3 010 dusk {crowd[1..].join(" ")}") == "OK"
+  })
+}
+
+// ## Lookups
+
+test "a painter looks up a part's colors, and a color's parts" {
+  with_server(() => {
+    plan_aoi()
+    _ = repick_aoi("#E05848")
+    expect send("painter", "COLOR hair") == "ERR stage OPEN the shot first"
+
+    send_all("painter", "OPEN")
+    expect send("painter", "COLOR skin") == "OK #FF7060 #E05848 #FF7870"
+    expect send("painter", "COLOR hair highlight") == "OK #804040"
+    expect send("painter", "COLOR cape") == "ERR missing aoi uniform dusk v2 has no part cape"
+    expect send("painter", "WHICH #e05848") == "LIST 2\nhair shadow\nskin shadow"
+    expect send("painter", "WHICH #E05849") == "LIST 0"
+    expect send("painter", "WHICH #FFFFFF") == "LIST 0 transparency"
+  })
+}
+
+test "an open shot's colors outlast an approval and a power failure" {
+  with_server(() => {
+    plan_aoi()
+    send_all("painter", "OPEN")
+    send_all("designer", "DRAFT aoi uniform\nDERIVE dusk\nUNPART skin\nAPPROVE")
+    power_loss()
+    start([])
+
+    sign_in_painter("after")
+    send_all("after", "EPISODE 3\nSHOT 010\nCHARACTER aoi")
+    expect send("after", "PALETTE")
+      == "LIST 2 aoi uniform dusk v1\nhair #402020 #301828 #804040\nskin #FF7060 #E05848 #FF7870"
+  })
+}
+
+test "after a refused selection, no lookup is answered from the one before" {
+  with_server(() => {
+    plan_aoi()
+    send_all("painter", "OPEN")
+    _ = send("painter", "{each("EPISODE", "SHOT", "CHARACTER")} {each("", "nothing", "two words")}")
+    expect refusal("painter", "COLOR hair") == "select"
+  })
+}
+
+test "painters who open a shot during an approval all get the same colors" {
+  with_server(() => {
+    plan_aoi()
+    sign_in_painter("second")
+    send_all("second", "EPISODE 3\nSHOT 010\nCHARACTER aoi")
+    send_all("designer", "DRAFT aoi uniform\nPICK dusk hair shadow #111111")
+    (_, colors) = simulate(
+      only: [],
+      () => tasks.all(
+        () => send("designer", "APPROVE"),
+        () => tasks.map(["painter", "second"], who => send(who, "OPEN\nCOLOR hair shadow")),
+      ),
+    )
+    later = send("painter", "COLOR hair shadow")
+    expect later is "OK #301828" | "OK #111111"
+    expect colors == ["OK\n{later}", "OK\n{later}"]
   })
 }

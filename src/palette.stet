@@ -28,6 +28,24 @@ pub data Palette { parts: Map<Name, Tones> }
 
 pub fn Palette.color(self, part: Name, tone: Tone) -> Color? { @parts.get(part)?.get(tone) }
 
+// Returns every part and tone that has exactly this color.
+pub fn Palette.uses_of(self, color: Color) -> List<(Name, Tone)> {
+  claim every part: Name, tone: Tone { result.has((part, tone)) == (@color(part, tone) == color) }
+
+  var found = List<(Name, Tone)>()
+  for part, tones in @parts {
+    invariant every done: Name, tone: Tone {
+      found.has((done, tone)) == (not _rest.has(done) and @color(done, tone) == color)
+    }
+
+    if tones.base == color { found.push((part, :base)) }
+    if tones.shadow == color { found.push((part, :shadow)) }
+    if tones.highlight == color { found.push((part, :highlight)) }
+  }
+
+  found
+}
+
 // ## The rules for an approved palette
 // Claims and the store's rules use these. Approval finds its conflicts without them, so that one
 // slip can't be in both.

@@ -24,6 +24,9 @@ pub table Verb | role: Role | arguments: Str {
   character    | :painter   | "character"
   open         | :painter   | ""
   finish       | :painter   | ""
+  color        | :painter   | "part [tone]"
+  which        | :painter   | "color"
+  palette      | :painter   | ""
   palettes     | :painter   | ""
   newest       | :painter   | "character costume lighting"
   reserved     | :painter   | ""
@@ -80,6 +83,10 @@ pub type PaintRequest =
   | select_character(Name)
   | open
   | finish
+  | look_up(Lookup)
+
+// The questions about the selected character in the selected shot.
+pub type Lookup = color(part: Name, tone: Tone?) | which(Color) | palette
 
 // The requests of drafting mode.
 pub type DraftRequest =
@@ -120,6 +127,10 @@ pub fn parse(verb: Verb, arguments: [Text]) -> Request {
     (:character, [character]) => :painting(:select_character(parse_name(character)))
     (:open, []) => :painting(:open)
     (:finish, []) => :painting(:finish)
+    (:color, [part]) => :painting(:look_up(:color(parse_name(part), none)))
+    (:color, [part, tone]) => :painting(:look_up(:color(parse_name(part), parse_tone(tone))))
+    (:which, [color]) => :painting(:look_up(:which(parse_color(color))))
+    (:palette, []) => :painting(:look_up(:palette))
     (:palettes, []) => :list_palettes
     (:newest, [character, costume, lighting]) =>
       :show_newest(parse_look(character, costume), parse_name(lighting))

@@ -1,5 +1,6 @@
 // The episode, shot and character that a painter has selected. It holds only their names, so each
 // request sees the shot as it's saved.
+import ./book { PaletteId }
 import ./name { Name }
 import ./rejection { Rejection }
 import ./shot { Shot }
@@ -40,6 +41,14 @@ pub fn Selection.episode_name(self) -> Name {
 
 pub fn Selection.shot_id(self) -> ShotId {
   (@episode_name(), @shot else fail Rejection(:select, "select a SHOT first"))
+}
+
+// A planned shot has no colors, since they could still change before it opens.
+pub fn Selection.palette_id(self, state: State) -> PaletteId {
+  shot = shots.get(state, @shot_id())
+  character = @character else fail Rejection(:select, "select a CHARACTER first")
+  check_is_in(shot, character)
+  shot.palette_id(character) else fail Rejection(:stage, "OPEN the shot first")
 }
 
 fn check_is_in(shot: Shot, character: Name) {

@@ -3,6 +3,7 @@
 import server/rules
 import ./drafts
 import ./listings
+import ./lookups
 import ./protocol { DraftRequest, PaintRequest, Request, Verb }
 import ./rejection { Rejection }
 import ./reply
@@ -50,8 +51,7 @@ fn Session.run(edit self, request: Request) -> Text {
     :list_palettes => reply.list(listings.palettes(database.state()))
     :show_newest(look, lighting) => {
       state = database.state()
-      id = state.book.newest_id(look, lighting)
-      reply.list(listings.parts(state.book.palette(id)), id.text())
+      lookups.answer(state, state.book.newest_id(look, lighting), :palette)
     }
     :list_reserved => reply.list(listings.reserved(database.state()))
     :reserve(color, purpose) => confirm(state => state.book.reserve(color, purpose))
@@ -90,6 +90,10 @@ fn Session.run_painting(edit self, request: PaintRequest) -> Text {
     :finish => {
       id = @selection.shot_id()
       confirm(state => shots.finish(edit state, id))
+    }
+    :look_up(lookup) => {
+      state = database.state()
+      lookups.answer(state, @selection.palette_id(state), lookup)
     }
   }
 }
