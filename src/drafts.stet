@@ -3,8 +3,9 @@
 import ./book { PaletteId }
 import ./design { Design, Edit }
 import ./name { Look }
+import ./outdated
 import ./rejection { Rejection }
-import ./state { Draft, State }
+import ./state { Draft, ShotId, State }
 
 const max_drafts = 10_000
 
@@ -48,11 +49,21 @@ pub fn discard(edit state: State, handle: Handle) {
   state.drafts.remove(handle.look)
 }
 
-// Ends the draft, and returns the palettes that got a new version.
-pub fn approve(edit state: State, handle: Handle) -> List<PaletteId> {
+pub data Approval {
+  added: List<PaletteId>,  // the palettes that got a new version
+  finished_shots: List<ShotId>,
+}
+
+// Approves the draft, which ends it.
+pub fn approve(edit state: State, handle: Handle) -> Approval {
+  // **Finished shots.** The list has each one that used a color that's now changed, and no other.
+  claim if succeeds {
+    outdated.is_full_list(result.finished_shots, state, handle.look, :finished)
+  }
+
   added = state.book.approve(handle.look, design_of(state, handle))
   state.drafts.remove(handle.look)
-  added
+  Approval { added, finished_shots: outdated.shots(state, handle.look, :finished) }
 }
 
 fn save(edit state: State, look: Look, take design: Design) -> Handle {

@@ -3,10 +3,13 @@ import ./book { PaletteId }
 import ./color { Reserved }
 import ./conflicts
 import ./design { Design, Spot }
-import ./name { Name }
+import ./drafts { Approval }
+import ./name { Look, Name }
+import ./outdated
 import ./palette { Palette, Tone }
-import ./shot { Shot }
-import ./state { State }
+import ./rejection { Rejection }
+import ./shot { Shot, Stage }
+import ./state { ShotId, State }
 
 const max_conflicts = 1_000
 
@@ -38,6 +41,32 @@ pub fn describe_character(character: Name, shot: Shot) -> Text {
     else "{character} {shot.plan.costumes[character]} {shot.plan.lighting} -"
 }
 
+pub fn outdated_shots(state: State, look: Look) -> List<Text> {
+  if not state.book.designs.has(look) {
+    fail Rejection(:missing, "{look.text()} hasn't been approved")
+  }
+
+  [Stage.open, Stage.finished].flat_map(stage => outdated.shots(state, look, stage).map(id => {
+    "{describe_use(id, palette_used(state, id, look))} {stage.name}"
+  }))
+}
+
+pub fn approval_shots(state: State, look: Look, approval: Approval) -> List<Text> {
+  newly_outdated = outdated.palettes_due_to(state.book, approval.added)
+  approval.finished_shots.map(id => {
+    used = palette_used(state, id, look)
+    "{describe_use(id, used)} {if newly_outdated.has(used) { "new" } else { "earlier" }}"
+  })
+}
+
+fn palette_used(state: State, id: ShotId, look: Look) -> PaletteId {
+  state.shots.get(id)?.palette_id(look.character) else panic("an outdated shot has a palette")
+}
+
+fn describe_use(id: ShotId, used: PaletteId) -> Text {
+  "{id.0} {id.1} {used.lighting} v{used.version}"
+}
+
 pub fn reserved(state: State) -> List<Text> {
   state.book.reserved.map((color, purpose) => "{color.code()} {purpose.name}")
 }
@@ -53,7 +82,7 @@ pub fn parts(palette: Palette) -> List<Text> {
   palette.parts.map((part, tones) => "{part} {tones.codes()}")
 }
 
-pub fn drafts(state: State) -> List<Text> { state.drafts.all().map(row => row.key().text()) }
+pub fn draft_names(state: State) -> List<Text> { state.drafts.all().map(row => row.key().text()) }
 
 // A draft's palette, with a star after each hand-picked color.
 pub fn preview(design: Design, lighting: Name) -> List<Text> {

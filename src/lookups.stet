@@ -1,6 +1,7 @@
 // Answers a painter's questions about one approved palette.
 import ./book { PaletteId }
 import ./listings
+import ./outdated
 import ./protocol { Lookup }
 import ./rejection { Rejection }
 import ./reply
@@ -19,5 +20,8 @@ pub fn answer(state: State, id: PaletteId, lookup: Lookup) -> Text {
       heading: state.book.reserved.get(color)?.name else "",
     )
     :palette => reply.list(listings.parts(palette), heading: id.text())
+    :changes => reply.list(outdated.changes(state.book, id).map(change => {
+      "{change.part} {change.tone.name} {change.was.code()} {change.now?.code() else "removed"}"
+    }))
   }
 }

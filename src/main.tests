@@ -56,7 +56,7 @@ test "a painter is refused every command but their own" {
   with_server(() => {
     allowed = """
       help quit episodes episode shots shot characters character open finish
-      color which palette palettes newest reserved
+      color which palette changes outdated palettes newest reserved
       """.words()
       .list()
     for verb in protocol.Verb.all {
@@ -267,7 +267,7 @@ test "CHECK finds reserved colors, and distinct parts that a dark light has made
 
 fn approve_aoi() {
   draft_aoi()
-  expect send("designer", "APPROVE") == "OK approved normal:v1 dusk:v1"
+  expect send("designer", "APPROVE") == "LIST 0 approved normal:v1 dusk:v1"
 }
 
 test "painters see a draft's colors only once it's approved" {
@@ -288,7 +288,7 @@ test "the next draft keeps the picks, and only a palette that changes gets a new
   with_server(() => {
     approve_aoi()
     send_all("designer", "DRAFT aoi uniform\nPART hair #404040 #222222 #808080\nDERIVE night")
-    expect send("designer", "APPROVE") == "OK approved normal:v2 night:v1"
+    expect send("designer", "APPROVE") == "LIST 0 approved normal:v2 night:v1"
     expect send("painter", "PALETTES")
       == "LIST 3\naoi uniform dusk v1\naoi uniform night v1\naoi uniform normal v2"
   })
@@ -480,5 +480,89 @@ test "painters who open a shot during an approval all get the same colors" {
     later = send("painter", "COLOR hair shadow")
     expect later is "OK #301828" | "OK #111111"
     expect colors == ["OK\n{later}", "OK\n{later}"]
+  })
+}
+
+// ## Outdated shots
+
+// Plans and opens a shot of episode 3, and leaves it selected.
+fn open_shot(shot: Str, plan: Str) {
+  send_all("designer", "PLAN 3 {shot} {plan}")
+  send_all("painter", "EPISODE 3\nSHOT {shot}\nOPEN")
+}
+
+fn finish_shot(shot: Str, plan: Str) {
+  open_shot(shot, plan)
+  expect send("painter", "FINISH") == "OK"
+}
+
+test "approval lists the finished shots whose colors changed, and IMPACT says so beforehand" {
+  with_server(() => {
+    approve_aoi()
+    send_all(
+      "designer",
+      "DRAFT aoi yukata\nPART hair #404040 #202020 #808080\nDERIVE dusk\nAPPROVE",
+    )
+    finish_shot("001", "dusk aoi uniform")
+    finish_shot("002", "normal aoi uniform")
+    finish_shot("003", "dusk aoi yukata")
+    open_shot("004", "dusk aoi uniform")
+    send_all("designer", "PLAN 3 005 dusk aoi uniform")
+
+    send_all("designer", "DRAFT aoi uniform\nPICK dusk skin base #EE9977")
+    expect send("designer", "IMPACT") == "LIST 1 trial dusk:v2\n3 001 dusk v1 new"
+    expect send("painter", "OUTDATED aoi uniform") == "LIST 0"
+    expect send("designer", "APPROVE") == "LIST 1 approved dusk:v2\n3 001 dusk v1 new"
+    expect send("painter", "OUTDATED aoi uniform")
+      == "LIST 2\n3 004 dusk v1 open\n3 001 dusk v1 finished"
+    expect refusal("painter", "OUTDATED aoi unifrom") == "missing"
+  })
+}
+
+test "a shot that was open during an approval is reported when it finishes, and by the next one" {
+  with_server(() => {
+    approve_aoi()
+    open_shot("001", "dusk aoi uniform")
+    expect repick_aoi("#111111") == "LIST 0 approved dusk:v2"
+    expect send("painter", "FINISH") == "OK outdated aoi"
+
+    send_all("designer", "DRAFT aoi uniform\nDERIVE night")
+    expect send("designer", "APPROVE") == "LIST 1 approved night:v1\n3 001 dusk v1 earlier"
+    expect repick_aoi("#222222") == "LIST 1 approved dusk:v3\n3 001 dusk v1 new"
+    expect repick_aoi("#301828") == "LIST 0 approved dusk:v4"  // This is the shot's own color.
+  })
+}
+
+test "a new part changes no shot's colors, and a removed part does" {
+  with_server(() => {
+    approve_aoi()
+    finish_shot("001", "dusk aoi uniform")
+    send_all("designer", "DRAFT aoi uniform\nPART eyes #336699 #224466 #88AACC")
+    expect send("designer", "APPROVE") == "LIST 0 approved normal:v2 dusk:v2"
+
+    send_all("designer", "DRAFT aoi uniform\nUNPART skin\nUNPICK dusk hair shadow")
+    expect send("designer", "APPROVE") == "LIST 1 approved normal:v3 dusk:v3\n3 001 dusk v1 new"
+    send_all("painter", "CHARACTER aoi")
+    expect send("painter", "CHANGES") == """
+      LIST 4
+      hair shadow #301828 #201010
+      skin base #FF7060 removed
+      skin shadow #E05848 removed
+      skin highlight #FF7870 removed
+      """
+  })
+}
+
+test "when a shot finishes during an approval, either the painter or the designer is told" {
+  with_server(() => {
+    approve_aoi()
+    open_shot("001", "dusk aoi uniform")
+    send_all("designer", "DRAFT aoi uniform\nPICK dusk hair shadow #111111")
+    replies = simulate(
+      only: [],
+      () => tasks.all(() => send("painter", "FINISH"), () => send("designer", "APPROVE")),
+    )
+    expect replies == ("OK", "LIST 1 approved dusk:v2\n3 001 dusk v1 new")
+      or replies == ("OK outdated aoi", "LIST 0 approved dusk:v2")
   })
 }

@@ -46,6 +46,34 @@ pub fn Palette.uses_of(self, color: Color) -> List<(Name, Tone)> {
   found
 }
 
+// ## Changes
+
+// `now` is none if the part has been removed.
+pub data Change { part: Name, tone: Tone, was: Color, now: Color? }
+
+// Gaining a part changes no color.
+pub spec fn Palette.has_colors_of(self, earlier: Palette) -> Bool {
+  every part, tones in earlier.parts { @parts.get(part) == tones }
+}
+
+pub fn Palette.changes_to(self, later: Palette) -> List<Change> {
+  claim result.is_empty() == later.has_colors_of(self)
+
+  var found = List<Change>()
+  for part, tones in @parts {
+    invariant found.is_empty()
+      == every done, its in @parts { _rest.has(done) or later.parts.get(done) == its }
+
+    for tone in Tone.all {
+      was = tones.get(tone)
+      now = later.color(part, tone)
+      if now != was { found.push(Change { part, tone, was, now }) }
+    }
+  }
+
+  found
+}
+
 // ## The rules for an approved palette
 // Claims and the store's rules use these. Approval finds its conflicts without them, so that one
 // slip can't be in both.

@@ -27,6 +27,8 @@ pub table Verb | role: Role | arguments: Str {
   color        | :painter   | "part [tone]"
   which        | :painter   | "color"
   palette      | :painter   | ""
+  changes      | :painter   | ""
+  outdated     | :painter   | "character costume"
   palettes     | :painter   | ""
   newest       | :painter   | "character costume lighting"
   reserved     | :painter   | ""
@@ -48,6 +50,7 @@ pub table Verb | role: Role | arguments: Str {
   preview      | :designer  | "lighting"
   review       | :designer  | ""
   check        | :designer  | ""
+  impact       | :designer  | ""
   approve      | :designer  | ""
   discard      | :designer  | ""
   leave        | :designer  | ""
@@ -61,6 +64,7 @@ pub type Request =
   | help
   | quit
   | painting(PaintRequest)
+  | list_outdated(Look)
   | list_palettes
   | show_newest(look: Look, lighting: Name)
   | list_reserved
@@ -86,7 +90,7 @@ pub type PaintRequest =
   | look_up(Lookup)
 
 // The questions about the selected character in the selected shot.
-pub type Lookup = color(part: Name, tone: Tone?) | which(Color) | palette
+pub type Lookup = color(part: Name, tone: Tone?) | which(Color) | palette | changes
 
 // The requests of drafting mode.
 pub type DraftRequest =
@@ -94,6 +98,7 @@ pub type DraftRequest =
   | preview(lighting: Name)
   | review
   | check
+  | impact
   | approve
   | discard
   | leave
@@ -131,6 +136,8 @@ pub fn parse(verb: Verb, arguments: [Text]) -> Request {
     (:color, [part, tone]) => :painting(:look_up(:color(parse_name(part), parse_tone(tone))))
     (:which, [color]) => :painting(:look_up(:which(parse_color(color))))
     (:palette, []) => :painting(:look_up(:palette))
+    (:changes, []) => :painting(:look_up(:changes))
+    (:outdated, [character, costume]) => :list_outdated(parse_look(character, costume))
     (:palettes, []) => :list_palettes
     (:newest, [character, costume, lighting]) =>
       :show_newest(parse_look(character, costume), parse_name(lighting))
@@ -146,6 +153,7 @@ pub fn parse(verb: Verb, arguments: [Text]) -> Request {
     (:preview, [lighting]) => :in_draft(:preview(parse_name(lighting)))
     (:review, []) => :in_draft(:review)
     (:check, []) => :in_draft(:check)
+    (:impact, []) => :in_draft(:impact)
     (:approve, []) => :in_draft(:approve)
     (:discard, []) => :in_draft(:discard)
     (:leave, []) => :in_draft(:leave)

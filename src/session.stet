@@ -4,6 +4,7 @@ import server/rules
 import ./drafts
 import ./listings
 import ./lookups
+import ./outdated
 import ./protocol { DraftRequest, PaintRequest, Request, Verb }
 import ./rejection { Rejection }
 import ./reply
@@ -48,6 +49,7 @@ fn Session.run(edit self, request: Request) -> Text {
       reply.ok()
     }
     :painting(paint_request) => @run_painting(paint_request)
+    :list_outdated(look) => reply.list(listings.outdated_shots(database.state(), look))
     :list_palettes => reply.list(listings.palettes(database.state()))
     :show_newest(look, lighting) => {
       state = database.state()
@@ -59,7 +61,7 @@ fn Session.run(edit self, request: Request) -> Text {
     :plan(id, plan) => confirm(state => shots.plan(edit state, id, plan))
     :unplan(id) => confirm(state => shots.unplan(edit state, id))
     :retake(id) => confirm(state => shots.retake(edit state, id))
-    :list_drafts => reply.list(listings.drafts(database.state()))
+    :list_drafts => reply.list(listings.draft_names(database.state()))
     :enter_draft(look) => {
       @draft = save(state => drafts.enter(edit state, look))
       reply.ok("drafting {look.text()}")
@@ -89,7 +91,12 @@ fn Session.run_painting(edit self, request: PaintRequest) -> Text {
     }
     :finish => {
       id = @selection.shot_id()
-      confirm(state => shots.finish(edit state, id))
+      characters = save(state => {
+        shots.finish(edit state, id)
+        outdated.characters(state.book, shots.get(state, id))
+      })
+
+      reply.ok(if characters.is_empty() { "" } else { "outdated {characters.join(" ")}" })
     }
     :look_up(lookup) => {
       state = database.state()
@@ -112,10 +119,15 @@ fn Session.run_in_draft(edit self, request: DraftRequest) -> Text {
       state = database.state()
       reply.list(listings.check(drafts.design_of(state, handle), state.book.reserved))
     }
+    :impact => {
+      // allow(lost-edit): the approval is only tried, on a copy.
+      var trial = copy database.state().value
+      approve(edit trial, handle, "trial")
+    }
     :approve => {
-      added = save(state => drafts.approve(edit state, handle))
+      response = save(state => approve(edit state, handle, "approved"))
       @draft = none
-      reply.ok((["approved"] + added.map(id => "{id.lighting}:v{id.version}")).join(" "))
+      response
     }
     :discard => {
       save(state => drafts.discard(edit state, handle))
@@ -127,6 +139,13 @@ fn Session.run_in_draft(edit self, request: DraftRequest) -> Text {
       reply.ok()
     }
   }
+}
+
+// Returns the reply, which is made in the same change so that no shot can finish in between.
+fn approve(edit state: State, handle: drafts.Handle, label: Str) -> Text {
+  approval = drafts.approve(edit state, handle)
+  versions = approval.added.map(id => " {id.lighting}:v{id.version}").join("")
+  reply.list(listings.approval_shots(state, handle.look, approval), heading: "{label}{versions}")
 }
 
 // Makes a change, and waits until it's on disk. If `apply` fails, its edits are discarded.

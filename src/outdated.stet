@@ -1,0 +1,87 @@
+// Finds the shots whose colors aren't the newest. A shot counts as having used every color in its
+// palettes.
+import ./book { Book, PaletteId }
+import ./name { Look, Name }
+import ./palette { Change }
+import ./shot { Shot, Stage }
+import ./state { ShotId, State }
+
+// Whether any of this palette's colors is different, or gone, in the newest version.
+spec fn is_outdated(book: Book, id: PaletteId) -> Bool {
+  book.palettes.row(id) is some(used)
+    and book.newest_palette(id.look, id.lighting) is some(newest)
+    and not newest.has_colors_of(used)
+}
+
+spec fn used_changed_color(book: Book, shot: Shot, look: Look) -> Bool {
+  shot.palette_id(look.character) is some(id) and id.look == look and is_outdated(book, id)
+}
+
+// Whether this is exactly the shots at one stage that used a color of this costume's that has
+// changed.
+pub spec fn is_full_list(listed: [ShotId], state: State, look: Look, stage: Stage) -> Bool {
+  every id: ShotId {
+    listed.has(id)
+      == (state.shots.row(id) is some(shot)
+        and shot.stage == stage
+        and used_changed_color(state.book, shot, look))
+  }
+}
+
+// How the newest version of a palette differs from this one.
+pub fn changes(book: Book, id: PaletteId) -> List<Change> {
+  claim if succeeds { result.is_empty() != is_outdated(book, id) }
+
+  newest = book.newest_id(id.look, id.lighting) catch _ {
+    panic("every palette has a newest version")
+  }
+
+  book.palette(id).changes_to(book.palette(newest))
+}
+
+pub fn characters(book: Book, shot: Shot) -> List<Name> {
+  shot.plan.costumes.keys().filter(character => {
+    shot.palette_id(character) is some(id) and not changes(book, id).is_empty()
+  })
+}
+
+pub fn shots(state: State, look: Look, stage: Stage) -> List<ShotId> {
+  claim is_full_list(result, state, look, stage)
+
+  // Thousands of shots share a palette, so each is compared only once.
+  outdated = palettes(state.book, look)
+  state.shots.all().keys().filter(id => {
+    state.shots.get(id) is some(shot)
+      and shot.stage == stage
+      and shot.palette_id(look.character) is some(used)
+      and outdated.has(used)
+  })
+}
+
+fn palettes(book: Book, look: Look) -> Set<PaletteId> {
+  claim every id: PaletteId {
+    result.has(id) == (id.look == look and is_outdated(book, id))
+  }
+
+  Set.of(
+    book.palettes.all().keys().filter(id => id.look == look and not changes(book, id).is_empty())
+  )
+}
+
+// Returns the older versions that have a wrong color because of the ones that were just added, and
+// not only because of earlier approvals.
+pub fn palettes_due_to(book: Book, added: [PaletteId]) -> Set<PaletteId> {
+  var found = Set<PaletteId>()
+  for newest in added {
+    if newest.version == 1 { continue }
+    previous = book.palette(PaletteId { ..newest, version: newest.version - 1 })
+    for version in 1..newest.version {
+      id = PaletteId { ..newest, version }
+      if changes(book, id).any(change => previous.color(change.part, change.tone) != change.now) {
+        found.add(id)
+      }
+    }
+  }
+
+  found
+}
