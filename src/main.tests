@@ -1,6 +1,10 @@
 // These tests run the real main on a simulated network, disk and clock.
+import random
 import tasks
-import server/scenarios { checkpoint, power_loss, send_sigterm, start, wait, write_bytes }
+import server/scenarios {
+  checkpoint, power_loss, send_sigterm, set_disk_fault, start, wait, write_bytes,
+}
+import ./model { Studio }
 import ./protocol
 
 with scenarios
@@ -564,5 +568,155 @@ test "when a shot finishes during an approval, either the painter or the designe
     )
     expect replies == ("OK", "LIST 1 approved dusk:v2\n3 001 dusk v1 new")
       or replies == ("OK outdated aoi", "LIST 0 approved dusk:v2")
+  })
+}
+
+// ## Failures
+
+// This runs many times, each with a different crash, power loss or disk fault inside `simulate`.
+test "whatever fails, an approval is saved whole or not at all, and a confirmed one is kept" {
+  with_server(() => {
+    approve_aoi()
+    finish_shot("001", "dusk aoi uniform")
+    send_all("designer", "DRAFT aoi uniform\nPART hair #505050 #202020 #808080")
+    reply = simulate(() => send("designer", "APPROVE"))
+
+    sign_in_designer("after")
+    saved = ["PALETTES", "DRAFTS", "OUTDATED aoi uniform"].map(request => send("after", request))
+    was_saved = saved == [
+      "LIST 2\naoi uniform dusk v2\naoi uniform normal v2",
+      "LIST 0",
+      "LIST 1\n3 001 dusk v1 finished",
+    ]
+    was_dropped = saved
+      == ["LIST 2\naoi uniform dusk v1\naoi uniform normal v1", "LIST 1\naoi uniform", "LIST 0"]
+    expect was_saved or was_dropped
+    if reply.starts_with("LIST") { expect was_saved }
+    if reply.starts_with("ERR unsaved") { expect was_dropped }
+  })
+}
+
+test "whatever fails, a shot that was confirmed open keeps its colors" {
+  with_server(() => {
+    plan_aoi()
+    reply = simulate(() => send("painter", "OPEN"))
+
+    sign_in_designer("after")
+    send_all("after", "DRAFT aoi uniform\nPICK dusk hair shadow #111111\nAPPROVE")
+    send_all("after", "EPISODE 3\nSHOT 010\nCHARACTER aoi")
+    color = refusal("after", "COLOR hair shadow")
+    expect color == "OK #301828" or (color == "stage" and reply != "OK")
+  })
+}
+
+test "while the disk is full, painters go on working and see nothing that wasn't saved" {
+  with_server(() => {
+    plan_aoi()
+    send_all("painter", "OPEN")
+    send_all("designer", "DRAFT aoi uniform\nPICK dusk hair shadow #111111")
+    set_disk_fault(:full)
+    expect refusal("designer", "APPROVE") == "unsaved"
+    expect send("painter", "COLOR hair shadow") == "OK #301828"
+    expect send("painter", "CHANGES") == "LIST 0"
+
+    set_disk_fault(:ok)
+    expect send("designer", "APPROVE") == "LIST 0 approved dusk:v2"
+  })
+}
+
+// ## A comparison with the model
+
+const costumes: List<Text> = ["uniform", "yukata"]
+const parts: List<Text> = ["hair", "skin", "eyes"]
+const derived: List<Text> = ["dusk", "night"]
+const cuts: List<Text> = ["001", "002", "003"]
+
+const paints: List<Int> = [
+  0x11_1111, 0x11_1122, 0x22_1111, 0x33_4455, 0x66_7788, 0x99_AABB, 0x00_0044,
+]
+
+const masks: List<Int> = [0xFF_FFFF, 0xFF_FF00, 0x00_FFFF, 0xFF_00FF]
+
+fn choose<T: Copy + Owned>(edit rng: random.Rng, choices: [T]) -> T {
+  choices[rng.below(choices.size)]
+}
+
+// Takes a random step in the model. Returns its lines for the server, and the last one's reply.
+fn take_step(edit rng: random.Rng, edit studio: Studio) -> (Text, Text) {
+  costume = choose(edit rng, costumes)
+  part = choose(edit rng, parts)
+  lighting = choose(edit rng, derived)
+  color = choose(edit rng, paints)
+  cut = choose(edit rng, cuts)
+  draft = "DRAFT aoi {costume}\n"
+  match rng.below(24) {
+    0..=2 => {
+      three = [color, choose(edit rng, paints), choose(edit rng, paints)]
+      codes = three.map(each => model.code(each)).join(" ")
+      ("{draft}PART {part} {codes}", studio.part(costume, part, three))
+    }
+    3 => ("{draft}UNPART {part}", studio.unpart(costume, part))
+    4 | 5 => {
+      mask = choose(edit rng, masks)
+      ("{draft}DERIVE {lighting} {model.code(mask)} 100", studio.derive(costume, lighting, mask))
+    }
+    6 | 7 => {
+      tone = choose(edit rng, model.tones)
+      request = "{draft}PICK {lighting} {part} {tone} {model.code(color)}"
+      (request, studio.pick(costume, (lighting, part, tone), color))
+    }
+    8 => {
+      other = choose(edit rng, parts)
+      ("{draft}DISTINCT {part} {other}", studio.mark(costume, part, other))
+    }
+    9 => ("{draft}DISCARD", studio.discard(costume))
+    10..=14 => ("{draft}APPROVE", studio.approve(costume))
+    15 => ("RESERVE {model.code(color)} outline", studio.reserve(color))
+    16 => ("PLAN 1 {cut} {lighting} aoi {costume}", studio.plan(cut, costume, lighting))
+    17 => ("RETAKE 1 {cut}", studio.retake(cut))
+    18..=20 => ("SHOT {cut}\nOPEN", studio.open(cut))
+    21 | 22 => ("SHOT {cut}\nFINISH", studio.finish(cut))
+    else => ("SHOT {cut}\nCHARACTER aoi\nCOLOR {part}", studio.color(cut, part))
+  }
+}
+
+// Sends the lines, and returns the last one's reply in the model's form.
+fn outcome(requests: Str) -> Text {
+  (earlier, last) = requests.cut_last('\n')
+  if last is not none { send_all("designer", earlier) }
+  reply = refusal("designer", last else earlier)
+  if not reply.starts_with("LIST") { return reply }
+  (["LIST"] + reply.lines()[1..].filter_map(row => row.words().get(1))).join(" ")
+}
+
+test "the server agrees with a plain model" {
+  set_time_limit(120s)
+  var rng = random.new(each(0..20)), studio = Studio()
+  with_server(() => {
+    for costume in costumes {
+      send_all(
+        "designer",
+        "DRAFT aoi {costume}\nPART hair #111111 #111122 #334455\nDERIVE dusk #FFFF00 100\nAPPROVE",
+      )
+      _ = studio.part(costume, "hair", [0x11_1111, 0x11_1122, 0x33_4455])
+      _ = studio.derive(costume, "dusk", 0xFF_FF00)
+      _ = studio.approve(costume)
+    }
+
+    for cut in cuts {
+      expect outcome("PLAN 1 {cut} dusk aoi uniform") == studio.plan(cut, "uniform", "dusk")
+    }
+
+    send_all("designer", "EPISODE 1")
+    for _ in 0..150 {
+      (requests, expected) = take_step(edit rng, edit studio)
+      expect (requests, outcome(requests)) == (requests, expected)
+    }
+
+    for cut in cuts {
+      for part in parts {
+        expect outcome("SHOT {cut}\nCHARACTER aoi\nCOLOR {part}") == studio.color(cut, part)
+      }
+    }
   })
 }

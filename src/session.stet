@@ -120,8 +120,9 @@ fn Session.run_in_draft(edit self, request: DraftRequest) -> Text {
       reply.list(listings.check(drafts.design_of(state, handle), state.book.reserved))
     }
     :impact => {
-      // allow(lost-edit): the approval is only tried, on a copy.
       var trial = copy database.state().value
+
+      // allow(lost-edit): the approval is only tried, on a copy.
       approve(edit trial, handle, "trial")
     }
     :approve => {
