@@ -1,0 +1,107 @@
+#!/usr/bin/env python3
+"""Fills the built server to its limits, and times each command.
+
+It takes a few minutes and 7 GB of disk. Run it in an empty folder, with the program's path in
+PROGRAM and a free port in PORT.
+"""
+import os
+import sys
+import time
+from concurrent.futures import ThreadPoolExecutor
+from itertools import combinations, islice, product
+
+sys.path.insert(0, os.path.join(os.path.dirname(__file__), "..", "test"))
+from client import DESIGNER, Client, start_server
+
+
+def names(prefix, count):
+    return [f"{prefix}{i:06}".ljust(64, "x") for i in range(count)]
+
+
+def timed(label, work):
+    began = time.monotonic()
+    result = work()
+    print(f"{time.monotonic() - began:8.3f} s  {label}", flush=True)
+    return result
+
+
+def expect(request, first_line):
+    reply = timed(request.split()[0], lambda: designer.ask(request))
+    assert reply[0].startswith(first_line), (request, reply[0])
+
+
+def expect_full(request):
+    designer.send(request)
+    assert designer.receive()[0].startswith("ERR full"), request
+
+
+def finish_episode(episode):
+    client = Client(DESIGNER)
+    for shot in shots:
+        client.ask(f"PLAN {episode} {shot} {lightings[0]} {look}")
+        client.ask(f"EPISODE {episode}", f"SHOT {shot}", "OPEN", "FINISH")
+
+
+parts, lightings, characters = names("part", 200), names("light", 99), names("character", 100)
+episodes, shots = names("episode", 100), names("shot", 2500)
+costume = names("costume", 1)[0]
+look = f"{characters[0]} {costume}"
+part_lines = [f"PART {part} #{i + 1:02X}4040 #{i + 1:02X}2020 #{i + 1:02X}8080" for i, part in enumerate(parts)]
+
+server = start_server()
+try:
+    designer = Client(DESIGNER)
+    for character in characters[1:]:
+        designer.ask(f"DRAFT {character} {costume}", *part_lines, f"DERIVE {lightings[0]} #FFC0C0 100", "APPROVE")
+
+    designer.ask(f"DRAFT {look}", *part_lines, *(f"DERIVE {name} #FFC0C0 100" for name in lightings))
+    marks = [f"DISTINCT {a} {b}" for a, b in islice(combinations(parts, 2), 2000)]
+    timed("2,000 marks", lambda: designer.ask(*marks))
+    spots = islice(product(lightings, parts), 10_000)
+    picks = [f"PICK {lighting} {part} base #00{i + 1:04X}" for i, (lighting, part) in enumerate(spots)]
+    timed("10,000 picks", lambda: designer.ask(*picks))
+    expect_full(f"DISTINCT {parts[-1]} {parts[-2]}")
+    expect(picks[0], "OK")
+    expect("REVIEW", "LIST 12299")
+    expect(f"PREVIEW {lightings[0]}", "LIST 200")
+    expect("CHECK", "LIST 0")
+    expect("APPROVE", "LIST 0")
+
+    with ThreadPoolExecutor(len(episodes)) as pool:
+        timed("250,000 finished shots", lambda: list(pool.map(finish_episode, episodes)))
+    expect_full(f"PLAN one more normal {look}")
+
+    last = f"{episodes[-1]} {shots[-1]}"
+    expect(f"RETAKE {last}", "OK")
+    expect(f"PLAN {last} {lightings[0]} " + " ".join(f"{name} {costume}" for name in characters), "OK")
+    expect("EPISODES", "LIST 100")
+    expect(f"EPISODE {episodes[-1]}", "OK")
+    expect("SHOTS", "LIST 2500")
+    expect(f"SHOT {shots[-1]}", "OK")
+    expect("OPEN", "OK")
+    expect("CHARACTERS", "LIST 100")
+    expect(f"CHARACTER {characters[0]}", "OK")
+    expect(f"COLOR {parts[0]} base", "OK #000001")
+    expect("WHICH #000001", "LIST 1")
+    expect("PALETTE", "LIST 200")
+    expect("FINISH", "OK")
+
+    designer.ask(f"DRAFT {look}", *(f"DERIVE {name} #000000 0" for name in lightings))
+    expect("CHECK", "LIST 1000")
+    designer.ask(*(f"DERIVE {name} #FFD0D0 100" for name in lightings))
+    expect("IMPACT", "LIST 250000")
+    expect("APPROVE", "LIST 250000")
+    expect("CHANGES", "LIST 400")
+    expect(f"OUTDATED {look}", "LIST 250000")
+    expect("PALETTES", "LIST 298")
+    expect("RESERVE #FEFEFE outline", "OK")
+    with open(f"/proc/{server.pid}/status") as status:
+        print(*(line for line in status if line.startswith(("VmHWM", "VmRSS"))), sep="", end="")
+
+    server.kill()
+    server.wait()
+    server = timed("a restart", start_server)
+    designer = Client(DESIGNER)
+    expect(f"OUTDATED {look}", "LIST 250000")
+finally:
+    server.kill()
