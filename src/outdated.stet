@@ -30,7 +30,7 @@ pub spec fn is_full_list(listed: [ShotId], state: State, look: Look, stage: Stag
 
 // How the newest version of a palette differs from this one.
 pub fn changes(book: Book, id: PaletteId) -> List<Change> {
-  claim if succeeds { result.is_empty() != is_outdated(book, id) }
+  claim result.is_empty() != is_outdated(book, id)
 
   newest = book.newest_id(id.look, id.lighting) catch _ {
     panic("every palette has a newest version")

@@ -34,6 +34,16 @@ pub fn Shot.keeps_palettes_of(self, earlier: Shot) -> Bool {
 
 // Opening an open shot does nothing, since several painters may share it.
 pub fn Shot.open(edit self, book: Book) {
+  // Everyone in the shot starts with the newest palette for their costume and its lighting.
+  claim if succeeds and old @stage is :planned {
+    every character, costume in @plan.costumes {
+      @palette_id(character) is some(id)
+        and id.look == Look { character, costume }
+        and id.lighting == @plan.lighting
+        and book.newest.row((id.look, id.lighting)) == id.version
+    }
+  }
+
   match @stage {
     :planned => {
       @versions = with_newest(Map(), @plan, book)
@@ -85,6 +95,14 @@ fn Plan.only_adds_to(self, earlier: Plan) -> Bool {
 fn with_newest(versions: Map<Name, Version>, plan: Plan, book: Book) -> Map<Name, Version> {
   claim if succeeds {
     every character, version in versions { result.get(character) == version }
+  }
+
+  claim if succeeds {
+    every character, costume in plan.costumes {
+      versions.has(character)
+        or (result.get(character) is some(version)
+          and book.newest.row((Look { character, costume }, plan.lighting)) == version)
+    }
   }
 
   var all = copy versions
