@@ -18,3 +18,17 @@
 7. What the server has confirmed is never lost, and an approval is saved whole or not at all.
 
 ## Other rules
+- Commands and names ignore case, and full or half width. Names are kept and shown in lower case, without invisible characters. Tokens are exact.
+- Episodes and shots are names, sorted as text, so `10` and `010` are different shots.
+- A refused EPISODE, SHOT, CHARACTER or DRAFT leaves nothing selected at that level or below, so the lines sent after it can't act on the wrong thing.
+- A planned shot has no colors to look up, and can't open until every character has an approved palette for its lighting. A finished shot's colors can still be looked up.
+- Any painter may open or finish any shot. Opening an open shot, or finishing a finished one, changes nothing.
+- A character who's added to an open shot gets the newest palette at that time.
+- Lookups never show a draft, even in drafting mode.
+- A costume has one draft, which is saved at each edit and shared by all designers. Once another connection changes it, yours gets `ERR stale` until you send DRAFT again.
+- Costumes are independent, so a character's hair is changed in each of them.
+- Removing a part removes its picks and marks, and removing a lighting removes its picks. An approved lighting can't be removed, and a draft with no parts can't be approved.
+- Adding a part puts no shot out of date, and shots that have already opened don't get it. A color that's changed back no longer counts as changed.
+- A color can't be reserved if any approved version has it, however old. A draft may have it, and then can't be approved.
+- A connection is closed after a minute of silence before it signs in, or 12 hours after.
+- The limits are 64 bytes in a name, 16,384 in a line, 256 reserved colors, 10,000 drafts, 250,000 shots and 100 characters in a shot. A costume may have 200 parts, 100 lightings, 10,000 picks and 2,000 marks.
