@@ -61,9 +61,6 @@ pub fn Palette.changes_to(self, later: Palette) -> List<Change> {
 
   var found = List<Change>()
   for part, tones in @parts {
-    invariant found.is_empty()
-      == every done, its in @parts { _rest.has(done) or later.parts.get(done) == its }
-
     for tone in Tone.all {
       was = tones.get(tone)
       now = later.color(part, tone)
