@@ -20,10 +20,12 @@ pub fn parse(word: Str) -> Name? {
     if not unicode.is_default_ignorable(c) { visible.push_char(c) }
   }
 
-  Name.of(visible)
+  // An invisible character may have kept a letter from joining its accent.
+  Name.of(unicode.nfc(visible))
 }
 
 expect parse("葵") == "葵"
 expect parse("a\u{200B}oi") == "aoi"
+expect parse("か\u{200B}\u{3099}") == "が"
 expect parse("a".repeat(64)) is not none
 expect parse(each("", "\u{200B}", "a b", "a\u{1B}[2J", "\u{FFFD}", "a".repeat(65))) is none
