@@ -1,11 +1,11 @@
 // These tests run the real main on a simulated network, disk and clock.
-import random
 import tasks
 import server/scenarios {
   checkpoint, power_loss, send_sigterm, set_disk_fault, start, wait, write_bytes,
 }
 import ./model { Studio }
 import ./protocol
+import ./workday
 
 with scenarios
 
@@ -626,97 +626,38 @@ test "while the disk is full, painters go on working and see nothing that wasn't
 
 // ## A comparison with the model
 
-const costumes: List<Text> = ["uniform", "yukata"]
-const parts: List<Text> = ["hair", "skin", "eyes"]
-const derived: List<Text> = ["dusk", "night"]
-const cuts: List<Text> = ["001", "002", "003"]
+const workdays = 20
 
-const paints: List<Int> = [
-  0x11_1111, 0x11_1122, 0x22_1111, 0x33_4455, 0x66_7788, 0x99_AABB, 0x00_0044,
-]
-
-const masks: List<Int> = [0xFF_FFFF, 0xFF_FF00, 0x00_FFFF, 0xFF_00FF]
-
-fn choose<T: Copy + Owned>(edit rng: random.Rng, choices: [T]) -> T {
-  choices[rng.below(choices.size)]
-}
-
-// Takes a random step in the model. Returns its lines for the server, and the last one's reply.
-fn take_step(edit rng: random.Rng, edit studio: Studio) -> (Text, Text) {
-  costume = choose(edit rng, costumes)
-  part = choose(edit rng, parts)
-  lighting = choose(edit rng, derived)
-  color = choose(edit rng, paints)
-  cut = choose(edit rng, cuts)
-  draft = "DRAFT aoi {costume}\n"
-  match rng.below(24) {
-    0..=2 => {
-      three = [color, choose(edit rng, paints), choose(edit rng, paints)]
-      codes = three.map(each => model.code(each)).join(" ")
-      ("{draft}PART {part} {codes}", studio.part(costume, part, three))
-    }
-    3 => ("{draft}UNPART {part}", studio.unpart(costume, part))
-    4 | 5 => {
-      mask = choose(edit rng, masks)
-      ("{draft}DERIVE {lighting} {model.code(mask)} 100", studio.derive(costume, lighting, mask))
-    }
-    6 | 7 => {
-      tone = choose(edit rng, model.tones)
-      request = "{draft}PICK {lighting} {part} {tone} {model.code(color)}"
-      (request, studio.pick(costume, (lighting, part, tone), color))
-    }
-    8 => {
-      other = choose(edit rng, parts)
-      ("{draft}DISTINCT {part} {other}", studio.mark(costume, part, other))
-    }
-    9 => ("{draft}DISCARD", studio.discard(costume))
-    10..=14 => ("{draft}APPROVE", studio.approve(costume))
-    15 => ("RESERVE {model.code(color)} outline", studio.reserve(color))
-    16 => ("PLAN 1 {cut} {lighting} aoi {costume}", studio.plan(cut, costume, lighting))
-    17 => ("RETAKE 1 {cut}", studio.retake(cut))
-    18..=20 => ("SHOT {cut}\nOPEN", studio.open(cut))
-    21 | 22 => ("SHOT {cut}\nFINISH", studio.finish(cut))
-    else => ("SHOT {cut}\nCHARACTER aoi\nCOLOR {part}", studio.color(cut, part))
-  }
-}
-
-// Sends the lines, and returns the last one's reply in the model's form.
-fn outcome(requests: Str) -> Text {
-  (earlier, last) = requests.cut_last('\n')
-  if last is not none { send_all("designer", earlier) }
-  reply = refusal("designer", last else earlier)
-  if not reply.starts_with("LIST") { return reply }
-  (["LIST"] + reply.lines()[1..].filter_map(row => row.words().get(1))).join(" ")
+// Returns the reply in the model's form, which has no message after a refusal's code.
+fn outcome(connection: Str, request: Str) -> Text {
+  reply = send(connection, request)
+  if reply.starts_with("ERR ") { reply.words().list()[..2].join(" ") } else { reply }
 }
 
 test "the server agrees with a plain model" {
   set_time_limit(120s)
-  var rng = random.new(each(0..20)), studio = Studio()
+  requests = workday.requests(each(0..workdays))
+  var studio = Studio()
   with_server(() => {
-    for costume in costumes {
-      send_all(
-        "designer",
-        "DRAFT aoi {costume}\nPART hair #111111 #111122 #334455\nDERIVE dusk #FFFF00 100\nAPPROVE",
-      )
-      _ = studio.part(costume, "hair", [0x11_1111, 0x11_1122, 0x33_4455])
-      _ = studio.derive(costume, "dusk", 0xFF_FF00)
-      _ = studio.approve(costume)
-    }
-
-    for cut in cuts {
-      expect outcome("PLAN 1 {cut} dusk aoi uniform") == studio.plan(cut, "uniform", "dusk")
-    }
-
-    send_all("designer", "EPISODE 1")
-    for _ in 0..150 {
-      (requests, expected) = take_step(edit rng, edit studio)
-      expect (requests, outcome(requests)) == (requests, expected)
-    }
-
-    for cut in cuts {
-      for part in parts {
-        expect outcome("SHOT {cut}\nCHARACTER aoi\nCOLOR {part}") == studio.color(cut, part)
-      }
+    for request in requests {
+      expect (request, outcome("designer", request)) == (request, studio.answer(request))
     }
   })
+}
+
+test "that comparison has every command accepted, and meets each kind of outdated shot" {
+  set_time_limit(120s)
+  var accepted = Set<Text>.of(["HELP", "QUIT"]), replies = ""
+  for seed in 0..workdays {
+    var studio = Studio()
+    for request in workday.requests(seed) {
+      reply = studio.answer(request)
+      if not reply.starts_with("ERR") { accepted.add(request.cut(' ').0) }
+      replies.add("{reply}\n")
+    }
+  }
+
+  expect protocol.Verb.all.filter(verb => not accepted.has(verb.name.upper_ascii())) == []
+  endings = ["new", "earlier", "open", "finished", "removed", "outdated aoi", "outdated ren aoi"]
+  expect endings.filter(ending => replies.count(" {ending}\n") < 3) == []
 }

@@ -1,38 +1,61 @@
-// A slow, plain model of the studio, which uses none of the server's code. Each of its methods
-// returns the reply that the server should give, or just the code of a refusal.
-//
-// It has one character, and its lights only mask channels, so that colors often collide.
+// A slow, plain model of the studio, written from README.md and NOTES.md. It uses none of the
+// server's code. It's given well-formed requests, and returns the whole reply that the server
+// should give, or just the code of a refusal.
 
 pub const tones: List<Text> = ["base", "shadow", "highlight"]
 
-type Colors = Map<(Text, Text), Int>  // by part and tone
+data Refused { code: Text }
+
+fn refuse_if(is_wrong: Bool, code: Str) {
+  if is_wrong { fail Refused { code } }
+}
+
+fn list(rows: [Text], heading: Str = "") -> Text {
+  (["LIST {rows.size} {heading}".trim_end()] + rows).join("\n")
+}
+
+// ## Colors
+
+type Colors = Map<(Text, Text), Text>  // codes, by part and tone
+
+fn channels(code: Str) -> List<Int> {
+  [1, 3, 5].map(at => code[at..at + 2].parse_digits(16) else panic("a color is #RRGGBB"))
+}
+
+fn nearest(top: Int, bottom: Int) -> Int { (F64(top) / F64(bottom)).round().to_int_clamped(0, 999) }
+
+fn lit(code: Str, tint: Str, saturation: Int) -> Text {
+  (own, filter) = (channels(code), channels(tint))
+  gray = nearest(299 * own[0] + 587 * own[1] + 114 * own[2], 1000)
+  values =
+    [0, 1, 2].map(i => nearest((100 * gray + (own[i] - gray) * saturation) * filter[i], 100 * 255))
+  "#{values.map(value => value.hex(2).upper_ascii()).join("")}"
+}
+
+fn part_names(colors: Colors) -> List<Text> {
+  colors.keys().filter(key => key.1 == "base").map(key => key.0)
+}
+
+fn codes(colors: Colors, part: Str) -> Text { tones.map(tone => colors[(part, tone)]).join(" ") }
+
+fn show(colors: Colors, heading: Str) -> Text {
+  list(part_names(colors).map(part => "{part} {codes(colors, part)}"), heading)
+}
+
+// ## Drafts
 
 data Sheet {
   normal: Colors = Map(),
-  masks: Map<Text, Int> = Map.of_pairs([("normal", 0xFF_FFFF)]),
-  picks: Map<(Text, Text, Text), Int> = Map(),
-  distinct_parts: Set<(Text, Text)> = Set(),
+  lights: Map<Text, (Text, Int)> = Map.of_pairs([("normal", ("#FFFFFF", 100))]),
+  picks: Map<(Text, Text, Text), Text> = Map(),
+  marks: List<(Text, Text)> = [],
 }
-
-// A shot has its own copy of its colors.
-data Cut { costume: Text, lighting: Text, stage: Text = "planned", colors: Colors = Map() }
-
-pub type Studio {
-  reserved: Set<Int> = Set.of([0x00_0000, 0xFF_FFFF]),
-  ever_approved: Set<Int> = Set(),
-  drafts: Map<Text, Sheet> = Map(),
-  approved: Map<Text, Sheet> = Map(),
-  cuts: Map<Text, Cut> = Map(),
-}
-
-pub fn Studio.new() -> Studio { Studio {} }
-
-pub fn code(color: Int) -> Text { "#{color.hex(6).upper_ascii()}" }
 
 fn Sheet.colors(self, lighting: Str) -> Colors {
+  (tint, saturation) = @lights[lighting]
   var colors = Colors()
-  for (part, tone), color in @normal {
-    colors[(part, tone)] = @picks.get((lighting, part, tone)) else (color & @masks[lighting])
+  for (part, tone), code in @normal {
+    colors[(part, tone)] = @picks.get((lighting, part, tone)) else lit(code, tint, saturation)
   }
 
   colors
@@ -40,125 +63,344 @@ fn Sheet.colors(self, lighting: Str) -> Colors {
 
 fn Sheet.has_part(self, part: Str) -> Bool { @normal.has((part, "base")) }
 
-fn Studio.draft(edit self, costume: Str) -> edit Sheet {
-  @drafts.get_or_insert(costume, @approved.get(costume) else Sheet {})
+fn Sheet.change(edit self, words: [Text]) {
+  refuse_if(words[1] == "normal", "usage")
+  match words {
+    ["PART", part, _, _, _] => for i, tone in tones { @normal[(part, tone)] = words[2 + i] }
+    ["UNPART", part] => {
+      refuse_if(not @has_part(part), "missing")
+      @normal.retain((key, _) => key.0 != part)
+      @picks.retain((key, _) => key.1 != part)
+      @marks.retain(pair => pair.0 != part and pair.1 != part)
+    }
+    ["DERIVE", "dusk"] => @lights["dusk"] = ("#F0B496", 90)
+    ["DERIVE", "night"] => @lights["night"] = ("#6478B4", 60)
+    ["DERIVE", lighting, tint, percent] =>
+      @lights[lighting] = (tint, percent.to_int() else panic("a saturation is a number"))
+    ["UNDERIVE", lighting] => {
+      refuse_if(not @lights.has(lighting), "missing")
+      @lights.retain((key, _) => key != lighting)
+      @picks.retain((key, _) => key.0 != lighting)
+    }
+    ["PICK", lighting, part, tone, code] => {
+      refuse_if(not @lights.has(lighting) or not @has_part(part), "missing")
+      @picks[(lighting, part, tone)] = code
+    }
+    ["UNPICK", lighting, part, tone] => {
+      refuse_if(not @picks.has((lighting, part, tone)), "missing")
+      @picks.retain((key, _) => key != (lighting, part, tone))
+    }
+    ["DISTINCT", a, b] => {
+      refuse_if(not @has_part(a) or not @has_part(b), "missing")
+      @marks.push_unique(if a < b { (a, b) } else { (b, a) })
+    }
+    ["UNDISTINCT", a, b] => {
+      refuse_if(not @marks.has((a, b)) and not @marks.has((b, a)), "missing")
+      @marks.retain(pair => pair != (a, b) and pair != (b, a))
+    }
+    else => panic("the model has no such request")
+  }
 }
 
-pub fn Studio.part(edit self, costume: Str, part: Str, colors: [Int]) -> Text {
-  for i, tone in tones { @draft(costume).normal[(part, tone)] = colors[i] }
-  "OK"
+fn Sheet.preview(self, lighting: Str) -> Text {
+  refuse_if(not @lights.has(lighting), "missing")
+  var colors = @colors(lighting)
+  for (its, part, tone), _ in @picks {
+    if its == lighting { colors[(part, tone)].add("*") }
+  }
+
+  show(colors, "")
 }
 
-pub fn Studio.unpart(edit self, costume: Str, part: Str) -> Text {
-  edit sheet = @draft(costume)
-  if not sheet.has_part(part) { return "missing" }
-  sheet.normal.retain((key, _) => key.0 != part)
-  sheet.picks.retain((key, _) => key.1 != part)
-  sheet.distinct_parts.retain(pair => pair.0 != part and pair.1 != part)
-  "OK"
+fn Sheet.review(self) -> Text {
+  derived = @lights.keys()[1..].map(name => "DERIVE {name} {@lights[name].0} {@lights[name].1}")
+  list(
+    part_names(@normal).map(part => "PART {part} {codes(@normal, part)}")
+      + derived
+      + @picks.map((spot, code) => "PICK {spot.0} {spot.1} {spot.2} {code}")
+      + @marks.map(pair => "DISTINCT {pair.0} {pair.1}")
+  )
 }
 
-pub fn Studio.derive(edit self, costume: Str, lighting: Str, mask: Int) -> Text {
-  @draft(costume).masks[lighting] = mask
-  "OK"
-}
+fn Sheet.conflicts(self, reserved: Map<Text, Text>) -> List<Text> {
+  var rows = List<Text>()
+  for lighting, _ in @lights {
+    colors = @colors(lighting)
+    for (part, tone), code in colors {
+      if reserved.get(code) is some(purpose) {
+        rows.push("{lighting} {code} {part} {tone} is {purpose}")
+      }
+    }
 
-pub fn Studio.pick(edit self, costume: Str, spot: (Text, Text, Text), color: Int) -> Text {
-  edit sheet = @draft(costume)
-  if not sheet.masks.has(spot.0) or not sheet.has_part(spot.1) { return "missing" }
-  sheet.picks[spot] = color
-  "OK"
-}
-
-pub fn Studio.mark(edit self, costume: Str, a: Str, b: Str) -> Text {
-  edit sheet = @draft(costume)
-  if a == b { return "usage" }
-  if not sheet.has_part(a) or not sheet.has_part(b) { return "missing" }
-  sheet.distinct_parts.add((a, b))
-  "OK"
-}
-
-pub fn Studio.discard(edit self, costume: Str) -> Text {
-  @drafts.swap_remove(costume)
-  "OK"
-}
-
-// An approval's reply is given as "LIST" and the names of the shots.
-pub fn Studio.approve(edit self, costume: Str) -> Text {
-  sheet = copy @draft(costume)
-  if sheet.normal.is_empty() { return "missing" }
-  palettes = sheet.masks.keys().map(lighting => sheet.colors(lighting))
-  for colors in palettes {
-    for (part, _), color in colors {
-      if @reserved.has(color) { return "conflict" }
-      for (other, _), its in colors {
-        if color == its and sheet.distinct_parts.has((part, other)) { return "conflict" }
+    for (a, b) in @marks {
+      for tone in tones {
+        code = colors[(a, tone)]
+        if tones.first_where(its => colors[(b, its)] == code) is some(its) {
+          rows.push("{lighting} {code} {a} {tone} equals {b} {its}")
+        }
       }
     }
   }
 
-  for colors in palettes { @ever_approved.extend(colors.values()) }
-  @approved[costume] = sheet
-  @drafts.swap_remove(costume)
+  rows
+}
 
-  var reply = "LIST"
-  for name in @cuts.keys().sorted() {
-    cut = @cuts[name]
-    if cut.stage == "finished" and cut.costume == costume and @is_outdated(cut) {
-      reply.add(" {name}")
+// ## The studio
+
+// A shot has its own copy of each character's colors. A look is "character costume".
+data Painted { version: Int, colors: Colors }
+
+data Cut {
+  lighting: Text,
+  looks: Map<Text, Text>,
+  stage: Text = "planned",
+  painted: Map<Text, Painted> = Map(),
+}
+
+// What one connection has selected.
+data Desk { episode: Text? = none, cut: Text? = none, character: Text? = none, look: Text? = none }
+
+pub type Studio {
+  reserved: Map<Text, Text> = Map.of_pairs([("#000000", "outline"), ("#FFFFFF", "transparency")]),
+  ever_approved: Set<Text> = Set(),
+  drafts: Map<Text, Sheet> = Map(),
+  approved: Map<Text, Sheet> = Map(),
+  newest: Map<(Text, Text), Painted> = Map(),  // by look and lighting
+  cuts: Map<(Text, Text), Cut> = Map(),
+  desk: Desk = Desk {},
+}
+
+pub fn Studio.new() -> Studio { Studio {} }
+
+pub fn Studio.answer(edit self, request: Str) -> Text {
+  words: List<Text> = request.words().map(word => "{word}")
+  @run(words) catch refused { "ERR {refused.code}" }
+}
+
+fn Studio.run(edit self, words: [Text]) -> Text {
+  match words {
+    ["RESERVED"] => return list(@reserved.map((code, purpose) => "{code} {purpose}"))
+    ["RESERVE", code, purpose] => {
+      refuse_if(@ever_approved.has(code), "conflict")
+      @reserved[code] = purpose
+    }
+    ["UNRESERVE", code] => {
+      refuse_if(not @reserved.has(code), "missing")
+      @reserved.retain((key, _) => key != code)
+    }
+    ["PALETTES"] => return list(@newest.map((key, it) => "{key.0} {key.1} v{it.version}").sorted())
+    ["NEWEST", character, costume, lighting] => {
+      it = @newest_of("{character} {costume}", lighting)
+      return show(it.colors, "{character} {costume} {lighting} v{it.version}")
+    }
+    ["OUTDATED", character, costume] => return @outdated("{character} {costume}")
+    ["PLAN", episode, name, lighting, ..] => @plan((episode, name), lighting, words[4..])
+    ["UNPLAN", episode, name] => {
+      refuse_if(@cut((episode, name)).stage != "planned", "stage")
+      @cuts.swap_remove((episode, name))
+    }
+    ["RETAKE", episode, name] => {
+      cut = @cut((episode, name))
+      refuse_if(cut.stage != "finished", "stage")
+      @cuts[(episode, name)] = Cut { lighting: cut.lighting, looks: cut.looks }
+    }
+    ["DRAFTS"] => return list(@drafts.keys().sorted())
+    ["DRAFT", character, costume] => {
+      look = "{character} {costume}"
+      if not @drafts.has(look) { @drafts[look] = @approved.get(look) else Sheet {} }
+      @desk.look = look
+      return "OK drafting {look}"
+    }
+    ["EPISODES" | "EPISODE" | "SHOTS" | "SHOT", ..] => return @browse(words)
+    ["CHARACTERS" | "CHARACTER" | "OPEN" | "FINISH", ..] => return @in_shot(words)
+    ["COLOR" | "WHICH" | "PALETTE" | "CHANGES", ..] => return @look_up(words)
+    else => return @in_draft(words)
+  }
+
+  "OK"
+}
+
+fn Studio.in_draft(edit self, words: [Text]) -> Text {
+  look = copy @desk.look else fail Refused { code: "mode" }
+  match words {
+    ["LEAVE"] => @desk.look = none
+    ["PREVIEW", lighting] => return @drafts[look].preview(lighting)
+    ["REVIEW"] => return @drafts[look].review()
+    ["CHECK"] => return list(@drafts[look].conflicts(@reserved))
+    ["IMPACT"] => {
+      var trial = copy self
+      return trial.approve(look, "trial")
+    }
+    ["APPROVE"] => return @approve(look, "approved")
+    ["DISCARD"] => @end_draft(look)
+    else => {
+      refuse_if(words[0] == "UNDERIVE" and @newest.has((look, words[1])), "conflict")
+      @drafts[look].change(words)
     }
   }
 
-  reply
-}
-
-fn Studio.is_outdated(self, cut: Cut) -> Bool {
-  newest = @approved[cut.costume].colors(cut.lighting)
-  cut.colors.any((key, color) => newest.get(key) != color)
-}
-
-pub fn Studio.reserve(edit self, color: Int) -> Text {
-  if @ever_approved.has(color) { return "conflict" }
-  @reserved.add(color)
   "OK"
 }
 
-pub fn Studio.plan(edit self, name: Str, costume: Str, lighting: Str) -> Text {
-  if @cuts.get(name) is some(cut) and cut.stage != "planned" {
-    is_same = cut.stage == "open" and cut.costume == costume and cut.lighting == lighting
-    return if is_same { "OK" } else { "stage" }
+fn Studio.end_draft(edit self, look: Str) {
+  @drafts.swap_remove(look)
+  @desk.look = none
+}
+
+fn Studio.approve(edit self, look: Str, label: Str) -> Text {
+  sheet = copy @drafts[look]
+  refuse_if(sheet.normal.is_empty(), "missing")
+  refuse_if(not sheet.conflicts(@reserved).is_empty(), "conflict")
+
+  before = copy @newest
+  var heading = "{label}"
+  for lighting, _ in sheet.lights {
+    colors = sheet.colors(lighting)
+    previous = before.get((look, lighting))
+    if previous?.colors == colors { continue }
+    version = (previous?.version else 0) + 1
+    @newest[(look, lighting)] = Painted { version, colors }
+    @ever_approved.extend(colors.values())
+    heading.add(" {lighting}:v{version}")
   }
 
-  @cuts[name] = Cut { costume, lighting }
-  "OK"
+  @approved[look] = sheet
+  @end_draft(look)
+  rows = @outdated_cuts(look, "finished").map(id => {
+    cut = @cuts[id]
+    (was, now) = (before[(look, cut.lighting)].colors, @newest[(look, cut.lighting)].colors)
+    is_new = @wrong_colors(cut, look).any(key => was.get(key) != now.get(key))
+    "{@describe_use(id, look)} {if is_new { "new" } else { "earlier" }}"
+  })
+
+  list(rows, heading)
 }
 
-pub fn Studio.open(edit self, name: Str) -> Text {
-  edit cut = @cuts[name]
-  if cut.stage == "finished" { return "stage" }
-  if cut.stage == "open" { return "OK" }
-  sheet = @approved.get(cut.costume) else return "missing"
-  if not sheet.masks.has(cut.lighting) { return "missing" }
-  cut.colors = sheet.colors(cut.lighting)
-  cut.stage = "open"
-  "OK"
+fn Studio.newest_of(self, look: Str, lighting: Str) -> Painted {
+  @newest.get((look, lighting)) else fail Refused { code: "missing" }
 }
 
-pub fn Studio.finish(edit self, name: Str) -> Text {
-  if @cuts[name].stage == "planned" { return "stage" }
-  @cuts[name].stage = "finished"
-  if @is_outdated(@cuts[name]) { "OK outdated aoi" } else { "OK" }
+// ## Shots
+
+fn Studio.cut(self, id: (Text, Text)) -> Cut { @cuts.get(id) else fail Refused { code: "missing" } }
+
+fn Studio.plan(edit self, id: (Text, Text), lighting: Str, cast: [Text]) {
+  var cut = Cut { lighting, looks: Map() }
+  for pair in cast.chunks(2) { cut.looks[pair[0]] = pair.join(" ") }
+  if @cuts.get(id) is some(earlier) and earlier.stage != "planned" {
+    refuse_if(earlier.stage == "finished" or earlier.lighting != lighting, "stage")
+    refuse_if(earlier.looks.values().any(look => not cut.looks.values().has(look)), "stage")
+    cut = @opened(Cut { ..cut, painted: earlier.painted })
+  }
+
+  @cuts[id] = cut
 }
 
-pub fn Studio.retake(edit self, name: Str) -> Text {
-  if @cuts[name].stage != "finished" { return "stage" }
-  @cuts[name].stage = "planned"
-  "OK"
+fn Studio.opened(self, cut: Cut) -> Cut {
+  var opened = Cut { ..cut, stage: "open" }
+  for _, look in cut.looks {
+    if not cut.painted.has(look) { opened.painted[look] = @newest_of(look, cut.lighting) }
+  }
+
+  opened
 }
 
-pub fn Studio.color(self, name: Str, part: Str) -> Text {
-  cut = @cuts[name]
-  if cut.stage == "planned" { return "stage" }
-  codes = tones.filter_map(tone => cut.colors.get((part, tone)).map(color => code(color)))
-  if codes.is_empty() { "missing" } else { "OK {codes.join(" ")}" }
+// The parts and tones that a shot has in a color that isn't the newest.
+fn Studio.wrong_colors(self, cut: Cut, look: Str) -> List<(Text, Text)> {
+  colors = cut.painted.get(look)?.colors else return []
+  colors.keys().filter(key => @newest[(look, cut.lighting)].colors.get(key) != colors[key])
+}
+
+fn Studio.outdated_cuts(self, look: Str, stage: Str) -> List<(Text, Text)> {
+  @cuts.keys().sorted().filter(id => {
+    @cuts[id].stage == stage and not @wrong_colors(@cuts[id], look).is_empty()
+  })
+}
+
+fn Studio.describe_use(self, id: (Text, Text), look: Str) -> Text {
+  "{id.0} {id.1} {@cuts[id].lighting} v{@cuts[id].painted[look].version}"
+}
+
+fn Studio.outdated(self, look: Str) -> Text {
+  refuse_if(not @approved.has(look), "missing")
+  list(["open", "finished"].flat_map(stage => {
+    @outdated_cuts(look, stage).map(id => "{@describe_use(id, look)} {stage}")
+  }))
+}
+
+fn Cut.describe(self, look: Str) -> Text {
+  "{look} {@lighting} {@painted.get(look).map(it => "v{it.version}") else "-"}"
+}
+
+// ## Selections and lookups
+
+fn chosen(choice: Text?) -> Text { choice else fail Refused { code: "select" } }
+
+fn Studio.browse(edit self, words: [Text]) -> Text {
+  ids = @cuts.keys().sorted()
+  match words {
+    ["EPISODES"] => list(Set.of(ids.map(id => id.0)).keys())
+    ["EPISODE", episode] => {
+      @desk = Desk { look: @desk.look }
+      refuse_if(not ids.any(id => id.0 == episode), "missing")
+      @desk.episode = episode
+      "OK {episode}"
+    }
+    ["SHOT", name] => {
+      @desk = Desk { ..@desk, cut: none, character: none }
+      cut = @cut((chosen(@desk.episode), name))
+      @desk.cut = name
+      "OK {name} {cut.stage} {cut.lighting}"
+    }
+    else => {
+      episode = chosen(@desk.episode)
+      in_episode = ids.filter(id => id.0 == episode)
+      list(in_episode.map(id => "{id.1} {@cuts[id].stage} {@cuts[id].lighting}"))
+    }
+  }
+}
+
+fn Studio.in_shot(edit self, words: [Text]) -> Text {
+  if words[0] == "CHARACTER" { @desk.character = none }
+  id = (chosen(@desk.episode), chosen(@desk.cut))
+  cut = @cut(id)
+  match words {
+    ["CHARACTERS"] => list(cut.looks.values().map(look => cut.describe(look)))
+    ["CHARACTER", character] => {
+      refuse_if(not cut.looks.has(character), "missing")
+      @desk.character = character
+      "OK {cut.describe(cut.looks[character])}"
+    }
+    ["OPEN"] => {
+      refuse_if(cut.stage == "finished", "stage")
+      @cuts[id] = @opened(cut)
+      "OK"
+    }
+    else => {
+      refuse_if(cut.stage == "planned", "stage")
+      @cuts[id].stage = "finished"
+      changed = cut.looks.keys().filter(who => not @wrong_colors(cut, cut.looks[who]).is_empty())
+      if changed.is_empty() { "OK" } else { "OK outdated {changed.join(" ")}" }
+    }
+  }
+}
+
+fn Studio.look_up(self, words: [Text]) -> Text {
+  cut = @cut((chosen(@desk.episode), chosen(@desk.cut)))
+  look = cut.looks.get(chosen(@desk.character)) else fail Refused { code: "missing" }
+  colors = cut.painted.get(look)?.colors else fail Refused { code: "stage" }
+  refuse_if(words[0] == "COLOR" and not colors.has((words[1], "base")), "missing")
+  match words {
+    ["COLOR", part] => "OK {codes(colors, part)}"
+    ["COLOR", part, tone] => "OK {colors[(part, tone)]}"
+    ["WHICH", code] => list(
+      colors.keys().filter(key => colors[key] == code).map(key => "{key.0} {key.1}"),
+      @reserved.get(code) else "",
+    )
+    ["PALETTE"] => show(colors, cut.describe(look))
+    else => list(@wrong_colors(cut, look).map(key => {
+      now = @newest[(look, cut.lighting)].colors.get(key) else "removed"
+      "{key.0} {key.1} {colors[key]} {now}"
+    }))
+  }
 }

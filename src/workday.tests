@@ -1,0 +1,107 @@
+// Makes up a day's requests at the studio. There are few names and colors, and some lights only
+// mask a channel, so that requests often meet and colors often collide.
+import random
+import ./model
+
+const episodes: List<Text> = ["1", "10"]
+const cuts: List<Text> = ["001", "002"]
+const characters: List<Text> = ["aoi", "ren"]
+const costumes: List<Text> = ["uniform", "uniform", "uniform", "yukata"]
+const parts: List<Text> = ["hair", "skin", "eyes"]
+const derived: List<Text> = ["dusk", "dusk", "night"]
+const lightings: List<Text> = ["normal", "dusk", "dusk", "night"]
+const tints: List<Text> = ["#FFFFFF", "#FFFF00", "#00FFFF", "#FF00FF", "#C08040"]
+const saturations: List<Text> = ["100", "100", "0", "35"]
+
+const paints: List<Text> = [
+  "#111111", "#111122", "#221111", "#334455", "#667788", "#99AABB", "#000044", "#FE8001",
+]
+
+type Dice { rng: random.Rng }
+
+fn Dice.pick(edit self, choices: [Text]) -> Text { choices[@rng.below(choices.size)] }
+
+fn Dice.look(edit self) -> Text { "{@pick(characters)} {@pick(costumes)}" }
+
+fn Dice.shot(edit self) -> Text { "{@pick(episodes)} {@pick(cuts)}" }
+
+fn Dice.spot(edit self) -> Text { "{@pick(derived)} {@pick(parts)} {@pick(model.tones)}" }
+
+fn Dice.pair(edit self) -> Text { @pick(["hair skin", "skin hair", "eyes hair", "skin eyes"]) }
+
+fn Dice.cast(edit self) -> Text {
+  (aoi, ren) = ("aoi {@pick(costumes)}", "ren {@pick(costumes)}")
+  @pick([aoi, ren, "{aoi} {ren}", "{ren} {aoi}"])
+}
+
+fn Dice.in_draft(edit self) -> Text {
+  match @rng.below(20) {
+    0..=2 => "PART {@pick(parts)} {@pick(paints)} {@pick(paints)} {@pick(paints)}"
+    3 => "UNPART {@pick(parts)}"
+    4 => "DERIVE {@pick(derived)}"
+    5 | 6 => "DERIVE {@pick(derived)} {@pick(tints)} {@pick(saturations)}"
+    7 => "UNDERIVE {@pick(derived)}"
+    8..=10 => "PICK {@spot()} {@pick(paints)}"
+    11 | 12 => "UNPICK {@spot()}"
+    13 => "DISTINCT {@pair()}"
+    14 | 15 => "UNDISTINCT {@pair()}"
+    16 => "PREVIEW {@pick(lightings)}"
+    else => @pick(["REVIEW", "CHECK", "IMPACT"])
+  }
+}
+
+fn Dice.lookup(edit self) -> Text {
+  match @rng.below(6) {
+    0 => "COLOR {@pick(parts)}"
+    1 => "COLOR {@pick(parts)} {@pick(model.tones)}"
+    2 | 3 => "WHICH {@pick(paints)}"
+    else => @pick(["PALETTE", "CHANGES"])
+  }
+}
+
+fn Dice.selection(edit self) -> List<Text> {
+  ["EPISODE {@pick(episodes)}", "SHOT {@pick(cuts)}", "CHARACTER {@pick(characters)}"]
+}
+
+// A few requests that someone might send together.
+fn Dice.task(edit self) -> List<Text> {
+  match @rng.below(24) {
+    0..=4 => ["DRAFT {@look()}", @in_draft(), @in_draft(), @in_draft(), "APPROVE"]
+    5 => ["DRAFT {@look()}", @in_draft()]
+    6 | 7 => [@in_draft(), @pick(["APPROVE", "DISCARD", "LEAVE", "DRAFTS"])]
+    8 => ["RESERVE {@pick(paints)} {@pick(["outline", "transparency"])}"]
+    9 => ["UNRESERVE {@pick(paints)}", "RESERVED"]
+    10 | 11 => ["PLAN {@shot()} {@pick(lightings)} {@cast()}"]
+    12 => ["{@pick(["UNPLAN", "RETAKE", "RETAKE"])} {@shot()}"]
+    13..=16 => @selection() + ["OPEN", @lookup()]
+    17 | 18 => @selection() + ["FINISH", @lookup()]
+    19 => [@selection()[@rng.below(3)], @lookup()]
+    20 | 21 => [@lookup(), @lookup()]
+    22 => [@pick(["EPISODES", "SHOTS", "CHARACTERS", "PALETTES"])]
+    else => ["OUTDATED {@look()}", "NEWEST {@look()} {@pick(lightings)}"]
+  }
+}
+
+pub fn requests(seed: Int) -> List<Text> {
+  var dice = Dice { rng: random.new(seed) }, all = List<Text>()
+  for look in ["aoi uniform", "aoi yukata", "ren uniform"] {
+    all.push("DRAFT {look}")
+    all.append(["PART hair #111111 #111122 #334455", "DERIVE dusk #FFFF00 100", "APPROVE"])
+  }
+
+  for episode in episodes {
+    for cut in cuts { all.push("PLAN {episode} {cut} dusk {dice.cast()}") }
+  }
+
+  for _ in 0..150 { all.append(dice.task()) }
+
+  // The day ends with a look at every shot's colors.
+  for episode in episodes {
+    for cut in cuts {
+      all.append(["EPISODE {episode}", "SHOT {cut}"])
+      for character in characters { all.append(["CHARACTER {character}", "PALETTE"]) }
+    }
+  }
+
+  all
+}
