@@ -1,11 +1,11 @@
 // These tests run the real main on a simulated network, disk and clock.
 import tasks
 import server/scenarios {
-  checkpoint, power_loss, send_sigterm, set_disk_fault, start, wait, write_bytes,
+  checkpoint, close, power_loss, send_sigterm, set_disk_fault, start, wait, write_bytes,
 }
 import ./model { Studio }
 import ./protocol
-import ./workday
+import ./workday { Event }
 
 with scenarios
 
@@ -628,36 +628,72 @@ test "while the disk is full, painters go on working and see nothing that wasn't
 
 const workdays = 20
 
-// Returns the reply in the model's form, which has no message after a refusal's code.
-fn outcome(connection: Str, request: Str) -> Text {
-  reply = send(connection, request)
+// The model gives only a refusal's code.
+fn without_message(reply: Str) -> Text {
   if reply.starts_with("ERR ") { reply.words().list()[..2].join(" ") } else { reply }
+}
+
+// Plays a day on a new server. Returns the reply to each request, in order.
+fn play(day: [Event]) -> List<Text> {
+  var replies = List<Text>()
+  with_server(() => {
+    sign_in_designer("designer2")
+    for event in day {
+      match event {
+        :request(connection, line) => replies.push(send(connection, line))
+        :power_loss => {
+          power_loss()
+          for connection in workday.connections { close(connection) }
+          start([])
+          sign_in_painter("painter")
+          sign_in_designer("designer")
+          sign_in_designer("designer2")
+        }
+      }
+    }
+  })
+
+  replies
+}
+
+// Returns each of a day's requests, with the model's reply.
+fn play_in_model(day: [Event]) -> List<(Text, Text)> {
+  var studio = Studio(), exchanges = List<(Text, Text)>()
+  for event in day {
+    match event {
+      :request(connection, line) => exchanges.push((line, studio.answer(connection, line)))
+      :power_loss => studio.restart()
+    }
+  }
+
+  exchanges
 }
 
 test "the server agrees with a plain model" {
   set_time_limit(120s)
-  requests = workday.requests(each(0..workdays))
-  var studio = Studio()
-  with_server(() => {
-    for request in requests {
-      expect (request, outcome("designer", request)) == (request, studio.answer(request))
-    }
-  })
+  day = workday.events(each(0..workdays))
+  replies = play(day)
+  for i, (request, expected) in play_in_model(day) {
+    expect (i, request, without_message(replies[i])) == (i, request, expected)
+  }
 }
 
-test "that comparison has every command accepted, and meets each kind of outdated shot" {
+test "that comparison has every command accepted, and meets each refusal and kind of outdated shot" {
   set_time_limit(120s)
   var accepted = Set<Text>.of(["HELP", "QUIT"]), replies = ""
   for seed in 0..workdays {
-    var studio = Studio()
-    for request in workday.requests(seed) {
-      reply = studio.answer(request)
+    for (request, reply) in play_in_model(workday.events(seed)) {
       if not reply.starts_with("ERR") { accepted.add(request.cut(' ').0) }
       replies.add("{reply}\n")
     }
   }
 
   expect protocol.Verb.all.filter(verb => not accepted.has(verb.name.upper_ascii())) == []
-  endings = ["new", "earlier", "open", "finished", "removed", "outdated aoi", "outdated ren aoi"]
-  expect endings.filter(ending => replies.count(" {ending}\n") < 3) == []
+  for ending in "new,earlier,open,finished,removed,outdated aoi,outdated ren aoi".split(',') {
+    expect (ending, replies.count(" {ending}\n") >= 3) == (ending, true)
+  }
+
+  for code in "denied missing select stage mode stale conflict".words() {
+    expect (code, replies.count("ERR {code}\n") >= 3) == (code, true)
+  }
 }

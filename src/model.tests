@@ -157,8 +157,19 @@ data Cut {
   painted: Map<Text, Painted> = Map(),
 }
 
-// What one connection has selected.
-data Desk { episode: Text? = none, cut: Text? = none, character: Text? = none, look: Text? = none }
+// What one connection has selected, and whether another has since changed that draft.
+data Desk {
+  episode: Text? = none,
+  cut: Text? = none,
+  character: Text? = none,
+  look: Text? = none,
+  is_stale: Bool = false,
+}
+
+const painter_verbs: List<Text> = [
+  "HELP", "QUIT", "EPISODES", "EPISODE", "SHOTS", "SHOT", "CHARACTERS", "CHARACTER", "OPEN",
+  "FINISH", "COLOR", "WHICH", "PALETTE", "CHANGES", "OUTDATED", "PALETTES", "NEWEST", "RESERVED",
+]
 
 pub type Studio {
   reserved: Map<Text, Text> = Map.of_pairs([("#000000", "outline"), ("#FFFFFF", "transparency")]),
@@ -167,15 +178,24 @@ pub type Studio {
   approved: Map<Text, Sheet> = Map(),
   newest: Map<(Text, Text), Painted> = Map(),  // by look and lighting
   cuts: Map<(Text, Text), Cut> = Map(),
-  desk: Desk = Desk {},
+  desk: Desk = Desk {},  // that of the connection that's being answered
+  other_desks: Map<Text, Desk> = Map(),
 }
 
 pub fn Studio.new() -> Studio { Studio {} }
 
-pub fn Studio.answer(edit self, request: Str) -> Text {
+// A connection is a painter's if its name starts with "painter".
+pub fn Studio.answer(edit self, connection: Str, request: Str) -> Text {
   words: List<Text> = request.words().map(word => "{word}")
-  @run(words) catch refused { "ERR {refused.code}" }
+  if connection.starts_with("painter") and not painter_verbs.has(words[0]) { return "ERR denied" }
+  @desk = @other_desks.swap_remove(connection) else Desk {}
+  reply = @run(words) catch refused { "ERR {refused.code}" }
+  @other_desks[connection] = @desk
+  reply
 }
+
+// A restart loses the connections, and nothing else.
+pub fn Studio.restart(edit self) { @other_desks.clear() }
 
 fn Studio.run(edit self, words: [Text]) -> Text {
   match words {
@@ -208,7 +228,7 @@ fn Studio.run(edit self, words: [Text]) -> Text {
     ["DRAFT", character, costume] => {
       look = "{character} {costume}"
       if not @drafts.has(look) { @drafts[look] = @approved.get(look) else Sheet {} }
-      @desk.look = look
+      @desk = Desk { ..@desk, look, is_stale: false }
       return "OK drafting {look}"
     }
     ["EPISODES" | "EPISODE" | "SHOTS" | "SHOT", ..] => return @browse(words)
@@ -222,6 +242,7 @@ fn Studio.run(edit self, words: [Text]) -> Text {
 
 fn Studio.in_draft(edit self, words: [Text]) -> Text {
   look = copy @desk.look else fail Refused { code: "mode" }
+  refuse_if(@desk.is_stale and words[0] != "LEAVE", "stale")
   match words {
     ["LEAVE"] => @desk.look = none
     ["PREVIEW", lighting] => return @drafts[look].preview(lighting)
@@ -236,6 +257,7 @@ fn Studio.in_draft(edit self, words: [Text]) -> Text {
     else => {
       refuse_if(words[0] == "UNDERIVE" and @newest.has((look, words[1])), "conflict")
       @drafts[look].change(words)
+      @make_stale(look)
     }
   }
 
@@ -245,6 +267,13 @@ fn Studio.in_draft(edit self, words: [Text]) -> Text {
 fn Studio.end_draft(edit self, look: Str) {
   @drafts.swap_remove(look)
   @desk.look = none
+  @make_stale(look)
+}
+
+fn Studio.make_stale(edit self, look: Str) {
+  for _, edit desk in @other_desks {
+    if desk.look == look { desk.is_stale = true }
+  }
 }
 
 fn Studio.approve(edit self, look: Str, label: Str) -> Text {
@@ -341,7 +370,7 @@ fn Studio.browse(edit self, words: [Text]) -> Text {
   match words {
     ["EPISODES"] => list(Set.of(ids.map(id => id.0)).keys())
     ["EPISODE", episode] => {
-      @desk = Desk { look: @desk.look }
+      @desk = Desk { ..@desk, episode: none, cut: none, character: none }
       refuse_if(not ids.any(id => id.0 == episode), "missing")
       @desk.episode = episode
       "OK {episode}"

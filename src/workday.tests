@@ -82,26 +82,37 @@ fn Dice.task(edit self) -> List<Text> {
   }
 }
 
-pub fn requests(seed: Int) -> List<Text> {
-  var dice = Dice { rng: random.new(seed) }, all = List<Text>()
+pub type Event = request(connection: Text, line: Text) | power_loss
+
+pub const connections: List<Text> = ["designer", "designer2", "painter"]
+
+fn sent_by(connection: Str, lines: [Text]) -> List<Event> {
+  lines.map(line => Event.request(connection, line))
+}
+
+pub fn events(seed: Int) -> List<Event> {
+  var dice = Dice { rng: random.new(seed) }, day = List<Event>()
   for look in ["aoi uniform", "aoi yukata", "ren uniform"] {
-    all.push("DRAFT {look}")
-    all.append(["PART hair #111111 #111122 #334455", "DERIVE dusk #FFFF00 100", "APPROVE"])
+    edits: List<Text> = ["PART hair #111111 #111122 #334455", "DERIVE dusk #FFFF00 100"]
+    day.append(sent_by("designer", ["DRAFT {look}"] + edits + ["APPROVE"]))
   }
 
   for episode in episodes {
-    for cut in cuts { all.push("PLAN {episode} {cut} dusk {dice.cast()}") }
+    day.append(sent_by("designer", cuts.map(cut => "PLAN {episode} {cut} dusk {dice.cast()}")))
   }
 
-  for _ in 0..150 { all.append(dice.task()) }
+  for _ in 0..200 {
+    day.append(sent_by(dice.pick(connections), dice.task()))
+    if dice.rng.below(60) == 0 { day.push(:power_loss) }
+  }
 
   // The day ends with a look at every shot's colors.
   for episode in episodes {
     for cut in cuts {
-      all.append(["EPISODE {episode}", "SHOT {cut}"])
-      for character in characters { all.append(["CHARACTER {character}", "PALETTE"]) }
+      palettes = characters.flat_map(character => ["CHARACTER {character}", "PALETTE"])
+      day.append(sent_by("painter", ["EPISODE {episode}", "SHOT {cut}"] + palettes))
     }
   }
 
-  all
+  day
 }
