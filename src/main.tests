@@ -697,3 +697,35 @@ test "that comparison has every command accepted, and meets each refusal and kin
     expect (code, replies.count("ERR {code}\n") >= 3) == (code, true)
   }
 }
+
+// ## What painters can learn
+
+fn is_painters(event: Event) -> Bool { event is not :request("designer" | "designer2", _) }
+
+// That's all of a designer's requests but those that painters are meant to see the effects of.
+fn is_drafting(event: Event) -> Bool {
+  :request(_, line) = event else return false
+  not "APPROVE RESERVE UNRESERVE PLAN UNPLAN RETAKE OPEN FINISH".words().has(line.cut(' ').0)
+}
+
+fn painters_replies(day: [Event]) -> List<(Text, Text)> {
+  replies = play(day)
+  var seen = List<(Text, Text)>()
+  for i, event in day.filter(event => event is :request(_, _)) {
+    if event is :request("painter", line) { seen.push((line, replies[i])) }
+  }
+
+  seen
+}
+
+// Unlike the model, this compares the refusals' messages too.
+test "no reply tells a painter whether the designers are drafting" {
+  set_time_limit(120s)
+  seed = each(0..5)
+  (first_day, second_day) = (workday.events(seed), workday.events(seed + 100))
+  alone = painters_replies(first_day + second_day.filter(is_painters))
+  beside_drafts = painters_replies(
+    first_day + second_day.filter(event => is_painters(event) or is_drafting(event))
+  )
+  for i, exchange in alone { expect beside_drafts[i] == exchange }
+}
