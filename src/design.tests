@@ -90,3 +90,18 @@ test "a mark has one spelling, and goes when either of its parts does" {
   design.apply(:remove_part(each("hair", "skin")))
   expect design.marks.is_empty()
 }
+
+test "a design with 2,000 marks takes no more, but one that it has can be repeated" {
+  var design = Design()
+  for i in 0..50 {
+    design.apply(:set_part("a{i}", tones(1, 2, 3)))
+    design.apply(:set_part("b{i}", tones(4, 5, 6)))
+  }
+
+  for i in 0..2_000 {
+    design.apply(:mark(Mark { first: "a{i / 50}", second: "b{i % 50}" }))
+  }
+
+  expect design.apply(:mark(Mark { first: "a0", second: "a1" })) fails Rejection { code: :full, .. }
+  expect design.apply(:mark(Mark { first: "a0", second: "b0" })) succeeds
+}

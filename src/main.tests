@@ -91,6 +91,25 @@ test "a painter stays connected through a long pause" {
   })
 }
 
+test "a silent connection is closed after a minute, or after 12 hours if it has signed in" {
+  with_server(() => {
+    expect not write_bytes("stranger", "", 55s).is_closed()
+    expect write_bytes("stranger", "", 10s).is_closed()
+
+    wait(11h + 55m, jumps: 10)
+    expect not write_bytes("painter", "", 1s).is_closed()
+    wait(5m, jumps: 10)
+    expect write_bytes("painter", "", 1s).is_closed()
+  })
+}
+
+test "a line of 16,384 bytes is read" {
+  with_server(() => {
+    expect send("painter", "EPISODES".pad_end(16_384)) == "LIST 0"
+    expect refusal("painter", "EPISODES".pad_end(16_385)) == "long"
+  })
+}
+
 test "a line that's too long closes the connection" {
   with_server(() => {
     reply = write_bytes("painter", "{"a ".repeat(10_000)}\n", 1s)
@@ -121,6 +140,19 @@ test "black and white are reserved from the start, and the designer's changes ar
     start([])
     sign_in_painter("after")
     expect send("after", "RESERVED") == "LIST 2\n#FFFFFF transparency\n#0000FF outline"
+  })
+}
+
+test "with 256 reserved colors another is refused, but one of them can change its purpose" {
+  with_server(() => {
+    for i in 1..=254 {
+      expect send("designer", "RESERVE #0000{i.hex(2)} outline") == "OK"
+    }
+
+    expect refusal("designer", "RESERVE #123456 outline") == "full"
+    expect send("painter", "RESERVED").starts_with("LIST 256\n")
+
+    send_all("designer", "RESERVE #000001 transparency\nUNRESERVE #000002\nRESERVE #123456 outline")
   })
 }
 
@@ -264,6 +296,18 @@ test "CHECK finds reserved colors, and distinct parts that a dark light has made
     expect refusal("designer", "UNDISTINCT hair ribbon") == "missing"
     expect refusal("designer", "DISTINCT hair cape") == "missing"
     expect refusal("designer", "DISTINCT hair HAIR") == "usage"
+  })
+}
+
+test "CHECK lists only the first 1,000 conflicts" {
+  with_server(() => {
+    send_all("designer", "DRAFT aoi uniform")
+    for i in 0..20 {
+      send_all("designer", "PART part{i} #404040 #202020 #808080\nDERIVE dark{i} #000000 0")
+    }
+
+    reply = send("designer", "CHECK")
+    expect reply.starts_with("LIST 1000\n") and reply.lines().size == 1001
   })
 }
 
