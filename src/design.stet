@@ -25,6 +25,8 @@ pub type Design {
   pub readonly marks: List<Mark>,
 }
   claim every spot, _ in @picks { @parts.has(spot.part) and @lightings.has(spot.lighting) }
+  claim every spot, _ in @picks { spot.lighting != normal }
+  claim @lightings.get(normal) == light.neutral
 
 pub Design is store.Row
 
@@ -75,6 +77,31 @@ pub fn Design.apply(edit self, change: Edit) {
   // **Distinct parts.** So is a mark.
   claim if succeeds and change is :mark(mark) { @marks.has(mark) }
   claim every mark in old @marks { gives_up_mark(change, mark) or @marks.has(mark) }
+
+  // Nothing else becomes a pick, and only the edit that names a part or a light changes it.
+  claim every spot, color in @picks {
+    (old @picks).get(spot) == color or change == :pick(spot, color)
+  }
+
+  claim if succeeds {
+    every part: Name {
+      @parts.get(part) == match change {
+        :set_part(target, tones) if target == part => some(tones)
+        :remove_part(target) if target == part => none
+        else => (old @parts).get(part)
+      }
+    }
+  }
+
+  claim if succeeds {
+    every lighting: Name {
+      @lightings.get(lighting) == match change {
+        :derive(target, light) if target == lighting => some(light)
+        :remove_lighting(target) if target == lighting => none
+        else => (old @lightings).get(lighting)
+      }
+    }
+  }
 
   match change {
     :set_part(part, tones) => {
@@ -160,17 +187,38 @@ pub spec fn Design.picks_are_in(self, lighting: Name, palette: Palette) -> Bool 
   }
 }
 
+// The color at a spot is the one that was picked, or else its normal color under that light.
+spec fn Design.color_at(self, spot: Spot) -> Color? {
+  normal_color = (try @parts.get(spot.part)).get(spot.tone)
+  @picks.get(spot) else (try @lightings.get(spot.lighting)).shine_on(normal_color)
+}
+
+// Whether the palette has this design's colors for the lighting, and no others.
+pub spec fn Design.gives(self, lighting: Name, palette: Palette) -> Bool {
+  every part: Name, tone: Tone {
+    palette.color(part, tone) == @color_at(Spot { lighting, part, tone })
+  }
+}
+
 pub fn Design.calculate(self, lighting: Name) -> Palette {
   require @lightings.has(lighting)
 
   // **Hand picks.** No light and no normal color has any effect on a hand-picked color.
   claim @picks_are_in(lighting, result)
+  claim @gives(lighting, result)
+
+  // The normal palette is exactly what the designer typed.
+  claim if lighting == normal {
+    every part: Name { result.parts.get(part) == @parts.get(part) }
+  }
 
   var parts = Map<Name, Tones>()
   for part, _ in @parts {
     invariant every done, _ in @parts {
       _rest.has(done) or parts.get(done) == @tones_under(lighting, done)
     }
+
+    invariant every done, _ in parts { @parts.has(done) }
 
     parts[part] = @tones_under(lighting, part)
   }
