@@ -51,16 +51,43 @@ pub spec fn Book.newest_palette(self, look: Look, lighting: Name) -> Palette? {
   @palettes.row(PaletteId { look, lighting, version: try @newest.row((look, lighting)) })
 }
 
-// Whether a shot that opens now gets a palette that has this design's picks and keeps its marks.
+// Whether a shot that opens now gets this design's colors, with its picks and keeping its marks.
 pub spec fn Book.follows(self, look: Look, design: Design, lighting: Name) -> Bool {
   @newest_palette(look, lighting) is some(palette)
+    and design.gives(lighting, palette)
     and design.picks_are_in(lighting, palette)
     and palette.keeps_apart(design.marks)
+}
+
+// **Hand picks** and **distinct parts.** A costume has a newest palette for just the lightings of
+// its approved design, and each follows that design.
+pub spec fn Book.follows_designs(self) -> Bool {
+  every look: Look, lighting: Name {
+    if @designs.row(look) is some(design) and design.lightings.has(lighting) {
+      @follows(look, design, lighting)
+    } else {
+      @newest.row((look, lighting)) is none
+    }
+  }
+}
+
+// Whether approving this design would leave none of the costume's newest palettes behind.
+pub spec fn Book.is_covered_by(self, look: Look, design: Design) -> Bool {
+  every lighting: Name {
+    if @newest.row((look, lighting)) is not none { design.lightings.has(lighting) }
+  }
 }
 
 spec fn Book.keeps_palettes_of(self, earlier: Book) -> Bool {
   every id: PaletteId {
     if earlier.palettes.row(id) is some(palette) { identical(@palettes.row(id), some(palette)) }
+  }
+}
+
+spec fn Book.changes_newest_only_in(self, earlier: Book, look: Look, design: Design) -> Bool {
+  every other: Look, lighting: Name {
+    (other == look and design.lightings.has(lighting))
+      or @newest.row((other, lighting)) == earlier.newest.row((other, lighting))
   }
 }
 
@@ -72,14 +99,21 @@ pub fn Book.approve(edit self, look: Look, design: Design) -> List<PaletteId> {
     every lighting, _ in design.lightings { @follows(look, design, lighting) }
   }
 
-  claim if succeeds { @designs.row(look) == design }
+  claim if succeeds and old @follows_designs() and old @is_covered_by(look, design) {
+    @follows_designs()
+  }
+
+  claim if succeeds { identical(@designs.row(look), some(design)) }
+  claim if succeeds { @designs.differs_only_at(old @designs, look) }
   claim @keeps_palettes_of(old self)
+  claim @changes_newest_only_in(old self, look, design)
 
   if design.parts.is_empty() { fail Rejection(:missing, "the draft has no parts") }
   var added = List<PaletteId>()
   for lighting, _ in design.lightings {
     invariant every done, _ in design.lightings { _rest.has(done) or @follows(look, design, done) }
     invariant @keeps_palettes_of(old self)
+    invariant @changes_newest_only_in(old self, look, design)
 
     palette = design.calculate(lighting)
     if conflicts.find(palette, @reserved, design.marks).first() is some(conflict) {

@@ -40,9 +40,20 @@ pub State is saved_state.Stored {
 
     if not tx.skips_proof {
       proved require if before.book.avoids_reserved() { after.book.avoids_reserved() }
+      proved require if before.follows_designs() { after.follows_designs() }
     }
   }
 }
+
+// **Hand picks** and **distinct parts,** in all of the newest palettes. That lasts because no draft
+// leaves out a lighting that has been approved.
+pub spec fn State.follows_designs(self) -> Bool {
+  @book.follows_designs() and every look: Look {
+    if @drafts.row(look) is some(draft) { @book.is_covered_by(look, draft.design) }
+  }
+}
+
+pub proof fn new_state_follows_designs() { claim State {}.follows_designs() }
 
 fn may_become(was: Shot?, now: Shot?) -> Bool {
   earlier = was else return true
