@@ -69,39 +69,71 @@ spec fn gives_up_mark(change: Edit, mark: Mark) -> Bool {
   }
 }
 
+// **Hand picks.** A pick is recorded, and it stays until the designer gives it up. Nothing else
+// becomes one.
+spec fn Design.has_picks_after(self, earlier: Design, change: Edit) -> Bool {
+  (if change is :pick(spot, color) { @picks.get(spot) == color })
+    and every spot, color in earlier.picks {
+      gives_up_pick(change, spot) or @picks.get(spot) == color
+    }
+    and every spot, color in @picks {
+      change == :pick(spot, color)
+        or (earlier.picks.get(spot) == color and not gives_up_pick(change, spot))
+    }
+}
+
+// **Distinct parts.** The same goes for a mark.
+spec fn Design.has_marks_after(self, earlier: Design, change: Edit) -> Bool {
+  (if change is :mark(mark) { @marks.has(mark) })
+    and every mark in earlier.marks { gives_up_mark(change, mark) or @marks.has(mark) }
+    and every mark in @marks {
+      change == :mark(mark) or (earlier.marks.has(mark) and not gives_up_mark(change, mark))
+    }
+}
+
+// Only the edit that names a part or a light changes it.
+spec fn Design.has_colors_after(self, earlier: Design, change: Edit) -> Bool {
+  every name: Name {
+    tones = match change {
+      :set_part(part, given) if part == name => some(given)
+      :remove_part(part) if part == name => none
+      else => earlier.parts.get(name)
+    }
+
+    its_light = match change {
+      :derive(lighting, given) if lighting == name => some(given)
+      :remove_lighting(lighting) if lighting == name => none
+      else => earlier.lightings.get(name)
+    }
+
+    @parts.get(name) == tones and @lightings.get(name) == its_light
+  }
+}
+
+pub spec fn Design.is_after(self, earlier: Design, change: Edit) -> Bool {
+  @has_picks_after(earlier, change)
+    and @has_marks_after(earlier, change)
+    and @has_colors_after(earlier, change)
+}
+
+// If a normal color or a light differs in the later design, it still has each pick and mark whose
+// parts and lighting it has. This is for a rule that can't see which edit was asked for.
+pub spec fn Design.survives_recalculation(self, later: Design) -> Bool {
+  (@parts == later.parts and @lightings == later.lightings)
+    or (every spot, color in @picks {
+      if later.parts.has(spot.part) and later.lightings.has(spot.lighting) {
+        later.picks.get(spot) == color
+      }
+    }
+      and every mark in @marks {
+        if later.parts.has(mark.first) and later.parts.has(mark.second) { later.marks.has(mark) }
+      })
+}
+
 pub fn Design.apply(edit self, change: Edit) {
-  // **Hand picks.** A pick is recorded, and it stays until the designer gives it up.
-  claim if succeeds and change is :pick(spot, color) { @picks.get(spot) == color }
-  claim every spot, color in old @picks { gives_up_pick(change, spot) or @picks.get(spot) == color }
-
-  // **Distinct parts.** So is a mark.
-  claim if succeeds and change is :mark(mark) { @marks.has(mark) }
-  claim every mark in old @marks { gives_up_mark(change, mark) or @marks.has(mark) }
-
-  // Nothing else becomes a pick, and only the edit that names a part or a light changes it.
-  claim every spot, color in @picks {
-    (old @picks).get(spot) == color or change == :pick(spot, color)
-  }
-
-  claim if succeeds {
-    every part: Name {
-      @parts.get(part) == match change {
-        :set_part(target, tones) if target == part => some(tones)
-        :remove_part(target) if target == part => none
-        else => (old @parts).get(part)
-      }
-    }
-  }
-
-  claim if succeeds {
-    every lighting: Name {
-      @lightings.get(lighting) == match change {
-        :derive(target, light) if target == lighting => some(light)
-        :remove_lighting(target) if target == lighting => none
-        else => (old @lightings).get(lighting)
-      }
-    }
-  }
+  claim if succeeds { @is_after(old self, change) }
+  claim if fails { identical(self, old self) }
+  claim (old self).survives_recalculation(self)
 
   match change {
     :set_part(part, tones) => {

@@ -13,8 +13,21 @@ const max_drafts = 10_000
 // so that nobody edits or approves colors that they haven't seen.
 pub data Handle { look: Look, revision: Int }
 
+// The design that the handle's connection last saw, if that's still the draft.
+pub spec fn seen(state: State, handle: Handle) -> Design? {
+  draft = try state.drafts.row(handle.look)
+  if draft.revision == handle.revision { draft.design } else { none }
+}
+
 // Resumes the costume's draft, or starts one from what was last approved.
 pub fn enter(edit state: State, look: Look) -> Handle {
+  claim if succeeds {
+    latest = (old state).drafts.row(look)?.design else (old state).book.designs.row(look)
+    result.look == look
+      and seen(state, result) is some(design)
+      and (latest is none or latest == design)
+  }
+
   if state.drafts.read(look, draft => draft.revision) is some(revision) {
     return Handle { look, revision }
   }
@@ -27,6 +40,12 @@ pub fn enter(edit state: State, look: Look) -> Handle {
 }
 
 pub fn design_of(state: State, handle: Handle) -> Design {
+  claim if seen(state, handle) is some(design) {
+    succeeds and identical(result, design)
+  } else {
+    fails
+  }
+
   if state.drafts.get(handle.look) is some(draft) and draft.revision == handle.revision {
     return draft.design
   }
@@ -35,6 +54,15 @@ pub fn design_of(state: State, handle: Handle) -> Design {
 }
 
 pub fn apply(edit state: State, handle: Handle, change: Edit) -> Handle {
+  // The edit is made to the draft that was seen, and to no other.
+  claim if succeeds {
+    result.look == handle.look
+      and seen(old state, handle) is some(was)
+      and seen(state, result) is some(now)
+      and now.is_after(was, change)
+      and state.drafts.differs_only_at(old state.drafts, handle.look)
+  }
+
   var design = design_of(state, handle)
   if change is :remove_lighting(lighting) and state.book.newest.has((handle.look, lighting)) {
     fail Rejection(:conflict, "{lighting} has been approved, and shots may need it")
@@ -59,6 +87,15 @@ pub fn approve(edit state: State, handle: Handle) -> Approval {
   // **Finished shots.** The list has each one that used a color that's now changed, and no other.
   claim if succeeds {
     outdated.is_full_list(result.finished_shots, state, handle.look, :finished)
+  }
+
+  // **Hand picks** and **distinct parts.** Painters get the colors of the draft that was seen.
+  claim if succeeds {
+    seen(old state, handle) is some(design)
+      and state.book.designs.row(handle.look) == design
+      and every lighting, _ in design.lightings {
+        state.book.follows(handle.look, design, lighting)
+      }
   }
 
   added = state.book.approve(handle.look, design_of(state, handle))

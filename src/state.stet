@@ -41,6 +41,7 @@ pub State is saved_state.Stored {
     if not tx.skips_proof {
       proved require if before.book.avoids_reserved() { after.book.avoids_reserved() }
       proved require if before.follows_designs() { after.follows_designs() }
+      proved require hands_on_designs(before, after)
     }
   }
 }
@@ -54,6 +55,20 @@ pub spec fn State.follows_designs(self) -> Bool {
 }
 
 pub proof fn new_state_follows_designs() { claim State {}.follows_designs() }
+
+// **Hand picks** and **distinct parts,** from one approval through the next draft to the next.
+spec fn hands_on_designs(before: State, after: State) -> Bool {
+  every look: Look {
+    (approved, draft) = (before.book.designs.row(look), before.drafts.row(look)?.design)
+    stays_approved = identical(after.book.designs.row(look), approved)
+    match (draft, after.drafts.row(look)?.design) {
+      (none, none) => stays_approved
+      (none, some(started)) => stays_approved and (approved is none or approved == started)
+      (some(was), some(now)) => stays_approved and was.survives_recalculation(now)
+      (some(ended), none) => stays_approved or after.book.designs.row(look) == ended
+    }
+  }
+}
 
 fn may_become(was: Shot?, now: Shot?) -> Bool {
   earlier = was else return true
