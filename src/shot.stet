@@ -32,6 +32,25 @@ pub fn Shot.keeps_palettes_of(self, earlier: Shot) -> Bool {
   }
 }
 
+// Whether each character who has gained a palette since `earlier` got the newest one for their
+// costume and the shot's lighting.
+pub spec fn Shot.gained_the_newest(self, earlier: Shot?, book: Book) -> Bool {
+  every character, costume in @plan.costumes {
+    if @palette_id(character) is some(id) and id != earlier?.palette_id(character) {
+      id.look == Look { character, costume }
+        and id.lighting == @plan.lighting
+        and book.newest.row((id.look, id.lighting)) == id.version
+    }
+  }
+}
+
+// A planned shot has no palettes, and any other has one for just the characters in its plan.
+pub spec fn Shot.is_whole(self) -> Bool {
+  every character: Name {
+    @versions.has(character) == (@stage is not :planned and @plan.costumes.has(character))
+  }
+}
+
 // Opening an open shot does nothing, since several painters may share it.
 pub fn Shot.open(edit self, book: Book) {
   // Everyone in the shot starts with the newest palette for their costume and its lighting.
@@ -103,6 +122,10 @@ fn with_newest(versions: Map<Name, Version>, plan: Plan, book: Book) -> Map<Name
         or (result.get(character) is some(version)
           and book.newest.row((Look { character, costume }, plan.lighting)) == version)
     }
+  }
+
+  claim if succeeds {
+    every character, _ in result { versions.has(character) or plan.costumes.has(character) }
   }
 
   var all = copy versions

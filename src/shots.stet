@@ -35,10 +35,16 @@ pub fn unplan(edit state: State, id: ShotId) {
 }
 
 pub fn open(edit state: State, id: ShotId) {
+  claim if succeeds { state.shots.row(id)?.stage == :open }
+
   update(edit state, id, (shot, book) => shot.open(book))
 }
 
-pub fn finish(edit state: State, id: ShotId) { update(edit state, id, (shot, _) => shot.finish()) }
+pub fn finish(edit state: State, id: ShotId) {
+  claim if succeeds { state.shots.row(id)?.stage == :finished }
+
+  update(edit state, id, (shot, _) => shot.finish())
+}
 
 pub fn retake(edit state: State, id: ShotId) { update(edit state, id, (shot, _) => shot.retake()) }
 

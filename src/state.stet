@@ -42,6 +42,8 @@ pub State is saved_state.Stored {
       proved require if before.book.avoids_reserved() { after.book.avoids_reserved() }
       proved require if before.follows_designs() { after.follows_designs() }
       proved require hands_on_designs(before, after)
+      proved require if before.shots_are_whole() { after.shots_are_whole() }
+      proved require if before.shots_are_whole() { shots_gain_the_newest(before, after) }
     }
   }
 }
@@ -66,6 +68,23 @@ spec fn hands_on_designs(before: State, after: State) -> Bool {
       (none, some(started)) => stays_approved and (approved is none or approved == started)
       (some(was), some(now)) => stays_approved and was.survives_recalculation(now)
       (some(ended), none) => stays_approved or after.book.designs.row(look) == ended
+    }
+  }
+}
+
+spec fn State.shots_are_whole(self) -> Bool {
+  every id: ShotId {
+    if @shots.row(id) is some(shot) { shot.is_whole() }
+  }
+}
+
+pub proof fn new_state_has_whole_shots() { claim State {}.shots_are_whole() }
+
+// **Open shots.** Whichever command gives a shot a palette, it's the newest at that time.
+spec fn shots_gain_the_newest(before: State, after: State) -> Bool {
+  every id: ShotId {
+    if after.shots.row(id) is some(shot) {
+      shot.gained_the_newest(before.shots.row(id), after.book)
     }
   }
 }
