@@ -34,3 +34,14 @@ expect parse("0A0B0C")?.code() == "#0A0B0C"
 expect parse(each("", "#", "#FFF", "#1234567", "##123456", "#12345G", "+12345", "-12345")) is none
 
 test "a color reads back from its code" (color: Color) { expect parse(color.code()) == color }
+
+// The claims about replies rely on `code`, so this tries every value in every position.
+test "a code has two capital digits for each channel" {
+  digits = "0123456789ABCDEF"
+  for value in 0..256 {
+    pair = "{Char(digits[value / 16])}{Char(digits[value % 16])}"
+    expect of_channels(value, 1, 2).code() == "#{pair}0102"
+    expect of_channels(0, value, 2).code() == "#00{pair}02"
+    expect of_channels(0, 0, value).code() == "#0000{pair}"
+  }
+}

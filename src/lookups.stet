@@ -1,5 +1,5 @@
 // Answers a painter's questions about one approved palette.
-import ./book { PaletteId }
+import ./book { Book, PaletteId }
 import ./listings
 import ./outdated
 import ./protocol { Lookup }
@@ -7,7 +7,41 @@ import ./rejection { Rejection }
 import ./reply
 import ./state { State }
 
+// **Lookups.** Whether this is the reply to a lookup in that palette. It leaves out CHANGES.
+pub spec fn is_answer(text: Text, book: Book, id: PaletteId, lookup: Lookup) -> Bool {
+  palette = book.palettes.row(id) else return false
+  match lookup {
+    :color(part, tone) => palette.parts.get(part) is some(tones) and match tone {
+      some(:base) => text == "OK {tones.base.code()}\n"
+      some(:shadow) => text == "OK {tones.shadow.code()}\n"
+      some(:highlight) => text == "OK {tones.highlight.code()}\n"
+      none => text == "OK {tones.base.code()} {tones.shadow.code()} {tones.highlight.code()}\n"
+    }
+    :which(color) => reply.is_list(
+      text.bytes,
+      palette.uses_of(color).map(((part, tone)) => "{part} {tone.name}"),
+      (book.reserved.get(color)?.name else "").bytes,
+    )
+    :palette => reply.is_list(
+      text.bytes,
+      palette.parts.entry_list().map(entry => {
+        tones = entry.value
+        "{entry.key} {tones.base.code()} {tones.shadow.code()} {tones.highlight.code()}"
+      }),
+      id.text().bytes,
+    )
+    :changes => true
+  }
+}
+
 pub fn answer(state: State, id: PaletteId, lookup: Lookup) -> Text {
+  claim if succeeds { is_answer(result, state.book, id, lookup) }
+
+  // Only a part that the palette doesn't have is refused.
+  claim if fails {
+    lookup is :color(part, _) and state.book.palettes.row(id)?.parts.has(part) == false
+  }
+
   palette = state.book.palette(id)
   match lookup {
     :color(part, tone) => {
