@@ -122,7 +122,7 @@ The proofs take the word of the library's store for how its tables work.
 The rest is only tested, partly against a plain model and under simulated crashes and races. That includes sign-in and who may do what, parsing requests and writing replies, that a lookup uses the selected shot's palette, the lighting formula, that a draft with no conflicts is accepted, the words `new` and `earlier`, and that confirmed writes survive a crash.
 
 ## The code
-- **talk** handles a connection, **protocol** parses its lines, and **session** runs them, with **selection**, **lookups** and **listings**.
+- **talk** handles a connection, **protocol** parses its lines, and **session** runs them. A painter's requests go to **questions** and **progress**, which use **selection**, **lookups** and **listings**.
 - **design** has a costume's parts, lights, picks and marks, and calculates each **palette**. **drafts** keeps designs until **book** approves them.
 - **shot** and **shots** fix a shot's palettes, and **outdated** compares them with the newest.
 - **state** has the stored tables, and the rules on every write.

@@ -60,14 +60,27 @@ pub fn Verb.usage(self) -> Text { "{@name.upper_ascii()} {@arguments}".trim_end(
 
 pub fn Verb.is_allowed(self, role: Role) -> Bool { role is :designer or @role is :painter }
 
-pub type Request =
-  | help
-  | quit
-  | painting(PaintRequest)
+pub type Request = help | quit | ask(Question) | open | finish | designing(DesignRequest)
+
+// The requests that anyone may make, and that only read what's saved.
+pub type Question =
+  | list_episodes
+  | select_episode(Name)
+  | list_shots
+  | select_shot(Name)
+  | list_characters
+  | select_character(Name)
+  | look_up(Lookup)
   | list_outdated(Look)
   | list_palettes
   | show_newest(look: Look, lighting: Name)
   | list_reserved
+
+// The questions about the selected character in the selected shot.
+pub type Lookup = color(part: Name, tone: Tone?) | which(Color) | palette | changes
+
+// The requests that only a designer may make.
+pub type DesignRequest =
   | reserve(Color, Purpose)
   | unreserve(Color)
   | plan(ShotId, Plan)
@@ -76,21 +89,6 @@ pub type Request =
   | list_drafts
   | enter_draft(Look)
   | in_draft(DraftRequest)
-
-// The requests that make or use a selection.
-pub type PaintRequest =
-  | list_episodes
-  | select_episode(Name)
-  | list_shots
-  | select_shot(Name)
-  | list_characters
-  | select_character(Name)
-  | open
-  | finish
-  | look_up(Lookup)
-
-// The questions about the selected character in the selected shot.
-pub type Lookup = color(part: Name, tone: Tone?) | which(Color) | palette | changes
 
 // The requests of drafting mode.
 pub type DraftRequest =
@@ -124,24 +122,30 @@ pub fn parse(verb: Verb, arguments: [Text]) -> Request {
   match (verb, arguments) {
     (:help, []) => :help
     (:quit, []) => :quit
-    (:episodes, []) => :painting(:list_episodes)
-    (:episode, [episode]) => :painting(:select_episode(parse_name(episode)))
-    (:shots, []) => :painting(:list_shots)
-    (:shot, [shot]) => :painting(:select_shot(parse_name(shot)))
-    (:characters, []) => :painting(:list_characters)
-    (:character, [character]) => :painting(:select_character(parse_name(character)))
-    (:open, []) => :painting(:open)
-    (:finish, []) => :painting(:finish)
-    (:color, [part]) => :painting(:look_up(:color(parse_name(part), none)))
-    (:color, [part, tone]) => :painting(:look_up(:color(parse_name(part), parse_tone(tone))))
-    (:which, [color]) => :painting(:look_up(:which(parse_color(color))))
-    (:palette, []) => :painting(:look_up(:palette))
-    (:changes, []) => :painting(:look_up(:changes))
-    (:outdated, [character, costume]) => :list_outdated(parse_look(character, costume))
-    (:palettes, []) => :list_palettes
+    (:episodes, []) => :ask(:list_episodes)
+    (:episode, [episode]) => :ask(:select_episode(parse_name(episode)))
+    (:shots, []) => :ask(:list_shots)
+    (:shot, [shot]) => :ask(:select_shot(parse_name(shot)))
+    (:characters, []) => :ask(:list_characters)
+    (:character, [character]) => :ask(:select_character(parse_name(character)))
+    (:open, []) => :open
+    (:finish, []) => :finish
+    (:color, [part]) => :ask(:look_up(:color(parse_name(part), none)))
+    (:color, [part, tone]) => :ask(:look_up(:color(parse_name(part), parse_tone(tone))))
+    (:which, [color]) => :ask(:look_up(:which(parse_color(color))))
+    (:palette, []) => :ask(:look_up(:palette))
+    (:changes, []) => :ask(:look_up(:changes))
+    (:outdated, [character, costume]) => :ask(:list_outdated(parse_look(character, costume)))
+    (:palettes, []) => :ask(:list_palettes)
     (:newest, [character, costume, lighting]) =>
-      :show_newest(parse_look(character, costume), parse_name(lighting))
-    (:reserved, []) => :list_reserved
+      :ask(:show_newest(parse_look(character, costume), parse_name(lighting)))
+    (:reserved, []) => :ask(:list_reserved)
+    else => :designing(parse_designing(verb, arguments))
+  }
+}
+
+fn parse_designing(verb: Verb, arguments: [Text]) -> DesignRequest {
+  match (verb, arguments) {
     (:reserve, [color, purpose]) => :reserve(parse_color(color), parse_purpose(purpose))
     (:unreserve, [color]) => :unreserve(parse_color(color))
     (:plan, [episode, shot, lighting, _, _, ..]) =>

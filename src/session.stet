@@ -3,9 +3,9 @@
 import server/rules
 import ./drafts
 import ./listings
-import ./lookups
-import ./outdated
-import ./protocol { DraftRequest, PaintRequest, Request, Verb }
+import ./progress
+import ./protocol { DesignRequest, DraftRequest, Request, Verb }
+import ./questions
 import ./rejection { Rejection }
 import ./reply
 import ./selection { Selection }
@@ -48,14 +48,21 @@ fn Session.run(edit self, request: Request) -> Text {
       @has_quit = true
       reply.ok()
     }
-    :painting(paint_request) => @run_painting(paint_request)
-    :list_outdated(look) => reply.list(listings.outdated_shots(database.state(), look))
-    :list_palettes => reply.list(listings.palettes(database.state()))
-    :show_newest(look, lighting) => {
-      state = database.state()
-      lookups.answer(state, state.book.newest_id(look, lighting), :palette)
+    :ask(question) => questions.answer(edit @selection, database.state(), question)
+    :open => {
+      id = @selection.shot_id()
+      save(state => progress.open(edit state, id))
     }
-    :list_reserved => reply.list(listings.reserved(database.state()))
+    :finish => {
+      id = @selection.shot_id()
+      save(state => progress.finish(edit state, id))
+    }
+    :designing(design_request) => @run_designing(design_request)
+  }
+}
+
+fn Session.run_designing(edit self, request: DesignRequest) -> Text {
+  match request {
     :reserve(color, purpose) => confirm(state => state.book.reserve(color, purpose))
     :unreserve(color) => confirm(state => state.book.unreserve(color))
     :plan(id, plan) => confirm(state => shots.plan(edit state, id, plan))
@@ -67,41 +74,6 @@ fn Session.run(edit self, request: Request) -> Text {
       reply.ok("drafting {look.text()}")
     }
     :in_draft(draft_request) => @run_in_draft(draft_request)
-  }
-}
-
-fn Session.run_painting(edit self, request: PaintRequest) -> Text {
-  match request {
-    :list_episodes => reply.list(listings.episodes(database.state()))
-    :select_episode(episode) => {
-      @selection.select_episode(database.state(), episode)
-      reply.ok(episode)
-    }
-    :list_shots => reply.list(listings.shots(database.state(), @selection.episode_name()))
-    :select_shot(name) =>
-      reply.ok(listings.describe_shot(name, @selection.select_shot(database.state(), name)))
-    :list_characters =>
-      reply.list(listings.characters(shots.get(database.state(), @selection.shot_id())))
-    :select_character(name) => reply.ok(
-      listings.describe_character(name, @selection.select_character(database.state(), name))
-    )
-    :open => {
-      id = @selection.shot_id()
-      confirm(state => shots.open(edit state, id))
-    }
-    :finish => {
-      id = @selection.shot_id()
-      characters = save(state => {
-        shots.finish(edit state, id)
-        outdated.characters(state.book, shots.get(state, id))
-      })
-
-      reply.ok(if characters.is_empty() { "" } else { "outdated {characters.join(" ")}" })
-    }
-    :look_up(lookup) => {
-      state = database.state()
-      lookups.answer(state, @selection.palette_id(state), lookup)
-    }
   }
 }
 
