@@ -118,7 +118,28 @@ pub fn split(line: [u8]) -> (Verb, List<Text>) {
 // Gives a word one spelling, whatever its case, and whether it was typed in full or half width.
 fn fold(word: Str) -> Text { unicode.name_key(unicode.nfkc(word)) }
 
+// Whether this is the request that a lookup's or a selection's words ask for.
+spec fn is_asked_for(request: Request, verb: Verb, arguments: [Text]) -> Bool {
+  named = arguments.first().map(word => name.parse(word)) else none
+  match verb {
+    :episode => request is :ask(:select_episode(episode)) and named == episode
+    :shot => request is :ask(:select_shot(shot)) and named == shot
+    :character => request is :ask(:select_character(character)) and named == character
+    :color => request is :ask(:look_up(:color(part, tone))) and named == part and match tone {
+      some(chosen) => arguments.size == 2 and arguments[1] == chosen.name
+      none => arguments.size == 1
+    }
+    :which => request is :ask(:look_up(:which(asked)))
+      and arguments.size == 1
+      and color.parse(arguments[0]) == asked
+    :palette => request is :ask(:look_up(:palette))
+    else => request is not :ask(:select_episode(_) | :select_shot(_) | :select_character(_))
+  }
+}
+
 pub fn parse(verb: Verb, arguments: [Text]) -> Request {
+  claim if succeeds { is_asked_for(result, verb, arguments) }
+
   match (verb, arguments) {
     (:help, []) => :help
     (:quit, []) => :quit

@@ -1,13 +1,47 @@
 // Answers the requests that anyone may make and that save nothing.
+import ./book { PaletteId }
 import ./listings
 import ./lookups
-import ./protocol { Question }
+import ./protocol { Lookup, Question }
 import ./reply
 import ./selection { Selection }
 import ./shots
 import ./state { State }
 
+// A choice replaces the one at its level and clears those below, and nothing else changes any.
+pub spec fn is_selected_by(now: Selection, was: Selection, question: Question) -> Bool {
+  match question {
+    :select_episode(name) => now.episode == name and now.shot is none and now.character is none
+    :select_shot(name) => now.episode == was.episode and now.shot == name and now.character is none
+    :select_character(name) =>
+      now.episode == was.episode and now.shot == was.shot and now.character == name
+    else => now == was
+  }
+}
+
+// **Lookups.** Whether this is the reply from the selected shot's palette for the selected
+// character.
+pub spec fn is_from_shot(text: Text, selection: Selection, state: State, lookup: Lookup) -> Bool {
+  selection.palette_in(state) is some(id) and lookups.is_answer(text, state.book, id, lookup)
+}
+
 pub fn answer(edit selection: Selection, state: State, question: Question) -> Text {
+  claim if succeeds { is_selected_by(selection, old selection, question) }
+  claim if fails { selection == old selection }
+  claim if succeeds and question is :look_up(lookup) {
+    is_from_shot(result, selection, state, lookup)
+  }
+
+  // Once the shot has a palette, the only lookup that's refused is of a part that isn't in it.
+  claim if fails and question is :look_up(lookup) and selection.palette_in(state) is some(id) {
+    lookup is :color(part, _) and state.book.palettes.row(id)?.parts.has(part) == false
+  }
+
+  claim if succeeds and question is :show_newest(look, lighting) {
+    state.book.newest.row((look, lighting)) is some(version)
+      and lookups.is_answer(result, state.book, PaletteId { look, lighting, version }, :palette)
+  }
+
   match question {
     :list_episodes => reply.list(listings.episodes(state))
     :select_episode(episode) => {

@@ -7,7 +7,11 @@ import ./shot { Shot }
 import ./shots
 import ./state { ShotId, State }
 
-pub type Selection { episode: Name? = none, shot: Name? = none, character: Name? = none }
+pub type Selection {
+  pub readonly episode: Name? = none,
+  pub readonly shot: Name? = none,
+  pub readonly character: Name? = none,
+}
 
 pub fn Selection.new() -> Selection { Selection {} }
 
@@ -43,8 +47,15 @@ pub fn Selection.shot_id(self) -> ShotId {
   (@episode_name(), @shot else fail Rejection(:select, "select a SHOT first"))
 }
 
+// The palette that the selected shot has for the selected character.
+pub spec fn Selection.palette_in(self, state: State) -> PaletteId? {
+  state.shots.row((try @episode, try @shot))?.palette_id(try @character)
+}
+
 // A planned shot has no colors, since they could still change before it opens.
 pub fn Selection.palette_id(self, state: State) -> PaletteId {
+  claim if @palette_in(state) is some(id) { succeeds and result == id } else { fails }
+
   shot = shots.get(state, @shot_id())
   character = @character else fail Rejection(:select, "select a CHARACTER first")
   check_is_in(shot, character)

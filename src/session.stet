@@ -1,6 +1,7 @@
 // Answers the requests of someone who has signed in. A write gets its reply only once it's safely
 // on disk, and a read sees only what's on disk.
 import server/rules
+import server/saved_state
 import ./drafts
 import ./listings
 import ./progress
@@ -23,6 +24,35 @@ pub type Session {
 pub fn Session.new(role: Role) -> Session { Session { role } }
 
 pub fn Session.respond(edit self, line: [u8]) -> Text {
+  // **Lookups.** The reply is from the saved palette of the shot and character that are selected.
+  claim if succeeds {
+    any protocol.parse returned request {
+      if request is :ask(:look_up(lookup)) {
+        any saved_state.Database<State>.state returned state {
+          questions.is_from_shot(result, old @selection, state, lookup)
+        }
+      }
+    }
+  }
+
+  claim if succeeds {
+    any protocol.parse returned request {
+      if request is :ask(question) {
+        questions.is_selected_by(@selection, old @selection, question)
+      }
+    }
+  }
+
+  // Only EPISODE, SHOT and CHARACTER change the selection. If one is refused, there's no character
+  // to look up.
+  claim every protocol.split returned words {
+    if words.0 is :episode | :shot | :character {
+      succeeds or @selection.character is none
+    } else {
+      @selection == old @selection
+    }
+  }
+
   (verb, arguments) = protocol.split(line)
   if not verb.is_allowed(@role) { fail Rejection(:denied, "only a color designer may do that") }
   @forget_choice(verb)
