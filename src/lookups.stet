@@ -7,7 +7,7 @@ import ./rejection { Rejection }
 import ./reply
 import ./state { State }
 
-// **Lookups.** Whether this is the reply to a lookup in that palette. It leaves out CHANGES.
+// **Lookups.** Whether this is the reply to a lookup in that palette.
 pub spec fn is_answer(text: Text, book: Book, id: PaletteId, lookup: Lookup) -> Bool {
   palette = book.palettes.row(id) else return false
   match lookup {
@@ -30,7 +30,13 @@ pub spec fn is_answer(text: Text, book: Book, id: PaletteId, lookup: Lookup) -> 
       }),
       id.text().bytes,
     )
-    :changes => true
+    :changes => reply.is_list(
+      text.bytes,
+      outdated.changes(book, id).map(change => {
+        "{change.part} {change.tone.name} {change.was.code()} {change.now?.code() else "removed"}"
+      }),
+      "".bytes,
+    )
   }
 }
 

@@ -31,6 +31,9 @@ pub spec fn is_full_list(listed: [ShotId], state: State, look: Look, stage: Stag
 // How the newest version of a palette differs from this one.
 pub fn changes(book: Book, id: PaletteId) -> List<Change> {
   claim result.is_empty() != is_outdated(book, id)
+  claim book.palettes.row(id) is some(used)
+    and book.newest_palette(id.look, id.lighting) is some(newest)
+    and every change: Change { result.has(change) == change.is_between(used, newest) }
 
   newest = book.newest_id(id.look, id.lighting) catch _ {
     panic("every palette has a newest version")
@@ -39,7 +42,16 @@ pub fn changes(book: Book, id: PaletteId) -> List<Change> {
   book.palette(id).changes_to(book.palette(newest))
 }
 
+// Whether this is exactly the shot's characters who have a color that has changed.
+pub spec fn is_full_cast(listed: [Name], book: Book, shot: Shot) -> Bool {
+  every character: Name {
+    listed.has(character) == (shot.palette_id(character) is some(id) and is_outdated(book, id))
+  }
+}
+
 pub fn characters(book: Book, shot: Shot) -> List<Name> {
+  claim is_full_cast(result, book, shot)
+
   shot.plan.costumes.keys().filter(character => {
     shot.palette_id(character) is some(id) and not changes(book, id).is_empty()
   })

@@ -56,11 +56,20 @@ pub spec fn Palette.has_colors_of(self, earlier: Palette) -> Bool {
   every part, tones in earlier.parts { @parts.get(part) == tones }
 }
 
+pub spec fn Change.is_between(self, earlier: Palette, later: Palette) -> Bool {
+  earlier.color(@part, @tone) == @was and later.color(@part, @tone) == @now and @now != @was
+}
+
 pub fn Palette.changes_to(self, later: Palette) -> List<Change> {
   claim result.is_empty() == later.has_colors_of(self)
+  claim every change: Change { result.has(change) == change.is_between(self, later) }
 
   var found = List<Change>()
   for part, tones in @parts {
+    invariant every change: Change {
+      found.has(change) == (not _rest.has(change.part) and change.is_between(self, later))
+    }
+
     for tone in Tone.all {
       was = tones.get(tone)
       now = later.color(part, tone)
