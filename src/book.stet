@@ -51,6 +51,14 @@ pub spec fn Book.newest_palette(self, look: Look, lighting: Name) -> Palette? {
   @palettes.row(PaletteId { look, lighting, version: try @newest.row((look, lighting)) })
 }
 
+// Each palette has every version from 1 to its newest, and no later one.
+pub spec fn Book.is_numbered(self) -> Bool {
+  every id: PaletteId {
+    (@palettes.row(id) is not none)
+      == (@newest.row((id.look, id.lighting)) is some(last) and id.version <= last)
+  }
+}
+
 // Whether a shot that opens now gets this design's colors, with its picks and keeping its marks.
 pub spec fn Book.follows(self, look: Look, design: Design, lighting: Name) -> Bool {
   @newest_palette(look, lighting) is some(palette)
@@ -78,7 +86,7 @@ pub spec fn Book.is_covered_by(self, look: Look, design: Design) -> Bool {
   }
 }
 
-spec fn Book.keeps_palettes_of(self, earlier: Book) -> Bool {
+pub spec fn Book.keeps_palettes_of(self, earlier: Book) -> Bool {
   every id: PaletteId {
     if earlier.palettes.row(id) is some(palette) { identical(@palettes.row(id), some(palette)) }
   }
@@ -89,6 +97,19 @@ spec fn Book.changes_newest_only_in(self, earlier: Book, look: Look, design: Des
     (other == look and design.lightings.has(lighting))
       or @newest.row((other, lighting)) == earlier.newest.row((other, lighting))
   }
+}
+
+// Whether these are the versions that have been added since `earlier`, each one after the last.
+pub spec fn Book.has_added(self, earlier: Book, added: [PaletteId]) -> Bool {
+  every id in added {
+    @newest.row((id.look, id.lighting)) == id.version
+      and id.version == (earlier.newest.row((id.look, id.lighting)) else 0) + 1
+  }
+    and every look: Look, lighting: Name {
+      @newest.row((look, lighting)) == earlier.newest.row((look, lighting))
+        or (@newest.row((look, lighting)) is some(version)
+          and added.has(PaletteId { look, lighting, version }))
+    }
 }
 
 // Approves every lighting of the design, and returns the palettes that got a new version. If this
@@ -105,6 +126,8 @@ pub fn Book.approve(edit self, look: Look, design: Design) -> List<PaletteId> {
 
   claim if succeeds { identical(@designs.row(look), some(design)) }
   claim if succeeds { @designs.differs_only_at(old @designs, look) }
+  claim if succeeds { @has_added(old self, result) }
+  claim if succeeds and old @is_numbered() { @is_numbered() }
   claim @keeps_palettes_of(old self)
   claim @changes_newest_only_in(old self, look, design)
 
@@ -112,6 +135,9 @@ pub fn Book.approve(edit self, look: Look, design: Design) -> List<PaletteId> {
   var added = List<PaletteId>()
   for lighting, _ in design.lightings {
     invariant every done, _ in design.lightings { _rest.has(done) or @follows(look, design, done) }
+    invariant @has_added(old self, added)
+    invariant every id in added { not _rest.has(id.lighting) }
+    invariant if old @is_numbered() { @is_numbered() }
     invariant @keeps_palettes_of(old self)
     invariant @changes_newest_only_in(old self, look, design)
 

@@ -42,8 +42,8 @@ pub State is saved_state.Stored {
       proved require if before.book.avoids_reserved() { after.book.avoids_reserved() }
       proved require if before.follows_designs() { after.follows_designs() }
       proved require hands_on_designs(before, after)
-      proved require if before.shots_are_whole() { after.shots_are_whole() }
-      proved require if before.shots_are_whole() { shots_gain_the_newest(before, after) }
+      proved require if before.has_every_palette() { after.has_every_palette() }
+      proved require if before.has_every_palette() { shots_gain_the_newest(before, after) }
     }
   }
 }
@@ -72,13 +72,19 @@ spec fn hands_on_designs(before: State, after: State) -> Bool {
   }
 }
 
-spec fn State.shots_are_whole(self) -> Bool {
-  every id: ShotId {
-    if @shots.row(id) is some(shot) { shot.is_whole() }
+// Everyone in an open or finished shot has a palette, and that and its later versions are in the
+// book.
+spec fn State.has_every_palette(self) -> Bool {
+  @book.is_numbered() and every id: ShotId {
+    if @shots.row(id) is some(shot) {
+      shot.is_whole() and every character: Name {
+        if shot.palette_id(character) is some(used) { @book.palettes.row(used) is not none }
+      }
+    }
   }
 }
 
-pub proof fn new_state_has_whole_shots() { claim State {}.shots_are_whole() }
+pub proof fn new_state_has_every_palette() { claim State {}.has_every_palette() }
 
 // **Open shots.** Whichever command gives a shot a palette, it's the newest at that time.
 spec fn shots_gain_the_newest(before: State, after: State) -> Bool {
