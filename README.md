@@ -123,7 +123,7 @@ The rest is only tested, partly against a plain model and under simulated crashe
 
 ## The code
 - **talk** handles a connection, **protocol** parses its lines, and **session** runs them. A painter's requests go to **questions** and **progress**, which use **selection**, **lookups** and **listings**.
-- **design** has a costume's parts, lights, picks and marks, and calculates each **palette**. **drafts** keeps designs until **book** approves them.
+- **design** has a costume's parts, lights, picks and marks, and calculates each **palette**. **drafts** keeps designs until **book** approves them, and **approval** reports on that.
 - **shot** and **shots** fix a shot's palettes, and **outdated** compares them with the newest.
 - **state** has the stored tables, and the rules on every write.
 

@@ -92,11 +92,18 @@ pub fn approve(edit state: State, handle: Handle) -> Approval {
   // **Hand picks** and **distinct parts.** Painters get the colors of the draft that was seen.
   claim if succeeds {
     seen(old state, handle) is some(design)
-      and state.book.designs.row(handle.look) == design
+      and identical(state.book.designs.row(handle.look), some(design))
       and every lighting, _ in design.lightings {
         state.book.follows(handle.look, design, lighting)
       }
   }
+
+  claim if succeeds {
+    state.book.keeps_palettes_of(old state.book)
+      and state.book.has_added(old state.book, result.added)
+  }
+
+  claim if succeeds and old state.book.is_numbered() { state.book.is_numbered() }
 
   added = state.book.approve(handle.look, design_of(state, handle))
   state.drafts.remove(handle.look)

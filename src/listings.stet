@@ -51,7 +51,19 @@ pub fn outdated_shots(state: State, look: Look) -> List<Text> {
   }))
 }
 
+pub spec fn is_shot_row(row: Text, id: ShotId, used: PaletteId, is_new: Bool) -> Bool {
+  row == "{id.0} {id.1} {used.lighting} v{used.version} {if is_new { "new" } else { "earlier" }}"
+}
+
 pub fn approval_shots(state: State, look: Look, approval: Approval) -> List<Text> {
+  claim result.size == approval.finished_shots.size
+  claim every i, id in approval.finished_shots {
+    state.shots.row(id)?.palette_id(look.character) is some(used)
+      and is_shot_row(result[i], id, used, any newest in approval.added {
+        outdated.is_due_to(state.book, used, newest)
+      })
+  }
+
   newly_outdated = outdated.palettes_due_to(state.book, approval.added)
   approval.finished_shots.map(id => {
     used = palette_used(state, id, look)

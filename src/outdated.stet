@@ -2,7 +2,7 @@
 // palettes.
 import ./book { Book, PaletteId }
 import ./name { Look, Name }
-import ./palette { Change }
+import ./palette { Change, Palette }
 import ./shot { Shot, Stage }
 import ./state { ShotId, State }
 
@@ -80,14 +80,60 @@ fn palettes(book: Book, look: Look) -> Set<PaletteId> {
   )
 }
 
+// Whether a color that was used is wrong in `now`, and `now` is what changed it from `previous`.
+spec fn is_made_wrong(used: Palette, previous: Palette, now: Palette) -> Bool {
+  any change: Change {
+    change.is_between(used, now) and previous.color(change.part, change.tone) != change.now
+  }
+}
+
+// Whether going from one book to the other changed a color that's now wrong in this palette.
+pub spec fn is_newly_outdated(before: Book, after: Book, id: PaletteId) -> Bool {
+  after.palettes.row(id) is some(used)
+    and before.newest_palette(id.look, id.lighting) is some(previous)
+    and after.newest_palette(id.look, id.lighting) is some(now)
+    and is_made_wrong(used, previous, now)
+}
+
+// The same, of going to this version from the one before it.
+pub spec fn is_due_to(book: Book, id: PaletteId, added: PaletteId) -> Bool {
+  id.look == added.look
+    and id.lighting == added.lighting
+    and id.version < added.version
+    and book.palettes.row(id) is some(used)
+    and book.palettes.row(PaletteId { ..added, version: added.version - 1 }) is some(previous)
+    and book.newest_palette(id.look, id.lighting) is some(now)
+    and is_made_wrong(used, previous, now)
+}
+
+pub proof fn due_to_means_newly(before: Book, after: Book, added: [PaletteId], id: PaletteId) {
+  require before.is_numbered(), after.is_numbered()
+  require after.keeps_palettes_of(before), after.has_added(before, added)
+  claim is_newly_outdated(before, after, id) == any newest in added { is_due_to(after, id, newest) }
+}
+
 // Returns the older versions that have a wrong color because of the ones that were just added, and
 // not only because of earlier approvals.
 pub fn palettes_due_to(book: Book, added: [PaletteId]) -> Set<PaletteId> {
+  claim every id: PaletteId {
+    result.has(id) == any newest in added { is_due_to(book, id, newest) }
+  }
+
   var found = Set<PaletteId>()
-  for newest in added {
+  for at, newest in added {
+    invariant every id: PaletteId {
+      found.has(id) == any done in added[..at] { is_due_to(book, id, done) }
+    }
+
     if newest.version == 1 { continue }
     previous = book.palette(PaletteId { ..newest, version: newest.version - 1 })
     for version in 1..newest.version {
+      invariant every id: PaletteId {
+        found.has(id)
+          == (any done in added[..at] { is_due_to(book, id, done) }
+            or (id.version < version and is_due_to(book, id, newest)))
+      }
+
       id = PaletteId { ..newest, version }
       if changes(book, id).any(change => previous.color(change.part, change.tone) != change.now) {
         found.add(id)

@@ -2,6 +2,7 @@
 // on disk, and a read sees only what's on disk.
 import server/rules
 import server/saved_state
+import ./approval
 import ./drafts
 import ./listings
 import ./progress
@@ -125,10 +126,10 @@ fn Session.run_in_draft(edit self, request: DraftRequest) -> Text {
       var trial = copy database.state().value
 
       // allow(lost-edit): the approval is only tried, on a copy.
-      approve(edit trial, handle, "trial")
+      approval.approve(edit trial, handle, "trial")
     }
     :approve => {
-      response = save(state => approve(edit state, handle, "approved"))
+      response = save(state => approval.approve(edit state, handle, "approved"))
       @draft = none
       response
     }
@@ -142,13 +143,6 @@ fn Session.run_in_draft(edit self, request: DraftRequest) -> Text {
       reply.ok()
     }
   }
-}
-
-// Returns the reply, which is made in the same change so that no shot can finish in between.
-fn approve(edit state: State, handle: drafts.Handle, label: Str) -> Text {
-  approval = drafts.approve(edit state, handle)
-  versions = approval.added.map(id => " {id.lighting}:v{id.version}").join("")
-  reply.list(listings.approval_shots(state, handle.look, approval), heading: "{label}{versions}")
 }
 
 // Makes a change, and waits until it's on disk. If `apply` fails, its edits are discarded.
