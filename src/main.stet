@@ -7,9 +7,15 @@ import system
 import tasks
 import server/listener
 import server/saved_state
+import ./privacy
+import ./session
 import ./staff { Staff }
 import ./state { database }
 import ./talk
+
+// Nothing reads or changes what's saved, except in answer to a signed-in connection's request.
+claim never uses saved_state.Database.state except [session.Session.respond]
+claim never uses saved_state.Database.change except [session.Session.respond]
 
 data Options is cli.Cli {
   listen: net.Address,  // where painters and designers connect

@@ -4,12 +4,23 @@ import ./reply
 import ./shots
 import ./state { ShotId, State }
 
+// **Roles.** Whether nothing has changed but this one shot, which has kept its plan.
+spec fn changes_only_shot(before: State, after: State, id: ShotId) -> Bool {
+  identical(after, State { ..before, shots: after.shots })
+    and after.shots.differs_only_at(before.shots, id)
+    and identical(after.shots.row(id)?.plan, before.shots.row(id)?.plan)
+}
+
 pub fn open(edit state: State, id: ShotId) -> Text {
+  claim if succeeds { changes_only_shot(old state, state, id) }
+
   shots.open(edit state, id)
   reply.ok()
 }
 
 pub fn finish(edit state: State, id: ShotId) -> Text {
+  claim if succeeds { changes_only_shot(old state, state, id) }
+
   // **Finished shots.** The reply names each character whose colors have changed, and no other.
   claim if succeeds {
     any outdated.characters returned names {

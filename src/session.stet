@@ -6,17 +6,17 @@ import ./approval
 import ./drafts
 import ./listings
 import ./progress
-import ./protocol { DesignRequest, DraftRequest, Request, Verb }
+import ./protocol { DesignRequest, DraftRequest, Question, Request, Verb }
 import ./questions
 import ./rejection { Rejection }
 import ./reply
 import ./selection { Selection }
 import ./shots
 import ./staff { Role }
-import ./state { database, State }
+import ./state { database, ShotId, State }
 
 pub type Session {
-  role: Role,
+  pub readonly role: Role,
   selection: Selection = Selection(),
   draft: drafts.Handle? = none,  // This is set in drafting mode.
   pub readonly has_quit: Bool = false,
@@ -54,6 +54,17 @@ pub fn Session.respond(edit self, line: [u8]) -> Text {
     }
   }
 
+  // **Roles.** A painter's request reaches the store only by these three ways, which privacy.stet
+  // and progress.stet cover.
+  claim @role == old @role
+  claim before Session.run_designing { old @role is :designer }
+  claim never uses saved_state.Store except [
+    Session.run_designing,
+    Session.ask,
+    open_shot,
+    finish_shot,
+  ]
+
   (verb, arguments) = protocol.split(line)
   if not verb.is_allowed(@role) { fail Rejection(:denied, "only a color designer may do that") }
   @forget_choice(verb)
@@ -79,17 +90,36 @@ fn Session.run(edit self, request: Request) -> Text {
       @has_quit = true
       reply.ok()
     }
-    :ask(question) => questions.answer(edit @selection, database.state(), question)
-    :open => {
-      id = @selection.shot_id()
-      save(state => progress.open(edit state, id))
-    }
-    :finish => {
-      id = @selection.shot_id()
-      save(state => progress.finish(edit state, id))
-    }
+    :ask(question) => @ask(question)
+    :open => open_shot(@selection.shot_id())
+    :finish => finish_shot(@selection.shot_id())
     :designing(design_request) => @run_designing(design_request)
   }
+}
+
+fn Session.ask(edit self, question: Question) -> Text {
+  claim never uses saved_state.Store except [saved_state.Database.state]
+  claim if succeeds {
+    any questions.answer returned text { text == result }
+  }
+
+  questions.answer(edit @selection, database.state(), question)
+}
+
+fn open_shot(id: ShotId) -> Text {
+  claim if succeeds {
+    any progress.open returned text { text == result }
+  }
+
+  save(state => progress.open(edit state, id))
+}
+
+fn finish_shot(id: ShotId) -> Text {
+  claim if succeeds {
+    any progress.finish returned text { text == result }
+  }
+
+  save(state => progress.finish(edit state, id))
 }
 
 fn Session.run_designing(edit self, request: DesignRequest) -> Text {
@@ -109,6 +139,17 @@ fn Session.run_designing(edit self, request: DesignRequest) -> Text {
 }
 
 fn Session.run_in_draft(edit self, request: DraftRequest) -> Text {
+  // An edit is the one that was asked for, and only APPROVE saves an approval.
+  claim before drafts.apply(_, handle, change) {
+    old @draft == handle and request == :change(change)
+  }
+
+  claim before drafts.approve(_, handle) { old @draft == handle and request is :approve | :impact }
+  claim before saved_state.Database.change { request is :change(_) | :approve | :discard }
+  claim if succeeds and request is :approve | :impact {
+    any approval.approve returned text { text == result }
+  }
+
   handle = @draft else fail Rejection(:mode, "send DRAFT character costume first")
   match request {
     :change(change) => {

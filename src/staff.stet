@@ -20,6 +20,15 @@ pub fn from_env() -> Staff {
 }
 
 pub fn Staff.identify(self, socket: net.Conn, token: Str) -> Outcome<Member> {
+  // **Roles.** The library has accepted this token, from the list for the role that's given.
+  claim if result is :valid(member) {
+    any auth_throttle.verify_token_text(_, given, tokens) returned outcome {
+      outcome is :valid(_)
+        and given == token
+        and identical(tokens, if member.role is :designer { @designers } else { @painters })
+    }
+  }
+
   match auth_throttle.verify_token_text(socket, token, @painters) {
     :valid(name) => return :valid(Member { name, role: :painter })
     :try_later => return :try_later

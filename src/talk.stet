@@ -19,6 +19,13 @@ pub const options: listener.Options = listener.Options {
 }
 
 pub fn handle_connection(edit connection: listener.Connection, staff: Staff) {
+  // **Roles.** No request is run before a sign-in, or in any role but the one that it gave.
+  claim before Session.respond(session, _) {
+    last Staff.identify returned outcome
+      and outcome is :valid(member)
+      and member.role == session.role
+  }
+
   member = sign_in(edit connection, staff) else return
   connection.idle_timeout = signed_in_idle_timeout
   var session = Session(member.role)
