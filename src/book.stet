@@ -124,6 +124,14 @@ pub fn Book.approve(edit self, look: Look, design: Design) -> List<PaletteId> {
     @follows_designs()
   }
 
+  // A design that has a part and breaks no rule is approved.
+  claim if fails {
+    design.parts.is_empty() or any lighting, _ in design.lightings {
+      palette = design.calculate(lighting)
+      not palette.avoids(old @reserved) or not palette.keeps_apart(design.marks)
+    }
+  }
+
   claim if succeeds { identical(@designs.row(look), some(design)) }
   claim if succeeds { @designs.differs_only_at(old @designs, look) }
   claim if succeeds { @has_added(old self, result) }
@@ -177,7 +185,17 @@ pub spec fn Book.avoids_reserved(self) -> Bool {
 
 pub proof fn new_book_avoids_reserved() { claim Book().avoids_reserved() }
 
+spec fn Book.reserves_others_as(self, earlier: Book, color: Color) -> Bool {
+  every other: Color {
+    other == color or @reserved.get(other) == earlier.reserved.get(other)
+  }
+}
+
 pub fn Book.reserve(edit self, color: Color, purpose: Purpose) {
+  // **Reserved colors.** A reservation is recorded, and it lasts until that color is unreserved.
+  claim if succeeds { @reserved.get(color) == purpose }
+  claim @reserves_others_as(old self, color)
+
   if @reserved.size >= max_reserved and not @reserved.has(color) {
     fail Rejection(:full, "at most {max_reserved} colors can be reserved")
   }
@@ -190,6 +208,8 @@ pub fn Book.reserve(edit self, color: Color, purpose: Purpose) {
 }
 
 pub fn Book.unreserve(edit self, color: Color) {
+  claim not @reserved.has(color) and @reserves_others_as(old self, color)
+
   if not @reserved.has(color) { fail Rejection(:missing, "{color.code()} isn't reserved") }
   @reserved.retain((each, _) => each != color)
 }

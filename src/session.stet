@@ -3,6 +3,7 @@
 import server/rules
 import server/saved_state
 import ./approval
+import ./book { Book }
 import ./drafts
 import ./listings
 import ./progress
@@ -11,6 +12,7 @@ import ./questions
 import ./rejection { Rejection }
 import ./reply
 import ./selection { Selection }
+import ./shot { Shot }
 import ./shots
 import ./staff { Role }
 import ./state { database, ShotId, State }
@@ -123,6 +125,10 @@ fn finish_shot(id: ShotId) -> Text {
 }
 
 fn Session.run_designing(edit self, request: DesignRequest) -> Text {
+  // Only the commands that say so give up a reserved color, or a finished shot's palettes.
+  claim before Book.unreserve(_, color) { request is :unreserve(asked) and asked == color }
+  claim before Shot.retake { request is :retake(_) }
+
   match request {
     :reserve(color, purpose) => confirm(state => state.book.reserve(color, purpose))
     :unreserve(color) => confirm(state => state.book.unreserve(color))
