@@ -70,7 +70,21 @@ pub fn Palette.changes_to(self, later: Palette) -> List<Change> {
       found.has(change) == (not _rest.has(change.part) and change.is_between(self, later))
     }
 
-    for tone in Tone.all {
+    invariant found.is_empty()
+      == every done, its in @parts { _rest.has(done) or later.parts.get(done) == its }
+
+    spec earlier = found
+    for at, tone in Tone.all {
+      invariant every change: Change {
+        found.has(change)
+          == (earlier.has(change)
+            or (change.part == part and Int(change.tone) < at and change.is_between(self, later)))
+      }
+
+      invariant found.is_empty()
+        == (earlier.is_empty()
+          and every done in Tone.all[..at] { later.color(part, done) == tones.get(done) })
+
       was = tones.get(tone)
       now = later.color(part, tone)
       if now != was { found.push(Change { part, tone, was, now }) }
