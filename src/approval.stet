@@ -30,18 +30,13 @@ pub fn approve(edit state: State, handle: Handle, label: Str) -> Text {
 
   spec before = state.book
   approval = drafts.approve(edit state, handle)
-  prove if before.is_numbered() {
-    every id: PaletteId {
+  prove every id: PaletteId {
+    if before.is_numbered() {
       outdated.is_newly_outdated(before, state.book, id)
         == any newest in approval.added { outdated.is_due_to(state.book, id, newest) }
     }
   } by {
-    prove every id: PaletteId {
-      outdated.is_newly_outdated(before, state.book, id)
-        == any newest in approval.added { outdated.is_due_to(state.book, id, newest) }
-    } by {
-      outdated.due_to_means_newly(before, state.book, approval.added, id)
-    }
+    outdated.due_to_means_newly(before, state.book, approval.added, id)
   }
 
   versions = approval.added.map(id => " {id.lighting}:v{id.version}").join("")

@@ -13,6 +13,7 @@ spec fn changes_only_shot(before: State, after: State, id: ShotId) -> Bool {
 
 pub fn open(edit state: State, id: ShotId) -> Text {
   claim if succeeds { changes_only_shot(old state, state, id) }
+  claim if succeeds { result == "OK\n" and state.shots.row(id)?.stage == :open }
 
   shots.open(edit state, id)
   reply.ok()
