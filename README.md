@@ -111,20 +111,35 @@ A refused request changes nothing that's saved. src/rejection.stet explains the 
 | `LEAVE`, `DISCARD` | Leave the mode, and keep or drop the draft |
 
 ## What's proved
-The proofs take the word of the library's store for how its tables work.
-- **Hand picks.** No edit changes a hand-picked color, unless it picks or unpicks that color, or removes its part or lighting. After an approval, the costume's newest palettes have all of the draft's picks. That the next draft starts with them is only tested.
-- **Reserved colors.** No command leaves a reserved color in any version of an approved palette, whether the palette or the reservation comes first.
-- **Distinct parts.** A mark stays until it or one of its parts is removed. After an approval, no tone of a marked part equals any tone of the other, in any of the costume's newest palettes.
-- **Open shots.** A shot opens with the newest palette for each character's costume and its lighting. No command gives it another until it has been finished and retaken, and none changes or removes an approved palette. Those two are also checked on every write.
-- **Finished shots.** Approval finds exactly the finished shots that have a color of that costume's which is different or gone in the newest version.
-- **WHICH** finds exactly the parts and tones of a palette that have the color.
+- **Hand picks.** An edit changes a hand-picked color only if it picks or unpicks that color, or removes its part or lighting. A new draft starts with the approved picks, only approving a draft replaces those, and each of a costume's newest palettes has the picks for its lighting. Every other color in it is the part's normal color under that light.
+- **Reserved colors.** No command leaves a reserved color in any version of an approved palette, whether the palette or the reservation comes first. RESERVE and UNRESERVE change only the color that they name.
+- **Distinct parts.** A mark stays until it or one of its parts is removed, and passes from draft to approval to draft as a pick does. No tone of a part with an approved mark equals any tone of the other, in any of the costume's newest palettes.
+- **Approval.** It approves the draft that the connection last saw, and IMPACT saves nothing. A design is turned down only if it has no parts, or breaks one of the two rules above.
+- **Open shots.** Each character gets the newest palette for their costume and the lighting, when the shot opens or they join it. No command gives them another until it has been finished and retaken, and none changes or removes an approved palette. Those last two are also checked on every write.
+- **Lookups.** The replies to COLOR, WHICH, PALETTE and CHANGES come from the palette that the selected shot has for the selected character. COLOR gives the part and tone that were asked for, PALETTE every part, WHICH exactly the parts and tones that have the color, and CHANGES exactly the colors that differ in the newest version. Only EPISODE, SHOT and CHARACTER change the selection, and after one is refused no character is selected.
+- **Finished shots.** The reply to APPROVE or IMPACT has a row for each finished shot that has a color of that costume's which is different or gone in the newest version, and for no other shot. It says `new` just if this approval changed such a color. FINISH names exactly the characters who have one.
+- **Roles.** No request is run before a token is accepted, and it's run in the role whose list has that token. A painter can read, open a shot and finish one, and nothing else. Opening or finishing changes no palette, reserved color, draft, plan or other shot. Drafts make no difference to a painter's replies or refusals.
 
-The rest is only tested, partly against a plain model and under simulated crashes and races. That includes sign-in and who may do what, parsing requests and writing replies, that a lookup uses the selected shot's palette, the lighting formula, that a draft with no conflicts is accepted, the words `new` and `earlier`, and that confirmed writes survive a crash.
+### Where the proofs stop
+- They take the word of the library for how the store's tables work, and for checking a token.
+- They start from an empty data folder, and show that each write keeps the rules. Nothing checks old or hand-edited data against them, apart from each design by itself as it's read.
+- They start at a request's words and end at its reply's text, and say nothing of a request that panics. What the words mean is proved only for EPISODE, SHOT, CHARACTER, COLOR, WHICH and PALETTE.
+- They use the program's own code for the lighting formula, for reading a name or a color, and for writing a color or a palette's name.
+- A painter might still notice that a designer is at work, from how long a reply takes or from a full disk.
+
+### What's only tested
+- Splitting a line, folding its case and width, parsing the other commands, and sending the reply.
+- The lighting formula, and reading and writing names and colors.
+- The other replies, the versions on an approval's first line, the order of rows, and that no shot is listed twice.
+- That a valid request is accepted, that a changed draft is stale to other connections, and the limits in NOTES.md. The limit on shots is reached only by slow/largest.py.
+- That confirmed writes survive a crash, and that an approval is saved whole.
+
+A plain model checks the whole reply to every command but HELP and QUIT, apart from a refusal's message, over random days with a painter, two designers and power failures. Other tests simulate races and disk faults, and compare a painter's replies with and without drafts.
 
 ## The code
 - **talk** handles a connection, **protocol** parses its lines, and **session** runs them. A painter's requests go to **questions** and **progress**, which use **selection**, **lookups** and **listings**.
 - **design** has a costume's parts, lights, picks and marks, and calculates each **palette**. **drafts** keeps designs until **book** approves them, and **approval** reports on that.
 - **shot** and **shots** fix a shot's palettes, and **outdated** compares them with the newest.
-- **state** has the stored tables, and the rules on every write.
+- **state** has the stored tables, and the rules on every write. **privacy** is the proof that painters see nothing of a draft.
 
 slow/largest.py fills the server to the limits in NOTES.md. With 250,000 finished shots of one costume it used 400 MB, and a lookup took under a millisecond. An approval that listed them all took a second, during which other clients waited.
