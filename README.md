@@ -125,6 +125,7 @@ A refused request changes nothing that's saved. src/rejection.stet explains the 
 - They start from an empty data folder, and show that each write keeps the rules. Nothing checks old or hand-edited data against them, apart from each design by itself as it's read.
 - They start at a request's words and end at its reply's text, and say nothing of a request that panics. What the words mean is proved only for EPISODE, SHOT, CHARACTER, COLOR, WHICH and PALETTE.
 - They use the program's own code for the lighting formula, for reading a name or a color, and for writing a color or a palette's name.
+- A painter reaches the store only through `ask`, `open_shot` and `finish_shot` in src/session.stet. Each is one line that calls a proved function, and that it does nothing more is only tested.
 - A painter might still notice that a designer is at work, from how long a reply takes or from a full disk.
 
 ### What's only tested

@@ -47,6 +47,8 @@ pub fn Selection.shot_id(self) -> ShotId {
   (@episode_name(), @shot else fail Rejection(:select, "select a SHOT first"))
 }
 
+pub spec fn Selection.is_on(self, id: ShotId) -> Bool { @episode == id.0 and @shot == id.1 }
+
 // The palette that the selected shot has for the selected character.
 pub spec fn Selection.palette_in(self, state: State) -> PaletteId? {
   state.shots.row((try @episode, try @shot))?.palette_id(try @character)

@@ -56,6 +56,19 @@ pub fn Session.respond(edit self, line: [u8]) -> Text {
     }
   }
 
+  // **Finished shots.** These replies are passed on as they were made.
+  claim if succeeds {
+    any protocol.parse returned request {
+      match request {
+        :finish => any progress.finish returned text { text == result }
+        :designing(:in_draft(:approve | :impact)) => any approval.approve returned text {
+          text == result
+        }
+        else => true
+      }
+    }
+  }
+
   // **Roles.** A painter's request reaches the store only by these three ways, which privacy.stet
   // and progress.stet cover.
   claim @role == old @role
@@ -86,6 +99,10 @@ fn Session.forget_choice(edit self, verb: Verb) {
 }
 
 fn Session.run(edit self, request: Request) -> Text {
+  // It's the selected shot that opens or finishes.
+  claim before progress.open(_, id) { (old @selection).is_on(id) }
+  claim before progress.finish(_, id) { (old @selection).is_on(id) }
+
   match request {
     :help => reply.list(Verb.all.filter(verb => verb.is_allowed(@role)).map(verb => verb.usage()))
     :quit => {
@@ -152,9 +169,8 @@ fn Session.run_in_draft(edit self, request: DraftRequest) -> Text {
 
   claim before drafts.approve(_, handle) { old @draft == handle and request is :approve | :impact }
   claim before saved_state.Database.change { request is :change(_) | :approve | :discard }
-  claim if succeeds and request is :approve | :impact {
-    any approval.approve returned text { text == result }
-  }
+  claim if succeeds and request is :change(_) { drafts.apply returned _ }
+  claim if succeeds and request is :change(_) | :approve { saved_state.Database.change returned _ }
 
   handle = @draft else fail Rejection(:mode, "send DRAFT character costume first")
   match request {
