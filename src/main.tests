@@ -470,6 +470,14 @@ test "a plan names each character once, with a costume" {
   })
 }
 
+test "shot 12① isn't shot 121, so its plan replaces no other" {
+  with_server(() => {
+    send_all("designer", "PLAN 3 121 normal aoi uniform\nPLAN 3 12① night aoi yukata")
+    send_all("painter", "EPISODE 3")
+    expect send("painter", "SHOTS") == "LIST 2\n121 planned normal\n12① planned night"
+  })
+}
+
 // ## Lookups
 
 test "a painter looks up a part's colors, and a color's parts" {
