@@ -14,3 +14,41 @@ test "a name that the server shows can be typed back, and means the same" {
     }
   }
 }
+
+fn every_char() -> List<Char> {
+  List.filled_by(0x11_0000, code => Char.of(u32(code))).filter_map(c => c)
+}
+
+// Whether `other` is just another way to type this character.
+fn is_variant(c: Char, other: Str) -> Bool {
+  [twin] = other.char_list() else return false
+  is_radical = unicode.category(c) is :other_symbol and unicode.script(c) is :han
+  is_korean_letter = unicode.is_letter(c) and unicode.script(c) is :hangul
+  unicode.char_width(twin) != unicode.char_width(c) or is_radical or is_korean_letter
+}
+
+test "no character is read as a different one, such as a circled digit as a plain one" {
+  set_time_limit(120s)
+  misread = every_char().filter(c => {
+    read_as = typed_name("{c}") else return false
+    read_as != unicode.name_key("{c}") and not is_variant(c, read_as)
+  })
+
+  expect (misread.size, misread.first_items(10).map(c => "{c}").join("")) == (0, "")
+}
+
+test "a name is the same in either width, and with a radical that a PDF gave in place of a kanji" {
+  for code in 0x21..=0x7E {
+    expect typed_name("{Char.of(u32(code + 0xFEE0)) else ' '}") == typed_name("{Char(u8(code))}")
+  }
+
+  (one, other) = each(
+    ("ｶﾞｯﾂﾎﾟｰｽﾞ･ｦ", "ガッツポーズ・ヲ"),
+    ("ｱﾞｾﾟ", "ア゛セ゜"),
+    ("a￣", "a¯"),
+    ("￥", "¥"),
+    ("ﾡ", "ㄱ"),
+    ("⽩⽬", "白目"),
+  )
+  expect typed_name(one) is some(name) and typed_name(other) == name
+}
