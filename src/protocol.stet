@@ -116,7 +116,21 @@ pub fn split(line: [u8]) -> (Verb, List<Text>) {
 }
 
 // Gives a word one spelling, whatever its case, and whether it was typed in full or half width.
-fn fold(word: Str) -> Text { unicode.name_key(unicode.nfkc(word)) }
+fn fold(word: Str) -> Text { unicode.name_key(word.char_list().map(usual_form).join("")) }
+
+// NFKC can't be used on every character, since it would make shot 12① the same as shot 121.
+fn usual_form(c: Char) -> Text {
+  match c {
+    // NFKC would put a space before each of these.
+    '゛' => "\u{3099}"
+    '゜' => "\u{309A}"
+    '￣' => "¯"
+    '\u{FF00}'..='\u{FFEF}' => unicode.nfkc("{c}")  // full-width and half-width forms
+    '\u{3130}'..='\u{318F}' => unicode.nfkc("{c}")  // full-width Korean letters
+    '\u{2E80}'..='\u{2FDF}' => unicode.nfkc("{c}")  // radicals, which look just like their kanji
+    else => "{c}"
+  }
+}
 
 // Whether this is the request that a lookup's or a selection's words ask for.
 spec fn is_asked_for(request: Request, verb: Verb, arguments: [Text]) -> Bool {

@@ -24,7 +24,13 @@ fn is_variant(c: Char, other: Str) -> Bool {
   [twin] = other.char_list() else return false
   is_radical = unicode.category(c) is :other_symbol and unicode.script(c) is :han
   is_korean_letter = unicode.is_letter(c) and unicode.script(c) is :hangul
-  unicode.char_width(twin) != unicode.char_width(c) or is_radical or is_korean_letter
+
+  // These half-width signs take one column in a terminal, and so do their full-width twins.
+  is_narrow_sign = c is '￨'..='￮'
+  unicode.char_width(twin) != unicode.char_width(c)
+    or is_narrow_sign
+    or is_radical
+    or is_korean_letter
 }
 
 test "no character is read as a different one, such as a circled digit as a plain one" {
@@ -34,7 +40,7 @@ test "no character is read as a different one, such as a circled digit as a plai
     read_as != unicode.name_key("{c}") and not is_variant(c, read_as)
   })
 
-  expect (misread.size, misread.first_items(10).map(c => "{c}").join("")) == (0, "")
+  expect misread.first_items(10) == []
 }
 
 test "a name is the same in either width, and with a radical that a PDF gave in place of a kanji" {
