@@ -231,6 +231,17 @@ test "LEAVE, DISCARD and a refused DRAFT each end drafting mode" {
   })
 }
 
+test "a file of commands that starts with a byte order mark goes to its own costume" {
+  with_server(() => {
+    draft_aoi()
+    _ = send("designer", "\u{FEFF}DRAFT ren coat\nPART hair #999999 #888888 #777777")
+    expect send("designer", "REVIEW") == "LIST 1\nPART hair #999999 #888888 #777777"
+
+    send_all("designer", "DRAFT aoi uniform")
+    expect send("designer", "REVIEW").contains("PART hair #404040 #202020 #808080")
+  })
+}
+
 test "a malformed edit is refused" {
   with_server(() => {
     draft_aoi()
