@@ -58,3 +58,33 @@ test "a name is the same in either width, and with a radical that a PDF gave in 
   )
   expect typed_name(one) is some(name) and typed_name(other) == name
 }
+
+// Returns none if the line is refused.
+fn request_in(line: Str) -> Request? {
+  (verb, arguments) = split(line) catch _ { return none }
+  parse(verb, arguments) catch _ { none }
+}
+
+test "an invisible character changes no request, wherever it is" {
+  line = each(
+    "SHOT 020",
+    "DRAFT 蓮 私服",
+    "DERIVE dusk",
+    "DERIVE dusk #F0A080 90",
+    "PICK dusk か\u{3099}み shadow #301828",
+    "RESERVE #0000FF outline",
+  )
+  plain = request_in(line) else panic("each of these is a request")
+  invisibles = every_char().filter(c => unicode.is_default_ignorable(c))
+  for c in invisibles {
+    for at, _ in unicode.char_indices("{line} ") {
+      expect (c, at, request_in("{line[..at]}{c}{line[at..]}")) == (c, at, some(plain))
+    }
+
+    expect request_in("{c} {line} {c}") == plain
+  }
+}
+
+test "LOGIN ignores an invisible character, but its token is exact" {
+  expect parse_login("\u{FEFF}LOG\u{200B}IN Ｔo\u{200B}ken") == "Ｔo\u{200B}ken"
+}
