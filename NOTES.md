@@ -18,7 +18,7 @@
 7. What the server has confirmed is never lost, and an approval is saved whole or not at all.
 
 ## Other rules
-- Commands and names ignore case, and full or half width. Names are kept and shown in lower case, without invisible characters. A radical that looks like a kanji is read as that kanji. Other symbols are kept as typed, so `12①` isn't `121`. Tokens are exact.
+- Commands and names ignore case, full or half width, and invisible characters. Names are kept and shown in lower case. A radical that looks like a kanji is read as that kanji. Other symbols are kept as typed, so `12①` isn't `121`. Tokens are exact.
 - Episodes and shots are names, sorted as text, so `10` and `010` are different shots.
 - A refused EPISODE, SHOT, CHARACTER or DRAFT leaves nothing selected at that level or below, so the lines sent after it can't act on the wrong thing.
 - A planned shot has no colors to look up, and can't open until every character has an approved palette for its lighting. A finished shot's colors can still be looked up.

@@ -109,17 +109,18 @@ pub fn parse_login(line: [u8]) -> Text? {
 
 // Splits a line into its verb and its arguments.
 pub fn split(line: [u8]) -> (Verb, List<Text>) {
-  var words = unicode.words(line.utf8_lossy()).map(word => fold(word))
+  var words = unicode.words(line.utf8_lossy()).map(word => fold(word)).filter(word => word != "")
   verb = Verb.from_name(words.first() else "")
     else fail Rejection(:unknown, "there's no such command, and HELP lists them")
   (verb, words.split_off(1))
 }
 
-// Gives a word one spelling, whatever its case, and whether it was typed in full or half width.
+// Gives a word one spelling, whatever its case and width, and without any invisible characters.
 fn fold(word: Str) -> Text { unicode.name_key(word.char_list().map(usual_form).join("")) }
 
 // NFKC can't be used on every character, since it would make shot 12① the same as shot 121.
 fn usual_form(c: Char) -> Text {
+  if unicode.is_default_ignorable(c) { return "" }
   match c {
     // NFKC would put a space before each of these.
     '゛' => "\u{3099}"

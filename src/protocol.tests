@@ -1,5 +1,9 @@
 fn typed_name(word: Str) -> Name? { name.parse(fold(word)) }
 
+expect typed_name("a\u{200B}oi") == "aoi"
+expect typed_name("か\u{200B}\u{3099}") == "が"
+expect typed_name("\u{200B}") is none
+
 test "a name that the server shows can be typed back, and means the same" {
   letters: List<Text> = ["e", "E", "Ｅ", "İ", "Σ", "ß", "か", "ｶ", "葵", "\u{1100}", "\u{1161}"]
   accents: List<Text> = ["\u{301}", "\u{323}", "\u{345}", "\u{3099}", "\u{FF9E}"]
@@ -77,7 +81,7 @@ test "an invisible character changes no request, wherever it is" {
   plain = request_in(line) else panic("each of these is a request")
   invisibles = every_char().filter(c => unicode.is_default_ignorable(c))
   for c in invisibles {
-    for at, _ in unicode.char_indices("{line} ") {
+    for (at, _) in unicode.char_indices("{line} ") {
       expect (c, at, request_in("{line[..at]}{c}{line[at..]}")) == (c, at, some(plain))
     }
 
