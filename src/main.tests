@@ -310,6 +310,26 @@ test "CHECK finds reserved colors, and distinct parts that a dark light has made
   })
 }
 
+test "CHECK lists each tone of a flat part that equals a distinct part's color" {
+  with_server(() => {
+    send_all(
+      "designer",
+      """
+        DRAFT aoi uniform
+        PART hair #404040 #202020 #808080
+        PART pupil #202020 #202020 #202020
+        DISTINCT hair pupil
+        """,
+    )
+    expect send("designer", "CHECK") == """
+      LIST 3
+      normal #202020 hair shadow equals pupil base
+      normal #202020 hair shadow equals pupil shadow
+      normal #202020 hair shadow equals pupil highlight
+      """
+  })
+}
+
 test "CHECK lists only the first 1,000 conflicts" {
   with_server(() => {
     send_all("designer", "DRAFT aoi uniform")
