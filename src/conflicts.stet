@@ -15,9 +15,24 @@ pub fn Conflict.text(self) -> Text {
   }
 }
 
+spec fn Conflict.is_in(self, palette: Palette, reserved: Reserved, marks: [Mark]) -> Bool {
+  match self {
+    :reserved(part, tone, color, purpose) =>
+      palette.color(part, tone) == color and reserved.get(color) == purpose
+    :same(mark, first_tone, second_tone, color) => marks.has(mark)
+      and palette.color(mark.first, first_tone) == color
+      and palette.color(mark.second, second_tone) == color
+  }
+}
+
 pub fn find(palette: Palette, reserved: Reserved, marks: [Mark]) -> List<Conflict> {
   // Every palette that breaks a rule has a conflict, and no other does.
   claim result.is_empty() == (palette.avoids(reserved) and palette.keeps_apart(marks))
+
+  // The designer is told of every color that breaks one, and of no other.
+  claim every conflict: Conflict {
+    result.has(conflict) == conflict.is_in(palette, reserved, marks)
+  }
 
   var found = List<Conflict>()
   for part, tones in palette.parts {

@@ -135,7 +135,7 @@ fn Sheet.conflicts(self, reserved: Map<Text, Text>) -> List<Text> {
     for (a, b) in @marks {
       for tone in tones {
         code = colors[(a, tone)]
-        if tones.first_where(its => colors[(b, its)] == code) is some(its) {
+        for its in tones.filter(its => colors[(b, its)] == code) {
           rows.push("{lighting} {code} {a} {tone} equals {b} {its}")
         }
       }
