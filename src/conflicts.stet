@@ -39,11 +39,21 @@ pub fn find(palette: Palette, reserved: Reserved, marks: [Mark]) -> List<Conflic
     invariant found.is_empty()
       == every done, its in palette.parts { _rest.has(done) or its.avoids(reserved) }
 
+    invariant every conflict: Conflict {
+      found.has(conflict)
+        == (conflict is :reserved(done, _, _, _)
+          and not _rest.has(done)
+          and conflict.is_in(palette, reserved, marks))
+    }
+
     found.append(reserved_tones(part, tones, reserved))
   }
 
   for at, mark in marks {
     invariant found.is_empty() == (palette.avoids(reserved) and palette.keeps_apart(marks[..at]))
+    invariant every conflict: Conflict {
+      found.has(conflict) == conflict.is_in(palette, reserved, marks[..at])
+    }
 
     if palette.parts.get(mark.first) is some(first)
         and palette.parts.get(mark.second) is some(second) {
@@ -56,6 +66,13 @@ pub fn find(palette: Palette, reserved: Reserved, marks: [Mark]) -> List<Conflic
 
 fn reserved_tones(part: Name, tones: Tones, reserved: Reserved) -> List<Conflict> {
   claim result.is_empty() == tones.avoids(reserved)
+  claim every conflict: Conflict {
+    result.has(conflict)
+      == (conflict is :reserved(its, tone, color, purpose)
+        and its == part
+        and tones.get(tone) == color
+        and reserved.get(color) == purpose)
+  }
 
   var found = List<Conflict>()
   for tone in Tone.all {
@@ -68,12 +85,21 @@ fn reserved_tones(part: Name, tones: Tones, reserved: Reserved) -> List<Conflict
 
 fn shared_tones(mark: Mark, first: Tones, second: Tones) -> List<Conflict> {
   claim result.is_empty() == first.is_apart_from(second)
+  claim every conflict: Conflict {
+    result.has(conflict)
+      == (conflict is :same(its, a, b, color)
+        and its == mark
+        and first.get(a) == color
+        and second.get(b) == color)
+  }
 
   var found = List<Conflict>()
   for first_tone in Tone.all {
     color = first.get(first_tone)
-    if second.tone_of(color) is some(second_tone) {
-      found.push(:same(mark, first_tone, second_tone, color))
+    for second_tone in Tone.all {
+      if second.get(second_tone) == color {
+        found.push(:same(mark, first_tone, second_tone, color))
+      }
     }
   }
 
