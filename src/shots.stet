@@ -17,7 +17,18 @@ pub fn check_episode(state: State, episode: Name) {
   }
 }
 
+// **Finished shots.** Until it's retaken, one stays as it is, or approval would stop listing it.
+spec fn keeps_finished_shots(before: State, after: State) -> Bool {
+  every id: ShotId {
+    if before.shots.row(id) is some(shot) and shot.stage is :finished {
+      identical(after.shots.row(id), some(shot))
+    }
+  }
+}
+
 pub fn plan(edit state: State, id: ShotId, new_plan: Plan) {
+  claim if succeeds { keeps_finished_shots(old state, state) }
+
   if state.shots.has(id) {
     return update(edit state, id, (shot, book) => shot.replan(new_plan, book))
   }
@@ -30,18 +41,22 @@ pub fn plan(edit state: State, id: ShotId, new_plan: Plan) {
 }
 
 pub fn unplan(edit state: State, id: ShotId) {
+  claim if succeeds { keeps_finished_shots(old state, state) }
+
   if get(state, id).stage is not :planned { fail Rejection(:stage, "the shot has been opened") }
   state.shots.remove(id)
 }
 
 pub fn open(edit state: State, id: ShotId) {
   claim if succeeds { state.shots.row(id)?.stage == :open }
+  claim if succeeds { keeps_finished_shots(old state, state) }
 
   update(edit state, id, (shot, book) => shot.open(book))
 }
 
 pub fn finish(edit state: State, id: ShotId) {
   claim if succeeds { state.shots.row(id)?.stage == :finished }
+  claim if succeeds { keeps_finished_shots(old state, state) }
 
   update(edit state, id, (shot, _) => shot.finish())
 }
