@@ -7,6 +7,11 @@
 - **How far does "distinct" reach?** A mark joins two parts of one costume, and covers all three tones of both, within each lighting. It doesn't compare two characters or two lightings.
 - **What if a new mark is broken by the palette of a shot that's already open?** The shot keeps its palette. The mark holds from its approval on.
 - **What if a calculated color is reserved, or equals a distinct part's?** The draft can't be approved until the designer changes it. The server never moves a color by itself.
+- **Should an unknown command clear the selection?** It doesn't, so after `SHOTT 020` or `DRAFT蓮 私服`, the lines that follow act on the shot or draft from before. Clearing it would stop that, but every typo would then mean selecting again.
+- **Can a FINISH by mistake be undone?** No. Its colors can still be looked up, but only RETAKE reopens it, and then it takes the newest palettes.
+- **Should DRAFT say that it resumed a draft?** It doesn't, so a designer who makes one edit and approves also approves a colleague's unfinished edits, unless they read REVIEW first.
+- **Should an open shot get a part that was forgotten?** It doesn't until it's retaken. If a painter takes that color from NEWEST, no later change to it lists the shot.
+- **Will the studio come near the limits below?** Taken as no. There, any painter's OUTDATED holds everyone up for seconds, and a large draft is slow to edit, as README.md says. Old versions of palettes are kept forever.
 
 ## Rules that must always hold
 1. A color that I picked by hand stays as I picked it, however its palette is recalculated.

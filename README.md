@@ -6,7 +6,7 @@ A TCP server that gives animation painters the exact colors for a character, cos
     export PAINTERS=ken:painter-token-0123456789 DESIGNERS=michiyo:designer-token-0123456789
     tmp/main --listen 127.0.0.1:7000
 
-Each variable is a list of `name:token`, separated by commas. Make real tokens from 16 random bytes. Nothing is encrypted, so keep the server on the studio's own network. It saves to the folder that DATA names, or ./data.
+Each variable is a list of `name:token`, separated by commas. Make real tokens from 16 random bytes. Nothing is encrypted, so keep the server on the studio's own network. It saves to the folder that DATA names, or ./data. After the first start, set `DATA_THERE=1`, or a missing folder gives an empty dictionary. Back the folder up (`stet doc BACKUPS`).
 
 Connect with a line client, as in `nc 127.0.0.1 7000`. Here `>` marks what's typed. A designer makes a dusk palette, and plans a shot:
 
@@ -94,7 +94,7 @@ A refused request changes nothing that's saved. src/rejection.stet explains the 
 | `UNPLAN episode shot` | Remove a planned shot |
 | `RETAKE episode shot` | Make a finished shot planned again, so that it next opens with the newest palettes |
 | `RESERVE color outline\|transparency`, `UNRESERVE color` | At first, #000000 is the outline and #FFFFFF is transparency |
-| `DRAFT character costume`, `DRAFTS` | Enter drafting mode for a costume, or list the drafts |
+| `DRAFT character costume`, `DRAFTS` | Enter drafting mode for a costume, or list the drafts. If the costume already has a draft, whoever began it, you carry on with that one |
 
 | In drafting mode | |
 |-|-|
@@ -114,10 +114,10 @@ A refused request changes nothing that's saved. src/rejection.stet explains the 
 - **Hand picks.** An edit changes a hand-picked color only if it picks or unpicks that color, or removes its part or lighting. A new draft starts with the approved picks, only approving a draft replaces those, and each of a costume's newest palettes has the picks for its lighting. Every other color in it is the part's normal color under that light.
 - **Reserved colors.** No command leaves a reserved color in any version of an approved palette, whether the palette or the reservation comes first. RESERVE and UNRESERVE change only the color that they name.
 - **Distinct parts.** A mark stays until it or one of its parts is removed, and passes from draft to approval to draft as a pick does. No tone of a part with an approved mark equals any tone of the other, in any of the costume's newest palettes.
-- **Approval.** It approves the draft that the connection last saw, and IMPACT saves nothing. A design is turned down only if it has no parts, or breaks one of the two rules above.
+- **Approval.** It approves the draft as it was after the connection's last DRAFT or edit, and IMPACT saves nothing. A design is turned down only if it has no parts, or breaks one of the two rules above. The conflicts that are found in a palette are exactly the colors that break them.
 - **Open shots.** Each character gets the newest palette for their costume and the lighting, when the shot opens or they join it. No command gives them another until it has been finished and retaken, and none changes or removes an approved palette. Those last two are also checked on every write.
 - **Lookups.** The replies to COLOR, WHICH, PALETTE and CHANGES come from the palette that the selected shot has for the selected character. COLOR gives the part and tone that were asked for, PALETTE every part, WHICH exactly the parts and tones that have the color, and CHANGES exactly the colors that differ in the newest version. Only EPISODE, SHOT and CHARACTER change the selection, and after one is refused no character is selected.
-- **Finished shots.** The reply to APPROVE or IMPACT has a row for each finished shot that has a color of that costume's which is different or gone in the newest version, and for no other shot. It says `new` just if this approval changed such a color. FINISH names exactly the characters who have one.
+- **Finished shots.** The reply to APPROVE or IMPACT has a row for each finished shot that has a color of that costume's which is different or gone in the newest version, and for no other shot. It says `new` just if this approval changed such a color. FINISH names exactly the characters who have one. PLAN, UNPLAN, OPEN and FINISH leave a finished shot as it is.
 - **Roles.** No request is run before a token is accepted, and it's run in the role whose list has that token. A painter can read, open a shot and finish one, and nothing else. Opening or finishing changes no palette, reserved color, draft, plan or other shot. Drafts make no difference to a painter's replies or refusals.
 
 ### Where the proofs stop
@@ -129,7 +129,8 @@ A refused request changes nothing that's saved. src/rejection.stet explains the 
 - A painter might still notice that a designer is at work, from how long a reply takes or from a full disk.
 
 ### What's only tested
-- Splitting a line, folding its case and width, parsing the other commands, and sending the reply.
+- Splitting a line, folding its case and width, dropping invisible characters, parsing the other commands, and sending the reply.
+- That RESERVE, PLAN, UNPLAN and RETAKE act on what was typed, and that only UNRESERVE frees a reserved color.
 - The lighting formula, and reading and writing names and colors.
 - The other replies, the versions on an approval's first line, the order of rows, and that no shot is listed twice.
 - That a valid request is accepted, that a changed draft is stale to other connections, and the limits in NOTES.md. The limit on shots is reached only by slow/largest.py.
@@ -143,4 +144,6 @@ A plain model checks the whole reply to every command but HELP and QUIT, apart f
 - **shot** and **shots** fix a shot's palettes, and **outdated** compares them with the newest.
 - **state** has the stored tables, and the rules on every write. **privacy** is the proof that painters see nothing of a draft.
 
-slow/largest.py fills the server to the limits in NOTES.md. With 250,000 finished shots of one costume it used 400 MB, and a lookup took under a millisecond. An approval that listed them all took a second, during which other clients waited.
+slow/largest.py fills the server to the limits in NOTES.md. With 250,000 finished shots of one character each it used 400 MB, and a lookup took under a millisecond. APPROVE, IMPACT and OUTDATED read every shot, and took 1 to 1.5 seconds, during which other clients waited. With 100 characters in every shot, that was 5 GB and 3 to 5 seconds.
+
+Each edit saves its whole draft. Making 500 picks took 0.2 seconds, but 10,000 with the longest names took 100 seconds and up to 10 GB of disk.

@@ -1,7 +1,7 @@
 #!/usr/bin/env python3
 """Fills the built server to its limits, and times each command.
 
-It takes a few minutes and 7 GB of disk. Run it in an empty folder, with the program's path in
+It takes a few minutes and 10 GB of disk. Run it in an empty folder, with the program's path in
 PROGRAM and a free port in PORT.
 """
 import os
