@@ -44,6 +44,16 @@ fn sign_in_designer(connection: Str) {
   expect send(connection, "LOGIN {designer_token}") == "OK designer michiyo"
 }
 
+// Cuts the power, and then everyone signs in again.
+fn restart() {
+  power_loss()
+  for connection in workday.connections { close(connection) }
+  start([])
+  sign_in_painter("painter")
+  sign_in_designer("designer")
+  sign_in_designer("designer2")
+}
+
 // ## Connections
 
 test "a client that doesn't sign in is closed, and its later lines aren't run" {
@@ -277,6 +287,38 @@ test "a draft that's discarded and started again is stale to whoever had the fir
     send_all("other", "DRAFT aoi uniform")
     send_all("designer", "DRAFT aoi uniform\nDISCARD\nDRAFT aoi uniform")
     expect refusal("other", "DISCARD") == "stale"
+  })
+}
+
+// ## Edits that nobody has approved
+
+const brown_hair = "PART hair #5A3C32 #3C2823 #96705A"
+
+fn draft_brown_hair() {
+  expect send("designer", "DRAFT 葵 制服") == "OK drafting 葵 制服"
+  send_all("designer", "{brown_hair}\nDERIVE dusk\nPICK dusk hair shadow #301828")
+}
+
+test "DRAFT says that it resumed a draft with edits in it, whoever made them" {
+  with_server(() => {
+    sign_in_designer("designer2")
+    draft_brown_hair()
+    send_all("designer", "LEAVE")
+    expect send("designer", "DRAFT 葵 制服") == "OK drafting 葵 制服 resumed"
+    expect send("designer", "APPROVE") == "LIST 0 approved normal:v1 dusk:v1"
+
+    expect send("designer2", "DRAFT 葵 制服") == "OK drafting 葵 制服"
+    expect send("designer", "DRAFT 葵 制服") == "OK drafting 葵 制服"
+    send_all("designer2", "PART hair #20A040 #107028 #50D080")
+    restart()
+    expect send("designer", "DRAFT 葵 制服") == "OK drafting 葵 制服 resumed"
+    send_all("designer", brown_hair)
+    expect send("designer", "DRAFT 葵 制服") == "OK drafting 葵 制服"
+
+    send_all("designer", "PICK dusk hair base #532B1E")  // This is the calculated color.
+    expect send("designer", "DRAFT 葵 制服") == "OK drafting 葵 制服 resumed"
+    send_all("designer", "UNPICK dusk hair base")
+    expect send("designer", "DRAFT 葵 制服") == "OK drafting 葵 制服"
   })
 }
 
@@ -724,14 +766,7 @@ fn play(day: [Event]) -> List<Text> {
     for event in day {
       match event {
         :request(connection, line) => replies.push(send(connection, line))
-        :power_loss => {
-          power_loss()
-          for connection in workday.connections { close(connection) }
-          start([])
-          sign_in_painter("painter")
-          sign_in_designer("designer")
-          sign_in_designer("designer2")
-        }
+        :power_loss => restart()
       }
     }
   })
