@@ -39,6 +39,14 @@ pub fn Design.new() -> Design {
   }
 }
 
+// Whether any part, light, pick or mark is different, or is in only one of the two.
+pub spec fn Design.differs_from(self, other: Design) -> Bool {
+  any part: Name { @parts.get(part) != other.parts.get(part) }
+    or any lighting: Name { @lightings.get(lighting) != other.lightings.get(lighting) }
+    or any spot: Spot { @picks.get(spot) != other.picks.get(spot) }
+    or any mark: Mark { @marks.has(mark) != other.marks.has(mark) }
+}
+
 // ## Edits
 
 pub type Edit =

@@ -19,6 +19,11 @@ pub spec fn seen(state: State, handle: Handle) -> Design? {
   if draft.revision == handle.revision { draft.design } else { none }
 }
 
+// A costume that was never approved is compared with an empty design.
+pub spec fn is_unapproved(state: State, look: Look, design: Design) -> Bool {
+  design.differs_from(state.book.designs.row(look) else Design())
+}
+
 // Resumes the costume's draft, or starts one from what was last approved.
 pub fn enter(edit state: State, look: Look) -> Handle {
   claim if succeeds {

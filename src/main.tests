@@ -322,6 +322,73 @@ test "DRAFT says that it resumed a draft with edits in it, whoever made them" {
   })
 }
 
+test "each kind of edit counts as a change until it's undone, whatever order that leaves" {
+  with_server(() => {
+    draft_aoi()
+    send_all(
+      "designer",
+      """
+        PART eyes #336699 #224466 #88AACC
+        DERIVE night #8080FF 100
+        PICK night skin base #776655
+        DISTINCT hair skin
+        DISTINCT eyes skin
+        APPROVE
+        """,
+    )
+    hair = "PART hair #404040 #202020 #808080"
+    pick = "PICK dusk hair shadow #301828"
+    for (change, undoing) in [
+      ("PART tie #AA0000 #880000 #CC4444", "UNPART tie"),
+      ("PART hair #404040 #202020 #808081", hair),
+      ("UNPART hair\n{hair}", "DISTINCT skin hair\n{pick}"),
+      ("DERIVE dawn #FFFFFF 100", "UNDERIVE dawn"),
+      ("DERIVE dusk #FF8081 100", "DERIVE dusk #FF8080 100"),
+      ("DERIVE dusk #FF8080 99", "DERIVE dusk #FF8080 100"),
+      ("PICK dusk hair base #402020", "UNPICK dusk hair base"),
+      ("PICK dusk hair shadow #301829", pick),
+      ("UNPICK night skin base", "PICK night skin base #776655"),
+      ("DISTINCT eyes hair", "UNDISTINCT hair eyes"),
+      ("UNDISTINCT eyes skin", "DISTINCT skin eyes"),
+      ("UNDISTINCT eyes skin\nDISTINCT eyes hair", "UNDISTINCT eyes hair\nDISTINCT eyes skin"),
+    ] {
+      send_all("designer", "DRAFT aoi uniform\n{change}")
+      expect (change, send("designer", "DRAFT aoi uniform"))
+        == (change, "OK drafting aoi uniform resumed")
+      send_all("designer", undoing)
+      expect (change, send("designer", "DRAFT aoi uniform")) == (change, "OK drafting aoi uniform")
+    }
+  })
+}
+
+test "a costume that was never approved is compared with an empty design" {
+  with_server(() => {
+    send_all("designer", "DRAFT ren coat\nDERIVE night")
+    expect send("designer", "DRAFT ren coat") == "OK drafting ren coat resumed"
+    send_all("designer", "UNDERIVE night")
+    expect send("designer", "DRAFT ren coat") == "OK drafting ren coat"
+  })
+}
+
+test "a designer who enters a draft during another's edit is told of it, or can't approve it" {
+  with_server(() => {
+    approve_aoi()
+    sign_in_designer("other")
+    send_all("other", "DRAFT aoi uniform")
+    (entered, edited) = simulate(
+      only: [],
+      () => tasks.all(
+        () => send("designer", "DRAFT aoi uniform"),
+        () => send("other", "DERIVE night"),
+      ),
+    )
+    expect edited == "OK"
+    outcome = (entered, refusal("designer", "APPROVE"))
+    expect outcome == ("OK drafting aoi uniform resumed", "LIST 0 approved night:v1")
+      or outcome == ("OK drafting aoi uniform", "stale")
+  })
+}
+
 // ## Conflicts
 
 test "CHECK finds reserved colors, and distinct parts that a dark light has made equal" {
@@ -807,7 +874,9 @@ test "that comparison has every command accepted, and meets each refusal and kin
   }
 
   expect protocol.Verb.all.filter(verb => not accepted.has(verb.name.upper_ascii())) == []
-  for ending in "new,earlier,open,finished,removed,outdated aoi,outdated ren aoi".split(',') {
+  for ending in "resumed,new,earlier,open,finished,removed,outdated aoi,outdated ren aoi".split(
+    ','
+  ) {
     expect (ending, replies.count(" {ending}\n") >= 3) == (ending, true)
   }
 

@@ -122,6 +122,8 @@ fn Sheet.review(self) -> Text {
   )
 }
 
+fn Sheet.sorted_review(self) -> Text { @review().lines().sorted().join("\n") }
+
 fn Sheet.conflicts(self, reserved: Map<Text, Text>) -> List<Text> {
   var rows = List<Text>()
   for lighting, _ in @lights {
@@ -229,7 +231,8 @@ fn Studio.run(edit self, words: [Text]) -> Text {
       look = "{character} {costume}"
       if not @drafts.has(look) { @drafts[look] = @approved.get(look) else Sheet {} }
       @desk = Desk { ..@desk, look, is_stale: false }
-      return "OK drafting {look}"
+      is_same = @drafts[look].sorted_review() == (@approved.get(look) else Sheet {}).sorted_review()
+      return if is_same { "OK drafting {look}" } else { "OK drafting {look} resumed" }
     }
     ["EPISODES" | "EPISODE" | "SHOTS" | "SHOT", ..] => return @browse(words)
     ["CHARACTERS" | "CHARACTER" | "OPEN" | "FINISH", ..] => return @in_shot(words)

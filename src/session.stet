@@ -6,6 +6,7 @@ import ./approval
 import ./book { Book }
 import ./drafts
 import ./listings
+import ./name { Look }
 import ./progress
 import ./protocol { DesignRequest, DraftRequest, Question, Request, Verb }
 import ./questions
@@ -56,13 +57,16 @@ pub fn Session.respond(edit self, line: [u8]) -> Text {
     }
   }
 
-  // **Finished shots.** These replies are passed on as they were made.
+  // **Finished shots** and **unapproved edits.** These replies are passed on as they were made.
   claim if succeeds {
     any protocol.parse returned request {
       match request {
         :finish => any progress.finish returned text { text == result }
         :designing(:in_draft(:approve | :impact)) => any approval.approve returned text {
           text == result
+        }
+        :designing(:enter_draft(look)) => any enter_draft returned entered {
+          entered.0.look == look and entered.0 == @draft and entered.1 == result
         }
         else => true
       }
@@ -154,11 +158,29 @@ fn Session.run_designing(edit self, request: DesignRequest) -> Text {
     :retake(id) => confirm(state => shots.retake(edit state, id))
     :list_drafts => reply.list(listings.draft_names(database.state()))
     :enter_draft(look) => {
-      @draft = save(state => drafts.enter(edit state, look))
-      reply.ok("drafting {look.text()}")
+      (handle, response) = save(state => enter_draft(edit state, look))
+      @draft = handle
+      response
     }
     :in_draft(draft_request) => @run_in_draft(draft_request)
   }
+}
+
+// The reply is made in the same change as the handle, so that no edit can come in between.
+fn enter_draft(edit state: State, look: Look) -> (drafts.Handle, Text) {
+  // **Unapproved edits.** The reply says `resumed` just if the draft that's entered has any.
+  claim if succeeds {
+    result.0.look == look
+      and drafts.seen(state, result.0) is some(design)
+      and if drafts.is_unapproved(state, look, design) {
+        result.1 == "OK drafting {look.text()} resumed\n"
+      } else {
+        result.1 == "OK drafting {look.text()}\n"
+      }
+  }
+
+  handle = drafts.enter(edit state, look)
+  (handle, reply.ok("drafting {look.text()}"))
 }
 
 fn Session.run_in_draft(edit self, request: DraftRequest) -> Text {
