@@ -9,7 +9,6 @@
 - **What if a calculated color is reserved, or equals a distinct part's?** The draft can't be approved until the designer changes it. The server never moves a color by itself.
 - **Should an unknown command clear the selection?** It doesn't, so after `SHOTT 020` or `DRAFT蓮 私服`, the lines that follow act on the shot or draft from before. Clearing it would stop that, but every typo would then mean selecting again.
 - **Can a FINISH by mistake be undone?** No. Its colors can still be looked up, but only RETAKE reopens it, and then it takes the newest palettes.
-- **Should DRAFT say that it resumed a draft?** It doesn't, so a designer who makes one edit and approves also approves a colleague's unfinished edits, unless they read REVIEW first.
 - **Should an open shot get a part that was forgotten?** It doesn't until it's retaken. If a painter takes that color from NEWEST, no later change to it lists the shot.
 - **Will the studio come near the limits below?** Taken as no. There, any painter's OUTDATED holds everyone up for seconds, and a large draft is slow to edit, as README.md says. Old versions of palettes are kept forever.
 
@@ -21,6 +20,7 @@
 5. Approval tells me of every finished shot that used a color that's now changed, and of no other.
 6. Only a color designer changes colors, and painters see none until it's approved.
 7. What the server has confirmed is never lost, and an approval is saved whole or not at all.
+8. DRAFT tells me whenever the draft holds changes that nobody has approved, and only then.
 
 ## Other rules
 - Commands and names ignore case, full or half width, and invisible characters. Names are kept and shown in lower case. A radical that looks like a kanji is read as that kanji. Other symbols are kept as typed, so `12①` isn't `121`. Tokens are exact.

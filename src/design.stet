@@ -47,6 +47,16 @@ pub spec fn Design.differs_from(self, other: Design) -> Bool {
     or any mark: Mark { @marks.has(mark) != other.marks.has(mark) }
 }
 
+// `==` won't do, since it would count the order of the marks.
+pub fn Design.is_same_as(self, other: Design) -> Bool {
+  claim result != @differs_from(other)
+
+  @parts == other.parts
+    and @lightings == other.lightings
+    and @picks == other.picks
+    and Set.of(@marks) == Set.of(other.marks)
+}
+
 // ## Edits
 
 pub type Edit =

@@ -58,6 +58,10 @@ pub fn design_of(state: State, handle: Handle) -> Design {
   fail Rejection(:stale, "another connection has changed the draft, so send DRAFT and review it")
 }
 
+pub fn has_changes(state: State, handle: Handle) -> Bool {
+  not design_of(state, handle).is_same_as(state.book.designs.get(handle.look) else Design())
+}
+
 pub fn apply(edit state: State, handle: Handle, change: Edit) -> Handle {
   // The edit is made to the draft that was seen, and to no other.
   claim if succeeds {

@@ -214,7 +214,7 @@ test "a draft outlasts a power failure, and its review can be pasted into anothe
     start([])
 
     sign_in_designer("after")
-    expect send("after", "DRAFT AOI Uniform") == "OK drafting aoi uniform"
+    expect send("after", "DRAFT AOI Uniform") == "OK drafting aoi uniform resumed"
     commands = """
       PART hair #404040 #202020 #808080
       PART skin #FFE0C0 #E0B090 #FFF0E0

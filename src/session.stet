@@ -180,7 +180,8 @@ fn enter_draft(edit state: State, look: Look) -> (drafts.Handle, Text) {
   }
 
   handle = drafts.enter(edit state, look)
-  (handle, reply.ok("drafting {look.text()}"))
+  warning = if drafts.has_changes(state, handle) { " resumed" } else { "" }
+  (handle, reply.ok("drafting {look.text()}{warning}"))
 }
 
 fn Session.run_in_draft(edit self, request: DraftRequest) -> Text {
