@@ -389,6 +389,27 @@ test "a designer who enters a draft during another's edit is told of it, or can'
   })
 }
 
+// ## Mistyped commands
+
+test "after a mistyped DRAFT, another costume's lines don't go to the draft from before" {
+  with_server(() => {
+    draft_brown_hair()
+    send_all("designer", "APPROVE\nDRAFT 葵 制服")
+    preview = "LIST 1\nhair #532B1E #301828* #8A5037"
+    expect refusal("designer", "") == "unknown"
+    expect refusal("designer", "PART hair red") == "usage"
+    expect send("designer", "PREVIEW dusk") == preview
+    send_all("designer", "DERIVE night")
+
+    expect refusal("designer", "DRAFT蓮 私服") == "unknown"
+    expect refusal("designer", "PICK dusk hair shadow #111122") == "mode"
+    expect refusal("designer", "APPROVE") == "mode"
+    expect send("designer", "DRAFT 葵 制服") == "OK drafting 葵 制服 resumed"
+    expect send("designer", "PREVIEW dusk") == preview
+    send_all("designer", "DISCARD")
+  })
+}
+
 // ## Conflicts
 
 test "CHECK finds reserved colors, and distinct parts that a dark light has made equal" {
