@@ -410,6 +410,46 @@ test "after a mistyped DRAFT, another costume's lines don't go to the draft from
   })
 }
 
+const unknown = "ERR unknown there's no such command, and HELP lists them"
+
+test "any unknown command ends drafting mode and says so, and keeps the draft and the selection" {
+  with_server(() => {
+    plan_aoi()
+    send_all(
+      "designer",
+      "EPISODE 3\nSHOT 010\nOPEN\nCHARACTER aoi\nDRAFT aoi uniform\nDERIVE night",
+    )
+    review = send("designer", "REVIEW")
+    typos = protocol.Verb.all.map(verb => copy "{verb.name}蓮 私服".bytes)
+    for typo in typos + [concat(["#"]), concat(["LOGIN {designer_token}"]), [0], [0xFF]] {
+      reply = write_bytes("designer", concat([typo, "\n"]), 10s).bytes().utf8_lossy()
+      expect reply.starts_with("ERR unknown ") and reply.contains("drafting mode has ended")
+      expect send("designer", "PAINT") == unknown
+      for request in ["UNPART hair", "APPROVE", "DISCARD"] {
+        expect refusal("designer", request) == "mode"
+      }
+
+      expect send("designer", "COLOR hair shadow") == "OK #301828"
+      send_all("designer", "DRAFT aoi uniform")
+      expect send("designer", "REVIEW") == review
+    }
+  })
+}
+
+test "a line with no words doesn't end drafting mode, and nor does another designer's typo" {
+  with_server(() => {
+    draft_aoi()
+    for blank in ["", "\r", " \t", "\u{3000}", "\u{FEFF}", "\u{200B} \u{200E}"] {
+      expect send("designer", blank) == unknown
+    }
+
+    sign_in_designer("other")
+    send_all("other", "DRAFT aoi uniform")
+    expect refusal("other", "DRAFTren coat") == "unknown"
+    send_all("designer", "APPROVE")
+  })
+}
+
 // ## Conflicts
 
 test "CHECK finds reserved colors, and distinct parts that a dark light has made equal" {
@@ -901,7 +941,7 @@ test "that comparison has every command accepted, and meets each refusal and kin
     expect (ending, replies.count(" {ending}\n") >= 3) == (ending, true)
   }
 
-  for code in "denied missing select stage mode stale conflict".words() {
+  for code in "unknown denied missing select stage mode stale conflict".words() {
     expect (code, replies.count("ERR {code}\n") >= 3) == (code, true)
   }
 }

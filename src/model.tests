@@ -1,6 +1,6 @@
 // A slow, plain model of the studio, written from README.md and NOTES.md. It uses none of the
-// server's code. It's given well-formed requests, and returns the whole reply that the server
-// should give, or just the code of a refusal.
+// server's code. It's given well-formed requests, unknown commands and blank lines, and returns the
+// whole reply that the server should give, or just the code of a refusal.
 
 pub const tones: List<Text> = ["base", "shadow", "highlight"]
 
@@ -173,6 +173,12 @@ const painter_verbs: List<Text> = [
   "FINISH", "COLOR", "WHICH", "PALETTE", "CHANGES", "OUTDATED", "PALETTES", "NEWEST", "RESERVED",
 ]
 
+const designer_verbs: List<Text> = [
+  "RESERVE", "UNRESERVE", "PLAN", "UNPLAN", "RETAKE", "DRAFTS", "DRAFT", "PART", "UNPART", "DERIVE",
+  "UNDERIVE", "PICK", "UNPICK", "DISTINCT", "UNDISTINCT", "PREVIEW", "REVIEW", "CHECK", "IMPACT",
+  "APPROVE", "DISCARD", "LEAVE",
+]
+
 pub type Studio {
   reserved: Map<Text, Text> = Map.of_pairs([("#000000", "outline"), ("#FFFFFF", "transparency")]),
   ever_approved: Set<Text> = Set(),
@@ -189,7 +195,8 @@ pub fn Studio.new() -> Studio { Studio {} }
 // A connection is a painter's if its name starts with "painter".
 pub fn Studio.answer(edit self, connection: Str, request: Str) -> Text {
   words: List<Text> = request.words().map(word => "{word}")
-  if connection.starts_with("painter") and not painter_verbs.has(words[0]) { return "ERR denied" }
+  verb = words.first() else return "ERR unknown"
+  if connection.starts_with("painter") and designer_verbs.has(verb) { return "ERR denied" }
   @desk = @other_desks.swap_remove(connection) else Desk {}
   reply = @run(words) catch refused { "ERR {refused.code}" }
   @other_desks[connection] = @desk
@@ -200,6 +207,11 @@ pub fn Studio.answer(edit self, connection: Str, request: Str) -> Text {
 pub fn Studio.restart(edit self) { @other_desks.clear() }
 
 fn Studio.run(edit self, words: [Text]) -> Text {
+  if not painter_verbs.has(words[0]) and not designer_verbs.has(words[0]) {
+    @desk.look = none
+    return "ERR unknown"
+  }
+
   match words {
     ["RESERVED"] => return list(@reserved.map((code, purpose) => "{code} {purpose}"))
     ["RESERVE", code, purpose] => {

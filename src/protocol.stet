@@ -109,10 +109,16 @@ pub fn parse_login(line: [u8]) -> Text? {
 
 // Splits a line into its verb and its arguments.
 pub fn split(line: [u8]) -> (Verb, List<Text>) {
-  var words = unicode.words(line.utf8_lossy()).map(word => fold(word)).filter(word => word != "")
+  var words = words_in(line)
   verb = Verb.from_name(words.first() else "")
     else fail Rejection(:unknown, "there's no such command, and HELP lists them")
   (verb, words.split_off(1))
+}
+
+pub fn has_words(line: [u8]) -> Bool { not words_in(line).is_empty() }
+
+fn words_in(line: [u8]) -> List<Text> {
+  unicode.words(line.utf8_lossy()).map(word => fold(word)).filter(word => word != "")
 }
 
 // Gives a word one spelling, whatever its case and width, and without any invisible characters.

@@ -57,6 +57,23 @@ pub fn Session.respond(edit self, line: [u8]) -> Text {
     }
   }
 
+  // **Mistyped commands.** One ends drafting mode and keeps the selection, and a blank line keeps
+  // both.
+  claim if protocol.split failed _ {
+    fails
+      and @selection == old @selection
+      and @draft == if protocol.has_words(line) { none } else { old @draft }
+  }
+
+  // Only DRAFT starts the mode again, and until then no draft is edited, approved or discarded.
+  claim every protocol.split returned words {
+    words.0 is :draft or old @draft is not none or @draft is none
+  }
+
+  claim before drafts.apply { old @draft is not none }
+  claim before drafts.approve { old @draft is not none }
+  claim before drafts.discard { old @draft is not none }
+
   // **Finished shots** and **unapproved edits.** These replies are passed on as they were made.
   claim if succeeds {
     any protocol.parse returned request {

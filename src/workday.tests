@@ -82,12 +82,31 @@ fn Dice.task(edit self) -> List<Text> {
   }
 }
 
+// Now and then, a line is blank, or has its first letter twice, or has lost its first space.
+fn Dice.typed(edit self, line: Str) -> Text {
+  (verb, rest) = line.cut(' ')
+  match @rng.below(60) {
+    0 => ""
+    1 => "{line[..1]}{line}"
+    2 => "{verb}{rest else ""}"
+    else => line
+  }
+}
+
 pub type Event = request(connection: Text, line: Text) | power_loss
 
 pub const connections: List<Text> = ["designer", "designer2", "painter"]
 
 fn sent_by(connection: Str, lines: [Text]) -> List<Event> {
   lines.map(line => Event.request(connection, line))
+}
+
+// One designer edits a draft that the other is in.
+fn Dice.overlap(edit self) -> List<Event> {
+  entry = "DRAFT {@look()}"
+  sent_by("designer", [entry])
+    + sent_by("designer2", [entry, @in_draft()])
+    + sent_by("designer", [@typed(@in_draft())])
 }
 
 pub fn events(seed: Int) -> List<Event> {
@@ -102,7 +121,8 @@ pub fn events(seed: Int) -> List<Event> {
   }
 
   for _ in 0..200 {
-    day.append(sent_by(dice.pick(connections), dice.task()))
+    day.append(sent_by(dice.pick(connections), dice.task().map(line => dice.typed(line))))
+    if dice.rng.below(40) == 0 { day.append(dice.overlap()) }
     if dice.rng.below(60) == 0 { day.push(:power_loss) }
   }
 
