@@ -1,13 +1,13 @@
 # Notes
 
 ## Open questions
+- **Should a typo that spells another command end drafting mode?** It doesn't, since only `unknown` does and other refusals were to stay as they were. So after `DRAFTS 蓮 私服`, which is refused as `usage`, the lines that follow still go to the draft from before.
 - **What has a shot "used"?** Taken as every color in the palettes that it opened with, whether or not anyone looked it up, since a painter can also copy a color from an earlier drawing. So approval may list a shot in which the changed part is never seen.
 - **Does approval list a shot that an earlier approval put out of date?** Yes, until it's retaken, and the line says `earlier` in place of `new`. Otherwise a shot that was still open at that approval would never be listed.
 - **What is a scene?** Taken as its lighting. A shot names one lighting, such as `dusk` or `ep3-rooftop`, and a costume for each character.
 - **How far does "distinct" reach?** A mark joins two parts of one costume, and covers all three tones of both, within each lighting. It doesn't compare two characters or two lightings.
 - **What if a new mark is broken by the palette of a shot that's already open?** The shot keeps its palette. The mark holds from its approval on.
 - **What if a calculated color is reserved, or equals a distinct part's?** The draft can't be approved until the designer changes it. The server never moves a color by itself.
-- **Should an unknown command clear the selection?** It doesn't, so after `SHOTT 020` or `DRAFT蓮 私服`, the lines that follow act on the shot or draft from before. Clearing it would stop that, but every typo would then mean selecting again.
 - **Can a FINISH by mistake be undone?** No. Its colors can still be looked up, but only RETAKE reopens it, and then it takes the newest palettes.
 - **Should an open shot get a part that was forgotten?** It doesn't until it's retaken. If a painter takes that color from NEWEST, no later change to it lists the shot.
 - **Will the studio come near the limits below?** Taken as no. There, any painter's OUTDATED holds everyone up for seconds, and a large draft is slow to edit, as README.md says. Old versions of palettes are kept forever.
@@ -21,11 +21,14 @@
 6. Only a color designer changes colors, and painters see none until it's approved.
 7. What the server has confirmed is never lost, and an approval is saved whole or not at all.
 8. DRAFT tells me whenever the draft holds changes that nobody has approved, and only then.
+9. Lines that follow a mistyped command never change or approve a draft until I send DRAFT again. A mistyped command is a line with words in it that's refused as `unknown`.
 
 ## Other rules
 - Commands and names ignore case, full or half width, and invisible characters. Names are kept and shown in lower case. A radical that looks like a kanji is read as that kanji. Other symbols are kept as typed, so `12①` isn't `121`. Tokens are exact.
 - Episodes and shots are names, sorted as text, so `10` and `010` are different shots.
 - A refused EPISODE, SHOT, CHARACTER or DRAFT leaves nothing selected at that level or below, so the lines sent after it can't act on the wrong thing.
+- An unknown command leaves the episode, shot and character selected, so after `SHOTT 020` a FINISH finishes the shot from before.
+- A line that has only spaces and invisible characters has no words.
 - A planned shot has no colors to look up, and can't open until every character has an approved palette for its lighting. A finished shot's colors can still be looked up.
 - Any painter may open or finish any shot. Opening an open shot, or finishing a finished one, changes nothing.
 - A character who's added to an open shot gets the newest palette at that time.

@@ -112,11 +112,14 @@ DRAFT's reply ends in `resumed` if the draft differs from the costume's approved
 | `IMPACT` | What `APPROVE` would reply, without approving |
 | `LEAVE`, `DISCARD` | Leave the mode, and keep or drop the draft |
 
+A line that's refused as `unknown` may be a mistyped DRAFT, so it ends drafting mode as LEAVE does, and its message says so. A line with no words is refused too, but doesn't end the mode.
+
 ## What's proved
 - **Hand picks.** An edit changes a hand-picked color only if it picks or unpicks that color, or removes its part or lighting. A new draft starts with the approved picks, only approving a draft replaces those, and each of a costume's newest palettes has the picks for its lighting. Every other color in it is the part's normal color under that light.
 - **Reserved colors.** No command leaves a reserved color in any version of an approved palette, whether the palette or the reservation comes first. RESERVE and UNRESERVE change only the color that they name.
 - **Distinct parts.** A mark stays until it or one of its parts is removed, and passes from draft to approval to draft as a pick does. No tone of a part with an approved mark equals any tone of the other, in any of the costume's newest palettes.
 - **Unapproved edits.** The reply to an accepted DRAFT says `resumed` just if the draft that it enters has a part, light, pick or mark that's added, removed or different, compared with the approved design or else an empty one.
+- **Mistyped commands.** A line whose first word isn't a command ends drafting mode and keeps the selection, and a line with no words keeps both. Only DRAFT starts the mode, and outside it no request edits, approves or discards a draft.
 - **Approval.** It approves the draft as it was after the connection's last DRAFT or edit, and IMPACT saves nothing. A design is turned down only if it has no parts, or breaks one of the two rules above. The conflicts that are found in a palette are exactly the colors that break them.
 - **Open shots.** Each character gets the newest palette for their costume and the lighting, when the shot opens or they join it. No command gives them another until it has been finished and retaken, and none changes or removes an approved palette. Those last two are also checked on every write.
 - **Lookups.** The replies to COLOR, WHICH, PALETTE and CHANGES come from the palette that the selected shot has for the selected character. COLOR gives the part and tone that were asked for, PALETTE every part, WHICH exactly the parts and tones that have the color, and CHANGES exactly the colors that differ in the newest version. Only EPISODE, SHOT and CHARACTER change the selection, and after one is refused no character is selected.

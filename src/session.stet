@@ -101,7 +101,14 @@ pub fn Session.respond(edit self, line: [u8]) -> Text {
     finish_shot,
   ]
 
-  (verb, arguments) = protocol.split(line)
+  (verb, arguments) = protocol.split(line) catch rejection {
+    if @draft is none or not protocol.has_words(line) { fail rejection }
+
+    // The line may have been meant as a DRAFT, and those after it for another costume.
+    @draft = none
+    fail Rejection(:unknown, "{rejection.message}; drafting mode has ended, so send DRAFT again")
+  }
+
   if not verb.is_allowed(@role) { fail Rejection(:denied, "only a color designer may do that") }
   @forget_choice(verb)
   @run(protocol.parse(verb, arguments))
