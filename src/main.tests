@@ -824,6 +824,42 @@ test "when a shot finishes during an approval, either the painter or the designe
   })
 }
 
+// ## Reopened shots
+
+test "a FINISH by mistake is taken back, and the shot has the colors that it started with" {
+  with_server(() => {
+    draft_brown_hair()
+    send_all("designer", "APPROVE\nPLAN 3 010 dusk 葵 制服")
+    expect refusal("designer", "REOPEN 3 010") == "stage"
+    expect refusal("designer", "REOPEN 3 020") == "missing"
+    send_all("painter", "EPISODE 3\nSHOT 010\nOPEN\nCHARACTER 葵")
+    expect refusal("painter", "COLR hair") == "unknown"
+    expect send("painter", "COLOR hair") == "OK #532B1E #301828 #8A5037"
+    send_all("painter", "FINISH")
+    expect refusal("painter", "REOPEN 3 010") == "denied"
+
+    send_all("designer", "DRAFT 葵 制服\nDERIVE dusk #F0A080 90")
+    expect send("designer", "APPROVE") == "LIST 1 approved dusk:v2\n3 010 dusk v1 new"
+    expect send("designer", "REOPEN 3 010") == "OK"
+    expect refusal("designer", "REOPEN 3 010") == "stage"
+    restart()
+    send_all("painter", "EPISODE 3")
+    expect send("painter", "SHOT 010") == "OK 010 open dusk"
+    expect send("painter", "CHARACTER 葵") == "OK 葵 制服 dusk v1"
+    expect send("painter", "COLOR hair") == "OK #532B1E #301828 #8A5037"
+    expect send("painter", "OUTDATED 葵 制服") == "LIST 1\n3 010 dusk v1 open"
+
+    send_all("designer", "DRAFT 葵 制服")
+    expect send("designer", "IMPACT") == "LIST 0 trial"
+    expect send("painter", "FINISH") == "OK outdated 葵"
+    expect send("designer", "IMPACT") == "LIST 1 trial\n3 010 dusk v1 earlier"
+    send_all("designer", "RETAKE 3 010")
+    expect refusal("designer", "REOPEN 3 010") == "stage"
+    send_all("painter", "OPEN")
+    expect send("painter", "COLOR hair") == "OK #53261A #301828 #8A472F"
+  })
+}
+
 // ## Failures
 
 // This runs many times, each with a different crash, power loss or disk fault inside `simulate`.
