@@ -860,6 +860,60 @@ test "a FINISH by mistake is taken back, and the shot has the colors that it sta
   })
 }
 
+test "a shot keeps its colors however often it's reopened, and can still gain a character" {
+  with_server(() => {
+    plan_aoi()
+    send_all("painter", "OPEN")
+    palette = send("painter", "PALETTE")
+    for color in ["#111111", "#222222", "#333333"] {
+      send_all("painter", "FINISH")
+      _ = repick_aoi(color)
+      send_all("designer", "REOPEN 3 010")
+      send_all("painter", "OPEN")
+      expect send("painter", "PALETTE") == palette
+    }
+
+    for request in ["RETAKE 3 010", "UNPLAN 3 010", "PLAN 3 010 normal aoi uniform"] {
+      expect refusal("designer", request) == "stage"
+    }
+
+    send_all("designer", "DRAFT ren coat\nPART coat #334455 #223344 #556677\nDERIVE dusk\nAPPROVE")
+    send_all("designer", "PLAN 3 010 dusk aoi uniform ren coat")
+    expect send("painter", "CHARACTERS") == "LIST 2\naoi uniform dusk v1\nren coat dusk v1"
+  })
+}
+
+test "a designer's HELP has REOPEN, and a finished shot's refusals name both ways back" {
+  with_server(() => {
+    expect send("designer", "HELP").lines().has("REOPEN episode shot")
+    approve_aoi()
+    finish_shot("001", "dusk aoi uniform")
+    for reply in [send("painter", "OPEN"), send("designer", "PLAN 3 001 dusk aoi uniform")] {
+      expect reply.starts_with("ERR stage ")
+      expect reply.contains("REOPEN") and reply.contains("RETAKE")
+    }
+  })
+}
+
+test "when a shot is reopened and retaken at once, only one of them happens" {
+  with_server(() => {
+    plan_aoi()
+    send_all("painter", "OPEN\nFINISH")
+    _ = repick_aoi("#111111")
+    sign_in_designer("other")
+    replies = simulate(
+      only: [],
+      () => tasks.all(
+        () => refusal("designer", "REOPEN 3 010"),
+        () => refusal("other", "RETAKE 3 010"),
+      ),
+    )
+    send_all("painter", "OPEN")
+    outcome = (replies, send("painter", "COLOR hair shadow"))
+    expect outcome == (("OK", "stage"), "OK #301828") or outcome == (("stage", "OK"), "OK #111111")
+  })
+}
+
 // ## Failures
 
 // This runs many times, each with a different crash, power loss or disk fault inside `simulate`.
@@ -895,6 +949,22 @@ test "whatever fails, a shot that was confirmed open keeps its colors" {
     send_all("after", "EPISODE 3\nSHOT 010\nCHARACTER aoi")
     color = refusal("after", "COLOR hair shadow")
     expect color == "OK #301828" or (color == "stage" and reply != "OK")
+  })
+}
+
+test "whatever fails, a REOPEN changes no color, and a confirmed one is kept" {
+  with_server(() => {
+    plan_aoi()
+    send_all("painter", "OPEN\nFINISH")
+    _ = repick_aoi("#111111")
+    reply = simulate(() => send("designer", "REOPEN 3 010"))
+
+    sign_in_painter("after")
+    send_all("after", "EPISODE 3")
+    shot = send("after", "SHOT 010")
+    expect shot == "OK 010 open dusk" or (shot == "OK 010 finished dusk" and reply != "OK")
+    if reply.starts_with("ERR unsaved") { expect shot == "OK 010 finished dusk" }
+    expect send("after", "CHARACTER aoi") == "OK aoi uniform dusk v1"
   })
 }
 
@@ -989,7 +1059,7 @@ fn is_painters(event: Event) -> Bool { event is not :request("designer" | "desig
 // That's all of a designer's requests but those that painters are meant to see the effects of.
 fn is_drafting(event: Event) -> Bool {
   :request(_, line) = event else return false
-  not "APPROVE RESERVE UNRESERVE PLAN UNPLAN RETAKE OPEN FINISH".words().has(line.cut(' ').0)
+  not "APPROVE RESERVE UNRESERVE PLAN UNPLAN REOPEN RETAKE OPEN FINISH".words().has(line.cut(' ').0)
 }
 
 fn painters_replies(day: [Event]) -> List<(Text, Text)> {

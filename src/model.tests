@@ -174,9 +174,9 @@ const painter_verbs: List<Text> = [
 ]
 
 const designer_verbs: List<Text> = [
-  "RESERVE", "UNRESERVE", "PLAN", "UNPLAN", "RETAKE", "DRAFTS", "DRAFT", "PART", "UNPART", "DERIVE",
-  "UNDERIVE", "PICK", "UNPICK", "DISTINCT", "UNDISTINCT", "PREVIEW", "REVIEW", "CHECK", "IMPACT",
-  "APPROVE", "DISCARD", "LEAVE",
+  "RESERVE", "UNRESERVE", "PLAN", "UNPLAN", "REOPEN", "RETAKE", "DRAFTS", "DRAFT", "PART", "UNPART",
+  "DERIVE", "UNDERIVE", "PICK", "UNPICK", "DISTINCT", "UNDISTINCT", "PREVIEW", "REVIEW", "CHECK",
+  "IMPACT", "APPROVE", "DISCARD", "LEAVE",
 ]
 
 pub type Studio {
@@ -232,6 +232,10 @@ fn Studio.run(edit self, words: [Text]) -> Text {
     ["UNPLAN", episode, name] => {
       refuse_if(@cut((episode, name)).stage != "planned", "stage")
       @cuts.swap_remove((episode, name))
+    }
+    ["REOPEN", episode, name] => {
+      refuse_if(@cut((episode, name)).stage != "finished", "stage")
+      @cuts[(episode, name)].stage = "open"
     }
     ["RETAKE", episode, name] => {
       cut = @cut((episode, name))

@@ -65,7 +65,7 @@ fn Dice.selection(edit self) -> List<Text> {
 
 // A few requests that someone might send together.
 fn Dice.task(edit self) -> List<Text> {
-  match @rng.below(24) {
+  match @rng.below(25) {
     0..=4 => ["DRAFT {@look()}", @in_draft(), @in_draft(), @in_draft(), "APPROVE"]
     5 => ["DRAFT {@look()}", @in_draft()]
     6 | 7 => [@in_draft(), @pick(["APPROVE", "DISCARD", "LEAVE", "DRAFTS"])]
@@ -78,6 +78,7 @@ fn Dice.task(edit self) -> List<Text> {
     19 => [@selection()[@rng.below(3)], @lookup()]
     20 | 21 => [@lookup(), @lookup()]
     22 => [@pick(["EPISODES", "SHOTS", "CHARACTERS", "PALETTES"])]
+    23 => ["REOPEN {@shot()}"]
     else => ["OUTDATED {@look()}", "NEWEST {@look()} {@pick(lightings)}"]
   }
 }
