@@ -8,7 +8,6 @@
 - **How far does "distinct" reach?** A mark joins two parts of one costume, and covers all three tones of both, within each lighting. It doesn't compare two characters or two lightings.
 - **What if a new mark is broken by the palette of a shot that's already open?** The shot keeps its palette. The mark holds from its approval on.
 - **What if a calculated color is reserved, or equals a distinct part's?** The draft can't be approved until the designer changes it. The server never moves a color by itself.
-- **Can a FINISH by mistake be undone?** No. Its colors can still be looked up, but only RETAKE reopens it, and then it takes the newest palettes.
 - **Should an open shot get a part that was forgotten?** It doesn't until it's retaken. If a painter takes that color from NEWEST, no later change to it lists the shot.
 - **Will the studio come near the limits below?** Taken as no. There, any painter's OUTDATED holds everyone up for seconds, and a large draft is slow to edit, as README.md says. Old versions of palettes are kept forever.
 
@@ -16,7 +15,7 @@
 1. A color that I picked by hand stays as I picked it, however its palette is recalculated.
 2. No approved color is ever a reserved outline or transparency color.
 3. Two parts that I marked as distinct never share a value in a palette that I approve.
-4. While my shot is open, it keeps the colors that it started with.
+4. My shot keeps the colors that it started with, however often it's finished and reopened, until it's retaken.
 5. Approval tells me of every finished shot that used a color that's now changed, and of no other.
 6. Only a color designer changes colors, and painters see none until it's approved.
 7. What the server has confirmed is never lost, and an approval is saved whole or not at all.

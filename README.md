@@ -92,6 +92,7 @@ A refused request changes nothing that's saved. src/rejection.stet explains the 
 |-|-|
 | `PLAN episode shot lighting character costume …` | Add a shot, or replace its plan. An open shot's can only gain characters |
 | `UNPLAN episode shot` | Remove a planned shot |
+| `REOPEN episode shot` | Make a finished shot open again, with the plan and the palette versions that it had |
 | `RETAKE episode shot` | Make a finished shot planned again, so that it next opens with the newest palettes |
 | `RESERVE color outline\|transparency`, `UNRESERVE color` | At first, #000000 is the outline and #FFFFFF is transparency |
 | `DRAFT character costume`, `DRAFTS` | Enter drafting mode for a costume, or list the drafts. If the costume already has a draft, whoever began it, you carry on with that one |
@@ -122,6 +123,7 @@ A line that's refused as `unknown` may be a mistyped DRAFT, so it ends drafting 
 - **Mistyped commands.** A line whose first word isn't a command ends drafting mode and keeps the selection, and a line with no words keeps both. Only DRAFT starts the mode, and outside it no request edits, approves or discards a draft.
 - **Approval.** It approves the draft as it was after the connection's last DRAFT or edit, and IMPACT saves nothing. A design is turned down only if it has no parts, or breaks one of the two rules above. The conflicts that are found in a palette are exactly the colors that break them.
 - **Open shots.** Each character gets the newest palette for their costume and the lighting, when the shot opens or they join it. No command gives them another until it has been finished and retaken, and none changes or removes an approved palette. Those last two are also checked on every write.
+- **Reopened shots.** REOPEN makes a finished shot open, with the same plan and palette versions, and changes no other shot. It's refused for a shot that isn't finished.
 - **Lookups.** The replies to COLOR, WHICH, PALETTE and CHANGES come from the palette that the selected shot has for the selected character. COLOR gives the part and tone that were asked for, PALETTE every part, WHICH exactly the parts and tones that have the color, and CHANGES exactly the colors that differ in the newest version. Only EPISODE, SHOT and CHARACTER change the selection, and after one is refused no character is selected.
 - **Finished shots.** The reply to APPROVE or IMPACT has a row for each finished shot that has a color of that costume's which is different or gone in the newest version, and for no other shot. It says `new` just if this approval changed such a color. FINISH names exactly the characters who have one. PLAN, UNPLAN, OPEN and FINISH leave a finished shot as it is.
 - **Roles.** No request is run before a token is accepted, and it's run in the role whose list has that token. A painter can read, open a shot and finish one, and nothing else. Opening or finishing changes no palette, reserved color, draft, plan or other shot. Drafts make no difference to a painter's replies or refusals.

@@ -828,6 +828,7 @@ test "when a shot finishes during an approval, either the painter or the designe
 
 test "a FINISH by mistake is taken back, and the shot has the colors that it started with" {
   with_server(() => {
+    sign_in_designer("designer2")
     draft_brown_hair()
     send_all("designer", "APPROVE\nPLAN 3 010 dusk 葵 制服")
     expect refusal("designer", "REOPEN 3 010") == "stage"

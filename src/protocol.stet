@@ -36,6 +36,7 @@ pub table Verb | role: Role | arguments: Str {
   unreserve    | :designer  | "color"
   plan         | :designer  | "episode shot lighting character costume [character costume ...]"
   unplan       | :designer  | "episode shot"
+  reopen       | :designer  | "episode shot"
   retake       | :designer  | "episode shot"
   drafts       | :designer  | ""
   draft        | :designer  | "character costume"
@@ -85,6 +86,7 @@ pub type DesignRequest =
   | unreserve(Color)
   | plan(ShotId, Plan)
   | unplan(ShotId)
+  | reopen(ShotId)
   | retake(ShotId)
   | list_drafts
   | enter_draft(Look)
@@ -193,6 +195,7 @@ fn parse_designing(verb: Verb, arguments: [Text]) -> DesignRequest {
     (:plan, [episode, shot, lighting, _, _, ..]) =>
       :plan(parse_shot_id(episode, shot), parse_plan(lighting, arguments[3..]))
     (:unplan, [episode, shot]) => :unplan(parse_shot_id(episode, shot))
+    (:reopen, [episode, shot]) => :reopen(parse_shot_id(episode, shot))
     (:retake, [episode, shot]) => :retake(parse_shot_id(episode, shot))
     (:drafts, []) => :list_drafts
     (:draft, [character, costume]) => :enter_draft(parse_look(character, costume))

@@ -174,11 +174,17 @@ fn Session.run_designing(edit self, request: DesignRequest) -> Text {
   claim before Book.unreserve(_, color) { request is :unreserve(asked) and asked == color }
   claim before Shot.retake { request is :retake(_) }
 
+  // **Reopened shots.** Only REOPEN asks for a shot to be reopened, and it's the one that it names.
+  claim before Shot.reopen { request is :reopen(_) }
+  claim before shots.reopen(_, id) { request is :reopen(asked) and asked == id }
+  claim if succeeds and request is :reopen(_) { shots.reopen returned _ }
+
   match request {
     :reserve(color, purpose) => confirm(state => state.book.reserve(color, purpose))
     :unreserve(color) => confirm(state => state.book.unreserve(color))
     :plan(id, plan) => confirm(state => shots.plan(edit state, id, plan))
     :unplan(id) => confirm(state => shots.unplan(edit state, id))
+    :reopen(id) => confirm(state => shots.reopen(edit state, id))
     :retake(id) => confirm(state => shots.retake(edit state, id))
     :list_drafts => reply.list(listings.draft_names(database.state()))
     :enter_draft(look) => {

@@ -4,6 +4,9 @@ import ./book { Book, PaletteId, Version }
 import ./name { Look, Name }
 import ./rejection { Rejection }
 
+const finished_message =
+  "the shot is finished, but a designer can REOPEN it with its colors or RETAKE it with the newest"
+
 pub type Stage = planned | open | finished
 
 // The scene's lighting, and each character's costume.
@@ -69,13 +72,21 @@ pub fn Shot.open(edit self, book: Book) {
       @stage = :open
     }
     :open => {}
-    :finished => fail Rejection(:stage, "the shot is finished, and a designer has to call a RETAKE")
+    :finished => fail Rejection(:stage, finished_message)
   }
 }
 
 pub fn Shot.finish(edit self) {
   if @stage is :planned { fail Rejection(:stage, "the shot hasn't been opened") }
   @stage = :finished
+}
+
+pub fn Shot.reopen(edit self) {
+  if @stage is not :finished {
+    fail Rejection(:stage, "only a finished shot can be reopened")
+  }
+
+  @stage = :open
 }
 
 // Gives up the shot's palettes, so that it takes the newest ones when it opens again.
@@ -99,7 +110,7 @@ pub fn Shot.replan(edit self, plan: Plan, book: Book) {
 
       @versions = with_newest(@versions, plan, book)
     }
-    :finished => fail Rejection(:stage, "the shot is finished, so call a RETAKE first")
+    :finished => fail Rejection(:stage, finished_message)
   }
 
   @plan = plan

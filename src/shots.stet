@@ -17,7 +17,8 @@ pub fn check_episode(state: State, episode: Name) {
   }
 }
 
-// **Finished shots.** Until it's retaken, one stays as it is, or approval would stop listing it.
+// **Finished shots.** Until it's reopened or retaken, one stays as it is, or approval would stop
+// listing it.
 spec fn keeps_finished_shots(before: State, after: State) -> Bool {
   every id: ShotId {
     if before.shots.row(id) is some(shot) and shot.stage is :finished {
@@ -59,6 +60,22 @@ pub fn finish(edit state: State, id: ShotId) {
   claim if succeeds { keeps_finished_shots(old state, state) }
 
   update(edit state, id, (shot, _) => shot.finish())
+}
+
+pub fn reopen(edit state: State, id: ShotId) {
+  // **Reopened shots.** Any finished shot can be reopened, with the plan and palettes that it had.
+  claim succeeds == ((old state).shots.row(id)?.stage == :finished)
+  claim if succeeds {
+    (old state).shots.row(id) is some(was)
+      and state.shots.row(id) is some(now)
+      and now.stage is :open
+      and identical(now.plan, was.plan)
+      and every character: Name { now.palette_id(character) == was.palette_id(character) }
+  }
+
+  claim if succeeds { state.shots.differs_only_at(old state.shots, id) }
+
+  update(edit state, id, (shot, _) => shot.reopen())
 }
 
 pub fn retake(edit state: State, id: ShotId) { update(edit state, id, (shot, _) => shot.retake()) }
