@@ -2,14 +2,6 @@
 
 ## Open questions
 - **Should a typo that spells another command end drafting mode?** It doesn't, since only `unknown` does and other refusals were to stay as they were. So after `DRAFTS 蓮 私服`, which is refused as `usage`, the lines that follow still go to the draft from before.
-- **What has a shot "used"?** Taken as every color in the palettes that it opened with, whether or not anyone looked it up, since a painter can also copy a color from an earlier drawing. So approval may list a shot in which the changed part is never seen.
-- **Does approval list a shot that an earlier approval put out of date?** Yes, until it's retaken, and the line says `earlier` in place of `new`. Otherwise a shot that was still open at that approval would never be listed.
-- **What is a scene?** Taken as its lighting. A shot names one lighting, such as `dusk` or `ep3-rooftop`, and a costume for each character.
-- **How far does "distinct" reach?** A mark joins two parts of one costume, and covers all three tones of both, within each lighting. It doesn't compare two characters or two lightings.
-- **What if a new mark is broken by the palette of a shot that's already open?** The shot keeps its palette. The mark holds from its approval on.
-- **What if a calculated color is reserved, or equals a distinct part's?** The draft can't be approved until the designer changes it. The server never moves a color by itself.
-- **Should an open shot get a part that was forgotten?** It doesn't until it's retaken. If a painter takes that color from NEWEST, no later change to it lists the shot.
-- **Will the studio come near the limits below?** Taken as no. There, any painter's OUTDATED holds everyone up for seconds, and a large draft is slow to edit, as README.md says. Old versions of palettes are kept forever.
 
 ## Rules that must always hold
 1. A color that I picked by hand stays as I picked it, however its palette is recalculated.
@@ -28,14 +20,21 @@
 - A refused EPISODE, SHOT, CHARACTER or DRAFT leaves nothing selected at that level or below, so the lines sent after it can't act on the wrong thing.
 - An unknown command leaves the episode, shot and character selected, so after `SHOTT 020` a FINISH finishes the shot from before.
 - A line that has only spaces and invisible characters has no words.
+- A scene is its lighting. A shot names one lighting, such as `dusk` or `ep3-rooftop`, and a costume for each character.
 - A planned shot has no colors to look up, and can't open until every character has an approved palette for its lighting. A finished shot's colors can still be looked up.
 - Any painter may open or finish any shot. Opening an open shot, or finishing a finished one, changes nothing.
 - A character who's added to an open shot gets the newest palette at that time.
+- A shot has used every color in the palettes that it opened with, whether or not anyone looked it up. So approval may list a shot in which the changed part is never seen.
+- Approval goes on listing a finished shot that an earlier approval put out of date, as `earlier`, until it's reopened or retaken. If it's reopened and finished again, it's listed again.
+- A mark joins two parts of one costume, and covers all three tones of both, within each lighting. It doesn't compare two characters or two lightings.
+- A mark holds from its approval on. A shot that has already opened keeps its palette, even if that breaks the mark.
+- The server never moves a color by itself. If a calculated color is reserved, or equals a distinct part's, the draft can't be approved until the designer changes it.
 - Lookups never show a draft, even in drafting mode.
 - A costume has one draft, which is saved at each edit and shared by all designers. Once another connection changes it, yours gets `ERR stale` until you send DRAFT again.
 - Costumes are independent, so a character's hair is changed in each of them.
 - Removing a part removes its picks and marks, and removing a lighting removes its picks. An approved lighting can't be removed, and a draft with no parts can't be approved.
-- Adding a part puts no shot out of date, and shots that have already opened don't get it. A color that's changed back no longer counts as changed.
+- Adding a part puts no shot out of date, and shots that have already opened don't get it until they're retaken. If a painter takes its color from NEWEST, no later change to it lists the shot. A color that's changed back no longer counts as changed.
 - A color can't be reserved if any approved version has it, however old. A draft may have it, and then can't be approved.
 - A connection is closed after a minute of silence before it signs in, or 12 hours after.
 - The limits are 64 bytes in a name, 16,384 in a line, 256 reserved colors, 10,000 drafts, 250,000 shots and 100 characters in a shot. A costume may have 200 parts, 100 lightings, 10,000 picks and 2,000 marks.
+- The studio is taken to stay well under those limits, where some commands are slow, as README.md says. Old versions of palettes are kept forever.
