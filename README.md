@@ -120,7 +120,7 @@ A line that's refused as `unknown` may be a mistyped DRAFT, so it ends drafting 
 - **Reserved colors.** No command leaves a reserved color in any version of an approved palette, whether the palette or the reservation comes first. RESERVE and UNRESERVE change only the color that they name.
 - **Distinct parts.** A mark stays until it or one of its parts is removed, and passes from draft to approval to draft as a pick does. No tone of a part with an approved mark equals any tone of the other, in any of the costume's newest palettes.
 - **Unapproved edits.** The reply to an accepted DRAFT says `resumed` just if the draft that it enters has a part, light, pick or mark that's added, removed or different, compared with the approved design or else an empty one.
-- **Mistyped commands.** A line whose first word isn't a command ends drafting mode and keeps the selection, and a line with no words keeps both. Only DRAFT starts the mode, and outside it no request edits, approves or discards a draft.
+- **Mistyped commands.** A line that's found to have no command ends drafting mode and keeps the selection, or keeps both if it has no words. Only DRAFT starts the mode, and outside it no edit, approval or discard is run.
 - **Approval.** It approves the draft as it was after the connection's last DRAFT or edit, and IMPACT saves nothing. A design is turned down only if it has no parts, or breaks one of the two rules above. The conflicts that are found in a palette are exactly the colors that break them.
 - **Open shots.** Each character gets the newest palette for their costume and the lighting, when the shot opens or they join it. No command gives them another until it has been finished and retaken, and none changes or removes an approved palette. Those last two are also checked on every write.
 - **Reopened shots.** REOPEN makes a finished shot open, with the same plan and palette versions, and changes no other shot. It's refused for a shot that isn't finished.
@@ -138,13 +138,14 @@ A line that's refused as `unknown` may be a mistyped DRAFT, so it ends drafting 
 
 ### What's only tested
 - Splitting a line, folding its case and width, dropping invisible characters, parsing the other commands, and sending the reply.
-- That RESERVE, PLAN, UNPLAN and RETAKE act on what was typed, and that only UNRESERVE frees a reserved color.
+- Finding whether a line has words and a command, and that commands such as PLAN leave drafts alone.
+- That RESERVE, PLAN, UNPLAN, REOPEN and RETAKE act on what was typed, and that only UNRESERVE frees a reserved color.
 - The lighting formula, and reading and writing names and colors.
 - The other replies, the versions on an approval's first line, the order of rows, and that no shot is listed twice.
 - That a valid request is accepted, that a changed draft is stale to other connections, and the limits in NOTES.md. The limit on shots is reached only by slow/largest.py.
 - That confirmed writes survive a crash, and that an approval is saved whole.
 
-A plain model checks the whole reply to every command but HELP and QUIT, apart from a refusal's message, over random days with a painter, two designers and power failures. Other tests simulate races and disk faults, and compare a painter's replies with and without drafts.
+A plain model checks the whole reply to every command but HELP and QUIT, apart from a refusal's message, over random days with a painter, two designers, typos and power failures. Other tests simulate races and disk faults, and compare a painter's replies with and without drafts.
 
 ## The code
 - **talk** handles a connection, **protocol** parses its lines, and **session** runs them. A painter's requests go to **questions** and **progress**, which use **selection**, **lookups** and **listings**.
