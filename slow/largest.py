@@ -62,10 +62,17 @@ try:
     timed("10,000 picks", lambda: designer.ask(*picks))
     expect_full(f"DISTINCT {parts[-1]} {parts[-2]}")
     expect(picks[0], "OK")
+    expect(f"DRAFT {look}", f"OK drafting {look} resumed")
     expect("REVIEW", "LIST 12299")
     expect(f"PREVIEW {lightings[0]}", "LIST 200")
     expect("CHECK", "LIST 0")
     expect("APPROVE", "LIST 0")
+    expect(f"DRAFT {look}", "OK")
+    designer.ask(f"UN{marks[0]}", marks[0])
+    assert timed("DRAFT, with no changes", lambda: designer.ask(f"DRAFT {look}")) == [f"OK drafting {look}"]
+    designer.send("ｘ " * 4096, "APPROVE")
+    assert timed("the longest typo", designer.receive)[0].startswith("ERR unknown")
+    assert designer.receive()[0].startswith("ERR mode")
 
     with ThreadPoolExecutor(len(episodes)) as pool:
         timed("250,000 finished shots", lambda: list(pool.map(finish_episode, episodes)))
@@ -84,6 +91,8 @@ try:
     expect(f"COLOR {parts[0]} base", "OK #000001")
     expect("WHICH #000001", "LIST 1")
     expect("PALETTE", "LIST 200")
+    expect("FINISH", "OK")
+    expect(f"REOPEN {last}", "OK")
     expect("FINISH", "OK")
 
     designer.ask(f"DRAFT {look}", *(f"DERIVE {name} #000000 0" for name in lightings))
