@@ -1,7 +1,8 @@
 # Notes
 
 ## Open questions
-- **Should a typo that spells another command end drafting mode?** It doesn't, since only `unknown` does and other refusals were to stay as they were. So after `DRAFTS 蓮 私服`, which is refused as `usage`, the lines that follow still go to the draft from before.
+- **Should a shared part be pickable in a lighting that only one costume has?** It isn't, since picking any shared part gets `ERR shared`. So if such a lighting gives it a reserved color, the designer has to change the light, move the lighting into `*`, or make the part an exception.
+- **Should UNDISTINCT be refused when both the costume and `*` have the mark?** It isn't. It removes the costume's own, as UNPART does with an exception, and the shared mark still holds. Otherwise the costume's copy would stop `*` from ever dropping either part.
 
 ## Rules that must always hold
 1. A color that I picked by hand stays as I picked it, however its palette is recalculated.
@@ -12,7 +13,10 @@
 6. Only a color designer changes colors, and painters see none until it's approved.
 7. What the server has confirmed is never lost, and an approval is saved whole or not at all.
 8. DRAFT tells me whenever the draft holds changes that nobody has approved, and only then.
-9. Lines that follow a mistyped command never change or approve a draft until I send DRAFT again. A mistyped command is a line with words in it that's refused as `unknown`.
+9. Lines that follow a mistyped command never change or approve a draft until I send DRAFT again. A mistyped command is a line with words in it that's refused as `unknown`, or DRAFTS with words after it.
+10. In every lighting that `*` has, a shared part has the same colors in the newest palettes of all the character's costumes, apart from those with their own part of that name.
+11. Approving `*` reaches all of the character's approved costumes or none, even in a crash, and never approves or changes another draft. Rules 1 to 5 hold in every costume that it reaches.
+12. A costume's own mark, approved or drafted, never loses a part because `*` dropped it.
 
 ## Other rules
 - Commands and names ignore case, full or half width, and invisible characters. Names are kept and shown in lower case. A radical that looks like a kanji is read as that kanji. Other symbols are kept as typed, so `12①` isn't `121`. Tokens are exact.
@@ -31,10 +35,16 @@
 - The server never moves a color by itself. If a calculated color is reserved, or equals a distinct part's, the draft can't be approved until the designer changes it.
 - Lookups never show a draft, even in drafting mode.
 - A costume has one draft, which is saved at each edit and shared by all designers. Once another connection changes it, yours gets `ERR stale` until you send DRAFT again.
-- Costumes are independent, so a character's hair is changed in each of them.
-- Removing a part removes its picks and marks, and removing a lighting removes its picks. An approved lighting can't be removed, and a draft with no parts can't be approved.
+- The costume `*` holds what a character's costumes share. Each of the others has the parts, lightings and marks of the approved `*`, listed before its own, and a draft of `*` makes no difference to them.
+- An own part or lighting with a shared name is an exception, whichever came first. The part takes the shared one's place without its picks, and the lighting colors only the costume's own parts. `normal` is never an exception, and is refused by DERIVE, UNDERIVE and PICK as in any costume.
+- Only the draft of `*` can pick or unpick a shared part, or remove anything shared. In any other, that's `ERR shared`, even if there's no such pick or lighting.
+- A mark that both a costume and `*` have is checked and listed by CHECK once.
+- `*` is sorted among the costumes as text, so one named `(old)` comes before it. `OUTDATED character *` lists only the shots that were planned with `*` itself.
+- A palette whose parts have only changed their order gets no new version, so it's listed in the old order until one of its colors or parts changes.
+- Removing a part removes its picks and marks, and removing a lighting removes its picks. An approved lighting can't be removed, and a draft with no parts of its own can't be approved.
+- Removing an exception brings back the shared part or lighting, even after approval. It removes only a part's own picks, and keeps the marks and a lighting's picks.
 - Adding a part puts no shot out of date, and shots that have already opened don't get it until they're retaken. If a painter takes its color from NEWEST, no later change to it lists the shot. A color that's changed back no longer counts as changed.
 - A color can't be reserved if any approved version has it, however old. A draft may have it, and then can't be approved.
 - A connection is closed after a minute of silence before it signs in, or 12 hours after.
-- The limits are 64 bytes in a name, 16,384 in a line, 256 reserved colors, 10,000 drafts, 250,000 shots and 100 characters in a shot. A costume may have 200 parts, 100 lightings, 10,000 picks and 2,000 marks.
+- The limits are 64 bytes in a name, 16,384 in a line, 256 reserved colors, 10,000 drafts, 250,000 shots and 100 characters in a shot. A costume may have 200 parts, 100 lightings, 10,000 picks and 2,000 marks of its own, besides those of `*`.
 - The studio is taken to stay well under those limits, where some commands are slow, as README.md says. Old versions of palettes are kept forever.
