@@ -113,7 +113,7 @@ DRAFT's reply ends in `resumed` if the draft differs from the costume's approved
 | `IMPACT` | What `APPROVE` would reply, without approving |
 | `LEAVE`, `DISCARD` | Leave the mode, and keep or drop the draft |
 
-A line that's refused as `unknown` may be a mistyped DRAFT, so it ends drafting mode as LEAVE does, and its message says so. A line with no words is refused too, but doesn't end the mode.
+A line that's refused as `unknown` may be a mistyped DRAFT, so it ends drafting mode as LEAVE does, and its message says so. So does `DRAFTS` with words after it, which is refused as `usage`. A line with no words is refused too, but doesn't end the mode.
 
 ## What's proved
 - **Hand picks.** An edit changes a hand-picked color only if it picks or unpicks that color, or removes its part or lighting. A new draft starts with the approved picks, only approving a draft replaces those, and each of a costume's newest palettes has the picks for its lighting. Every other color in it is the part's normal color under that light.

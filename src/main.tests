@@ -436,6 +436,23 @@ test "any unknown command ends drafting mode and says so, and keeps the draft an
   })
 }
 
+test "DRAFTS with words after it ends drafting mode and says so, and no other usage does" {
+  with_server(() => {
+    expect send("designer", "DRAFT 葵 *") == "OK drafting 葵 *"
+    expect send("designer", "DRAFTS") == "LIST 1\n葵 *"
+    for verb in protocol.Verb.all.filter(verb => verb is not :draft | :drafts) {
+      expect refusal("designer", "{verb.name} a b c d e f") == "usage"
+    }
+
+    send_all("designer", "DRAFTS \u{200B}\nPREVIEW normal")
+    expect send("designer", "DRAFTS {each("蓮 私服", "蓮")}")
+      == "ERR usage DRAFTS; drafting mode has ended, so send DRAFT again"
+    expect refusal("designer", "PART hair #111122 #0A0A14 #333355") == "mode"
+    expect send("designer", "DRAFTS 蓮 私服") == "ERR usage DRAFTS"
+    expect send("designer", "DRAFT 葵 *") == "OK drafting 葵 *"
+  })
+}
+
 test "a line with no words doesn't end drafting mode, and nor does another designer's typo" {
   with_server(() => {
     draft_aoi()
@@ -1048,7 +1065,7 @@ test "that comparison has every command accepted, and meets each refusal and kin
     expect (ending, replies.count(" {ending}\n") >= 3) == (ending, true)
   }
 
-  for code in "unknown denied missing select stage mode stale conflict".words() {
+  for code in "unknown usage denied missing select stage mode stale conflict".words() {
     expect (code, replies.count("ERR {code}\n") >= 3) == (code, true)
   }
 }

@@ -1,6 +1,6 @@
 // A slow, plain model of the studio, written from README.md and NOTES.md. It uses none of the
-// server's code. It's given well-formed requests, unknown commands and blank lines, and returns the
-// whole reply that the server should give, or just the code of a refusal.
+// server's code. It's given well-formed requests, mistyped commands and blank lines, and returns
+// the whole reply that the server should give, or just the code of a refusal.
 
 pub const tones: List<Text> = ["base", "shadow", "highlight"]
 
@@ -243,6 +243,10 @@ fn Studio.run(edit self, words: [Text]) -> Text {
       @cuts[(episode, name)] = Cut { lighting: cut.lighting, looks: cut.looks }
     }
     ["DRAFTS"] => return list(@drafts.keys().sorted())
+    ["DRAFTS", ..] => {
+      @desk.look = none
+      return "ERR usage"
+    }
     ["DRAFT", character, costume] => {
       look = "{character} {costume}"
       if not @drafts.has(look) { @drafts[look] = @approved.get(look) else Sheet {} }

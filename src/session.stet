@@ -65,6 +65,13 @@ pub fn Session.respond(edit self, line: [u8]) -> Text {
       and @draft == if protocol.has_words(line) { none } else { old @draft }
   }
 
+  // DRAFTS with words after it is one too.
+  claim every protocol.split returned words {
+    if words.0 is :drafts and not words.1.is_empty() and @role is :designer {
+      fails and @draft is none
+    }
+  }
+
   // Only DRAFT starts the mode again, and until then no draft is edited, approved or discarded.
   claim every protocol.split returned words {
     words.0 is :draft or old @draft is not none or @draft is none
@@ -102,16 +109,23 @@ pub fn Session.respond(edit self, line: [u8]) -> Text {
   ]
 
   (verb, arguments) = protocol.split(line) catch rejection {
-    if @draft is none or not protocol.has_words(line) { fail rejection }
-
-    // The line may have been meant as a DRAFT, and those after it for another costume.
-    @draft = none
-    fail Rejection(:unknown, "{rejection.message}; drafting mode has ended, so send DRAFT again")
+    fail if protocol.has_words(line) { @refuse_typo(rejection) } else { rejection }
   }
 
   if not verb.is_allowed(@role) { fail Rejection(:denied, "only a color designer may do that") }
   @forget_choice(verb)
-  @run(protocol.parse(verb, arguments))
+  request = protocol.parse(verb, arguments) catch rejection {
+    fail if verb is :drafts { @refuse_typo(rejection) } else { rejection }
+  }
+
+  @run(request)
+}
+
+// The line may have been meant as a DRAFT, and those after it for another costume.
+fn Session.refuse_typo(edit self, rejection: Rejection) -> Rejection {
+  if @draft is none { return rejection }
+  @draft = none
+  Rejection(rejection.code, "{rejection.message}; drafting mode has ended, so send DRAFT again")
 }
 
 // A client may send more lines before it sees that a choice was refused, and they mustn't go to

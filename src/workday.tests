@@ -83,13 +83,15 @@ fn Dice.task(edit self) -> List<Text> {
   }
 }
 
-// Now and then, a line is blank, or has its first letter twice, or has lost its first space.
+// Now and then, a line is blank, or has its first letter twice, or has lost its first space, or has
+// DRAFTS for DRAFT.
 fn Dice.typed(edit self, line: Str) -> Text {
   (verb, rest) = line.cut(' ')
   match @rng.below(60) {
     0 => ""
     1 => "{line[..1]}{line}"
     2 => "{verb}{rest else ""}"
+    3 | 4 => line.replace("DRAFT ", "DRAFTS ")
     else => line
   }
 }
