@@ -5,6 +5,7 @@ import ./color { Color, Purpose, Reserved }
 import ./conflicts
 import ./design { Design }
 import ./name { Look, Name }
+import ./outfit { Outfit }
 import ./palette { Palette }
 import ./rejection { Rejection }
 
@@ -35,6 +36,17 @@ pub Book is store.Tables
 
 pub fn Book.new() -> Book { Book {} }
 
+// ## What costumes share
+
+// The design that a costume builds on. That's the approved `*`, and never a draft of it.
+pub fn Book.shared_with(self, look: Look) -> Design {
+  if look.is_shared() { Design() } else { @designs.get(look.shared()) else Design() }
+}
+
+pub fn Book.outfit(self, look: Look, take own: Design) -> Outfit {
+  Outfit { own, shared: @shared_with(look) }
+}
+
 // ## Palettes
 
 pub fn Book.newest_id(self, look: Look, lighting: Name) -> PaletteId {
@@ -59,20 +71,20 @@ pub spec fn Book.is_numbered(self) -> Bool {
   }
 }
 
-// Whether a shot that opens now gets this design's colors, with its picks and keeping its marks.
-pub spec fn Book.follows(self, look: Look, design: Design, lighting: Name) -> Bool {
+// Whether a shot that opens now gets this outfit's colors, with its picks and keeping its marks.
+pub spec fn Book.follows(self, look: Look, outfit: Outfit, lighting: Name) -> Bool {
   @newest_palette(look, lighting) is some(palette)
-    and design.gives(lighting, palette)
-    and design.picks_are_in(lighting, palette)
-    and palette.keeps_apart(design.marks)
+    and outfit.gives(lighting, palette)
+    and outfit.picks_are_in(lighting, palette)
+    and outfit.marks_hold_in(palette)
 }
 
 // **Hand picks** and **distinct parts.** A costume has a newest palette for just the lightings of
-// its approved design, and each follows that design.
+// its approved design and the shared one, and each follows those designs.
 pub spec fn Book.follows_designs(self) -> Bool {
   every look: Look, lighting: Name {
-    if @designs.row(look) is some(design) and design.lightings.has(lighting) {
-      @follows(look, design, lighting)
+    if @designs.row(look) is some(design) and @outfit(look, design).has_lighting(lighting) {
+      @follows(look, @outfit(look, design), lighting)
     } else {
       @newest.row((look, lighting)) is none
     }
@@ -82,7 +94,7 @@ pub spec fn Book.follows_designs(self) -> Bool {
 // Whether approving this design would leave none of the costume's newest palettes behind.
 pub spec fn Book.is_covered_by(self, look: Look, design: Design) -> Bool {
   every lighting: Name {
-    if @newest.row((look, lighting)) is not none { design.lightings.has(lighting) }
+    if @newest.row((look, lighting)) is not none { @outfit(look, design).has_lighting(lighting) }
   }
 }
 
@@ -94,7 +106,7 @@ pub spec fn Book.keeps_palettes_of(self, earlier: Book) -> Bool {
 
 spec fn Book.changes_newest_only_in(self, earlier: Book, look: Look, design: Design) -> Bool {
   every other: Look, lighting: Name {
-    (other == look and design.lightings.has(lighting))
+    (other == look and earlier.outfit(look, design).has_lighting(lighting))
       or @newest.row((other, lighting)) == earlier.newest.row((other, lighting))
   }
 }
@@ -117,7 +129,10 @@ pub spec fn Book.has_added(self, earlier: Book, added: [PaletteId]) -> Bool {
 pub fn Book.approve(edit self, look: Look, design: Design) -> List<PaletteId> {
   // **Hand picks** and **distinct parts**, in what painters are given.
   claim if succeeds {
-    every lighting, _ in design.lightings { @follows(look, design, lighting) }
+    outfit = @outfit(look, design)
+    every lighting: Name {
+      if outfit.has_lighting(lighting) { @follows(look, outfit, lighting) }
+    }
   }
 
   claim if succeeds and old @follows_designs() and old @is_covered_by(look, design) {
@@ -126,9 +141,10 @@ pub fn Book.approve(edit self, look: Look, design: Design) -> List<PaletteId> {
 
   // A design that has a part and breaks no rule is approved.
   claim if fails {
-    design.parts.is_empty() or any lighting, _ in design.lightings {
-      palette = design.calculate(lighting)
-      not palette.avoids(old @reserved) or not palette.keeps_apart(design.marks)
+    outfit = old @outfit(look, design)
+    design.parts.is_empty() or any lighting in outfit.lightings() {
+      palette = outfit.calculate(lighting)
+      not palette.avoids(old @reserved) or not outfit.marks_hold_in(palette)
     }
   }
 
@@ -139,18 +155,23 @@ pub fn Book.approve(edit self, look: Look, design: Design) -> List<PaletteId> {
   claim @keeps_palettes_of(old self)
   claim @changes_newest_only_in(old self, look, design)
 
-  if design.parts.is_empty() { fail Rejection(:missing, "the draft has no parts") }
+  if design.parts.is_empty() {
+    fail Rejection(:missing, "the draft has no parts of its own")
+  }
+
+  outfit = @outfit(look, design)
+  (lightings, marks) = (outfit.lightings(), outfit.marks())
   var added = List<PaletteId>()
-  for lighting, _ in design.lightings {
-    invariant every done, _ in design.lightings { _rest.has(done) or @follows(look, design, done) }
+  for at, lighting in lightings {
+    invariant every done in lightings[..at] { @follows(look, outfit, done) }
     invariant @has_added(old self, added)
-    invariant every id in added { not _rest.has(id.lighting) }
+    invariant every id in added { lightings[..at].has(id.lighting) }
     invariant if old @is_numbered() { @is_numbered() }
     invariant @keeps_palettes_of(old self)
     invariant @changes_newest_only_in(old self, look, design)
 
-    palette = design.calculate(lighting)
-    if conflicts.find(palette, @reserved, design.marks).first() is some(conflict) {
+    palette = outfit.calculate(lighting)
+    if conflicts.find(palette, @reserved, marks).first() is some(conflict) {
       fail Rejection(:conflict, "{lighting} {conflict.text()}, and CHECK lists any others")
     }
 

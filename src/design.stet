@@ -1,10 +1,10 @@
-// All that the color designer decides about one character in one costume. Its palettes are
-// calculated from this, and hand-picked colors are kept apart from anything that's calculated.
+// All that the color designer decides about one character in one costume, apart from what it
+// shares with the others. Hand-picked colors are kept apart from anything that's calculated.
 import server/store
 import ./color { Color }
 import ./light { Light }
 import ./name { Name }
-import ./palette { Mark, Palette, Tone, Tones }
+import ./palette { Mark, Tone, Tones }
 import ./rejection { Rejection }
 
 const max_parts = 200
@@ -218,7 +218,7 @@ fn Design.check_has_part(self, part: Name) {
   if not @parts.has(part) { fail Rejection(:missing, "the draft has no part {part}") }
 }
 
-pub fn Design.check_has_lighting(self, lighting: Name) {
+fn Design.check_has_lighting(self, lighting: Name) {
   if not @lightings.has(lighting) {
     fail Rejection(:missing, "the draft has no lighting {lighting}")
   }
@@ -226,64 +226,4 @@ pub fn Design.check_has_lighting(self, lighting: Name) {
 
 fn check_is_derived(lighting: Name) {
   if lighting == normal { fail Rejection(:usage, "the normal colors are set by PART") }
-}
-
-// ## Palettes
-
-// Whether the palette has each color that was picked by hand for this lighting.
-pub spec fn Design.picks_are_in(self, lighting: Name, palette: Palette) -> Bool {
-  every spot, color in @picks {
-    if spot.lighting == lighting { palette.color(spot.part, spot.tone) == color }
-  }
-}
-
-// The color at a spot is the one that was picked, or else its normal color under that light.
-spec fn Design.color_at(self, spot: Spot) -> Color? {
-  normal_color = (try @parts.get(spot.part)).get(spot.tone)
-  @picks.get(spot) else (try @lightings.get(spot.lighting)).shine_on(normal_color)
-}
-
-// Whether the palette has this design's colors for the lighting, and no others.
-pub spec fn Design.gives(self, lighting: Name, palette: Palette) -> Bool {
-  every part: Name, tone: Tone {
-    palette.color(part, tone) == @color_at(Spot { lighting, part, tone })
-  }
-}
-
-pub fn Design.calculate(self, lighting: Name) -> Palette {
-  require @lightings.has(lighting)
-
-  // **Hand picks.** No light and no normal color has any effect on a hand-picked color.
-  claim @picks_are_in(lighting, result)
-  claim @gives(lighting, result)
-
-  // The normal palette is exactly what the designer typed.
-  claim if lighting == normal {
-    every part: Name { result.parts.get(part) == @parts.get(part) }
-  }
-
-  var parts = Map<Name, Tones>()
-  for part, _ in @parts {
-    invariant every done, _ in @parts {
-      _rest.has(done) or parts.get(done) == @tones_under(lighting, done)
-    }
-
-    invariant every done, _ in parts { @parts.has(done) }
-
-    parts[part] = @tones_under(lighting, part)
-  }
-
-  Palette { parts }
-}
-
-fn Design.tones_under(self, lighting: Name, part: Name) -> Tones {
-  require @lightings.has(lighting), @parts.has(part)
-
-  light = @lightings[lighting]
-  Tones { base, shadow, highlight } = @parts[part]
-  Tones {
-    base: @picks.get(Spot { lighting, part, tone: :base }) else light.shine_on(base),
-    shadow: @picks.get(Spot { lighting, part, tone: :shadow }) else light.shine_on(shadow),
-    highlight: @picks.get(Spot { lighting, part, tone: :highlight }) else light.shine_on(highlight),
-  }
 }

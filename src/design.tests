@@ -1,3 +1,10 @@
+import ./outfit { Outfit }
+import ./palette { Palette }
+
+fn Design.calculate(self, lighting: Name) -> Palette {
+  Outfit { own: self, shared: Design() }.calculate(lighting)
+}
+
 fn tones(base: Int, shadow: Int, highlight: Int) -> Tones {
   Tones { base: Color(base), shadow: Color(shadow), highlight: Color(highlight) }
 }

@@ -2,8 +2,9 @@
 // made it.
 import ./book { PaletteId }
 import ./design { Design, Edit }
-import ./name { Look }
+import ./name { Look, Name }
 import ./outdated
+import ./outfit { Outfit }
 import ./rejection { Rejection }
 import ./state { Draft, ShotId, State }
 
@@ -58,6 +59,10 @@ pub fn design_of(state: State, handle: Handle) -> Design {
   fail Rejection(:stale, "another connection has changed the draft, so send DRAFT and review it")
 }
 
+pub fn outfit_of(state: State, handle: Handle) -> Outfit {
+  state.book.outfit(handle.look, design_of(state, handle))
+}
+
 pub fn has_changes(state: State, handle: Handle) -> Bool {
   not design_of(state, handle).is_same_as(state.book.designs.get(handle.look) else Design())
 }
@@ -102,8 +107,9 @@ pub fn approve(edit state: State, handle: Handle) -> Approval {
   claim if succeeds {
     seen(old state, handle) is some(design)
       and identical(state.book.designs.row(handle.look), some(design))
-      and every lighting, _ in design.lightings {
-        state.book.follows(handle.look, design, lighting)
+      and every lighting: Name {
+        outfit = state.book.outfit(handle.look, design)
+        if outfit.has_lighting(lighting) { state.book.follows(handle.look, outfit, lighting) }
       }
   }
 

@@ -6,6 +6,7 @@ import ./design { Design, Spot }
 import ./drafts { Approval }
 import ./name { Look, Name }
 import ./outdated
+import ./outfit { Outfit }
 import ./palette { Palette, Tone }
 import ./rejection { Rejection }
 import ./shot { Shot, Stage }
@@ -97,11 +98,14 @@ pub fn parts(palette: Palette) -> List<Text> {
 pub fn draft_names(state: State) -> List<Text> { state.drafts.all().map(row => row.key().text()) }
 
 // A draft's palette, with a star after each hand-picked color.
-pub fn preview(design: Design, lighting: Name) -> List<Text> {
-  design.check_has_lighting(lighting)
-  design.calculate(lighting).parts.map((part, tones) => {
+pub fn preview(outfit: Outfit, lighting: Name) -> List<Text> {
+  if not outfit.has_lighting(lighting) {
+    fail Rejection(:missing, "the draft has no lighting {lighting}")
+  }
+
+  outfit.calculate(lighting).parts.map((part, tones) => {
     codes = Tone.all.map(tone => {
-      star = if design.picks.has(Spot { lighting, part, tone }) { "*" } else { "" }
+      star = if outfit.is_picked(Spot { lighting, part, tone }) { "*" } else { "" }
       "{tones.get(tone).code()}{star}"
     })
 
@@ -125,10 +129,11 @@ pub fn review(draft: Design) -> List<Text> {
 }
 
 // Lists only the first conflicts, since a black tint can make hundreds of thousands.
-pub fn check(design: Design, reserved_colors: Reserved) -> List<Text> {
+pub fn check(outfit: Outfit, reserved_colors: Reserved) -> List<Text> {
+  marks = outfit.marks()
   var rows = List<Text>()
-  for lighting, _ in design.lightings {
-    for conflict in conflicts.find(design.calculate(lighting), reserved_colors, design.marks) {
+  for lighting in outfit.lightings() {
+    for conflict in conflicts.find(outfit.calculate(lighting), reserved_colors, marks) {
       if rows.size == max_conflicts { return rows }
       rows.push("{lighting} {conflict.text()}")
     }

@@ -932,6 +932,68 @@ test "when a shot is reopened and retaken at once, only one of them happens" {
   })
 }
 
+// ## The shared costume
+
+const pale_skin = "PART skin #FFE1C8 #E6AF96 #FFF5EB"
+const red_tie = "PART tie #B42828 #821E1E #DC6464"
+
+fn share_hair_and_skin() {
+  send_all(
+    "designer",
+    """
+      DRAFT 葵 *
+      {brown_hair}
+      {pale_skin}
+      DISTINCT hair skin
+      DERIVE dusk
+      PICK dusk hair shadow #301828
+      APPROVE
+      """,
+  )
+}
+
+test "a new costume has what's shared before its own, and REVIEW has only its own" {
+  with_server(() => {
+    share_hair_and_skin()
+    expect send("designer", "DRAFT 葵 制服") == "OK drafting 葵 制服"
+    expect refusal("designer", "APPROVE") == "missing"
+    send_all("designer", "DERIVE pool #80FFFF 100\n{red_tie}")
+    expect send("designer", "REVIEW") == "LIST 2\n{red_tie}\nDERIVE pool #80FFFF 100"
+    expect send("designer", "PREVIEW dusk") == """
+      LIST 3
+      hair #532B1E #301828* #8A5037
+      skin #EE9F77 #D57D5B #EFAD8B
+      tie #A01F1A #741713 #C7493D
+      """
+    expect send("designer", "APPROVE") == "LIST 0 approved normal:v1 dusk:v1 pool:v1"
+    expect send("painter", "NEWEST 葵 制服 pool") == """
+      LIST 3 葵 制服 pool v1
+      hair #2D3C32 #1E2823 #4B705A
+      skin #80E1C8 #73AF96 #80F5EB
+      tie #5A2828 #411E1E #6E6464
+      """
+
+    send_all("designer", "DRAFT 蓮 制服")
+    expect send("designer", "PREVIEW normal") == "LIST 0"
+  })
+}
+
+test "an own part has a shared one's place and marks but not its picks, and an own light spares it" {
+  with_server(() => {
+    share_hair_and_skin()
+    send_all("designer", "DRAFT 葵 水着\n{red_tie}\nPART hair #FFE1C8 #3C2823 #96705A")
+    send_all("designer", "DERIVE dusk #FFFFFF 100")
+    expect send("designer", "PREVIEW dusk") == """
+      LIST 3
+      hair #FFE1C8 #3C2823 #96705A
+      skin #EE9F77 #D57D5B #EFAD8B
+      tie #B42828 #821E1E #DC6464
+      """
+    expect send("designer", "CHECK") == "LIST 1\nnormal #FFE1C8 hair base equals skin base"
+    expect refusal("designer", "APPROVE") == "conflict"
+  })
+}
+
 // ## Failures
 
 // This runs many times, each with a different crash, power loss or disk fault inside `simulate`.

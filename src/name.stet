@@ -11,6 +11,13 @@ pub Look is Ordered
 
 pub fn Look.text(self) -> Text { "{@character} {@costume}" }
 
+// The costume that holds what a character's costumes share.
+const shared_costume: Name = "*"
+
+pub fn Look.is_shared(self) -> Bool { @costume == shared_costume }
+
+pub fn Look.shared(self) -> Look { Look { character: @character, costume: shared_costume } }
+
 // Reads a word that protocol.split has already given its one spelling.
 pub fn parse(word: Str) -> Name? {
   for c in word.chars {

@@ -246,11 +246,11 @@ fn Session.run_in_draft(edit self, request: DraftRequest) -> Text {
       reply.ok()
     }
     :preview(lighting) =>
-      reply.list(listings.preview(drafts.design_of(database.state(), handle), lighting))
+      reply.list(listings.preview(drafts.outfit_of(database.state(), handle), lighting))
     :review => reply.list(listings.review(drafts.design_of(database.state(), handle)))
     :check => {
       state = database.state()
-      reply.list(listings.check(drafts.design_of(state, handle), state.book.reserved))
+      reply.list(listings.check(drafts.outfit_of(state, handle), state.book.reserved))
     }
     :impact => {
       var trial = copy database.state().value
