@@ -18,13 +18,14 @@ pub const normal: Name = "normal"
 // One color's place in a design.
 pub data Spot { lighting: Name, part: Name, tone: Tone }
 
+// A pick may be in a shared lighting, and a mark may name a shared part.
 pub type Design {
   pub readonly parts: Map<Name, Tones>,
   pub readonly lightings: Map<Name, Light>,
   pub readonly picks: Map<Spot, Color>,
   pub readonly marks: List<Mark>,
 }
-  claim every spot, _ in @picks { @parts.has(spot.part) and @lightings.has(spot.lighting) }
+  claim every spot, _ in @picks { @parts.has(spot.part) }
   claim every spot, _ in @picks { spot.lighting != normal }
   claim @lightings.get(normal) == light.neutral
 
@@ -69,43 +70,52 @@ pub type Edit =
   | mark(Mark)
   | unmark(Mark)
 
-// Whether the designer is asking for the pick at this spot to be replaced or removed.
-spec fn gives_up_pick(change: Edit, spot: Spot) -> Bool {
-  match change {
-    :pick(target, _) | :unpick(target) => target == spot
-    :remove_part(part) => part == spot.part
-    :remove_lighting(lighting) => lighting == spot.lighting
+// Whether the edit gives a costume its own part or lighting in place of one of these.
+pub fn Edit.is_exception_to(self, shared: Design) -> Bool {
+  match self {
+    :set_part(part, _) => shared.parts.has(part)
+    :derive(lighting, _) => shared.lightings.has(lighting)
     else => false
   }
 }
 
-spec fn gives_up_mark(change: Edit, mark: Mark) -> Bool {
+// Whether the designer is asking for the pick at this spot to be replaced or removed.
+spec fn gives_up_pick(change: Edit, spot: Spot, shared: Design) -> Bool {
+  match change {
+    :pick(target, _) | :unpick(target) => target == spot
+    :remove_part(part) => part == spot.part
+    :remove_lighting(lighting) => lighting == spot.lighting and not shared.lightings.has(lighting)
+    else => false
+  }
+}
+
+spec fn gives_up_mark(change: Edit, mark: Mark, shared: Design) -> Bool {
   match change {
     :unmark(target) => target == mark
-    :remove_part(part) => part == mark.first or part == mark.second
+    :remove_part(part) => (part == mark.first or part == mark.second) and not shared.parts.has(part)
     else => false
   }
 }
 
 // **Hand picks.** A pick is recorded, and it stays until the designer gives it up. Nothing else
 // becomes one.
-spec fn Design.has_picks_after(self, earlier: Design, change: Edit) -> Bool {
+spec fn Design.has_picks_after(self, earlier: Design, change: Edit, shared: Design) -> Bool {
   (if change is :pick(spot, color) { @picks.get(spot) == color })
     and every spot, color in earlier.picks {
-      gives_up_pick(change, spot) or @picks.get(spot) == color
+      gives_up_pick(change, spot, shared) or @picks.get(spot) == color
     }
     and every spot, color in @picks {
       change == :pick(spot, color)
-        or (earlier.picks.get(spot) == color and not gives_up_pick(change, spot))
+        or (earlier.picks.get(spot) == color and not gives_up_pick(change, spot, shared))
     }
 }
 
 // **Distinct parts.** The same goes for a mark.
-spec fn Design.has_marks_after(self, earlier: Design, change: Edit) -> Bool {
+spec fn Design.has_marks_after(self, earlier: Design, change: Edit, shared: Design) -> Bool {
   (if change is :mark(mark) { @marks.has(mark) })
-    and every mark in earlier.marks { gives_up_mark(change, mark) or @marks.has(mark) }
+    and every mark in earlier.marks { gives_up_mark(change, mark, shared) or @marks.has(mark) }
     and every mark in @marks {
-      change == :mark(mark) or (earlier.marks.has(mark) and not gives_up_mark(change, mark))
+      change == :mark(mark) or (earlier.marks.has(mark) and not gives_up_mark(change, mark, shared))
     }
 }
 
@@ -128,30 +138,33 @@ spec fn Design.has_colors_after(self, earlier: Design, change: Edit) -> Bool {
   }
 }
 
-pub spec fn Design.is_after(self, earlier: Design, change: Edit) -> Bool {
-  @has_picks_after(earlier, change)
-    and @has_marks_after(earlier, change)
+pub spec fn Design.is_after(self, earlier: Design, change: Edit, shared: Design) -> Bool {
+  @has_picks_after(earlier, change, shared)
+    and @has_marks_after(earlier, change, shared)
     and @has_colors_after(earlier, change)
 }
 
 // If a normal color or a light differs in the later design, it still has each pick and mark whose
-// parts and lighting it has. This is for a rule that can't see which edit was asked for.
-pub spec fn Design.survives_recalculation(self, later: Design) -> Bool {
+// parts and lighting it has or shares. This is for a rule that can't see which edit was asked for.
+pub spec fn Design.survives_recalculation(self, later: Design, shared: Design) -> Bool {
   (@parts == later.parts and @lightings == later.lightings)
     or (every spot, color in @picks {
-      if later.parts.has(spot.part) and later.lightings.has(spot.lighting) {
+      if later.parts.has(spot.part) and later.has_lighting(spot.lighting, shared) {
         later.picks.get(spot) == color
       }
     }
       and every mark in @marks {
-        if later.parts.has(mark.first) and later.parts.has(mark.second) { later.marks.has(mark) }
+        if later.has_part(mark.first, shared) and later.has_part(mark.second, shared) {
+          later.marks.has(mark)
+        }
       })
 }
 
-pub fn Design.apply(edit self, change: Edit) {
-  claim if succeeds { @is_after(old self, change) }
+// `shared` is what the costume builds on, which an edit may refer to but never changes.
+pub fn Design.apply(edit self, change: Edit, shared: Design = Design()) {
+  claim if succeeds { @is_after(old self, change, shared) }
   claim if fails { identical(self, old self) }
-  claim (old self).survives_recalculation(self)
+  claim (old self).survives_recalculation(self, shared)
 
   match change {
     :set_part(part, tones) => {
@@ -162,9 +175,13 @@ pub fn Design.apply(edit self, change: Edit) {
       @parts[part] = tones
     }
     :remove_part(part) => {
-      @check_has_part(part)
+      @check_is_not_shared(part, shared)
+      @check_has_part(part, shared)
       @picks.retain((spot, _) => spot.part != part)
-      @marks.retain(mark => mark.first != part and mark.second != part)
+      if not shared.parts.has(part) {
+        @marks.retain(mark => mark.first != part and mark.second != part)
+      }
+
       @parts.retain((each, _) => each != part)
     }
     :derive(lighting, light) => {
@@ -177,14 +194,19 @@ pub fn Design.apply(edit self, change: Edit) {
     }
     :remove_lighting(lighting) => {
       check_is_derived(lighting)
-      @check_has_lighting(lighting)
-      @picks.retain((spot, _) => spot.lighting != lighting)
+      @check_has_lighting(lighting, shared)
+      if not @lightings.has(lighting) { fail refuse_shared(lighting) }
+      if not shared.lightings.has(lighting) {
+        @picks.retain((spot, _) => spot.lighting != lighting)
+      }
+
       @lightings.retain((each, _) => each != lighting)
     }
     :pick(spot, color) => {
       check_is_derived(spot.lighting)
-      @check_has_lighting(spot.lighting)
-      @check_has_part(spot.part)
+      @check_is_not_shared(spot.part, shared)
+      @check_has_lighting(spot.lighting, shared)
+      @check_has_part(spot.part, shared)
       if @picks.size >= max_picks and not @picks.has(spot) {
         fail Rejection(:full, "a costume can have at most {max_picks} hand-picked colors")
       }
@@ -192,12 +214,13 @@ pub fn Design.apply(edit self, change: Edit) {
       @picks[spot] = color
     }
     :unpick(spot) => {
+      @check_is_not_shared(spot.part, shared)
       if not @picks.has(spot) { fail Rejection(:missing, "that color isn't hand-picked") }
       @picks.retain((each, _) => each != spot)
     }
     :mark(mark) => {
-      @check_has_part(mark.first)
-      @check_has_part(mark.second)
+      @check_has_part(mark.first, shared)
+      @check_has_part(mark.second, shared)
       if @marks.size >= max_marks and not @marks.has(mark) {
         fail Rejection(:full, "a costume can have at most {max_marks} pairs of distinct parts")
       }
@@ -206,6 +229,7 @@ pub fn Design.apply(edit self, change: Edit) {
     }
     :unmark(mark) => {
       if not @marks.has(mark) {
+        if shared.marks.has(mark) { fail refuse_shared("that mark") }
         fail Rejection(:missing, "those parts aren't marked as distinct")
       }
 
@@ -214,14 +238,30 @@ pub fn Design.apply(edit self, change: Edit) {
   }
 }
 
-fn Design.check_has_part(self, part: Name) {
-  if not @parts.has(part) { fail Rejection(:missing, "the draft has no part {part}") }
+pub fn Design.has_part(self, part: Name, shared: Design) -> Bool {
+  @parts.has(part) or shared.parts.has(part)
 }
 
-fn Design.check_has_lighting(self, lighting: Name) {
-  if not @lightings.has(lighting) {
+pub fn Design.has_lighting(self, lighting: Name, shared: Design) -> Bool {
+  @lightings.has(lighting) or shared.lightings.has(lighting)
+}
+
+fn Design.check_has_part(self, part: Name, shared: Design) {
+  if not @has_part(part, shared) { fail Rejection(:missing, "the draft has no part {part}") }
+}
+
+pub fn Design.check_has_lighting(self, lighting: Name, shared: Design) {
+  if not @has_lighting(lighting, shared) {
     fail Rejection(:missing, "the draft has no lighting {lighting}")
   }
+}
+
+fn Design.check_is_not_shared(self, part: Name, shared: Design) {
+  if shared.parts.has(part) and not @parts.has(part) { fail refuse_shared(part) }
+}
+
+fn refuse_shared(what: Str) -> Rejection {
+  Rejection(:shared, "{what} is shared, so change it in the costume *")
 }
 
 fn check_is_derived(lighting: Name) {

@@ -112,3 +112,14 @@ test "a design with 2,000 marks takes no more, but one that it has can be repeat
   expect design.apply(:mark(Mark { first: "a0", second: "a1" })) fails Rejection { code: :full, .. }
   expect design.apply(:mark(Mark { first: "a0", second: "b0" })) succeeds
 }
+
+test "what's shared counts toward no limit, and an exception does" {
+  var shared = design_with_pick(), design = Design()
+  shared.apply(:set_part("skin", tones(1, 2, 3)))
+  for i in 0..200 { design.apply(:set_part("part{i}", tones(1, 2, 3)), shared) }
+  for i in 1..100 { design.apply(:derive("light{i}", red_light), shared) }
+  expect Outfit { own: design, shared }.calculate("dusk").parts.size == 202
+
+  change = each(Edit.set_part("hair", tones(1, 2, 3)), Edit.derive("dusk", red_light))
+  expect design.apply(change, shared) fails Rejection { code: :full, .. }
+}

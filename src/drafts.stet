@@ -1,7 +1,7 @@
 // Drafts, which painters never see. A costume has at most one, and it outlasts the connection that
 // made it.
 import ./book { PaletteId }
-import ./design { Design, Edit }
+import ./design { Design, Edit, normal }
 import ./name { Look, Name }
 import ./outdated
 import ./outfit { Outfit }
@@ -73,16 +73,21 @@ pub fn apply(edit state: State, handle: Handle, change: Edit) -> Handle {
     result.look == handle.look
       and seen(old state, handle) is some(was)
       and seen(state, result) is some(now)
-      and now.is_after(was, change)
+      and now.is_after(was, change, state.book.shared_with(handle.look))
       and state.drafts.differs_only_at(old state.drafts, handle.look)
   }
 
   var design = design_of(state, handle)
-  if change is :remove_lighting(lighting) and state.book.newest.has((handle.look, lighting)) {
+  shared = state.book.shared_with(handle.look)
+
+  // An exception can go even after approval, since the shared lighting takes its place.
+  if change is :remove_lighting(lighting)
+      and state.book.newest.has((handle.look, lighting))
+      and (lighting == normal or not shared.lightings.has(lighting)) {
     fail Rejection(:conflict, "{lighting} has been approved, and shots may need it")
   }
 
-  design.apply(change)
+  design.apply(change, shared)
   save(edit state, handle.look, design)
 }
 

@@ -99,10 +99,7 @@ pub fn draft_names(state: State) -> List<Text> { state.drafts.all().map(row => r
 
 // A draft's palette, with a star after each hand-picked color.
 pub fn preview(outfit: Outfit, lighting: Name) -> List<Text> {
-  if not outfit.has_lighting(lighting) {
-    fail Rejection(:missing, "the draft has no lighting {lighting}")
-  }
-
+  outfit.own.check_has_lighting(lighting, outfit.shared)
   outfit.calculate(lighting).parts.map((part, tones) => {
     codes = Tone.all.map(tone => {
       star = if outfit.is_picked(Spot { lighting, part, tone }) { "*" } else { "" }

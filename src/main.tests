@@ -994,6 +994,85 @@ test "an own part has a shared one's place and marks but not its picks, and an o
   })
 }
 
+test "another costume's draft can't pick a shared part, or remove anything shared" {
+  with_server(() => {
+    share_hair_and_skin()
+    send_all(
+      "designer",
+      "DRAFT 葵 制服\n{red_tie}\nDERIVE pool #80FFFF 100\nAPPROVE\nDRAFT 葵 制服",
+    )
+    for request in [
+      "PICK dusk hair base #123456",
+      "PICK pool hair base #123456",
+      "UNPICK dusk hair shadow",
+      "UNPICK dusk hair base",
+      "UNPART hair",
+      "UNDERIVE dusk",
+      "UNDISTINCT skin hair",
+    ] {
+      expect (request, refusal("designer", request)) == (request, "shared")
+    }
+
+    for request in ["UNPART cape", "UNDERIVE night", "UNDISTINCT hair tie", "DISTINCT cape hair"] {
+      expect (request, refusal("designer", request)) == (request, "missing")
+    }
+
+    expect refusal("designer", "UNDERIVE pool") == "conflict"
+    expect refusal("designer", "UNDERIVE normal") == "conflict"
+    expect send("designer", "DRAFT 葵 制服") == "OK drafting 葵 制服"
+  })
+}
+
+test "removing an exception keeps the marks and a lighting's picks, and drops a part's picks" {
+  with_server(() => {
+    sign_in_designer("designer2")
+    share_hair_and_skin()
+    send_all("designer", "DRAFT 葵 制服")
+    expect send("designer", red_tie) == "OK"
+    expect send("designer", "PART hair #111122 #0A0A14 #333355") == "OK exception"
+    expect send("designer", "DERIVE dusk #FFFFFF 100") == "OK exception"
+    send_all(
+      "designer",
+      """
+        PICK dusk hair base #123456
+        PICK dusk tie shadow #601820
+        DISTINCT hair tie
+        APPROVE
+        DRAFT 葵 制服
+        UNPART hair
+        UNDERIVE dusk
+        """,
+    )
+    expect send("designer", "REVIEW")
+      == "LIST 3\n{red_tie}\nPICK dusk tie shadow #601820\nDISTINCT hair tie"
+    expect send("designer", "APPROVE") == "LIST 0 approved normal:v2 dusk:v2"
+
+    restart()
+    send_all("designer", "DRAFT 葵 制服")
+    expect send("designer", "PREVIEW dusk") == """
+      LIST 3
+      hair #532B1E #301828* #8A5037
+      skin #EE9F77 #D57D5B #EFAD8B
+      tie #A01F1A #601820* #C7493D
+      """
+  })
+}
+
+test "a mark that's both own and shared is checked once, and still holds when the own one goes" {
+  with_server(() => {
+    share_hair_and_skin()
+    send_all("designer", "DRAFT 葵 制服\nDISTINCT skin hair\nPART hair #FFE1C8 #3C2823 #96705A")
+    conflicts = """
+      LIST 2
+      normal #FFE1C8 hair base equals skin base
+      dusk #EE9F77 hair base equals skin base
+      """
+    expect send("designer", "CHECK") == conflicts
+    expect send("designer", "UNDISTINCT hair skin") == "OK"
+    expect send("designer", "CHECK") == conflicts
+  })
+}
+
 // ## Failures
 
 // This runs many times, each with a different crash, power loss or disk fault inside `simulate`.

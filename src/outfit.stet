@@ -9,9 +9,7 @@ import ./palette { Mark, Palette, Tone, Tones }
 // `shared` is empty for `*` itself, and for a character who has no approved `*`.
 pub data Outfit { own: Design, shared: Design }
 
-pub fn Outfit.has_lighting(self, lighting: Name) -> Bool {
-  @own.lightings.has(lighting) or @shared.lightings.has(lighting)
-}
+pub fn Outfit.has_lighting(self, lighting: Name) -> Bool { @own.has_lighting(lighting, @shared) }
 
 // The shared ones come first, and an exception keeps the place of the one that it replaces.
 pub fn Outfit.lightings(self) -> List<Name> {
@@ -94,7 +92,7 @@ pub fn Outfit.calculate(self, lighting: Name) -> Palette {
 }
 
 fn light_for(design: Design, other: Design, lighting: Name) -> Light {
-  require design.lightings.has(lighting) or other.lightings.has(lighting)
+  require design.has_lighting(lighting, other)
 
   design.lightings.get(lighting) else other.lightings[lighting]
 }

@@ -10,6 +10,7 @@ pub type Code =
   | stage     // The shot is planned, open or finished, and the command needs it not to be.
   | mode      // The command is for drafting mode.
   | stale     // Another connection has changed the draft.
+  | shared    // Only the draft of the costume `*` can change that.
   | conflict  // It would break a rule about colors.
   | full      // It would go over a limit.
 

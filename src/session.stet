@@ -4,6 +4,7 @@ import server/rules
 import server/saved_state
 import ./approval
 import ./book { Book }
+import ./design { Edit }
 import ./drafts
 import ./listings
 import ./name { Look }
@@ -228,6 +229,12 @@ fn enter_draft(edit state: State, look: Look) -> (drafts.Handle, Text) {
   (handle, reply.ok("drafting {look.text()}{warning}"))
 }
 
+fn edit_draft(edit state: State, handle: drafts.Handle, change: Edit) -> (drafts.Handle, Text) {
+  edited = drafts.apply(edit state, handle, change)
+  is_exception = change.is_exception_to(state.book.shared_with(handle.look))
+  (edited, reply.ok(if is_exception { "exception" } else { "" }))
+}
+
 fn Session.run_in_draft(edit self, request: DraftRequest) -> Text {
   // An edit is the one that was asked for, and only APPROVE saves an approval.
   claim before drafts.apply(_, handle, change) {
@@ -242,8 +249,9 @@ fn Session.run_in_draft(edit self, request: DraftRequest) -> Text {
   handle = @draft else fail Rejection(:mode, "send DRAFT character costume first")
   match request {
     :change(change) => {
-      @draft = save(state => drafts.apply(edit state, handle, change))
-      reply.ok()
+      (edited, response) = save(state => edit_draft(edit state, handle, change))
+      @draft = edited
+      response
     }
     :preview(lighting) =>
       reply.list(listings.preview(drafts.outfit_of(database.state(), handle), lighting))

@@ -66,7 +66,8 @@ spec fn hands_on_designs(before: State, after: State) -> Bool {
     match (draft, after.drafts.row(look)?.design) {
       (none, none) => stays_approved
       (none, some(started)) => stays_approved and (approved is none or approved == started)
-      (some(was), some(now)) => stays_approved and was.survives_recalculation(now)
+      (some(was), some(now)) =>
+        stays_approved and was.survives_recalculation(now, before.book.shared_with(look))
       (some(ended), none) => stays_approved or after.book.designs.row(look) == ended
     }
   }
