@@ -47,6 +47,26 @@ pub fn Book.outfit(self, look: Look, take own: Design) -> Outfit {
   Outfit { own, shared: @shared_with(look) }
 }
 
+// The costumes that approving this one recalculates, in order. For `*`, that's itself and each of
+// the character's approved costumes.
+pub fn Book.reached_by(self, look: Look) -> Set<Look> {
+  claim every other: Look {
+    result.has(other)
+      == (other == look or (look.reach().has(other) and @designs.row(other) is not none))
+  }
+
+  if not look.is_shared() { return Set.of([look]) }
+  approved = @designs.all().keys().filter(other => other.character == look.character)
+  Set.of((approved + [look]).sorted())
+}
+
+// What one of those costumes is calculated from, once this design is approved for `look`.
+pub fn Book.outfit_after(self, look: Look, design: Design, reached: Look) -> Outfit {
+  if reached == look { return @outfit(look, design) }
+  own = @designs.get(reached) else panic("approval reaches only approved costumes")
+  Outfit { own, shared: design }
+}
+
 // ## Palettes
 
 pub fn Book.newest_id(self, look: Look, lighting: Name) -> PaletteId {
@@ -79,6 +99,12 @@ pub spec fn Book.follows(self, look: Look, outfit: Outfit, lighting: Name) -> Bo
     and outfit.marks_hold_in(palette)
 }
 
+pub spec fn Book.follows_all(self, look: Look, outfit: Outfit) -> Bool {
+  every lighting: Name {
+    if outfit.has_lighting(lighting) { @follows(look, outfit, lighting) }
+  }
+}
+
 // **Hand picks** and **distinct parts.** A costume has a newest palette for just the lightings of
 // its approved design and the shared one, and each follows those designs.
 pub spec fn Book.follows_designs(self) -> Bool {
@@ -104,9 +130,9 @@ pub spec fn Book.keeps_palettes_of(self, earlier: Book) -> Bool {
   }
 }
 
-spec fn Book.changes_newest_only_in(self, earlier: Book, look: Look, design: Design) -> Bool {
+spec fn Book.changes_newest_only_in(self, earlier: Book, look: Look, outfit: Outfit) -> Bool {
   every other: Look, lighting: Name {
-    (other == look and earlier.outfit(look, design).has_lighting(lighting))
+    (other == look and outfit.has_lighting(lighting))
       or @newest.row((other, lighting)) == earlier.newest.row((other, lighting))
   }
 }
@@ -124,27 +150,28 @@ pub spec fn Book.has_added(self, earlier: Book, added: [PaletteId]) -> Bool {
     }
 }
 
-// Approves every lighting of the design, and returns the palettes that got a new version. If this
-// fails, discard the book, since some may have been added.
-pub fn Book.approve(edit self, look: Look, design: Design) -> List<PaletteId> {
-  // **Hand picks** and **distinct parts**, in what painters are given.
-  claim if succeeds {
-    outfit = @outfit(look, design)
-    every lighting: Name {
-      if outfit.has_lighting(lighting) { @follows(look, outfit, lighting) }
+// Whether each costume that approving `look` reaches has the palettes of its approved designs.
+pub spec fn Book.is_up_to_date(self, look: Look) -> Bool {
+  every other: Look {
+    if look.reach().has(other) and @designs.row(other) is some(own) {
+      @follows_all(other, @outfit(other, own))
     }
   }
+}
 
+// Approves every lighting of the design, in each costume that it reaches, and returns the palettes
+// that got a new version. If this fails, discard the book, since some may have been added.
+pub fn Book.approve(edit self, look: Look, design: Design) -> List<PaletteId> {
+  // **Hand picks** and **distinct parts**, in what painters are given.
+  claim if succeeds { @is_up_to_date(look) }
   claim if succeeds and old @follows_designs() and old @is_covered_by(look, design) {
     @follows_designs()
   }
 
   // A design that has a part and breaks no rule is approved.
   claim if fails {
-    outfit = old @outfit(look, design)
-    design.parts.is_empty() or any lighting in outfit.lightings() {
-      palette = outfit.calculate(lighting)
-      not palette.avoids(old @reserved) or not outfit.marks_hold_in(palette)
+    design.parts.is_empty() or any reached in old @reached_by(look) {
+      (old self).outfit_after(look, design, reached).breaks_a_rule(old @reserved)
     }
   }
 
@@ -153,32 +180,52 @@ pub fn Book.approve(edit self, look: Look, design: Design) -> List<PaletteId> {
   claim if succeeds { @has_added(old self, result) }
   claim if succeeds and old @is_numbered() { @is_numbered() }
   claim @keeps_palettes_of(old self)
-  claim @changes_newest_only_in(old self, look, design)
 
   if design.parts.is_empty() {
     fail Rejection(:missing, "the draft has no parts of its own")
   }
 
-  outfit = @outfit(look, design)
-  (lightings, marks) = (outfit.lightings(), outfit.marks())
   var added = List<PaletteId>()
-  for at, lighting in lightings {
-    invariant every done in lightings[..at] { @follows(look, outfit, done) }
+  for reached in @reached_by(look) {
+    label = if look.is_shared() { "{reached.costume} " } else { "" }
+    added.append(@publish_all(reached, @outfit_after(look, design, reached), label))
+  }
+
+  @designs.put(look, design)
+  added
+}
+
+// Publishes each of one costume's palettes. A refusal's message begins with `label`.
+fn Book.publish_all(edit self, look: Look, outfit: Outfit, label: Str) -> List<PaletteId> {
+  claim if succeeds { @follows_all(look, outfit) }
+  claim if fails { outfit.breaks_a_rule(old @reserved) }
+  claim if succeeds { @has_added(old self, result) }
+  claim if succeeds and old @is_numbered() { @is_numbered() }
+  claim @keeps_palettes_of(old self)
+  claim @changes_newest_only_in(old self, look, outfit)
+
+  lightings = outfit.lightings()
+  marks = outfit.marks()
+  var added = List<PaletteId>()
+  for lighting in lightings {
+    invariant every done: Name {
+      if outfit.has_lighting(done) and not _rest.has(done) { @follows(look, outfit, done) }
+    }
+
     invariant @has_added(old self, added)
-    invariant every id in added { lightings[..at].has(id.lighting) }
+    invariant every id in added { not _rest.has(id.lighting) }
     invariant if old @is_numbered() { @is_numbered() }
     invariant @keeps_palettes_of(old self)
-    invariant @changes_newest_only_in(old self, look, design)
+    invariant @changes_newest_only_in(old self, look, outfit)
 
     palette = outfit.calculate(lighting)
     if conflicts.find(palette, @reserved, marks).first() is some(conflict) {
-      fail Rejection(:conflict, "{lighting} {conflict.text()}, and CHECK lists any others")
+      fail Rejection(:conflict, "{label}{lighting} {conflict.text()}, and CHECK lists any others")
     }
 
     if @publish(look, lighting, palette) is some(id) { added.push(id) }
   }
 
-  @designs.put(look, design)
   added
 }
 

@@ -2,7 +2,7 @@
 // made it.
 import ./book { PaletteId }
 import ./design { Design, Edit, normal }
-import ./name { Look, Name }
+import ./name { Look }
 import ./outdated
 import ./outfit { Outfit }
 import ./rejection { Rejection }
@@ -105,17 +105,20 @@ pub data Approval {
 pub fn approve(edit state: State, handle: Handle) -> Approval {
   // **Finished shots.** The list has each one that used a color that's now changed, and no other.
   claim if succeeds {
-    outdated.is_full_list(result.finished_shots, state, handle.look, :finished)
+    outdated.is_full_list(result.finished_shots, state, handle.look.reach(), :finished)
   }
 
   // **Hand picks** and **distinct parts.** Painters get the colors of the draft that was seen.
   claim if succeeds {
     seen(old state, handle) is some(design)
       and identical(state.book.designs.row(handle.look), some(design))
-      and every lighting: Name {
-        outfit = state.book.outfit(handle.look, design)
-        if outfit.has_lighting(lighting) { state.book.follows(handle.look, outfit, lighting) }
-      }
+      and state.book.is_up_to_date(handle.look)
+  }
+
+  // **Shared costumes.** No other draft is approved or changed, or goes stale.
+  claim if succeeds {
+    state.drafts.differs_only_at(old state.drafts, handle.look)
+      and state.book.designs.differs_only_at(old state.book.designs, handle.look)
   }
 
   claim if succeeds {
@@ -127,7 +130,7 @@ pub fn approve(edit state: State, handle: Handle) -> Approval {
 
   added = state.book.approve(handle.look, design_of(state, handle))
   state.drafts.remove(handle.look)
-  Approval { added, finished_shots: outdated.shots(state, handle.look, :finished) }
+  Approval { added, finished_shots: outdated.shots(state, handle.look.reach(), :finished) }
 }
 
 fn save(edit state: State, look: Look, take design: Design) -> Handle {

@@ -1,6 +1,5 @@
 // The rows of the replies that are lists.
-import ./book { PaletteId }
-import ./color { Reserved }
+import ./book { Book, PaletteId }
 import ./conflicts
 import ./design { Design, Spot }
 import ./drafts { Approval }
@@ -47,20 +46,28 @@ pub fn outdated_shots(state: State, look: Look) -> List<Text> {
     fail Rejection(:missing, "{look.text()} hasn't been approved")
   }
 
-  [Stage.open, Stage.finished].flat_map(stage => outdated.shots(state, look, stage).map(id => {
-    "{describe_use(id, palette_used(state, id, look))} {stage.name}"
-  }))
+  [Stage.open, Stage.finished].flat_map(
+    stage => outdated.shots(state, look.alone(), stage).map(id => {
+      "{describe_use(id, palette_used(state, id, look))} {stage.name}"
+    })
+  )
 }
 
-pub spec fn is_shot_row(row: Text, id: ShotId, used: PaletteId, is_new: Bool) -> Bool {
-  row == "{id.0} {id.1} {used.lighting} v{used.version} {if is_new { "new" } else { "earlier" }}"
+// When `look` is `*`, a row ends with the shot's costume.
+pub spec fn is_shot_row(row: Text, id: ShotId, look: Look, used: PaletteId, is_new: Bool) -> Bool {
+  age = if is_new { "new" } else { "earlier" }
+  if look.is_shared() {
+    row == "{id.0} {id.1} {used.lighting} v{used.version} {age} {used.look.costume}"
+  } else {
+    row == "{id.0} {id.1} {used.lighting} v{used.version} {age}"
+  }
 }
 
 pub fn approval_shots(state: State, look: Look, approval: Approval) -> List<Text> {
   claim result.size == approval.finished_shots.size
   claim every i, id in approval.finished_shots {
     state.shots.row(id)?.palette_id(look.character) is some(used)
-      and is_shot_row(result[i], id, used, any newest in approval.added {
+      and is_shot_row(result[i], id, look, used, any newest in approval.added {
         outdated.is_due_to(state.book, used, newest)
       })
   }
@@ -68,7 +75,8 @@ pub fn approval_shots(state: State, look: Look, approval: Approval) -> List<Text
   newly_outdated = outdated.palettes_due_to(state.book, approval.added)
   approval.finished_shots.map(id => {
     used = palette_used(state, id, look)
-    "{describe_use(id, used)} {if newly_outdated.has(used) { "new" } else { "earlier" }}"
+    row = "{describe_use(id, used)} {if newly_outdated.has(used) { "new" } else { "earlier" }}"
+    if look.is_shared() { "{row} {used.look.costume}" } else { row }
   })
 }
 
@@ -126,13 +134,17 @@ pub fn review(draft: Design) -> List<Text> {
 }
 
 // Lists only the first conflicts, since a black tint can make hundreds of thousands.
-pub fn check(outfit: Outfit, reserved_colors: Reserved) -> List<Text> {
-  marks = outfit.marks()
+pub fn check(book: Book, look: Look, design: Design) -> List<Text> {
   var rows = List<Text>()
-  for lighting in outfit.lightings() {
-    for conflict in conflicts.find(outfit.calculate(lighting), reserved_colors, marks) {
-      if rows.size == max_conflicts { return rows }
-      rows.push("{lighting} {conflict.text()}")
+  for reached in book.reached_by(look) {
+    label = if look.is_shared() { "{reached.costume} " } else { "" }
+    outfit = book.outfit_after(look, design, reached)
+    marks = outfit.marks()
+    for lighting in outfit.lightings() {
+      for conflict in conflicts.find(outfit.calculate(lighting), book.reserved, marks) {
+        if rows.size == max_conflicts { return rows }
+        rows.push("{label}{lighting} {conflict.text()}")
+      }
     }
   }
 

@@ -1073,6 +1073,82 @@ test "a mark that's both own and shared is checked once, and still holds when th
   })
 }
 
+const navy_suit = "PART suit #2850A0 #1E3C78 #6488D2"
+
+test "approving * names its costumes in text order, and exceptions in the shared order" {
+  with_server(() => {
+    for look in ["葵 b", "葵 ab", "葵 (old)", "葵々 a"] {
+      send_all("designer", "DRAFT {look}\n{red_tie}\nAPPROVE")
+    }
+
+    send_all(
+      "designer",
+      "DRAFT 葵 a\nDERIVE night\nDERIVE dusk\n{pale_skin}\n{brown_hair}\nAPPROVE",
+    )
+    send_all("designer", "DRAFT 葵 unapproved\n{brown_hair}")
+    send_all("designer", "DRAFT 葵 *\n{brown_hair}\n{pale_skin}\nDERIVE dusk\nDERIVE night")
+    versions = [
+      "(old)/normal:v2 (old)/dusk:v1 (old)/night:v1",
+      "*/normal:v1 */dusk:v1 */night:v1",
+      "ab/normal:v2 ab/dusk:v1 ab/night:v1",
+      "b/normal:v2 b/dusk:v1 b/night:v1",
+    ]
+    expect send("designer", "APPROVE")
+      == "LIST 0 approved {versions.join(" ")} except a/hair a/skin a/dusk a/night"
+    expect refusal("painter", "NEWEST 葵々 a dusk") == "missing"
+  })
+}
+
+test "approving * lists the finished shots of all its costumes, and OUTDATED those of one" {
+  with_server(() => {
+    share_hair_and_skin()
+    send_all("designer", "DRAFT 葵 制服\n{red_tie}\nAPPROVE\nDRAFT 葵 水着\n{brown_hair}\nAPPROVE")
+    for shot, costume in ["制服", "水着", "*", "制服"] {
+      finish_shot("{shot}", "dusk 葵 {costume}")
+    }
+
+    send_all("designer", "DRAFT 葵 *\nUNPICK dusk hair shadow")
+    expect send("designer", "APPROVE") == """
+      LIST 3 approved */dusk:v2 制服/dusk:v2 except 水着/hair
+      3 0 dusk v1 new 制服
+      3 2 dusk v1 new *
+      3 3 dusk v1 new 制服
+      """
+    expect send("painter", "OUTDATED 葵 *") == "LIST 1\n3 2 dusk v1 finished"
+  })
+}
+
+test "a conflict in the last costume stops * in all of them" {
+  with_server(() => {
+    share_hair_and_skin()
+    send_all("designer", "DRAFT 葵 制服\n{red_tie}\nAPPROVE")
+    send_all("designer", "DRAFT 葵 水着\n{navy_suit}\nDISTINCT hair suit\nAPPROVE")
+    palettes = send("painter", "PALETTES")
+    send_all(
+      "designer",
+      "DRAFT 葵 *\nPART hair #2850A0 #3C2823 #96705A\nPICK dusk hair base #123456",
+    )
+    conflict = "水着 normal #2850A0 hair base equals suit base"
+    expect send("designer", "CHECK") == "LIST 1\n{conflict}"
+    expect send("designer", "APPROVE") == "ERR conflict {conflict}, and CHECK lists any others"
+    expect send("painter", "PALETTES") == palettes
+  })
+}
+
+test "when * and a costume are approved at once, the costume has both changes" {
+  with_server(() => {
+    share_hair_and_skin()
+    sign_in_designer("other")
+    send_all("other", "DRAFT 葵 制服\n{red_tie}")
+    send_all("designer", "DRAFT 葵 *\nUNPART skin")
+    replies =
+      simulate(only: [], () => tasks.map(["designer", "other"], who => send(who, "APPROVE")))
+    expect replies.all(reply => reply.starts_with("LIST 0 approved "))
+    expect send("painter", "NEWEST 葵 制服 normal").lines()[1..]
+      == ["hair #5A3C32 #3C2823 #96705A", "tie #B42828 #821E1E #DC6464"]
+  })
+}
+
 // ## Failures
 
 // This runs many times, each with a different crash, power loss or disk fault inside `simulate`.
@@ -1095,6 +1171,31 @@ test "whatever fails, an approval is saved whole or not at all, and a confirmed 
     expect was_saved or was_dropped
     if reply.starts_with("LIST") { expect was_saved }
     if reply.starts_with("ERR unsaved") { expect was_dropped }
+  })
+}
+
+test "whatever fails, approving * reaches every costume or none, and leaves their drafts" {
+  with_server(() => {
+    share_hair_and_skin()
+    send_all("designer", "DRAFT 葵 制服\n{red_tie}\nAPPROVE\nDRAFT 葵 水着\n{navy_suit}\nAPPROVE")
+    send_all("designer", "DRAFT 葵 制服\n{navy_suit}\nDRAFT 葵 *\nPICK dusk hair shadow #111111")
+    reply = simulate(() => send("designer", "APPROVE"))
+
+    sign_in_designer("after")
+    hair =
+      ["*", "制服", "水着"].map(costume => "{send("after", "NEWEST 葵 {costume} dusk").lines()[1]}")
+    drafts = send("after", "DRAFTS")
+    was_saved =
+      hair.all(row => row == "hair #532B1E #111111 #8A5037") and drafts == "LIST 1\n葵 制服"
+    was_dropped =
+      hair.all(row => row == "hair #532B1E #301828 #8A5037") and drafts == "LIST 2\n葵 *\n葵 制服"
+    expect was_saved or was_dropped
+    if reply.starts_with("LIST") { expect was_saved }
+    if reply.starts_with("ERR unsaved") { expect was_dropped }
+
+    expect not send("after", "NEWEST 葵 制服 dusk").contains("suit")
+    expect send("after", "DRAFT 葵 制服") == "OK drafting 葵 制服 resumed"
+    expect send("after", "REVIEW") == "LIST 2\n{red_tie}\n{navy_suit}"
   })
 }
 

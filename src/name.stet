@@ -18,6 +18,20 @@ pub fn Look.is_shared(self) -> Bool { @costume == shared_costume }
 
 pub fn Look.shared(self) -> Look { Look { character: @character, costume: shared_costume } }
 
+// One of a character's costumes, or all of them.
+pub data Scope { character: Name, costume: Name? }
+
+pub fn Scope.has(self, look: Look) -> Bool {
+  look.character == @character and (@costume is none or @costume == look.costume)
+}
+
+pub fn Look.alone(self) -> Scope { Scope { character: @character, costume: @costume } }
+
+// The costumes that approving this one can change.
+pub fn Look.reach(self) -> Scope {
+  if @is_shared() { Scope { character: @character, costume: none } } else { @alone() }
+}
+
 // Reads a word that protocol.split has already given its one spelling.
 pub fn parse(word: Str) -> Name? {
   for c in word.chars {

@@ -1,7 +1,7 @@
 // Finds the shots whose colors aren't the newest. A shot counts as having used every color in its
 // palettes.
 import ./book { Book, PaletteId }
-import ./name { Look, Name }
+import ./name { Name, Scope }
 import ./palette { Change, Palette }
 import ./shot { Shot, Stage }
 import ./state { ShotId, State }
@@ -13,18 +13,18 @@ spec fn is_outdated(book: Book, id: PaletteId) -> Bool {
     and not newest.has_colors_of(used)
 }
 
-spec fn used_changed_color(book: Book, shot: Shot, look: Look) -> Bool {
-  shot.palette_id(look.character) is some(id) and id.look == look and is_outdated(book, id)
+spec fn used_changed_color(book: Book, shot: Shot, scope: Scope) -> Bool {
+  shot.palette_id(scope.character) is some(id) and scope.has(id.look) and is_outdated(book, id)
 }
 
-// Whether this is exactly the shots at one stage that used a color of this costume's that has
+// Whether this is exactly the shots at one stage that used a color of these costumes' that has
 // changed.
-pub spec fn is_full_list(listed: [ShotId], state: State, look: Look, stage: Stage) -> Bool {
+pub spec fn is_full_list(listed: [ShotId], state: State, scope: Scope, stage: Stage) -> Bool {
   every id: ShotId {
     listed.has(id)
       == (state.shots.row(id) is some(shot)
         and shot.stage == stage
-        and used_changed_color(state.book, shot, look))
+        and used_changed_color(state.book, shot, scope))
   }
 }
 
@@ -57,26 +57,26 @@ pub fn characters(book: Book, shot: Shot) -> List<Name> {
   })
 }
 
-pub fn shots(state: State, look: Look, stage: Stage) -> List<ShotId> {
-  claim is_full_list(result, state, look, stage)
+pub fn shots(state: State, scope: Scope, stage: Stage) -> List<ShotId> {
+  claim is_full_list(result, state, scope, stage)
 
   // Thousands of shots share a palette, so each is compared only once.
-  outdated = palettes(state.book, look)
+  outdated = palettes(state.book, scope)
   state.shots.all().keys().filter(id => {
     state.shots.get(id) is some(shot)
       and shot.stage == stage
-      and shot.palette_id(look.character) is some(used)
+      and shot.palette_id(scope.character) is some(used)
       and outdated.has(used)
   })
 }
 
-fn palettes(book: Book, look: Look) -> Set<PaletteId> {
+fn palettes(book: Book, scope: Scope) -> Set<PaletteId> {
   claim every id: PaletteId {
-    result.has(id) == (id.look == look and is_outdated(book, id))
+    result.has(id) == (scope.has(id.look) and is_outdated(book, id))
   }
 
   Set.of(
-    book.palettes.all().keys().filter(id => id.look == look and not changes(book, id).is_empty())
+    book.palettes.all().keys().filter(id => scope.has(id.look) and not changes(book, id).is_empty())
   )
 }
 

@@ -1,6 +1,6 @@
 // A costume's own design together with what its character's costumes share. Its palettes are
 // calculated from this.
-import ./color { Color }
+import ./color { Color, Reserved }
 import ./design { Design, normal, Spot }
 import ./light { Light }
 import ./name { Name }
@@ -12,10 +12,10 @@ pub data Outfit { own: Design, shared: Design }
 pub fn Outfit.has_lighting(self, lighting: Name) -> Bool { @own.has_lighting(lighting, @shared) }
 
 // The shared ones come first, and an exception keeps the place of the one that it replaces.
-pub fn Outfit.lightings(self) -> List<Name> {
+pub fn Outfit.lightings(self) -> Set<Name> {
   claim every lighting: Name { result.has(lighting) == @has_lighting(lighting) }
 
-  @shared.lightings.keys() + @own.lightings.keys().filter(name => not @shared.lightings.has(name))
+  Set.of(@shared.lightings.keys() + @own.lightings.keys())
 }
 
 // The shared ones come first, and one that both designs have is listed once.
@@ -24,8 +24,13 @@ pub fn Outfit.marks(self) -> List<Mark> {
     result.has(mark) == (@shared.marks.has(mark) or @own.marks.has(mark))
   }
 
-  shared_marks = Set.of(@shared.marks)
-  @shared.marks + @own.marks.filter(mark => not shared_marks.has(mark))
+  Set.of(@shared.marks + @own.marks).keys()
+}
+
+// The shared parts that the costume has replaced with its own, and then the lightings.
+pub fn Outfit.exceptions(self) -> List<Name> {
+  @shared.parts.keys().filter(part => @own.parts.has(part))
+    + @shared.lightings.keys().filter(name => name != normal and @own.lightings.has(name))
 }
 
 pub fn Outfit.is_picked(self, spot: Spot) -> Bool {
@@ -49,6 +54,13 @@ pub spec fn Outfit.picks_are_in(self, lighting: Name, palette: Palette) -> Bool 
 
 pub spec fn Outfit.marks_hold_in(self, palette: Palette) -> Bool {
   palette.keeps_apart(@own.marks) and palette.keeps_apart(@shared.marks)
+}
+
+pub spec fn Outfit.breaks_a_rule(self, reserved: Reserved) -> Bool {
+  any lighting: Name {
+    @has_lighting(lighting)
+      and not (@calculate(lighting).avoids(reserved) and @marks_hold_in(@calculate(lighting)))
+  }
 }
 
 // The color at a spot is the one that was picked, or else its normal color under that light. The
