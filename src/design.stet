@@ -40,6 +40,13 @@ pub fn Design.new() -> Design {
   }
 }
 
+// Whether each pick has its lighting and each mark has its parts, here or in the shared design.
+pub spec fn Design.fits(self, shared: Design) -> Bool {
+  every spot, _ in @picks { @has_lighting(spot.lighting, shared) } and every mark in @marks {
+    @has_part(mark.first, shared) and @has_part(mark.second, shared)
+  }
+}
+
 // Whether any part, light, pick or mark is different, or is in only one of the two.
 pub spec fn Design.differs_from(self, other: Design) -> Bool {
   any part: Name { @parts.get(part) != other.parts.get(part) }
@@ -164,6 +171,7 @@ pub spec fn Design.survives_recalculation(self, later: Design, shared: Design) -
 pub fn Design.apply(edit self, change: Edit, shared: Design = Design()) {
   claim if succeeds { @is_after(old self, change, shared) }
   claim if fails { identical(self, old self) }
+  claim if old @fits(shared) { @fits(shared) }
   claim (old self).survives_recalculation(self, shared)
 
   match change {

@@ -3,6 +3,7 @@
 import ./book { PaletteId }
 import ./design { Design, Edit, normal }
 import ./name { Look }
+import ./needs
 import ./outdated
 import ./outfit { Outfit }
 import ./rejection { Rejection }
@@ -128,7 +129,14 @@ pub fn approve(edit state: State, handle: Handle) -> Approval {
 
   claim if succeeds and old state.book.is_numbered() { state.book.is_numbered() }
 
-  added = state.book.approve(handle.look, design_of(state, handle))
+  design = design_of(state, handle)
+
+  // A draft with no parts is refused for that, whatever else it would break.
+  if not design.parts.is_empty() and needs.unmet(state, handle.look, design).first() is some(need) {
+    fail Rejection(:conflict, "{need.text()}, and CHECK lists any others")
+  }
+
+  added = state.book.approve(handle.look, design)
   state.drafts.remove(handle.look)
   Approval { added, finished_shots: outdated.shots(state, handle.look.reach(), :finished) }
 }

@@ -1,9 +1,10 @@
 // The rows of the replies that are lists.
-import ./book { Book, PaletteId }
+import ./book { PaletteId }
 import ./conflicts
 import ./design { Design, Spot }
 import ./drafts { Approval }
 import ./name { Look, Name }
+import ./needs
 import ./outdated
 import ./outfit { Outfit }
 import ./palette { Palette, Tone }
@@ -134,8 +135,9 @@ pub fn review(draft: Design) -> List<Text> {
 }
 
 // Lists only the first conflicts, since a black tint can make hundreds of thousands.
-pub fn check(book: Book, look: Look, design: Design) -> List<Text> {
-  var rows = List<Text>()
+pub fn check(state: State, look: Look, design: Design) -> List<Text> {
+  book = state.book
+  var rows = needs.unmet(state, look, design).first_items(max_conflicts).map(need => need.text())
   for reached in book.reached_by(look) {
     label = if look.is_shared() { "{reached.costume} " } else { "" }
     outfit = book.outfit_after(look, design, reached)

@@ -1135,6 +1135,82 @@ test "a conflict in the last costume stops * in all of them" {
   })
 }
 
+test "* can't drop a part that an approved or drafted mark needs, unless that has its own" {
+  with_server(() => {
+    share_hair_and_skin()
+    send_all(
+      "designer",
+      """
+        DRAFT 葵 c
+        {red_tie}
+        DISTINCT skin tie
+        DISTINCT hair tie
+        DISTINCT hair skin
+        APPROVE
+        DRAFT 葵 c
+        {pale_skin}
+        DRAFT 葵 b
+        {brown_hair}
+        DISTINCT hair skin
+        APPROVE
+        DRAFT 葵 a
+        DISTINCT hair skin
+        {pale_skin}
+        DRAFT 葵 *
+        UNPART hair
+        UNPART skin
+        """,
+    )
+    expect refusal("designer", "APPROVE") == "missing"
+    send_all("designer", "PART eyes #336699 #224466 #88AACC\nPICK dusk eyes base #000000")
+    expect send("designer", "CHECK") == """
+      LIST 7
+      a needs hair
+      b needs skin
+      c needs hair
+      c needs skin
+      * dusk #000000 eyes base is outline
+      b dusk #000000 eyes base is outline
+      c dusk #000000 eyes base is outline
+      """
+    send_all("designer", "UNPICK dusk eyes base\n{pale_skin}")
+    for request in ["IMPACT", "APPROVE"] {
+      expect send("designer", request) == "ERR conflict a needs hair, and CHECK lists any others"
+    }
+  })
+}
+
+test "CHECK's 1,000 rows include the parts that are needed" {
+  with_server(() => {
+    share_hair_and_skin()
+    send_all("designer", "DRAFT 葵 制服\nDISTINCT hair skin\nDRAFT 葵 *\nUNPART hair")
+    for i in 0..20 {
+      send_all("designer", "PART part{i} #404040 #202020 #808080\nDERIVE dark{i} #000000 0")
+    }
+
+    reply = send("designer", "CHECK")
+    expect reply.starts_with("LIST 1000\n制服 needs hair\n* dark0 ") and reply.lines().size == 1001
+  })
+}
+
+test "when * drops a part as a costume marks it, only one of them happens" {
+  with_server(() => {
+    share_hair_and_skin()
+    sign_in_designer("other")
+    send_all("other", "DRAFT 葵 制服\n{red_tie}")
+    send_all("designer", "DRAFT 葵 *\nUNPART skin")
+    replies = simulate(
+      only: [],
+      () => tasks.all(
+        () => refusal("designer", "APPROVE"),
+        () => refusal("other", "DISTINCT skin tie"),
+      ),
+    )
+    expect replies == ("conflict", "OK")
+      or replies == ("LIST 0 approved */normal:v2 */dusk:v2", "missing")
+  })
+}
+
 test "when * and a costume are approved at once, the costume has both changes" {
   with_server(() => {
     share_hair_and_skin()

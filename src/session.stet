@@ -258,7 +258,7 @@ fn Session.run_in_draft(edit self, request: DraftRequest) -> Text {
     :review => reply.list(listings.review(drafts.design_of(database.state(), handle)))
     :check => {
       state = database.state()
-      reply.list(listings.check(state.book, handle.look, drafts.design_of(state, handle)))
+      reply.list(listings.check(state, handle.look, drafts.design_of(state, handle)))
     }
     :impact => {
       var trial = copy database.state().value

@@ -41,6 +41,7 @@ pub State is saved_state.Stored {
     if not tx.skips_proof {
       proved require if before.book.avoids_reserved() { after.book.avoids_reserved() }
       proved require if before.follows_designs() { after.follows_designs() }
+      proved require if before.follows_designs() and before.designs_fit() { after.designs_fit() }
       proved require hands_on_designs(before, after)
       proved require if before.has_every_palette() { after.has_every_palette() }
       proved require if before.has_every_palette() { shots_gain_the_newest(before, after) }
@@ -57,6 +58,17 @@ pub spec fn State.follows_designs(self) -> Bool {
 }
 
 pub proof fn new_state_follows_designs() { claim State {}.follows_designs() }
+
+// **Shared costumes.** No change to `*` leaves a mark without its part, or a pick without its
+// lighting, in any approved design or draft.
+pub spec fn State.designs_fit(self) -> Bool {
+  every look: Look {
+    (if @book.designs.row(look) is some(design) { design.fits(@book.shared_with(look)) })
+      and (if @drafts.row(look) is some(draft) { draft.design.fits(@book.shared_with(look)) })
+  }
+}
+
+pub proof fn new_state_has_designs_that_fit() { claim State {}.designs_fit() }
 
 // **Hand picks** and **distinct parts,** from one approval through the next draft to the next.
 spec fn hands_on_designs(before: State, after: State) -> Bool {
