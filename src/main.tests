@@ -1225,6 +1225,180 @@ test "when * and a costume are approved at once, the costume has both changes" {
   })
 }
 
+// ## Moving a character to a shared costume
+// These steps run in order on one server.
+
+fn share_beside_an_old_costume() {
+  send_all(
+    "designer",
+    """
+      DRAFT 葵 制服
+      {red_tie}
+      {brown_hair}
+      DERIVE dusk
+      PICK dusk tie shadow #601820
+      DISTINCT hair tie
+      APPROVE
+      PLAN 3 020 dusk 葵 制服
+      """,
+  )
+  send_all("painter", "EPISODE 3\nSHOT 020\nOPEN\nFINISH")
+  expect send("designer", "DRAFT 葵 *") == "OK drafting 葵 *"
+  send_all("designer", "{brown_hair}\n{pale_skin}\nDISTINCT hair skin\nDERIVE dusk")
+  expect send("designer", "APPROVE")
+    == "LIST 0 approved */normal:v1 */dusk:v1 制服/normal:v2 制服/dusk:v2 except 制服/hair 制服/dusk"
+}
+
+fn remove_its_exceptions() {
+  send_all("designer", "DRAFT 葵 制服")
+  for request in ["UNPART hair", "UNDERIVE dusk"] {
+    expect send("designer", request) == "OK"
+    expect refusal("designer", request) == "shared"
+  }
+
+  expect refusal("designer", "UNDISTINCT hair skin") == "shared"
+  expect refusal("designer", "PICK dusk hair shadow #301828") == "shared"
+  expect send("designer", "REVIEW")
+    == "LIST 3\n{red_tie}\nPICK dusk tie shadow #601820\nDISTINCT hair tie"
+  expect send("designer", "PREVIEW dusk") == """
+    LIST 3
+    hair #532B1E #371D15 #8A5037
+    skin #EE9F77 #D57D5B #EFAD8B
+    tie #A01F1A #601820* #C7493D
+    """
+  expect send("designer", "APPROVE") == "LIST 0 approved"
+}
+
+fn add_a_costume_with_exceptions() {
+  expect send("designer", "DRAFT 葵 水着") == "OK drafting 葵 水着"
+  expect send("designer", navy_suit) == "OK"
+  expect send("designer", "PART skin #D2A078 #AA7850 #E6C8A0") == "OK exception"
+  expect send("designer", "DERIVE dusk #FFFFFF 100") == "OK exception"
+  expect send("designer", "DERIVE pool #80FFFF 100") == "OK"
+  expect send("designer", "PREVIEW dusk") == """
+    LIST 3
+    hair #532B1E #371D15 #8A5037
+    skin #D2A078 #AA7850 #E6C8A0
+    suit #2850A0 #1E3C78 #6488D2
+    """
+  expect send("designer", "PREVIEW pool") == """
+    LIST 3
+    hair #2D3C32 #1E2823 #4B705A
+    skin #69A078 #557850 #73C8A0
+    suit #1450A0 #0F3C78 #3288D2
+    """
+  expect send("designer", "APPROVE") == "LIST 0 approved normal:v1 dusk:v1 pool:v1"
+  send_all("designer", "PLAN 3 010 dusk 葵 水着\nPLAN 3 030 dusk 葵 制服")
+  send_all("painter", "SHOT 010\nOPEN\nFINISH\nSHOT 030\nOPEN")
+  expect send("painter", "CHARACTER 葵") == "OK 葵 制服 dusk v2"
+}
+
+fn approve_beside_another_draft() {
+  send_all("designer2", "DRAFT 葵 制服\nPART bag #785028 #50321E #A07850")
+  send_all("designer", "DRAFT 葵 *\nPICK dusk hair shadow #301828\nDERIVE night")
+  expect refusal("designer2", "PREVIEW night") == "missing"
+  versions = "*/dusk:v2 */night:v1 制服/dusk:v3 制服/night:v1 水着/dusk:v2 水着/night:v1"
+  for (request, label) in [("IMPACT", "trial"), ("APPROVE", "approved")] {
+    expect send("designer", request) == """
+      LIST 2 {label} {versions} except 水着/skin 水着/dusk
+      3 010 dusk v1 new 水着
+      3 020 dusk v1 new 制服
+      """
+  }
+
+  expect send("painter", "COLOR hair shadow") == "OK #371D15"
+  expect send("painter", "CHANGES") == "LIST 1\nhair shadow #371D15 #301828"
+  expect send("painter", "NEWEST 葵 制服 night") == """
+    LIST 3 葵 制服 night v1
+    hair #201E28 #15141C #363648
+    skin #606B96 #545575 #6374A9
+    tie #371B28 #28141E #493651
+    """
+  expect send("designer2", "PREVIEW dusk") == """
+    LIST 4
+    hair #532B1E #301828* #8A5037
+    skin #EE9F77 #D57D5B #EFAD8B
+    tie #A01F1A #601820* #C7493D
+    bag #6E391A #492413 #935532
+    """
+  send_all("designer2", "DISCARD")
+}
+
+fn meet_conflicts_in_other_costumes() {
+  send_all(
+    "designer",
+    """
+      RESERVE #5A2828 outline
+      DRAFT 葵 *
+      PICK dusk hair base #601820
+      PICK dusk hair highlight #D2A078
+      DERIVE dawn #80FFFF 100
+      """,
+  )
+  expect send("designer", "CHECK") == """
+    LIST 3
+    制服 dusk #601820 hair base equals tie shadow
+    制服 dawn #5A2828 tie base is outline
+    水着 dusk #D2A078 hair highlight equals skin base
+    """
+  expect refusal("designer", "APPROVE") == "conflict"
+  expect refusal("painter", "NEWEST 葵 * dawn") == "missing"
+  send_all("designer", "DISCARD")
+}
+
+fn try_to_drop_a_marked_part() {
+  send_all("designer2", "DRAFT 葵 水着\nDISTINCT hair suit")
+  send_all("designer", "DRAFT 葵 *\nUNPART hair")
+  expect send("designer", "CHECK") == "LIST 2\n制服 needs hair\n水着 needs hair"
+  expect refusal("designer", "APPROVE") == "conflict"
+  for who in ["designer", "designer2"] { send_all(who, "DISCARD") }
+}
+
+fn change_the_skin_and_restart() {
+  send_all("designer", "DRAFT 葵 *\nPART skin #FFDCC0 #E6AF96 #FFF5EB")
+  versions = "*/normal:v2 */dusk:v3 */night:v2 制服/normal:v3 制服/dusk:v4 制服/night:v2"
+  expect send("designer", "APPROVE") == """
+    LIST 2 approved {versions} except 水着/skin 水着/dusk
+    3 010 dusk v1 earlier 水着
+    3 020 dusk v1 earlier 制服
+    """
+  restart()
+  expect send("painter", "NEWEST 葵 制服 dusk") == """
+    LIST 3 葵 制服 dusk v4
+    hair #532B1E #301828 #8A5037
+    skin #ED9C73 #D57D5B #EFAD8B
+    tie #A01F1A #601820 #C7493D
+    """
+  expect send("painter", "NEWEST 葵 水着 dusk") == """
+    LIST 3 葵 水着 dusk v2
+    hair #532B1E #301828 #8A5037
+    skin #D2A078 #AA7850 #E6C8A0
+    suit #2850A0 #1E3C78 #6488D2
+    """
+}
+
+fn mistype_a_draft() {
+  send_all("designer", "DRAFT 葵 *")
+  expect send("designer", "DRAFTS") == "LIST 1\n葵 *"
+  send_all("designer", "PREVIEW normal")
+  expect refusal("designer", "DRAFTS 蓮 私服") == "usage"
+  expect refusal("designer", "PART hair #111122 #0A0A14 #333355") == "mode"
+}
+
+test "a character's hair, skin and lightings move into *, and are then changed in one place" {
+  with_server(() => {
+    sign_in_designer("designer2")
+    share_beside_an_old_costume()
+    remove_its_exceptions()
+    add_a_costume_with_exceptions()
+    approve_beside_another_draft()
+    meet_conflicts_in_other_costumes()
+    try_to_drop_a_marked_part()
+    change_the_skin_and_restart()
+    mistype_a_draft()
+  })
+}
+
 // ## Failures
 
 // This runs many times, each with a different crash, power loss or disk fault inside `simulate`.
