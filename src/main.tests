@@ -1533,7 +1533,7 @@ fn play_in_model(day: [Event]) -> List<(Text, Text)> {
 
 test "the server agrees with a plain model" {
   set_time_limit(120s)
-  day = workday.events(each(0..workdays))
+  day = workday.events(each(0..workdays), has_sharing: each(false, true))
   replies = play(day)
   for i, (request, expected) in play_in_model(day) {
     expect (i, request, without_message(replies[i])) == (i, request, expected)
@@ -1544,7 +1544,7 @@ test "that comparison has every command accepted, and meets each refusal and kin
   set_time_limit(120s)
   var accepted = Set<Text>.of(["HELP", "QUIT"]), replies = ""
   for seed in 0..workdays {
-    for (request, reply) in play_in_model(workday.events(seed)) {
+    for (request, reply) in play_in_model(workday.events(seed, has_sharing: false)) {
       if not reply.starts_with("ERR") { accepted.add(request.cut(' ').0) }
       replies.add("{reply}\n")
     }
@@ -1559,6 +1559,23 @@ test "that comparison has every command accepted, and meets each refusal and kin
 
   for code in "unknown usage denied missing select stage mode stale conflict".words() {
     expect (code, replies.count("ERR {code}\n") >= 3) == (code, true)
+  }
+}
+
+test "its days with sharing meet each kind of reply that sharing adds" {
+  set_time_limit(120s)
+  var replies = ""
+  for seed in 0..workdays {
+    for (_, reply) in play_in_model(workday.events(seed, has_sharing: true)) {
+      replies.add("{reply}\n")
+    }
+  }
+
+  for sign in [
+    "ERR shared\n", "OK exception\n", " except ", " needs ", " new yukata\n", " earlier uniform\n",
+    " new *\n", "approved (old)/", "trial */", "\n* dusk #", "\nuniform dusk #",
+  ] {
+    expect (sign, replies.count(sign) >= 3) == (sign, true)
   }
 }
 
@@ -1585,8 +1602,9 @@ fn painters_replies(day: [Event]) -> List<(Text, Text)> {
 // Unlike the model, this compares the refusals' messages too.
 test "no reply tells a painter whether the designers are drafting" {
   set_time_limit(120s)
-  seed = each(0..5)
-  (first_day, second_day) = (workday.events(seed), workday.events(seed + 100))
+  (seed, has_sharing) = (each(0..5), each(false, true))
+  (first_day, second_day) =
+    (workday.events(seed, has_sharing), workday.events(seed + 100, has_sharing))
   alone = painters_replies(first_day + second_day.filter(is_painters))
   beside_drafts = painters_replies(
     first_day + second_day.filter(event => is_painters(event) or is_drafting(event))

@@ -51,9 +51,20 @@ data Sheet {
   marks: List<(Text, Text)> = [],
 }
 
-fn Sheet.colors(self, lighting: Str) -> Colors {
-  (tint, saturation) = @lights[lighting]
+// `star` is the sheet of the character's approved `*`, or an empty one.
+fn Sheet.all_lights(self, star: Sheet) -> List<Text> {
+  star.lights.keys() + @lights.keys().filter(name => not star.lights.has(name))
+}
+
+fn Sheet.colors(self, lighting: Str, star: Sheet) -> Colors {
+  (tint, saturation) = @lights.get(lighting) else star.lights[lighting]
   var colors = Colors()
+  if not star.normal.is_empty() and star.lights.has(lighting) {
+    colors = star.colors(lighting, Sheet {})
+  } else {
+    for key, code in star.normal { colors[key] = lit(code, tint, saturation) }
+  }
+
   for (part, tone), code in @normal {
     colors[(part, tone)] = @picks.get((lighting, part, tone)) else lit(code, tint, saturation)
   }
@@ -63,15 +74,28 @@ fn Sheet.colors(self, lighting: Str) -> Colors {
 
 fn Sheet.has_part(self, part: Str) -> Bool { @normal.has((part, "base")) }
 
-fn Sheet.change(edit self, words: [Text]) {
+fn is_marked(sheet: Sheet, a: Str, b: Str) -> Bool {
+  sheet.marks.has((a, b)) or sheet.marks.has((b, a))
+}
+
+fn Sheet.change(edit self, words: [Text], star: Sheet) {
   refuse_if(words[1] == "normal", "usage")
+  is_stars = match words {
+    ["UNPART", part] | ["PICK" | "UNPICK", _, part, ..] =>
+      star.has_part(part) and not @has_part(part)
+    ["UNDERIVE", lighting] => star.lights.has(lighting) and not @lights.has(lighting)
+    ["UNDISTINCT", a, b] => is_marked(star, a, b) and not is_marked(self, a, b)
+    else => false
+  }
+
+  refuse_if(is_stars, "shared")
   match words {
     ["PART", part, _, _, _] => for i, tone in tones { @normal[(part, tone)] = words[2 + i] }
     ["UNPART", part] => {
       refuse_if(not @has_part(part), "missing")
       @normal.retain((key, _) => key.0 != part)
       @picks.retain((key, _) => key.1 != part)
-      @marks.retain(pair => pair.0 != part and pair.1 != part)
+      @marks.retain(pair => star.has_part(part) or (pair.0 != part and pair.1 != part))
     }
     ["DERIVE", "dusk"] => @lights["dusk"] = ("#F0B496", 90)
     ["DERIVE", "night"] => @lights["night"] = ("#6478B4", 60)
@@ -80,10 +104,10 @@ fn Sheet.change(edit self, words: [Text]) {
     ["UNDERIVE", lighting] => {
       refuse_if(not @lights.has(lighting), "missing")
       @lights.retain((key, _) => key != lighting)
-      @picks.retain((key, _) => key.0 != lighting)
+      @picks.retain((key, _) => star.lights.has(lighting) or key.0 != lighting)
     }
     ["PICK", lighting, part, tone, code] => {
-      refuse_if(not @lights.has(lighting) or not @has_part(part), "missing")
+      refuse_if(not @all_lights(star).has(lighting) or not @has_part(part), "missing")
       @picks[(lighting, part, tone)] = code
     }
     ["UNPICK", lighting, part, tone] => {
@@ -91,21 +115,24 @@ fn Sheet.change(edit self, words: [Text]) {
       @picks.retain((key, _) => key != (lighting, part, tone))
     }
     ["DISTINCT", a, b] => {
-      refuse_if(not @has_part(a) or not @has_part(b), "missing")
+      for part in [a, b] {
+        refuse_if(not @has_part(part) and not star.has_part(part), "missing")
+      }
+
       @marks.push_unique(if a < b { (a, b) } else { (b, a) })
     }
     ["UNDISTINCT", a, b] => {
-      refuse_if(not @marks.has((a, b)) and not @marks.has((b, a)), "missing")
+      refuse_if(not is_marked(self, a, b), "missing")
       @marks.retain(pair => pair != (a, b) and pair != (b, a))
     }
     else => panic("the model has no such request")
   }
 }
 
-fn Sheet.preview(self, lighting: Str) -> Text {
-  refuse_if(not @lights.has(lighting), "missing")
-  var colors = @colors(lighting)
-  for (its, part, tone), _ in @picks {
+fn Sheet.preview(self, lighting: Str, star: Sheet) -> Text {
+  refuse_if(not @all_lights(star).has(lighting), "missing")
+  var colors = @colors(lighting, star)
+  for (its, part, tone) in @picks.keys() + star.picks.keys().filter(key => not @has_part(key.1)) {
     if its == lighting { colors[(part, tone)].add("*") }
   }
 
@@ -124,17 +151,18 @@ fn Sheet.review(self) -> Text {
 
 fn Sheet.sorted_review(self) -> Text { @review().lines().sorted().join("\n") }
 
-fn Sheet.conflicts(self, reserved: Map<Text, Text>) -> List<Text> {
+fn Sheet.conflicts(self, reserved: Map<Text, Text>, star: Sheet) -> List<Text> {
   var rows = List<Text>()
-  for lighting, _ in @lights {
-    colors = @colors(lighting)
+  for lighting in @all_lights(star) {
+    colors = @colors(lighting, star)
     for (part, tone), code in colors {
       if reserved.get(code) is some(purpose) {
         rows.push("{lighting} {code} {part} {tone} is {purpose}")
       }
     }
 
-    for (a, b) in @marks {
+    for (a, b) in star.marks + @marks.filter(pair => not star.marks.has(pair)) {
+      if not colors.has((a, "base")) or not colors.has((b, "base")) { continue }
       for tone in tones {
         code = colors[(a, tone)]
         for its in tones.filter(its => colors[(b, its)] == code) {
@@ -266,11 +294,12 @@ fn Studio.run(edit self, words: [Text]) -> Text {
 fn Studio.in_draft(edit self, words: [Text]) -> Text {
   look = copy @desk.look else fail Refused { code: "mode" }
   refuse_if(@desk.is_stale and words[0] != "LEAVE", "stale")
+  star = @star_for(look)
   match words {
     ["LEAVE"] => @desk.look = none
-    ["PREVIEW", lighting] => return @drafts[look].preview(lighting)
+    ["PREVIEW", lighting] => return @drafts[look].preview(lighting, star)
     ["REVIEW"] => return @drafts[look].review()
-    ["CHECK"] => return list(@drafts[look].conflicts(@reserved))
+    ["CHECK"] => return list(@check(look))
     ["IMPACT"] => {
       var trial = copy self
       return trial.approve(look, "trial")
@@ -278,9 +307,15 @@ fn Studio.in_draft(edit self, words: [Text]) -> Text {
     ["APPROVE"] => return @approve(look, "approved")
     ["DISCARD"] => @end_draft(look)
     else => {
-      refuse_if(words[0] == "UNDERIVE" and @newest.has((look, words[1])), "conflict")
-      @drafts[look].change(words)
+      is_shared_light = words[1] != "normal" and star.lights.has(words[1])
+      if words[0] == "UNDERIVE" and not is_shared_light {
+        refuse_if(@newest.has((look, words[1])), "conflict")
+      }
+
+      @drafts[look].change(words, star)
       @make_stale(look)
+      if words[0] == "PART" and star.has_part(words[1]) { return "OK exception" }
+      if words[0] == "DERIVE" and is_shared_light { return "OK exception" }
     }
   }
 
@@ -299,33 +334,85 @@ fn Studio.make_stale(edit self, look: Str) {
   }
 }
 
-fn Studio.approve(edit self, look: Str, label: Str) -> Text {
-  sheet = copy @drafts[look]
-  refuse_if(sheet.normal.is_empty(), "missing")
-  refuse_if(not sheet.conflicts(@reserved).is_empty(), "conflict")
+fn character_of(look: Str) -> Text { look.cut(' ').0 }
 
-  before = copy @newest
-  var heading = "{label}"
-  for lighting, _ in sheet.lights {
-    colors = sheet.colors(lighting)
-    previous = before.get((look, lighting))
-    if previous?.colors == colors { continue }
-    version = (previous?.version else 0) + 1
-    @newest[(look, lighting)] = Painted { version, colors }
-    @ever_approved.extend(colors.values())
-    heading.add(" {lighting}:v{version}")
+fn costume_of(look: Str) -> Text { look.cut(' ').1 else panic("a look is two words") }
+
+fn Studio.star_for(self, look: Str) -> Sheet {
+  if costume_of(look) == "*" {
+    Sheet {}
+  } else {
+    @approved.get("{character_of(look)} *") else Sheet {}
+  }
+}
+
+// The approved looks that are recalculated along with this one.
+fn Studio.family(self, look: Str) -> List<Text> {
+  @approved.keys().sorted().filter(other => other == look or "{character_of(other)} *" == look)
+}
+
+fn Studio.check(self, look: Str) -> List<Text> {
+  if costume_of(look) != "*" { return @drafts[look].conflicts(@reserved, @star_for(look)) }
+
+  var trial = copy self, needs = Set<Text>()
+  trial.approved[look] = @drafts[look]
+  for sheets in [@approved, @drafts] {
+    for other, sheet in sheets {
+      if other == look or character_of(other) != character_of(look) { continue }
+      for part in sheet.marks.flat_map(pair => [pair.0, pair.1]) {
+        if sheet.has_part(part) or @drafts[look].has_part(part) { continue }
+        needs.add("{costume_of(other)} needs {part}")
+      }
+    }
   }
 
-  @approved[look] = sheet
-  @end_draft(look)
-  rows = @outdated_cuts(look, "finished").map(id => {
-    cut = @cuts[id]
-    (was, now) = (before[(look, cut.lighting)].colors, @newest[(look, cut.lighting)].colors)
-    is_new = @wrong_colors(cut, look).any(key => was.get(key) != now.get(key))
-    "{@describe_use(id, look)} {if is_new { "new" } else { "earlier" }}"
+  needs.keys().sorted() + trial.family(look).flat_map(other => {
+    rows = trial.approved[other].conflicts(@reserved, trial.star_for(other))
+    rows.map(row => "{costume_of(other)} {row}")
   })
+}
 
-  list(rows, heading)
+fn Studio.approve(edit self, look: Str, label: Str) -> Text {
+  refuse_if(@drafts[look].normal.is_empty(), "missing")
+  refuse_if(not @check(look).is_empty(), "conflict")
+  @approved[look] = @drafts[look]
+  @end_draft(look)
+
+  before = copy @newest
+  is_star = costume_of(look) == "*"
+  var heading = "{label}", exceptions = "", rows = List<Text>()
+  for other in @family(look) {
+    (sheet, star) = (@approved[other], @star_for(other))
+    prefix = if is_star { "{costume_of(other)}/" } else { "" }
+    for lighting in sheet.all_lights(star) {
+      colors = sheet.colors(lighting, star)
+      previous = before.get((other, lighting))
+      if previous?.colors == colors { continue }
+      version = (previous?.version else 0) + 1
+      @newest[(other, lighting)] = Painted { version, colors }
+      @ever_approved.extend(colors.values())
+      heading.add(" {prefix}{lighting}:v{version}")
+    }
+
+    for part in part_names(star.normal) {
+      if sheet.has_part(part) { exceptions.add(" {prefix}{part}") }
+    }
+
+    for lighting in star.lights.keys()[1..] {
+      if sheet.lights.has(lighting) { exceptions.add(" {prefix}{lighting}") }
+    }
+
+    for id in @outdated_cuts(other, "finished") {
+      cut = @cuts[id]
+      (was, now) = (before[(other, cut.lighting)].colors, @newest[(other, cut.lighting)].colors)
+      is_new = @wrong_colors(cut, other).any(key => was.get(key) != now.get(key))
+      row = "{@describe_use(id, other)} {if is_new { "new" } else { "earlier" }}"
+      rows.push(if is_star { "{row} {costume_of(other)}" } else { row })
+    }
+  }
+
+  if is_star and exceptions != "" { heading.add(" except{exceptions}") }
+  list(rows.sorted(), heading)
 }
 
 fn Studio.newest_of(self, look: Str, lighting: Str) -> Painted {

@@ -29,6 +29,10 @@ fn Dice.spot(edit self) -> Text { "{@pick(derived)} {@pick(parts)} {@pick(model.
 
 fn Dice.pair(edit self) -> Text { @pick(["hair skin", "skin hair", "eyes hair", "skin eyes"]) }
 
+fn Dice.part(edit self) -> Text {
+  "PART {@pick(parts)} {@pick(paints)} {@pick(paints)} {@pick(paints)}"
+}
+
 fn Dice.cast(edit self) -> Text {
   (aoi, ren) = ("aoi {@pick(costumes)}", "ren {@pick(costumes)}")
   @pick([aoi, ren, "{aoi} {ren}", "{ren} {aoi}"])
@@ -36,7 +40,7 @@ fn Dice.cast(edit self) -> Text {
 
 fn Dice.in_draft(edit self) -> Text {
   match @rng.below(20) {
-    0..=2 => "PART {@pick(parts)} {@pick(paints)} {@pick(paints)} {@pick(paints)}"
+    0..=2 => @part()
     3 => "UNPART {@pick(parts)}"
     4 => "DERIVE {@pick(derived)}"
     5 | 6 => "DERIVE {@pick(derived)} {@pick(tints)} {@pick(saturations)}"
@@ -112,7 +116,31 @@ fn Dice.overlap(edit self) -> List<Event> {
     + sent_by("designer", [@typed(@in_draft())])
 }
 
-pub fn events(seed: Int) -> List<Event> {
+// Finishes a shot afresh, in any of the character's costumes.
+fn Dice.repaint(edit self, character: Str) -> List<Text> {
+  (episode, cut) = (@pick(episodes), @pick(cuts))
+  plan = "PLAN {episode} {cut} {@pick(lightings)} {character} {@pick(["*", "uniform", "yukata"])}"
+  ["EPISODE {episode}", "SHOT {cut}", "FINISH", "RETAKE {episode} {cut}", plan, "OPEN", "FINISH"]
+}
+
+// Edits to what a character's costumes share, and to a costume that relies on it.
+fn Dice.sharing(edit self) -> List<Text> {
+  (character, part) = (@pick(characters), @pick(parts))
+  (star, costume) = ("DRAFT {character} *", "DRAFT {character} {@pick(costumes)}")
+  ending = @pick(["APPROVE", "APPROVE", "IMPACT"])
+  match @rng.below(10) {
+    0 | 1 => [star, @part(), @in_draft(), "CHECK", ending]
+    2 => [star, @in_draft(), @in_draft(), "CHECK", ending]
+    3 => [star, "UNPART {part}", "CHECK", ending, "DISCARD"]
+    4 => [costume, "UNPART {part}", "UNDERIVE {@pick(derived)}", @in_draft(), "REVIEW", ending]
+    5 => [costume, "DISTINCT {@pair()}", "UNPART {part}", "PREVIEW {@pick(lightings)}", ending]
+    6..=8 => @repaint(character) + [star, @part(), ending, "OUTDATED {character} *"]
+    else => ["DRAFT {character} {@pick(["*", "(old)"])}", @part(), @in_draft(), ending]
+  }
+}
+
+// On a day with no sharing, no character has a `*`.
+pub fn events(seed: Int, has_sharing: Bool) -> List<Event> {
   var dice = Dice { rng: random.new(seed) }, day = List<Event>()
   for look in ["aoi uniform", "aoi yukata", "ren uniform"] {
     edits: List<Text> = ["PART hair #111111 #111122 #334455", "DERIVE dusk #FFFF00 100"]
@@ -125,6 +153,10 @@ pub fn events(seed: Int) -> List<Event> {
 
   for _ in 0..200 {
     day.append(sent_by(dice.pick(connections), dice.task().map(line => dice.typed(line))))
+    if has_sharing and dice.rng.below(4) == 0 {
+      day.append(sent_by(dice.pick(["designer", "designer2"]), dice.sharing()))
+    }
+
     if dice.rng.below(40) == 0 { day.append(dice.overlap()) }
     if dice.rng.below(60) == 0 { day.push(:power_loss) }
   }
