@@ -17,6 +17,9 @@ import ./talk
 claim never uses saved_state.Database.state except [session.Session.respond]
 claim never uses saved_state.Database.change except [session.Session.respond]
 
+// Approving `*` saves every costume's palettes in one change, however many costumes there are.
+const store_options = saved_state.Options { max_change_bytes: system.no_limit }
+
 data Options is cli.Cli {
   listen: net.Address,  // where painters and designers connect
 }
@@ -37,7 +40,7 @@ fn main() {
   system.private_file_modes()  // so that this machine's other users can't read what it saves
   options = cli.read<Options>("paint-dictionary")
   members = staff.from_env()
-  with saved_state.Store = database.open() {
+  with saved_state.Store = database.open(store_options) {
     database.upkeep().run(() => run_listener(options.listen, members))
   }
 }
