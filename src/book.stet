@@ -5,8 +5,8 @@ import ./color { Color, Purpose, Reserved }
 import ./conflicts
 import ./design { Design }
 import ./name { Look, Name }
-import ./outfit { Outfit }
-import ./palette { Palette }
+import ./outfit { marks_hold_together, Outfit }
+import ./palette { Palette, Tone }
 import ./rejection { Rejection }
 
 const max_reserved = 256
@@ -117,6 +117,29 @@ pub spec fn Book.follows_designs(self) -> Bool {
   }
 }
 
+// **Shared costumes.** This says what that means to a painter. It doesn't use the calculation.
+pub proof fn shared_parts_match(book: Book, look: Look, lighting: Name, part: Name, tone: Tone) {
+  require book.follows_designs()
+  claim if book.designs.row(look) is some(own)
+      and book.newest_palette(look.shared(), lighting) is some(shared)
+      and shared.color(part, tone) is some(color)
+      and not own.parts.has(part) {
+    book.newest_palette(look, lighting)?.color(part, tone) == color
+  }
+}
+
+// The shared design never loses a lighting, so no costume's palettes or picks are left without one.
+pub proof fn shared_lightings_stay(before: Book, after: Book, look: Look, design: Design) {
+  require before.follows_designs(), before.is_covered_by(look, design)
+  require identical(after.designs.row(look), some(design))
+  require after.designs.differs_only_at(before.designs, look)
+  claim every other: Look, lighting: Name {
+    if before.shared_with(other).lightings.has(lighting) {
+      after.shared_with(other).lightings.has(lighting)
+    }
+  }
+}
+
 // Whether approving this design would leave none of the costume's newest palettes behind.
 pub spec fn Book.is_covered_by(self, look: Look, design: Design) -> Bool {
   every lighting: Name {
@@ -159,6 +182,15 @@ pub spec fn Book.is_up_to_date(self, look: Look) -> Bool {
   }
 }
 
+pub spec fn Book.would_break_a_rule(self, look: Look, design: Design) -> Bool {
+  @outfit(look, design).breaks_a_rule(@reserved) or any other: Look {
+    other != look
+      and look.reach().has(other)
+      and @designs.row(other) is some(own)
+      and Outfit { own, shared: design }.breaks_a_rule(@reserved)
+  }
+}
+
 // Approves every lighting of the design, in each costume that it reaches, and returns the palettes
 // that got a new version. If this fails, discard the book, since some may have been added.
 pub fn Book.approve(edit self, look: Look, design: Design) -> List<PaletteId> {
@@ -168,11 +200,18 @@ pub fn Book.approve(edit self, look: Look, design: Design) -> List<PaletteId> {
     @follows_designs()
   }
 
+  claim if succeeds {
+    every other: Look, lighting: Name {
+      @newest.row((other, lighting)) == (old self).newest.row((other, lighting))
+        or (look.reach().has(other)
+          and @designs.row(other) is some(own)
+          and @outfit(other, own).has_lighting(lighting))
+    }
+  }
+
   // A design that has a part and breaks no rule is approved.
   claim if fails {
-    design.parts.is_empty() or any reached in old @reached_by(look) {
-      (old self).outfit_after(look, design, reached).breaks_a_rule(old @reserved)
-    }
+    design.parts.is_empty() or (old self).would_break_a_rule(look, design)
   }
 
   claim if succeeds { identical(@designs.row(look), some(design)) }
@@ -185,8 +224,25 @@ pub fn Book.approve(edit self, look: Look, design: Design) -> List<PaletteId> {
     fail Rejection(:missing, "the draft has no parts of its own")
   }
 
+  looks = @reached_by(look)
   var added = List<PaletteId>()
-  for reached in @reached_by(look) {
+  for reached in looks {
+    invariant every done in looks {
+      _rest.has(done) or @follows_all(done, (old self).outfit_after(look, design, done))
+    }
+
+    invariant every other: Look, lighting: Name {
+      @newest.row((other, lighting)) == (old self).newest.row((other, lighting))
+        or (looks.has(other)
+          and not _rest.has(other)
+          and (old self).outfit_after(look, design, other).has_lighting(lighting))
+    }
+
+    invariant @has_added(old self, added)
+    invariant every id in added { not _rest.has(id.look) }
+    invariant if old @is_numbered() { @is_numbered() }
+    invariant @keeps_palettes_of(old self)
+
     label = if look.is_shared() { "{reached.costume} " } else { "" }
     added.append(@publish_all(reached, @outfit_after(look, design, reached), label))
   }
@@ -219,6 +275,7 @@ fn Book.publish_all(edit self, look: Look, outfit: Outfit, label: Str) -> List<P
     invariant @changes_newest_only_in(old self, look, outfit)
 
     palette = outfit.calculate(lighting)
+    proof marks_hold_together(outfit, marks, palette)
     if conflicts.find(palette, @reserved, marks).first() is some(conflict) {
       fail Rejection(:conflict, "{label}{lighting} {conflict.text()}, and CHECK lists any others")
     }

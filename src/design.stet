@@ -40,11 +40,15 @@ pub fn Design.new() -> Design {
   }
 }
 
-// Whether each pick has its lighting and each mark has its parts, here or in the shared design.
-pub spec fn Design.fits(self, shared: Design) -> Bool {
-  every spot, _ in @picks { @has_lighting(spot.lighting, shared) } and every mark in @marks {
+pub spec fn Design.has_marked_parts(self, shared: Design) -> Bool {
+  every mark in @marks {
     @has_part(mark.first, shared) and @has_part(mark.second, shared)
   }
+}
+
+// Whether each mark has its parts and each pick has its lighting, here or in the shared design.
+pub spec fn Design.fits(self, shared: Design) -> Bool {
+  @has_marked_parts(shared) and every spot, _ in @picks { @has_lighting(spot.lighting, shared) }
 }
 
 // Whether any part, light, pick or mark is different, or is in only one of the two.

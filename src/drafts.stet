@@ -1,9 +1,9 @@
 // Drafts, which painters never see. A costume has at most one, and it outlasts the connection that
 // made it.
-import ./book { PaletteId }
+import ./book { PaletteId, shared_lightings_stay }
 import ./design { Design, Edit, normal }
-import ./name { Look }
-import ./needs
+import ./name { Look, Name }
+import ./needs { Need }
 import ./outdated
 import ./outfit { Outfit }
 import ./rejection { Rejection }
@@ -129,6 +129,19 @@ pub fn approve(edit state: State, handle: Handle) -> Approval {
 
   claim if succeeds and old state.book.is_numbered() { state.book.is_numbered() }
 
+  claim if succeeds and (old state).follows_designs() { state.follows_designs() }
+  claim if succeeds and (old state).follows_designs() and (old state).designs_fit() {
+    state.designs_fit()
+  }
+
+  // A draft that has a part is approved, unless it breaks a rule or takes a part from a mark.
+  claim if fails and seen(old state, handle) is some(design) {
+    design.parts.is_empty()
+      or any need: Need { need.is_unmet(old state, handle.look, design) }
+      or (old state.book).would_break_a_rule(handle.look, design)
+  }
+
+  spec before = state
   design = design_of(state, handle)
 
   // A draft with no parts is refused for that, whatever else it would break.
@@ -136,9 +149,45 @@ pub fn approve(edit state: State, handle: Handle) -> Approval {
     fail Rejection(:conflict, "{need.text()}, and CHECK lists any others")
   }
 
+  prove if not design.parts.is_empty() and before.designs_fit() {
+    needs.are_met(before, handle.look, design)
+  } by {
+    needs.none_unmet_means_met(before, handle.look, design)
+  }
+
   added = state.book.approve(handle.look, design)
   state.drafts.remove(handle.look)
+  proof if before.follows_designs() {
+    shared_lightings_stay(before.book, state.book, handle.look, design)
+    if before.designs_fit() { designs_still_fit(before, state, handle.look, design) }
+  }
+
   Approval { added, finished_shots: outdated.shots(state, handle.look.reach(), :finished) }
+}
+
+proof fn designs_still_fit(before: State, after: State, look: Look, design: Design) {
+  require before.follows_designs(), before.designs_fit(), needs.are_met(before, look, design)
+  require identical(before.drafts.row(look)?.design, some(design))
+  require identical(after.book.designs.row(look), some(design)), after.drafts.row(look) is none
+  require after.book.designs.differs_only_at(before.book.designs, look)
+  require after.drafts.differs_only_at(before.drafts, look)
+  claim after.designs_fit()
+
+  shared_lightings_stay(before.book, after.book, look, design)
+  prove every other: Look {
+    shared = after.book.shared_with(other)
+    (if after.book.designs.row(other) is some(own) { own.fits(shared) })
+      and (if after.drafts.row(other) is some(draft) { draft.design.fits(shared) })
+  } by {
+    if other != look and look.reach().has(other) {
+      prove identical(after.book.shared_with(other), design)
+      prove every lighting: Name {
+        if before.book.shared_with(other).lightings.has(lighting) { design.lightings.has(lighting) }
+      }
+    } else {
+      prove identical(after.book.shared_with(other), before.book.shared_with(other))
+    }
+  }
 }
 
 fn save(edit state: State, look: Look, take design: Design) -> Handle {

@@ -25,6 +25,30 @@ pub spec fn Need.is_unmet(self, state: State, look: Look, shared: Design) -> Boo
       or would_lose(state.drafts.row(other)?.design, @part, shared))
 }
 
+// Whether each mark of the costumes that build on `look` has both its parts with this design.
+pub spec fn are_met(state: State, look: Look, shared: Design) -> Bool {
+  every other: Look {
+    if other != look and look.reach().has(other) {
+      (if state.book.designs.row(other) is some(own) { own.has_marked_parts(shared) })
+        and (if state.drafts.row(other) is some(draft) { draft.design.has_marked_parts(shared) })
+    }
+  }
+}
+
+pub proof fn none_unmet_means_met(state: State, look: Look, shared: Design) {
+  require every need: Need { not need.is_unmet(state, look, shared) }
+  claim are_met(state, look, shared)
+
+  prove every other: Look, part: Name {
+    if other != look and look.reach().has(other) {
+      not would_lose(state.book.designs.row(other), part, shared)
+        and not would_lose(state.drafts.row(other)?.design, part, shared)
+    }
+  } by {
+    prove not Need { costume: other.costume, part }.is_unmet(state, look, shared)
+  }
+}
+
 // Returns what would be lost if this design were approved for `look`, sorted and once each.
 pub fn unmet(state: State, look: Look, shared: Design) -> List<Need> {
   claim every need: Need { result.has(need) == need.is_unmet(state, look, shared) }
@@ -33,6 +57,12 @@ pub fn unmet(state: State, look: Look, shared: Design) -> List<Need> {
   costumes = Set.of(state.book.designs.all().keys() + state.drafts.all().keys())
   var found = Set<Need>()
   for other in costumes {
+    invariant every need: Need {
+      found.has(need)
+        == (need.is_unmet(state, look, shared)
+          and not _rest.has(Look { character: look.character, costume: need.costume }))
+    }
+
     if other.character != look.character or other == look { continue }
     if state.book.designs.get(other) is some(design) {
       add_lost(edit found, other.costume, design, shared)

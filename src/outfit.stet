@@ -56,6 +56,18 @@ pub spec fn Outfit.marks_hold_in(self, palette: Palette) -> Bool {
   palette.keeps_apart(@own.marks) and palette.keeps_apart(@shared.marks)
 }
 
+pub proof fn marks_hold_together(outfit: Outfit, marks: [Mark], palette: Palette) {
+  require every mark: Mark {
+    marks.has(mark) == (outfit.shared.marks.has(mark) or outfit.own.marks.has(mark))
+  }
+
+  claim palette.keeps_apart(marks) == outfit.marks_hold_in(palette)
+
+  prove every mark in marks { outfit.shared.marks.has(mark) or outfit.own.marks.has(mark) }
+  prove every mark in outfit.own.marks { marks.has(mark) }
+  prove every mark in outfit.shared.marks { marks.has(mark) }
+}
+
 pub spec fn Outfit.breaks_a_rule(self, reserved: Reserved) -> Bool {
   any lighting: Name {
     @has_lighting(lighting)
