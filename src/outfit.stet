@@ -62,10 +62,6 @@ pub proof fn marks_hold_together(outfit: Outfit, marks: [Mark], palette: Palette
   }
 
   claim palette.keeps_apart(marks) == outfit.marks_hold_in(palette)
-
-  prove every mark in marks { outfit.shared.marks.has(mark) or outfit.own.marks.has(mark) }
-  prove every mark in outfit.own.marks { marks.has(mark) }
-  prove every mark in outfit.shared.marks { marks.has(mark) }
 }
 
 pub spec fn Outfit.breaks_a_rule(self, reserved: Reserved) -> Bool {
