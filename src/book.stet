@@ -221,7 +221,8 @@ pub fn Book.approve(edit self, look: Look, design: Design) -> List<PaletteId> {
   claim @keeps_palettes_of(old self)
 
   if design.parts.is_empty() {
-    fail Rejection(:missing, "the draft has no parts of its own")
+    ending = if @shared_with(look).parts.is_empty() { "" } else { " of its own" }
+    fail Rejection(:missing, "the draft has no parts{ending}")
   }
 
   looks = @reached_by(look)

@@ -577,7 +577,7 @@ test "an empty draft can't be approved, and an approved lighting can't be remove
       "designer",
       "DRAFT aoi uniform\nUNPART hair\nUNPART skin\nDERIVE night\nUNDERIVE night",
     )
-    expect refusal("designer", "APPROVE") == "missing"
+    expect send("designer", "APPROVE") == "ERR missing the draft has no parts"
     expect refusal("designer", "UNDERIVE dusk") == "conflict"
   })
 }
@@ -956,7 +956,7 @@ test "a new costume has what's shared before its own, and REVIEW has only its ow
   with_server(() => {
     share_hair_and_skin()
     expect send("designer", "DRAFT 葵 制服") == "OK drafting 葵 制服"
-    expect refusal("designer", "APPROVE") == "missing"
+    expect send("designer", "APPROVE") == "ERR missing the draft has no parts of its own"
     send_all("designer", "DERIVE pool #80FFFF 100\n{red_tie}")
     expect send("designer", "REVIEW") == "LIST 2\n{red_tie}\nDERIVE pool #80FFFF 100"
     expect send("designer", "PREVIEW dusk") == """
