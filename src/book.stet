@@ -200,13 +200,13 @@ pub fn Book.approve(edit self, look: Look, design: Design) -> List<PaletteId> {
     @follows_designs()
   }
 
-  claim if succeeds {
-    every other: Look, lighting: Name {
-      @newest.row((other, lighting)) == (old self).newest.row((other, lighting))
-        or (look.reach().has(other)
-          and @designs.row(other) is some(own)
-          and @outfit(other, own).has_lighting(lighting))
-    }
+  claim every other: Look, lighting: Name {
+    @newest.row((other, lighting)) == (old self).newest.row((other, lighting))
+      or (other == look and (old self).outfit(look, design).has_lighting(lighting))
+      or (other != look
+        and look.reach().has(other)
+        and (old self).designs.row(other) is some(own)
+        and own.has_lighting(lighting, design))
   }
 
   // A design that has a part and breaks no rule is approved.

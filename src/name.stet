@@ -25,10 +25,18 @@ pub fn Scope.has(self, look: Look) -> Bool {
   look.character == @character and (@costume is none or @costume == look.costume)
 }
 
-pub fn Look.alone(self) -> Scope { Scope { character: @character, costume: @costume } }
+pub fn Look.alone(self) -> Scope {
+  claim every other: Look { result.has(other) == (other == self) }
+
+  Scope { character: @character, costume: @costume }
+}
 
 // The costumes that approving this one can change.
 pub fn Look.reach(self) -> Scope {
+  claim every other: Look {
+    result.has(other) == (other == self or (@costume == "*" and other.character == @character))
+  }
+
   if @is_shared() { Scope { character: @character, costume: none } } else { @alone() }
 }
 
