@@ -104,6 +104,23 @@ try:
     expect(f"OUTDATED {look}", "LIST 250000")
     expect("PALETTES", "LIST 298")
     expect("RESERVE #FEFEFE outline", "OK")
+
+    # The largest * doubles the costume's parts and lightings, and a shared part is then changed.
+    star = f"{characters[0]} *"
+    shared_parts = [line.replace("PART part", "PART star") for line in part_lines]
+    designer.ask(f"DRAFT {star}", *shared_parts, *(f"DERIVE {name} #FFC0C0 100" for name in names("star", 99)))
+    designer.ask(*(mark.replace(" part", " star") for mark in marks))
+    expect("CHECK", "LIST 0")
+    expect("IMPACT", "LIST 250000")
+    expect("APPROVE", "LIST 250000")
+    designer.ask(f"DRAFT {look}")
+    expect(f"PREVIEW {lightings[0]}", "LIST 400")
+    expect_full(shared_parts[0])  # An exception would be its 201st part.
+    expect(f"UNPART {parts[-1]}", "OK")
+    expect(shared_parts[0], "OK exception")
+    expect("CHECK", "LIST 0")
+    designer.ask(f"DRAFT {star}", shared_parts[1].replace("4040", "4141"))
+    expect("APPROVE", "LIST 250000")
     with open(f"/proc/{server.pid}/status") as status:
         print(*(line for line in status if line.startswith(("VmHWM", "VmRSS"))), sep="", end="")
 
