@@ -69,6 +69,50 @@ The designer makes dusk redder. The hand-picked shadow stays, and the shot is li
     hair #53261A #301828 #8A472F
     skin #EE8E66 #D56F4D #EF9A77
 
+## Sharing among costumes
+The costume named `*` holds what a character's costumes share, and is drafted, versioned and planned like any other. Each of their other costumes, present or future, has the parts, lightings and marks of the approved `*`, listed before its own.
+
+In a lighting that `*` has, a shared part has exactly its colors in `*`, and a costume's own parts are calculated with the shared tint and saturation. A lighting that only the costume has is applied to the shared parts too. An own part or lighting with a shared name is an *exception*, such as tanned skin. Such a part takes the shared one's place, without its picks, and such a lighting colors only the costume's own parts.
+
+### Moving a character's hair into `*`
+This carries on from above. First copy the hair's lines from the costume's REVIEW into `*`, with its picks and the lightings that they're in:
+
+    > LOGIN designer-token-0123456789
+    OK designer michiyo
+    > DRAFT 葵 *
+    OK drafting 葵 *
+    > PART hair #5A3C32 #3C2823 #96705A
+    OK
+    > DERIVE dusk #F0A080 90
+    OK
+    > PICK dusk hair shadow #301828
+    OK
+    > APPROVE
+    LIST 1 approved */normal:v1 */dusk:v1 except 制服/hair 制服/dusk
+    3 010 dusk v1 earlier 制服
+
+The uniform still has its own hair and dusk, so they're exceptions. Remove them, in each costume that's named after `except`:
+
+    > DRAFT 葵 制服
+    OK drafting 葵 制服
+    > UNPART hair
+    OK
+    > UNDERIVE dusk
+    OK
+    > APPROVE
+    LIST 1 approved
+    3 010 dusk v1 earlier
+
+No version is named, so no color has changed. **UNPART drops the costume's own picks for the hair,** which is why they were copied first. Its marks stay, and it needs at least one part of its own. From now on, one approval changes the hair, or adds a lighting, in every costume:
+
+    > DRAFT 葵 *
+    OK drafting 葵 *
+    > DERIVE night
+    OK
+    > APPROVE
+    LIST 1 approved */night:v1 制服/night:v1
+    3 010 dusk v1 earlier 制服
+
 ## The protocol
 A request is one line of UTF-8 words, and the first has to be `LOGIN token`. The reply is `OK …`, `ERR code message`, or `LIST n …` followed by n lines. A color is `#RRGGBB`, and a tone is `base`, `shadow` or `highlight`.
 
@@ -113,26 +157,39 @@ DRAFT's reply ends in `resumed` if the draft differs from the costume's approved
 | `IMPACT` | What `APPROVE` would reply, without approving |
 | `LEAVE`, `DISCARD` | Leave the mode, and keep or drop the draft |
 
+| In another costume's draft, once `*` is approved | |
+|-|-|
+| `PREVIEW`, `CHECK`, `IMPACT`, `APPROVE` | Include what's shared. REVIEW, `resumed`, the limits and the need for one part concern only the costume's own |
+| `PART`, `DERIVE` | Reply `OK exception` for a shared name |
+| `PICK`, `UNPICK`, `DISTINCT` | Pick an own part in any lighting, and mark any two parts. Picking or unpicking a shared part gets `ERR shared` |
+| `UNPART`, `UNDERIVE`, `UNDISTINCT` | Get `ERR shared` for anything shared. Removing an exception brings back the shared one, even after approval |
+
+| In the draft of `*` | |
+|-|-|
+| `APPROVE`, `IMPACT` | Also recalculate each of the character's approved costumes. The first line names the versions as `costume/lighting:vN`, and then any exceptions after `except`. The rows are the outdated finished shots of all those costumes, and end with the costume. Other drafts aren't changed or approved, and don't go stale |
+| `CHECK` | First `costume needs part`, for each part that a costume's own mark, approved or drafted, would lose. Then each costume's conflicts, beginning with the costume. Any row stops the whole approval |
+
 A line that's refused as `unknown` may be a mistyped DRAFT, so it ends drafting mode as LEAVE does, and its message says so. So does `DRAFTS` with words after it, which is refused as `usage`. A line with no words is refused too, but doesn't end the mode.
 
 ## What's proved
-- **Hand picks.** An edit changes a hand-picked color only if it picks or unpicks that color, or removes its part or lighting. A new draft starts with the approved picks, only approving a draft replaces those, and each of a costume's newest palettes has the picks for its lighting. Every other color in it is the part's normal color under that light.
+- **Hand picks.** An edit changes a hand-picked color only if it picks or unpicks that color, or removes its part, or removes a lighting that no shared one replaces. A new draft starts with the approved picks, only approving a draft replaces those, and each of a costume's newest palettes has the picks for its lighting, both its own and those of the parts that it takes from `*`. Every other color in it is the part's normal color under the light of the design that the part comes from, or the other design's if that has none.
 - **Reserved colors.** No command leaves a reserved color in any version of an approved palette, whether the palette or the reservation comes first. RESERVE and UNRESERVE change only the color that they name.
-- **Distinct parts.** A mark stays until it or one of its parts is removed, and passes from draft to approval to draft as a pick does. No tone of a part with an approved mark equals any tone of the other, in any of the costume's newest palettes.
+- **Distinct parts.** A mark stays until it's removed, or a part that no shared one replaces is, and passes from draft to approval to draft as a pick does. No tone of a part with an approved mark, own or shared, equals any tone of the other, in any of the costume's newest palettes.
+- **Shared costumes.** After any command, each approved costume has a newest palette for each lighting of the approved `*`, in which a shared part has the same colors as in `*`, unless the costume has its own part of that name. Every mark has both its parts and every pick its lighting, in each approved design and each draft. An edit changes only the draft that it's made in, and an approval changes no other draft or approved design.
 - **Unapproved edits.** The reply to an accepted DRAFT says `resumed` just if the draft that it enters has a part, light, pick or mark that's added, removed or different, compared with the approved design or else an empty one.
-- **Mistyped commands.** A line that's found to have no command ends drafting mode and keeps the selection, or keeps both if it has no words. Only DRAFT starts the mode, and outside it no edit, approval or discard is run.
-- **Approval.** It approves the draft as it was after the connection's last DRAFT or edit, and IMPACT saves nothing. A design is turned down only if it has no parts, or breaks one of the two rules above. The conflicts that are found in a palette are exactly the colors that break them.
+- **Mistyped commands.** A line that's found to have no command ends drafting mode and keeps the selection, or keeps both if it has no words. DRAFTS with words after it ends the mode too. Only DRAFT starts the mode, and outside it no edit, approval or discard is run.
+- **Approval.** It approves the draft as it was after the connection's last DRAFT or edit, and IMPACT saves nothing. A design is turned down only if it has no parts of its own, or would break the rule on reserved colors or distinct parts in a costume that it reaches, or would leave a mark without its part. The conflicts that are found in a palette are exactly the colors that break them.
 - **Open shots.** Each character gets the newest palette for their costume and the lighting, when the shot opens or they join it. No command gives them another until it has been finished and retaken, and none changes or removes an approved palette. Those last two are also checked on every write.
 - **Reopened shots.** REOPEN makes a finished shot open, with the same plan and palette versions, and changes no other shot. It's refused for a shot that isn't finished.
 - **Lookups.** The replies to COLOR, WHICH, PALETTE and CHANGES come from the palette that the selected shot has for the selected character. COLOR gives the part and tone that were asked for, PALETTE every part, WHICH exactly the parts and tones that have the color, and CHANGES exactly the colors that differ in the newest version. Only EPISODE, SHOT and CHARACTER change the selection, and after one is refused no character is selected.
-- **Finished shots.** The reply to APPROVE or IMPACT has a row for each finished shot that has a color of that costume's which is different or gone in the newest version, and for no other shot. It says `new` just if this approval changed such a color. FINISH names exactly the characters who have one. PLAN, UNPLAN, OPEN and FINISH leave a finished shot as it is.
+- **Finished shots.** The reply to APPROVE or IMPACT has a row for each finished shot that has a color of that costume's which is different or gone in the newest version, and for no other shot. For `*`, that's a color of any of the character's costumes. It says `new` just if this approval changed such a color. FINISH names exactly the characters who have one. PLAN, UNPLAN, OPEN and FINISH leave a finished shot as it is.
 - **Roles.** No request is run before a token is accepted, and it's run in the role whose list has that token. A painter can read, open a shot and finish one, and nothing else. Opening or finishing changes no palette, reserved color, draft, plan or other shot. Drafts make no difference to a painter's replies or refusals.
 
 ### Where the proofs stop
 - They take the word of the library for how the store's tables work, and for checking a token.
 - They start from an empty data folder, and show that each write keeps the rules. Nothing checks old or hand-edited data against them, apart from each design by itself as it's read.
 - They start at a request's words and end at its reply's text, and say nothing of a request that panics. What the words mean is proved only for EPISODE, SHOT, CHARACTER, COLOR, WHICH and PALETTE.
-- They use the program's own code for the lighting formula, for reading a name or a color, and for writing a color or a palette's name.
+- They use the program's own code for the lighting formula, for finding the approved `*` that a costume builds on, for reading a name or a color, and for writing a color or a palette's name.
 - A painter reaches the store only through `ask`, `open_shot` and `finish_shot` in src/session.stet. Each is one line that calls a proved function, and that it does nothing more is only tested.
 - A painter might still notice that a designer is at work, from how long a reply takes or from a full disk.
 
@@ -141,18 +198,20 @@ A line that's refused as `unknown` may be a mistyped DRAFT, so it ends drafting 
 - Finding whether a line has words and a command, and that commands such as PLAN leave drafts alone.
 - That RESERVE, PLAN, UNPLAN, REOPEN and RETAKE act on what was typed, and that only UNRESERVE frees a reserved color.
 - The lighting formula, and reading and writing names and colors.
-- The other replies, the versions on an approval's first line, the order of rows, and that no shot is listed twice.
+- The other replies, including `OK exception`, `ERR shared` and the rows of CHECK and PREVIEW, the versions and exceptions on an approval's first line, the order of rows, and that no shot is listed twice.
 - That a valid request is accepted, that a changed draft is stale to other connections, and the limits in NOTES.md. The limit on shots is reached only by slow/largest.py.
-- That confirmed writes survive a crash, and that an approval is saved whole.
+- That confirmed writes survive a crash, and that an approval is saved whole, in every costume that it reaches.
 
-A plain model checks the whole reply to every command but HELP and QUIT, apart from a refusal's message, over random days with a painter, two designers, typos and power failures. Other tests simulate races and disk faults, and compare a painter's replies with and without drafts.
+A plain model checks the whole reply to every command but HELP and QUIT, apart from a refusal's message, over random days with a painter, two designers, shared costumes, typos and power failures. Other tests simulate races and disk faults, and compare a painter's replies with and without drafts.
 
 ## The code
 - **talk** handles a connection, **protocol** parses its lines, and **session** runs them. A painter's requests go to **questions** and **progress**, which use **selection**, **lookups** and **listings**.
-- **design** has a costume's parts, lights, picks and marks, and calculates each **palette**. **drafts** keeps designs until **book** approves them, and **approval** reports on that.
+- **design** has a costume's parts, lights, picks and marks, and **outfit** joins that to the shared design to calculate each **palette**. **drafts** keeps designs until **book** approves them, **needs** finds the parts that `*` can't drop, and **approval** reports on that.
 - **shot** and **shots** fix a shot's palettes, and **outdated** compares them with the newest.
 - **state** has the stored tables, and the rules on every write. **privacy** is the proof that painters see nothing of a draft.
 
 slow/largest.py fills the server to the limits in NOTES.md. With 250,000 finished shots of one character each it used 400 MB, and a lookup took under a millisecond. APPROVE, IMPACT and OUTDATED read every shot, and took 1 to 1.5 seconds, during which other clients waited. With 100 characters in every shot, that was 5 GB and 3 to 5 seconds.
 
 Each edit saves its whole draft. Making 500 picks took 0.2 seconds, but 10,000 with the longest names took 100 seconds and up to 10 GB of disk.
+
+Approving `*` is one write, and other clients wait for it. With 400 parts and 199 lightings in each costume, it took half a second for 5 costumes, and 28 seconds and 11 GB of memory for 400. With 300 such costumes, IMPACT passed the server's limit of 10 seconds of computing, and its connection was closed.
