@@ -175,7 +175,7 @@ A line that's refused as `unknown` may be a mistyped DRAFT, so it ends drafting 
 - **Hand picks.** An edit changes a hand-picked color only if it picks or unpicks that color, or removes its part, or removes a lighting that no shared one replaces. A new draft starts with the approved picks, only approving a draft replaces those, and each of a costume's newest palettes has the picks for its lighting, both its own and those of the parts that it takes from `*`. Every other color in it is the part's normal color under the light of the design that the part comes from, or the other design's if that has none.
 - **Reserved colors.** No command leaves a reserved color in any version of an approved palette, whether the palette or the reservation comes first. RESERVE and UNRESERVE change only the color that they name.
 - **Distinct parts.** A mark stays until it's removed, or a part that no shared one replaces is, and passes from draft to approval to draft as a pick does. No tone of a part with an approved mark, own or shared, equals any tone of the other, in any of the costume's newest palettes.
-- **Shared costumes.** After any command, each approved costume has a newest palette for each lighting of the approved `*`, in which a shared part has the same colors as in `*`, unless the costume has its own part of that name. Every mark has both its parts and every pick its lighting, in each approved design and each draft. An edit changes only the draft that it's made in, and an approval changes no other draft or approved design.
+- **Shared costumes.** After any command, each approved costume has a newest palette for each lighting of the approved `*`, in which a shared part has the same colors as in `*`, unless the costume has its own part of that name. Every mark has both its parts and every pick its lighting, in each approved design and each draft. No edit or approval changes another costume's draft, or what was approved as its own.
 - **Unapproved edits.** The reply to an accepted DRAFT says `resumed` just if the draft that it enters has a part, light, pick or mark that's added, removed or different, compared with the approved design or else an empty one.
 - **Mistyped commands.** A line that's found to have no command ends drafting mode and keeps the selection, or keeps both if it has no words. DRAFTS with words after it ends the mode too. Only DRAFT starts the mode, and outside it no edit, approval or discard is run.
 - **Approval.** It approves the draft as it was after the connection's last DRAFT or edit, and IMPACT saves nothing. A design is turned down only if it has no parts of its own, or would break the rule on reserved colors or distinct parts in a costume that it reaches, or would leave a mark without its part. The conflicts that are found in a palette are exactly the colors that break them.
