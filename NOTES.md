@@ -1,8 +1,7 @@
 # Notes
 
 ## Open questions
-- **Should a shared part be pickable in a lighting that only one costume has?** It isn't, since picking any shared part gets `ERR shared`. So if such a lighting gives it a reserved color, the designer has to change the light, move the lighting into `*`, or make the part an exception.
-- **Should UNDISTINCT be refused when both the costume and `*` have the mark?** It isn't. It removes the costume's own, as UNPART does with an exception, and the shared mark still holds. Otherwise the costume's copy would stop `*` from ever dropping either part.
+- **Should COPY replace the hand picks that `to` already has?** It doesn't. The ticket gives `to` "the same hand picks" as `from`, but rule 1 says that a pick survives any recalculation, and the ticket doesn't lift it. So `to` keeps its picks, even where `from` has another color or no pick, and gains the rest. The reply is still `OK`, though the two lightings then differ in those colors. For an exact copy, UNPICK them first.
 
 ## Rules that must always hold
 1. A color that I picked by hand stays as I picked it, however its palette is recalculated.
@@ -17,6 +16,8 @@
 10. In every lighting that `*` has, a shared part has the same colors in the newest palettes of all the character's costumes, apart from those with their own part of that name.
 11. Approving `*` reaches all of the character's approved costumes or none, even in a crash, and never approves or changes another draft. Rules 1 to 5 hold in every costume that it reaches.
 12. A costume's own mark, approved or drafted, never loses a part because `*` dropped it.
+13. COPY changes no part, no mark and no lighting but `to`. Afterwards the two lightings are separate, so deriving or picking in one never changes the other.
+14. A COPY that's refused, for whatever reason, leaves the draft exactly as it was.
 
 ## Other rules
 - Commands and names ignore case, full or half width, and invisible characters. Names are kept and shown in lower case. A radical that looks like a kanji is read as that kanji. Other symbols are kept as typed, so `12①` isn't `121`. Tokens are exact.
@@ -37,8 +38,10 @@
 - A costume has one draft, which is saved at each edit and shared by all designers. Once another connection changes it, yours gets `ERR stale` until you send DRAFT again.
 - The costume `*` holds what a character's costumes share. Each of the others has the parts, lightings and marks of the approved `*`, listed before its own, and a draft of `*` makes no difference to them.
 - An own part or lighting with a shared name is an exception, whichever came first. The part takes the shared one's place without its picks, and the lighting colors only the costume's own parts. `normal` is never an exception, and is refused by DERIVE, UNDERIVE and PICK as in any costume.
-- Only the draft of `*` can pick or unpick a shared part, or remove anything shared. In any other, that's `ERR shared`, even if there's no such pick or lighting.
-- A mark that both a costume and `*` have is checked and listed by CHECK once.
+- Only the draft of `*` can pick or unpick a shared part, or remove anything shared. In any other, that's `ERR shared`, even if there's no such pick or lighting. The owner has settled that this goes for a lighting that only one costume has, too.
+- A mark that both a costume and `*` have is checked and listed by CHECK once. UNDISTINCT removes the costume's own, and the shared one still holds, as the owner has settled.
+- COPY adds a new lighting after the others, and the picks that it gains after all the others, in the order that `from` has them. A lighting or a pick that's already there keeps its place, and needs no more room under the limits.
+- COPY's `from` may be `normal`, which gives `#FFFFFF 100`. `normal` as `to`, or the same name twice, gets `ERR usage`, whether or not `from` exists. Otherwise a `from` that the draft neither has nor shares gets `ERR missing`.
 - `*` is sorted among the costumes as text, so one named `(old)` comes before it. `OUTDATED character *` lists only the shots that were planned with `*` itself.
 - A palette whose parts have only changed their order gets no new version, so it's listed in the old order until one of its colors or parts changes.
 - Removing a part removes its picks and marks, and removing a lighting removes its picks. An approved lighting can't be removed, and a draft with no parts of its own can't be approved.
