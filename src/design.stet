@@ -76,6 +76,7 @@ pub type Edit =
   | remove_part(part: Name)
   | derive(lighting: Name, light: Light)
   | remove_lighting(lighting: Name)
+  | copy_lighting(from: Name, to: Name)
   | pick(spot: Spot, color: Color)
   | unpick(spot: Spot)
   | mark(Mark)
@@ -85,7 +86,7 @@ pub type Edit =
 pub fn Edit.is_exception_to(self, shared: Design) -> Bool {
   match self {
     :set_part(part, _) => shared.parts.has(part)
-    :derive(lighting, _) => shared.lightings.has(lighting)
+    :derive(lighting, _) | :copy_lighting(_, lighting) => shared.lightings.has(lighting)
     else => false
   }
 }
@@ -108,15 +109,28 @@ spec fn gives_up_mark(change: Edit, mark: Mark, shared: Design) -> Bool {
   }
 }
 
-// **Hand picks.** A pick is recorded, and it stays until the designer gives it up. Nothing else
-// becomes one.
+// Whether the edit copies a pick of this color to the spot.
+spec fn Design.copies_pick(self, change: Edit, spot: Spot, color: Color) -> Bool {
+  change is :copy_lighting(from, to)
+    and spot.lighting == to
+    and @picks.get(Spot { ..spot, lighting: from }) == color
+}
+
+// **Hand picks.** A pick is recorded, or copied to a spot that has none, and it stays until the
+// designer gives it up. Nothing else becomes one.
 spec fn Design.has_picks_after(self, earlier: Design, change: Edit, shared: Design) -> Bool {
   (if change is :pick(spot, color) { @picks.get(spot) == color })
+    and every spot: Spot, color: Color {
+      if earlier.copies_pick(change, spot, color) and not earlier.picks.has(spot) {
+        @picks.get(spot) == color
+      }
+    }
     and every spot, color in earlier.picks {
       gives_up_pick(change, spot, shared) or @picks.get(spot) == color
     }
     and every spot, color in @picks {
       change == :pick(spot, color)
+        or earlier.copies_pick(change, spot, color)
         or (earlier.picks.get(spot) == color and not gives_up_pick(change, spot, shared))
     }
 }
@@ -131,7 +145,7 @@ spec fn Design.has_marks_after(self, earlier: Design, change: Edit, shared: Desi
 }
 
 // Only the edit that names a part or a light changes it.
-spec fn Design.has_colors_after(self, earlier: Design, change: Edit) -> Bool {
+spec fn Design.has_colors_after(self, earlier: Design, change: Edit, shared: Design) -> Bool {
   every name: Name {
     tones = match change {
       :set_part(part, given) if part == name => some(given)
@@ -142,6 +156,8 @@ spec fn Design.has_colors_after(self, earlier: Design, change: Edit) -> Bool {
     its_light = match change {
       :derive(lighting, given) if lighting == name => some(given)
       :remove_lighting(lighting) if lighting == name => none
+      :copy_lighting(from, to) if to == name =>
+        earlier.lightings.get(from) else shared.lightings.get(from)
       else => earlier.lightings.get(name)
     }
 
@@ -152,7 +168,7 @@ spec fn Design.has_colors_after(self, earlier: Design, change: Edit) -> Bool {
 pub spec fn Design.is_after(self, earlier: Design, change: Edit, shared: Design) -> Bool {
   @has_picks_after(earlier, change, shared)
     and @has_marks_after(earlier, change, shared)
-    and @has_colors_after(earlier, change)
+    and @has_colors_after(earlier, change, shared)
 }
 
 // If a normal color or a light differs in the later design, it still has each pick and mark whose
@@ -198,10 +214,7 @@ pub fn Design.apply(edit self, change: Edit, shared: Design = Design()) {
     }
     :derive(lighting, light) => {
       check_is_derived(lighting)
-      if @lightings.size >= max_lightings and not @lightings.has(lighting) {
-        fail Rejection(:full, "a costume can have at most {max_lightings} lightings")
-      }
-
+      @check_room_for_lighting(lighting)
       @lightings[lighting] = light
     }
     :remove_lighting(lighting) => {
@@ -214,15 +227,23 @@ pub fn Design.apply(edit self, change: Edit, shared: Design = Design()) {
 
       @lightings.retain((each, _) => each != lighting)
     }
+    :copy_lighting(from, to) => {
+      check_is_derived(to)
+      if from == to { fail Rejection(:usage, "name two different lightings") }
+      @check_has_lighting(from, shared)
+      @check_room_for_lighting(to)
+      gained = @picks_to_copy(from, to)
+      @check_room_for_picks(gained.size)
+
+      @lightings[to] = @lightings.get(from) else shared.lightings[from]
+      for spot, color in gained { @picks[spot] = color }
+    }
     :pick(spot, color) => {
       check_is_derived(spot.lighting)
       @check_is_not_shared(spot.part, shared)
       @check_has_lighting(spot.lighting, shared)
       @check_has_part(spot.part, shared)
-      if @picks.size >= max_picks and not @picks.has(spot) {
-        fail Rejection(:full, "a costume can have at most {max_picks} hand-picked colors")
-      }
-
+      if not @picks.has(spot) { @check_room_for_picks(1) }
       @picks[spot] = color
     }
     :unpick(spot) => {
@@ -250,6 +271,19 @@ pub fn Design.apply(edit self, change: Edit, shared: Design = Design()) {
   }
 }
 
+// The picks that `to` gains, in the order that `from` has them. A copy recalculates `to`, so a pick
+// that's already there has to survive it.
+fn Design.picks_to_copy(self, from: Name, to: Name) -> Map<Spot, Color> {
+  var gained = Map<Spot, Color>()
+  for spot, color in @picks {
+    if spot.lighting != from { continue }
+    target = Spot { ..spot, lighting: to }
+    if not @picks.has(target) { gained[target] = color }
+  }
+
+  gained
+}
+
 pub fn Design.has_part(self, part: Name, shared: Design) -> Bool {
   @parts.has(part) or shared.parts.has(part)
 }
@@ -265,6 +299,18 @@ fn Design.check_has_part(self, part: Name, shared: Design) {
 pub fn Design.check_has_lighting(self, lighting: Name, shared: Design) {
   if not @has_lighting(lighting, shared) {
     fail Rejection(:missing, "the draft has no lighting {lighting}")
+  }
+}
+
+fn Design.check_room_for_lighting(self, lighting: Name) {
+  if @lightings.size >= max_lightings and not @lightings.has(lighting) {
+    fail Rejection(:full, "a costume can have at most {max_lightings} lightings")
+  }
+}
+
+fn Design.check_room_for_picks(self, count: Size) {
+  if @picks.size + count > max_picks {
+    fail Rejection(:full, "a costume can have at most {max_picks} hand-picked colors")
   }
 }
 

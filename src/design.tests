@@ -48,6 +48,7 @@ test "an edit has to name what the design has" {
   change = each(
     Edit.remove_part("cape"),
     Edit.remove_lighting("night"),
+    Edit.copy_lighting("night", "dusk"),
     Edit.pick(Spot { ..hair_shadow, part: "cape" }, Color(1)),
     Edit.pick(Spot { ..hair_shadow, lighting: "night" }, Color(1)),
     Edit.unpick(Spot { ..hair_shadow, tone: :base }),
@@ -122,4 +123,44 @@ test "what's shared counts toward no limit, and an exception does" {
 
   change = each(Edit.set_part("hair", tones(1, 2, 3)), Edit.derive("dusk", red_light))
   expect design.apply(change, shared) fails Rejection { code: :full, .. }
+}
+
+test "with 100 lightings, a copy can only go to one of them" {
+  var design = design_with_pick(), shared = Design()
+  shared.apply(:derive("night", red_light))
+  for i in 2..100 { design.apply(:derive("light{i}", light.neutral)) }
+
+  before = copy design
+  change = Edit.copy_lighting("dusk", each("roof", "night"))
+  expect design.apply(change, shared) fails Rejection { code: :full, .. }
+  expect design == before
+
+  design.apply(:copy_lighting("dusk", "light2"), shared)
+  expect design.calculate("light2") == design.calculate("dusk")
+}
+
+test "a copy needs room for all the picks that it adds, and for no others" {
+  var design = design_with_pick()
+  design.apply(:copy_lighting("dusk", "roof"))
+  design.apply(:derive("roof", light.neutral))
+  design.apply(:pick(Spot { ..hair_shadow, tone: :base }, Color(9)))
+  for i in 0..199 { design.apply(:set_part("part{i}", tones(1, 2, 3))) }
+  for i in 0..51 { design.apply(:derive("light{i}", light.neutral)) }
+  for i in 3..9_999 {
+    spot = Spot { lighting: "light{i / 199}", part: "part{i % 199}", tone: :base }
+    design.apply(:pick(spot, Color(1)))
+  }
+
+  // There's room for one of dusk's two picks, and only roof has the other.
+  before = copy design
+  for to in ["pier", "light0"] {
+    expect design.apply(:copy_lighting("dusk", to)) fails Rejection { code: :full, .. }
+    expect design == before
+  }
+
+  design.apply(:copy_lighting("dusk", "roof"))
+  expect design.picks.size == 10_000
+  expect design.calculate("roof") == design.calculate("dusk")
+  expect design.apply(:copy_lighting("dusk", "roof")) succeeds
+  expect design.apply(:copy_lighting("normal", "noon")) succeeds
 }

@@ -1399,6 +1399,72 @@ test "a character's hair, skin and lightings move into *, and are then changed i
   })
 }
 
+// ## Copying a lighting
+
+test "COPY keeps the picks that a lighting has, in their places, and adds the others last" {
+  with_server(() => {
+    draft_aoi()
+    send_all(
+      "designer",
+      """
+        DERIVE night
+        PICK night skin shadow #504050
+        PICK dusk skin base #C08070
+        PICK night hair shadow #101020
+        PICK night hair base #202030
+        """,
+    )
+    if each(false, true) { send_all("designer", "APPROVE\nDRAFT aoi uniform") }
+    expect send("designer", "COPY night dusk") == "OK"
+    expect send("designer", "REVIEW") == """
+      LIST 11
+      PART hair #404040 #202020 #808080
+      PART skin #FFE0C0 #E0B090 #FFF0E0
+      DERIVE dusk #6478B4 60
+      DERIVE night #6478B4 60
+      PICK dusk hair shadow #301828
+      PICK night skin shadow #504050
+      PICK dusk skin base #C08070
+      PICK night hair shadow #101020
+      PICK night hair base #202030
+      PICK dusk skin shadow #504050
+      PICK dusk hair base #202030
+      """
+  })
+}
+
+test "COPY takes an exception's light, and keeps a costume's picks in a shared lighting" {
+  with_server(() => {
+    share_hair_and_skin()
+    send_all(
+      "designer",
+      """
+        DRAFT 葵 *
+        DERIVE night
+        APPROVE
+        DRAFT 葵 制服
+        {red_tie}
+        DERIVE dusk #F0A080 80
+        PICK dusk tie shadow #601820
+        PICK night tie shadow #200810
+        """,
+    )
+    expect send("designer", "COPY dusk night") == "OK exception"
+    expect send("designer", "REVIEW") == """
+      LIST 5
+      {red_tie}
+      DERIVE dusk #F0A080 80
+      DERIVE night #F0A080 80
+      PICK dusk tie shadow #601820
+      PICK night tie shadow #200810
+      """
+  })
+}
+
+test "a designer's HELP has COPY" {
+  with_server(() => { expect send("designer", "HELP").lines().has("COPY from to") })
+}
+
 // ## Failures
 
 // This runs many times, each with a different crash, power loss or disk fault inside `simulate`.

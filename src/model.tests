@@ -129,6 +129,20 @@ fn Sheet.change(edit self, words: [Text], star: Sheet) {
   }
 }
 
+// A copy is the DERIVE and PICK lines of `from`, retyped with the other name, apart from any that
+// would replace a pick.
+fn Sheet.retype(edit self, from: Text, to: Text, star: Sheet) {
+  refuse_if(to == "normal" or to == from, "usage")
+  refuse_if(not @all_lights(star).has(from), "missing")
+  (tint, saturation) = if @lights.has(from) { @lights[from] } else { star.lights[from] }
+  @change(["DERIVE", to, tint, "{saturation}"], star)
+  for (lighting, part, tone), code in copy @picks {
+    if lighting == from and not @picks.has((to, part, tone)) {
+      @change(["PICK", to, part, tone, code], star)
+    }
+  }
+}
+
 fn Sheet.preview(self, lighting: Str, star: Sheet) -> Text {
   refuse_if(not @all_lights(star).has(lighting), "missing")
   var colors = @colors(lighting, star)
@@ -204,7 +218,7 @@ const painter_verbs: List<Text> = [
 const designer_verbs: List<Text> = [
   "RESERVE", "UNRESERVE", "PLAN", "UNPLAN", "REOPEN", "RETAKE", "DRAFTS", "DRAFT", "PART", "UNPART",
   "DERIVE", "UNDERIVE", "PICK", "UNPICK", "DISTINCT", "UNDISTINCT", "PREVIEW", "REVIEW", "CHECK",
-  "IMPACT", "APPROVE", "DISCARD", "LEAVE",
+  "IMPACT", "APPROVE", "DISCARD", "LEAVE", "COPY",
 ]
 
 pub type Studio {
@@ -306,6 +320,11 @@ fn Studio.in_draft(edit self, words: [Text]) -> Text {
     }
     ["APPROVE"] => return @approve(look, "approved")
     ["DISCARD"] => @end_draft(look)
+    ["COPY", from, to] => {
+      @drafts[look].retype(from, to, star)
+      @make_stale(look)
+      if star.lights.has(to) { return "OK exception" }
+    }
     else => {
       is_shared_light = words[1] != "normal" and star.lights.has(words[1])
       if words[0] == "UNDERIVE" and not is_shared_light {

@@ -44,6 +44,7 @@ pub table Verb | role: Role | arguments: Str {
   unpart       | :designer  | "part"
   derive       | :designer  | "lighting [tint saturation]"
   underive     | :designer  | "lighting"
+  copy         | :designer  | "from to"
   pick         | :designer  | "lighting part tone color"
   unpick       | :designer  | "lighting part tone"
   distinct     | :designer  | "part part"
@@ -222,6 +223,7 @@ fn parse_edit(verb: Verb, arguments: [Text]) -> Edit {
     (:derive, [lighting, tint, saturation]) =>
       :derive(parse_name(lighting), parse_light(tint, saturation))
     (:underive, [lighting]) => :remove_lighting(parse_name(lighting))
+    (:copy, [from, to]) => :copy_lighting(parse_name(from), parse_name(to))
     (:pick, [lighting, part, tone, color]) =>
       :pick(parse_spot(lighting, part, tone), parse_color(color))
     (:unpick, [lighting, part, tone]) => :unpick(parse_spot(lighting, part, tone))

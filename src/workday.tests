@@ -39,7 +39,7 @@ fn Dice.cast(edit self) -> Text {
 }
 
 fn Dice.in_draft(edit self) -> Text {
-  match @rng.below(20) {
+  match @rng.below(22) {
     0..=2 => @part()
     3 => "UNPART {@pick(parts)}"
     4 => "DERIVE {@pick(derived)}"
@@ -50,6 +50,7 @@ fn Dice.in_draft(edit self) -> Text {
     13 => "DISTINCT {@pair()}"
     14 | 15 => "UNDISTINCT {@pair()}"
     16 => "PREVIEW {@pick(lightings)}"
+    17 | 18 => "COPY {@pick(lightings)} {@pick(["normal", "dusk", "night", "night", "roof"])}"
     else => @pick(["REVIEW", "CHECK", "IMPACT"])
   }
 }
