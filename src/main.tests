@@ -1465,6 +1465,126 @@ test "a designer's HELP has COPY" {
   with_server(() => { expect send("designer", "HELP").lines().has("COPY from to") })
 }
 
+// ## Starting new scenes from a tuned dusk
+// These steps run in order on one server.
+
+const tuned_dusk = "LIST 2\nhair #532B1E #301828* #8A5037\ntie #A01F1A #601820* #C7493D"
+
+fn copy_dusk_to_the_roof() {
+  send_all(
+    "designer",
+    """
+      DRAFT 葵 制服
+      {brown_hair}
+      {red_tie}
+      DERIVE dusk
+      PICK dusk tie shadow #601820
+      PICK dusk hair shadow #301828
+      DERIVE night
+      APPROVE
+      PLAN 3 010 night 葵 制服
+      """,
+  )
+  send_all("painter", "EPISODE 3\nSHOT 010\nOPEN\nCHARACTER 葵\nFINISH")
+  send_all("designer", "DRAFT 葵 制服")
+  expect send("designer", "COPY dusk roof") == "OK"
+  expect send("designer", "PREVIEW roof") == tuned_dusk
+  expect send("designer", "REVIEW") == """
+    LIST 9
+    {brown_hair}
+    {red_tie}
+    DERIVE dusk #F0B496 90
+    DERIVE night #6478B4 60
+    DERIVE roof #F0B496 90
+    PICK dusk tie shadow #601820
+    PICK dusk hair shadow #301828
+    PICK roof tie shadow #601820
+    PICK roof hair shadow #301828
+    """
+  expect refusal("painter", "NEWEST 葵 制服 roof") == "missing"
+}
+
+fn redden_the_roof() {
+  send_all("designer", "DERIVE roof #F0A080 90\nUNPICK roof tie shadow")
+  expect send("designer", "PREVIEW roof")
+    == "LIST 2\nhair #53261A #301828* #8A472F\ntie #A01C16 #741511 #C74134"
+  expect send("designer", "PREVIEW dusk") == tuned_dusk
+  expect send("designer", "APPROVE") == "LIST 0 approved roof:v1"
+}
+
+fn copy_over_an_approved_night() {
+  for who in ["designer", "designer2"] { send_all(who, "DRAFT 葵 制服") }
+  expect send("designer", "COPY dusk night") == "OK"
+  expect refusal("designer2", "REVIEW") == "stale"
+  expect send("designer", "DRAFT 葵 制服") == "OK drafting 葵 制服 resumed"
+  expect send("designer", "PREVIEW night") == tuned_dusk
+  expect send("designer", "APPROVE") == "LIST 1 approved night:v2\n3 010 night v1 new"
+  expect send("painter", "COLOR hair") == "OK #201E28 #15141C #363648"
+}
+
+fn meet_refusals_and_copy_normal() {
+  expect refusal("designer", "COPY dusk dawn") == "mode"
+  expect refusal("painter", "COPY dusk dawn") == "denied"
+  send_all("designer", "DRAFT 葵 制服")
+  for request in ["COPY dusk", "COPY dusk dusk", "COPY dusk normal"] {
+    expect (request, refusal("designer", request)) == (request, "usage")
+  }
+
+  expect refusal("designer", "COPY dawn noon") == "missing"
+  expect send("designer", "DRAFT 葵 制服") == "OK drafting 葵 制服"
+  expect send("designer", "COPY normal noon") == "OK"
+  review = send("designer", "REVIEW")
+  expect review.lines()[0] == "LIST 11" and review.lines()[6] == "DERIVE noon #FFFFFF 100"
+  expect send("designer", "PREVIEW noon")
+    == "LIST 2\nhair #5A3C32 #3C2823 #96705A\ntie #B42828 #821E1E #DC6464"
+  send_all("designer", "DISCARD")
+}
+
+fn copy_a_shared_lighting() {
+  send_all(
+    "designer",
+    """
+      DRAFT 蓮 *
+      {pale_skin}
+      DERIVE dusk
+      PICK dusk skin shadow #C07060
+      DERIVE night
+      APPROVE
+      DRAFT 蓮 私服
+      PART coat #2850A0 #1E3C78 #6488D2
+      PICK dusk coat base #303868
+      """,
+  )
+  coat = "coat #303868* #1F2A43 #616077"
+  expect send("designer", "COPY dusk pier") == "OK"
+  expect send("designer", "PREVIEW pier") == "LIST 2\nskin #EE9F77 #D57D5B #EFAD8B\n{coat}"
+  expect send("designer", "COPY dusk night") == "OK exception"
+  expect send("designer", "PREVIEW night") == "LIST 2\nskin #606B96 #545575 #6374A9\n{coat}"
+  expect send("designer", "APPROVE") == "LIST 0 approved normal:v1 dusk:v1 night:v1 pier:v1"
+}
+
+fn copy_in_the_shared_costume_and_restart() {
+  send_all("designer", "DRAFT 蓮 *")
+  expect send("designer", "COPY dusk roof") == "OK"
+  restart()
+  expect send("designer", "DRAFT 蓮 *") == "OK drafting 蓮 * resumed"
+  expect send("designer", "APPROVE") == "LIST 0 approved */roof:v1 私服/roof:v1 except 私服/night"
+  expect send("painter", "NEWEST 蓮 私服 roof")
+    == "LIST 2 蓮 私服 roof v1\nskin #EE9F77 #C07060 #EFAD8B\ncoat #293859 #1F2A43 #616077"
+}
+
+test "a tuned dusk is copied to new, approved and shared lightings" {
+  with_server(() => {
+    sign_in_designer("designer2")
+    copy_dusk_to_the_roof()
+    redden_the_roof()
+    copy_over_an_approved_night()
+    meet_refusals_and_copy_normal()
+    copy_a_shared_lighting()
+    copy_in_the_shared_costume_and_restart()
+  })
+}
+
 // ## Failures
 
 // This runs many times, each with a different crash, power loss or disk fault inside `simulate`.
