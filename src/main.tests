@@ -1461,6 +1461,68 @@ test "COPY takes an exception's light, and keeps a costume's picks in a shared l
   })
 }
 
+test "a refused COPY leaves the draft as it was, and isn't stale to anyone" {
+  with_server(() => {
+    draft_aoi()
+    sign_in_designer("other")
+    send_all("other", "DRAFT aoi uniform")
+    before = send("other", "REVIEW")
+    for request in [
+      "COPY dusk roof pier",
+      "COPY dusk ＤＵＳＫ",
+      "COPY dawn dawn",
+      "COPY dawn normal",
+    ] {
+      expect (request, refusal("designer", request)) == (request, "usage")
+    }
+
+    expect refusal("designer", "COPY dawn dusk") == "missing"
+    set_disk_fault(:full)
+    expect refusal("designer", "COPY dusk roof") == "unsaved"
+    set_disk_fault(:ok)
+    for who in ["designer", "other"] { expect send(who, "REVIEW") == before }
+  })
+}
+
+test "when a lighting is copied and picked in at once, only one of them happens" {
+  with_server(() => {
+    draft_aoi()
+    sign_in_designer("other")
+    send_all("other", "DRAFT aoi uniform")
+    replies = simulate(
+      only: [],
+      () => tasks.all(
+        () => refusal("designer", "COPY dusk roof"),
+        () => refusal("other", "PICK dusk hair shadow #111111"),
+      ),
+    )
+    send_all("designer", "DRAFT aoi uniform")
+    review = send("designer", "REVIEW")
+    outcome = (replies, review.count("roof"), review.count("#111111"))
+    expect outcome == (("OK", "stale"), 2, 0) or outcome == (("stale", "OK"), 0, 1)
+  })
+}
+
+test "a copied color that's reserved, or equals a distinct part's, stops approval" {
+  with_server(() => {
+    draft_aoi()
+    send_all(
+      "designer",
+      """
+        DISTINCT hair skin
+        DERIVE night
+        PICK night skin base #301828
+        PICK dusk hair base #000000
+        COPY dusk night
+        UNPICK dusk hair base
+        """,
+    )
+    expect send("designer", "CHECK")
+      == "LIST 2\nnight #000000 hair base is outline\nnight #301828 hair shadow equals skin base"
+    expect refusal("designer", "APPROVE") == "conflict"
+  })
+}
+
 test "a designer's HELP has COPY" {
   with_server(() => { expect send("designer", "HELP").lines().has("COPY from to") })
 }
@@ -1632,6 +1694,19 @@ test "whatever fails, approving * reaches every costume or none, and leaves thei
     expect not send("after", "NEWEST 葵 制服 dusk").contains("suit")
     expect send("after", "DRAFT 葵 制服") == "OK drafting 葵 制服 resumed"
     expect send("after", "REVIEW") == "LIST 2\n{red_tie}\n{navy_suit}"
+  })
+}
+
+test "whatever fails, a COPY is saved whole or not at all, and a confirmed one is kept" {
+  with_server(() => {
+    draft_aoi()
+    reply = simulate(() => send("designer", "COPY dusk roof"))
+
+    sign_in_designer("after")
+    send_all("after", "DRAFT aoi uniform")
+    roof = refusal("after", "PREVIEW roof")
+    expect roof == send("after", "PREVIEW dusk") or (roof == "missing" and reply != "OK")
+    if reply.starts_with("ERR unsaved") { expect roof == "missing" }
   })
 }
 

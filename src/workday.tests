@@ -50,7 +50,7 @@ fn Dice.in_draft(edit self) -> Text {
     13 => "DISTINCT {@pair()}"
     14 | 15 => "UNDISTINCT {@pair()}"
     16 => "PREVIEW {@pick(lightings)}"
-    17 | 18 => "COPY {@pick(lightings)} {@pick(["normal", "dusk", "night", "night", "roof"])}"
+    17 | 18 => "COPY {@pick(lightings)} {@pick(lightings + ["roof"])}"
     else => @pick(["REVIEW", "CHECK", "IMPACT"])
   }
 }
@@ -68,9 +68,19 @@ fn Dice.selection(edit self) -> List<Text> {
   ["EPISODE {@pick(episodes)}", "SHOT {@pick(cuts)}", "CHARACTER {@pick(characters)}"]
 }
 
+// Copies between lightings that may both have picks, which are often for the same tone.
+fn Dice.copying(edit self) -> List<Text> {
+  var lines: List<Text> = ["DRAFT {@look()}", "DERIVE night"]
+  for _ in 0..3 {
+    lines.push("PICK {@pick(derived)} hair {@pick(model.tones)} {@pick(paints)}")
+  }
+
+  lines + ["COPY {@pick(["dusk night", "night dusk", "dusk roof"])}", "REVIEW"]
+}
+
 // A few requests that someone might send together.
 fn Dice.task(edit self) -> List<Text> {
-  match @rng.below(25) {
+  match @rng.below(26) {
     0..=4 => ["DRAFT {@look()}", @in_draft(), @in_draft(), @in_draft(), "APPROVE"]
     5 => ["DRAFT {@look()}", @in_draft()]
     6 | 7 => [@in_draft(), @pick(["APPROVE", "DISCARD", "LEAVE", "DRAFTS"])]
@@ -84,6 +94,7 @@ fn Dice.task(edit self) -> List<Text> {
     20 | 21 => [@lookup(), @lookup()]
     22 => [@pick(["EPISODES", "SHOTS", "CHARACTERS", "PALETTES"])]
     23 => ["REOPEN {@shot()}"]
+    24 => @copying()
     else => ["OUTDATED {@look()}", "NEWEST {@look()} {@pick(lightings)}"]
   }
 }
