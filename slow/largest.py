@@ -35,6 +35,21 @@ def expect_full(request):
     assert designer.receive()[0].startswith("ERR full"), request
 
 
+def copy_the_largest_lighting():
+    """Uses up the draft's last 1,200 picks, and then frees them."""
+    empty, target, source = lightings[-3:]
+    tones = ["base", "shadow", "highlight"]
+    designer.ask(*(f"PICK {source} {part} {tone} #123456" for part, tone in product(parts, tones)))
+    expect_full(f"COPY {source} another")  # This would be its 101st lighting.
+    expect(f"COPY {source} {target}", "OK")
+    assert designer.ask(f"PREVIEW {target}") == designer.ask(f"PREVIEW {source}")
+    before = designer.ask("REVIEW")
+    expect_full(f"COPY {source} {empty}")
+    assert designer.ask("REVIEW") == before
+    for name in [target, source]:
+        designer.ask(f"UNDERIVE {name}", f"DERIVE {name} #FFC0C0 100")
+
+
 def finish_episode(episode):
     client = Client(DESIGNER)
     for shot in shots:
@@ -59,7 +74,9 @@ try:
     timed("2,000 marks", lambda: designer.ask(*marks))
     spots = islice(product(lightings, parts), 10_000)
     picks = [f"PICK {lighting} {part} base #00{i + 1:04X}" for i, (lighting, part) in enumerate(spots)]
-    timed("10,000 picks", lambda: designer.ask(*picks))
+    timed("the first 8,800 picks", lambda: designer.ask(*picks[:8800]))
+    copy_the_largest_lighting()
+    timed("the last 1,200 picks", lambda: designer.ask(*picks[8800:]))
     expect_full(f"DISTINCT {parts[-1]} {parts[-2]}")
     expect(picks[0], "OK")
     expect(f"DRAFT {look}", f"OK drafting {look} resumed")
