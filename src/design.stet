@@ -169,6 +169,7 @@ pub spec fn Design.is_after(self, earlier: Design, change: Edit, shared: Design)
   @has_picks_after(earlier, change, shared)
     and @has_marks_after(earlier, change, shared)
     and @has_colors_after(earlier, change, shared)
+    and if change is :copy_lighting(from, _) { earlier.has_lighting(from, shared) }
 }
 
 // If a normal color or a light differs in the later design, it still has each pick and mark whose
@@ -236,7 +237,7 @@ pub fn Design.apply(edit self, change: Edit, shared: Design = Design()) {
       @check_room_for_picks(gained.size)
 
       @lightings[to] = @lightings.get(from) else shared.lightings[from]
-      for spot, color in gained { @picks[spot] = color }
+      add_picks(edit @picks, gained)
     }
     :pick(spot, color) => {
       check_is_derived(spot.lighting)
@@ -271,17 +272,48 @@ pub fn Design.apply(edit self, change: Edit, shared: Design = Design()) {
   }
 }
 
+spec fn Design.pick_gained(self, spot: Spot, from: Name, to: Name) -> Color? {
+  if spot.lighting != to or @picks.has(spot) { return none }
+  @picks.get(Spot { ..spot, lighting: from })
+}
+
 // The picks that `to` gains, in the order that `from` has them. A copy recalculates `to`, so a pick
 // that's already there has to survive it.
 fn Design.picks_to_copy(self, from: Name, to: Name) -> Map<Spot, Color> {
+  claim every spot: Spot { result.get(spot) == @pick_gained(spot, from, to) }
+
   var gained = Map<Spot, Color>()
   for spot, color in @picks {
+    invariant every each: Spot {
+      is_done = not _rest.has(Spot { ..each, lighting: from })
+      gained.get(each) == if is_done { @pick_gained(each, from, to) } else { none }
+    }
+
     if spot.lighting != from { continue }
     target = Spot { ..spot, lighting: to }
     if not @picks.has(target) { gained[target] = color }
   }
 
   gained
+}
+
+fn add_picks(edit picks: Map<Spot, Color>, added: Map<Spot, Color>) {
+  claim every spot: Spot {
+    picks.get(spot) == (added.get(spot) else (old picks).get(spot))
+  }
+
+  for spot, color in added {
+    invariant every each: Spot {
+      picks.get(each)
+        == if added.has(each) and not _rest.has(each) {
+          added.get(each)
+        } else {
+          (old picks).get(each)
+        }
+    }
+
+    picks[spot] = color
+  }
 }
 
 pub fn Design.has_part(self, part: Name, shared: Design) -> Bool {

@@ -78,6 +78,9 @@ pub fn apply(edit state: State, handle: Handle, change: Edit) -> Handle {
       and state.drafts.differs_only_at(old state.drafts, handle.look)
   }
 
+  // An edit that's refused changes nothing, and makes no draft stale.
+  claim if fails { identical(state, old state) }
+
   var design = design_of(state, handle)
   shared = state.book.shared_with(handle.look)
 

@@ -84,6 +84,27 @@ spec fn Outfit.color_at(self, spot: Spot) -> Color? {
   }
 }
 
+// **Copies.** Each of the costume's own parts gets its color in `from`, unless it was picked by
+// hand in `to`. No color in another lighting changes.
+pub proof fn a_copy_looks_alike(before: Outfit, own: Design, from: Name, to: Name, spot: Spot) {
+  require own.is_after(before.own, :copy_lighting(from, to), before.shared)
+
+  spec now = Outfit { ..before, own }.color_at(spot)
+  claim if spot.lighting != to or before.is_picked(spot) {
+    now == before.color_at(spot)
+  } else if own.parts.has(spot.part) {
+    now == before.color_at(Spot { ..spot, lighting: from })
+  }
+
+  source = Spot { ..spot, lighting: from }
+  prove own.parts.get(spot.part) == before.own.parts.get(spot.part)
+  prove own.lightings.get(to)
+    == (before.own.lightings.get(from) else before.shared.lightings.get(from))
+  prove if spot.lighting == to and not before.own.picks.has(spot) {
+    own.picks.get(spot) == before.own.picks.get(source)
+  }
+}
+
 // Whether the palette has this outfit's colors for the lighting, and no others.
 pub spec fn Outfit.gives(self, lighting: Name, palette: Palette) -> Bool {
   every part: Name, tone: Tone {
