@@ -302,18 +302,7 @@ fn add_picks(edit picks: Map<Spot, Color>, added: Map<Spot, Color>) {
     picks.get(spot) == (added.get(spot) else (old picks).get(spot))
   }
 
-  for spot, color in added {
-    invariant every each: Spot {
-      picks.get(each)
-        == if added.has(each) and not _rest.has(each) {
-          added.get(each)
-        } else {
-          (old picks).get(each)
-        }
-    }
-
-    picks[spot] = color
-  }
+  for spot, color in added { picks[spot] = color }
 }
 
 pub fn Design.has_part(self, part: Name, shared: Design) -> Bool {

@@ -95,14 +95,6 @@ pub proof fn a_copy_looks_alike(before: Outfit, own: Design, from: Name, to: Nam
   } else if own.parts.has(spot.part) {
     now == before.color_at(Spot { ..spot, lighting: from })
   }
-
-  source = Spot { ..spot, lighting: from }
-  prove own.parts.get(spot.part) == before.own.parts.get(spot.part)
-  prove own.lightings.get(to)
-    == (before.own.lightings.get(from) else before.shared.lightings.get(from))
-  prove if spot.lighting == to and not before.own.picks.has(spot) {
-    own.picks.get(spot) == before.own.picks.get(source)
-  }
 }
 
 // Whether the palette has this outfit's colors for the lighting, and no others.
