@@ -147,6 +147,7 @@ DRAFT's reply ends in `resumed` if the draft differs from the costume's approved
 |-|-|
 | `PART part base shadow highlight` | Set a part's colors under the lighting `normal`. Every other lighting is calculated from them |
 | `DERIVE lighting [tint saturation]` | Add or recalculate a lighting. Each color keeps that percent of its saturation, and is multiplied by the tint. `dusk` alone is `#F0B496 90`, and `night` is `#6478B4 60` |
+| `COPY from to` | Add or recalculate the lighting `to`, with the tint, saturation and hand picks that `from` has in the draft now. The two are separate afterwards. **A pick that `to` already has is kept,** so UNPICK it first for an exact copy |
 | `PICK lighting part tone color` | Pick one color by hand |
 | `DISTINCT part part` | Mark two parts as never sharing a value |
 | `UNPART part`, `UNDERIVE lighting`, `UNPICK lighting part tone`, `UNDISTINCT part part` | Remove one of those |
@@ -161,6 +162,7 @@ DRAFT's reply ends in `resumed` if the draft differs from the costume's approved
 |-|-|
 | `PREVIEW`, `CHECK`, `IMPACT`, `APPROVE` | Include what's shared. REVIEW, `resumed`, the limits and the need for one part concern only the costume's own |
 | `PART`, `DERIVE` | Reply `OK exception` for a shared name |
+| `COPY` | `from` may be shared, and an exception to it counts instead. A shared name as `to` replies `OK exception`. Only the costume's own picks are copied, so to keep a shared part's picks, copy in the draft of `*` |
 | `PICK`, `UNPICK`, `DISTINCT` | Pick an own part in any lighting, and mark any two parts. Picking or unpicking a shared part gets `ERR shared` |
 | `UNPART`, `UNDERIVE`, `UNDISTINCT` | Get `ERR shared` for anything shared. Removing an exception brings back the shared one, even after approval |
 
@@ -176,6 +178,7 @@ A line that's refused as `unknown` may be a mistyped DRAFT, so it ends drafting 
 - **Reserved colors.** No command leaves a reserved color in any version of an approved palette, whether the palette or the reservation comes first. RESERVE and UNRESERVE change only the color that they name.
 - **Distinct parts.** A mark stays until it's removed, or a part that no shared one replaces is, and passes from draft to approval to draft as a pick does. No tone of a part with an approved mark, own or shared, equals any tone of the other, in any of the costume's newest palettes.
 - **Shared costumes.** After any command, each approved costume has a newest palette for each lighting of the approved `*`, in which a shared part has the same colors as in `*`, unless the costume has its own part of that name. Every mark has both its parts and every pick its lighting, in each approved design and each draft. No edit or approval changes another costume's draft, or what was approved as its own.
+- **Copies.** An accepted COPY gives `to` the light of `from`, and the costume's own picks in `from` wherever `to` has none. So in `to`, each of its own parts has the colors that it has in `from`, apart from those that were already picked. No part, mark, other lighting or earlier pick changes, and DERIVE and PICK change only the lighting that they name. An edit that's turned down, COPY included, changes nothing.
 - **Unapproved edits.** The reply to an accepted DRAFT says `resumed` just if the draft that it enters has a part, light, pick or mark that's added, removed or different, compared with the approved design or else an empty one.
 - **Mistyped commands.** A line that's found to have no command ends drafting mode and keeps the selection, or keeps both if it has no words. DRAFTS with words after it ends the mode too. Only DRAFT starts the mode, and outside it no edit, approval or discard is run.
 - **Approval.** It approves the draft as it was after the connection's last DRAFT or edit, and IMPACT saves nothing. A design is turned down only if it has no parts of its own, or would break the rule on reserved colors or distinct parts in a costume that it reaches, or would leave a mark without its part. The conflicts that are found in a palette are exactly the colors that break them.
@@ -196,11 +199,12 @@ A line that's refused as `unknown` may be a mistyped DRAFT, so it ends drafting 
 ### What's only tested
 - Splitting a line, folding its case and width, dropping invisible characters, parsing the other commands, and sending the reply.
 - Finding whether a line has words and a command, and that commands such as PLAN leave drafts alone.
-- That RESERVE, PLAN, UNPLAN, REOPEN and RETAKE act on what was typed, and that only UNRESERVE frees a reserved color.
+- That COPY, RESERVE, PLAN, UNPLAN, REOPEN and RETAKE act on what was typed, and that only UNRESERVE frees a reserved color.
 - The lighting formula, and reading and writing names and colors.
 - The other replies, including `OK exception`, `ERR shared` and the rows of CHECK and PREVIEW, the versions and exceptions on an approval's first line, the order of rows, and that no shot is listed twice.
 - That a valid request is accepted, that a changed draft is stale to other connections, and the limits in NOTES.md. The limit on shots is reached only by slow/largest.py.
 - That confirmed writes survive a crash, and that an approval is saved whole, in every costume that it reaches.
+- That a COPY is saved whole or not at all, and changes nothing if it's refused as `unsaved`.
 
 A plain model checks the whole reply to every command but HELP and QUIT, apart from a refusal's message, over random days with a painter, two designers, shared costumes, typos and power failures. Other tests simulate races and disk faults, and compare a painter's replies with and without drafts.
 
@@ -212,6 +216,6 @@ A plain model checks the whole reply to every command but HELP and QUIT, apart f
 
 slow/largest.py fills the server to the limits in NOTES.md. With 250,000 finished shots of one character each it used 400 MB, and a lookup took under a millisecond. APPROVE, IMPACT and OUTDATED read every shot, and took 1 to 1.5 seconds, during which other clients waited. With 100 characters in every shot, that was 5 GB and 3 to 5 seconds.
 
-Each edit saves its whole draft. Making 500 picks took 0.2 seconds, but 10,000 with the longest names took 100 seconds and up to 10 GB of disk.
+Each edit saves its whole draft. Making 500 picks took 0.2 seconds, but 10,000 with the longest names took 100 seconds and up to 10 GB of disk. A COPY is one edit, and copying 600 picks in such a draft took 11 ms.
 
 Approving `*` is one write, and other clients wait for it. With 400 parts and 199 lightings in each costume, it took half a second for 5 costumes, and 28 seconds and 11 GB of memory for 400. With 300 such costumes, IMPACT passed the server's limit of 10 seconds of computing, and its connection was closed.
