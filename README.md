@@ -174,18 +174,21 @@ DRAFT's reply ends in `resumed` if the draft differs from the costume's approved
 A line that's refused as `unknown` may be a mistyped DRAFT, so it ends drafting mode as LEAVE does, and its message says so. So does `DRAFTS` with words after it, which is refused as `usage`. A line with no words is refused too, but doesn't end the mode.
 
 ## What's proved
-- **Hand picks.** An edit changes a hand-picked color only if it picks or unpicks that color, or removes its part, or removes a lighting that no shared one replaces. A new draft starts with the approved picks, only approving a draft replaces those, and each of a costume's newest palettes has the picks for its lighting, both its own and those of the parts that it takes from `*`. Every other color in it is the part's normal color under the light of the design that the part comes from, or the other design's if that has none.
+What's said here of picks and marks leaves out DISCARD, which drops all of a draft's unapproved edits.
+
+- **Hand picks.** A pick stays, from draft to approval to the next draft, until it's picked again or unpicked, or its part or lighting is removed. It also stays if a shared lighting replaces the removed one. A costume's newest palettes have its own picks, and those of the parts that it takes from `*`. A part that's an exception gets none of the picks of `*`.
+- **Calculated colors.** Every color in a newest palette that isn't picked is the part's normal color under that lighting. If the costume and `*` both have the lighting, own parts use the costume's, and shared parts use the shared one.
 - **Reserved colors.** No command leaves a reserved color in any version of an approved palette, whether the palette or the reservation comes first. RESERVE and UNRESERVE change only the color that they name.
-- **Distinct parts.** A mark stays until it's removed, or a part that no shared one replaces is, and passes from draft to approval to draft as a pick does. No tone of a part with an approved mark, own or shared, equals any tone of the other, in any of the costume's newest palettes.
-- **Shared costumes.** After any command, each approved costume has a newest palette for each lighting of the approved `*`, in which a shared part has the same colors as in `*`, unless the costume has its own part of that name. Every mark has both its parts and every pick its lighting, in each approved design and each draft. No edit or approval changes another costume's draft, or what was approved as its own.
-- **Copies.** An accepted COPY gives `to` the light of `from`, and the costume's own picks in `from` wherever `to` has none. So in `to`, each of its own parts has the colors that it has in `from`, apart from those that were already picked. No part, mark, other lighting or earlier pick changes, and DERIVE and PICK change only the lighting that they name. An edit that's turned down, COPY included, changes nothing.
-- **Unapproved edits.** The reply to an accepted DRAFT says `resumed` just if the draft that it enters has a part, light, pick or mark that's added, removed or different, compared with the approved design or else an empty one.
-- **Mistyped commands.** A line that's found to have no command ends drafting mode and keeps the selection, or keeps both if it has no words. DRAFTS with words after it ends the mode too. Only DRAFT starts the mode, and outside it no edit, approval or discard is run.
-- **Approval.** It approves the draft as it was after the connection's last DRAFT or edit, and IMPACT saves nothing. A design is turned down only if it has no parts of its own, or would break the rule on reserved colors or distinct parts in a costume that it reaches, or would leave a mark without its part. The conflicts that are found in a palette are exactly the colors that break them.
-- **Open shots.** Each character gets the newest palette for their costume and the lighting, when the shot opens or they join it. No command gives them another until it has been finished and retaken, and none changes or removes an approved palette. Those last two are also checked on every write.
+- **Distinct parts.** In a costume's newest palettes, two parts with an approved mark, own or shared, have no color in common in any tone. A mark stays, from draft to approval to the next draft, until it or one of its parts is removed. It also stays if a shared part replaces the removed one. Removing a part from `*` ends the shared marks on it, even in a costume that has its own part of that name.
+- **Shared costumes.** Each approved costume has a palette for every lighting of the approved `*`. In the newest one, a shared part has the same colors as in `*`, unless the costume has its own part of that name. No mark is left without its parts, and no pick without its lighting. No edit or approval changes another costume's draft, or its own approved parts, lightings, picks and marks, though approving `*` recalculates its palettes.
+- **Copies.** COPY gives `to` the tint and saturation of `from`, and the costume's own picks in `from` wherever `to` has none. So the costume's own parts look the same in both, apart from colors that `to` had already picked. Shared parts may not. No part, mark, other lighting or earlier pick changes, and DERIVE and PICK change only the lighting that they name. An edit that's turned down, COPY included, changes nothing.
+- **Unapproved edits.** DRAFT says `resumed` exactly when the draft differs in a part, lighting, pick or mark from the approved design, or from an empty one if there's none.
+- **Mistyped commands.** An unknown command, or DRAFTS with words after it, ends drafting mode and keeps the selection. A line with no words keeps both. Only DRAFT starts the mode, and outside it nothing is edited, approved or discarded.
+- **Approval.** APPROVE approves the saved draft of the costume that's being drafted, and IMPACT saves nothing. That nobody else has changed the draft since you saw it is only tested. A draft that isn't stale is turned down only if it has no parts of its own, would leave a mark without its part, or would give some costume a reserved color or equal distinct parts. The conflicts that are found in a palette are exactly the colors that break those last two rules.
+- **Open shots.** Each character gets the newest palette for their costume and the lighting, when the shot opens or they join it. No command gives them another until the shot has been finished and retaken, and none changes or removes an approved palette. Those last two are also checked on every write.
 - **Reopened shots.** REOPEN makes a finished shot open, with the same plan and palette versions, and changes no other shot. It's refused for a shot that isn't finished.
 - **Lookups.** The replies to COLOR, WHICH, PALETTE and CHANGES come from the palette that the selected shot has for the selected character. COLOR gives the part and tone that were asked for, PALETTE every part, WHICH exactly the parts and tones that have the color, and CHANGES exactly the colors that differ in the newest version. Only EPISODE, SHOT and CHARACTER change the selection, and after one is refused no character is selected.
-- **Finished shots.** The reply to APPROVE or IMPACT has a row for each finished shot that has a color of that costume's which is different or gone in the newest version, and for no other shot. For `*`, that's a color of any of the character's costumes. It says `new` just if this approval changed such a color. FINISH names exactly the characters who have one. PLAN, UNPLAN, OPEN and FINISH leave a finished shot as it is.
+- **Finished shots.** APPROVE and IMPACT list exactly the finished shots in which one of the costume's colors is different or gone in the newest version. A part that was added after the shot opened doesn't count. For `*`, that covers all of the character's costumes. A row says `new` exactly when this approval changed such a color. FINISH names exactly the characters who have one. PLAN, UNPLAN, OPEN and FINISH leave a finished shot as it is.
 - **Roles.** No request is run before a token is accepted, and it's run in the role whose list has that token. A painter can read, open a shot and finish one, and nothing else. Opening or finishing changes no palette, reserved color, draft, plan or other shot. Drafts make no difference to a painter's replies or refusals.
 
 ### Where the proofs stop
@@ -199,10 +202,13 @@ A line that's refused as `unknown` may be a mistyped DRAFT, so it ends drafting 
 ### What's only tested
 - Splitting a line, folding its case and width, dropping invisible characters, parsing the other commands, and sending the reply.
 - Finding whether a line has words and a command, and that commands such as PLAN leave drafts alone.
-- That COPY, RESERVE, PLAN, UNPLAN, REOPEN and RETAKE act on what was typed, and that only UNRESERVE frees a reserved color.
+- That the edits, such as PICK and COPY, and RESERVE, PLAN, UNPLAN, REOPEN and RETAKE are carried out as they were typed. What's proved of them holds once they're run.
+- That only UNRESERVE frees a reserved color.
+- That the tokens in PAINTERS and DESIGNERS go to the lists for those roles.
 - The lighting formula, and reading and writing names and colors.
 - The other replies, including `OK exception`, `ERR shared` and the rows of CHECK and PREVIEW, the versions and exceptions on an approval's first line, the order of rows, and that no shot is listed twice.
-- That a valid request is accepted, that a changed draft is stale to other connections, and the limits in NOTES.md. The limit on shots is reached only by slow/largest.py.
+- That a draft goes stale when another connection changes it, so that you can't edit or approve it unseen.
+- That a valid request is accepted, and the limits in NOTES.md. The limit on shots is reached only by slow/largest.py.
 - That confirmed writes survive a crash, and that an approval is saved whole, in every costume that it reaches.
 - That a COPY is saved whole or not at all, and changes nothing if it's refused as `unsaved`.
 
