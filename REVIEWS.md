@@ -23,3 +23,26 @@ Each of these was seen, and each is what README.md or NOTES.md says or implies. 
 
 ### What README.md called proved
 In a scratch copy, all 144 claims were still proved with three slips put in together: a draft's revision never changed, so that no edit made it stale; PICK replied `OK` and did nothing; and the lists PAINTERS and DESIGNERS were swapped. The program has none of these slips. README.md has to list those three jobs as only tested.
+
+## 2027-01-07, a second look at the same code
+**No bug was found.** This review tried, on the built server, what the one above didn't:
+- Empty, malformed and overlapping lists of tokens, 200 sign-ins by one designer, and `DATA_THERE=1` with no data.
+- Variant kanji, wave dashes, `ß`, a full-width `＊`, tabs, CRLF, a lone CR, and two pasted lines that had run together.
+- A shot that was replanned or retaken while a painter had it selected, a draft that another designer discarded, and a freed outline color.
+- Eight designers who picked and approved in one draft at once, and lost none of their 600 picks. 1,000 painters who opened one shot together, and all got the same colors.
+- A client that stopped reading, one that stopped in mid-line, one that closed its side after 3,000 lines, and 200 that hung up right after APPROVE. After a SIGTERM during 30,000 PLAN lines, as many were saved as had been confirmed.
+- Filling the memory and then restarting. Painters went on working, and the last approval was kept. Each of 60 copies of a data folder that was being written started, and had the last confirmed edit.
+- Pasting a REVIEW of 5,611 lines into another costume, which took 16 seconds and was the same after a kill.
+- OUTDATED for 300 costumes in one batch, over 72,800 shots. It took a minute, and no painter's lookup waited over half a second. The 400th approval of a `*` with 10 costumes and 41 lightings took 2 seconds, with 930 MB of memory in use.
+
+### For the owner to decide
+Each of these was seen, and none breaks a rule in SPEC.md, README.md or NOTES.md. The worst come first.
+
+1. **A refused edit doesn't stop a pasted APPROVE.** Give hair and brow the same colors, and send `DISTINCT hair brwo` and APPROVE. The mark gets `ERR missing`, and the two parts are approved with equal colors. Should a refused edit end drafting mode, as an unknown command does?
+2. **A DRAFT that runs into the line before it sends colors to the wrong character.** That happens when a paste or a file has no final newline. In the draft of `葵 制服`, `PART tie 111111 222222 333333DRAFT 蓮 私服` gets `ERR usage`. The `PART hair …` and APPROVE that follow then give 葵 the hair of 蓮. Rule 9 doesn't count this as a mistyped command. Should it?
+3. **RETAKE can't be taken back, and a painter isn't told of it.** After a RETAKE of the wrong shot, REOPEN gets `ERR stage`, OUTDATED drops the shot, and nothing says which version it had. Once anyone opens it again, a painter who still has it selected gets the new colors from COLOR, with a plain `OK`. Should REOPEN work until the shot opens again?
+4. **DISCARD can drop the picks of another designer who is still at work.** A picks a color, and B sends DRAFT, which says `resumed`, and DISCARD. A gets `ERR stale`, and the pick is gone for good. Should a discarded draft be recoverable?
+5. **An outline color can be lost for good.** Send `UNRESERVE #000000`, approve a part that has it, and then approve the part with another color. `RESERVE #000000 outline` gets `ERR conflict` from then on, though no shot ever used that version. Should only the newest versions, and those that a shot has, count?
+6. **PLAN replaces a planned shot's whole plan with a plain `OK`,** so a mistyped shot number erases another shot's lighting and cast. Should the reply say that it replaced one?
+7. **`CHARACTERS b`, typed for `CHARACTER b`, leaves the earlier character selected.** It gets `ERR usage`, and COLOR then gives that character's colors. This is like case 4 of the review above, but the command is a known one. Should it clear the selection?
+8. **The two wave dashes make different names.** After `PLAN 3 10〜12 …` with U+301C, `SHOT 10～12` with U+FF5E gets `ERR missing`. They look alike, and Japanese keyboards differ in which they give. Should they be one character?
