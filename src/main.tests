@@ -1647,6 +1647,27 @@ test "a tuned dusk is copied to new, approved and shared lightings" {
   })
 }
 
+// ## A day of slips
+// These steps run in order on one server.
+
+const green_hair = "PART hair #20A040 #107028 #50D080"
+
+fn run_two_files_together() {
+  draft_brown_hair()
+  send_all("designer", "APPROVE\nDRAFT 葵 制服\nDERIVE night")
+  expect refusal("designer", "{red_tie}DRAFT 蓮 私服") == "usage"
+  for request in [green_hair, "APPROVE"] { expect refusal("designer", request) == "mode" }
+  expect send("designer", "DRAFT 葵 制服") == "OK drafting 葵 制服 resumed"
+  expect send("designer", "PREVIEW dusk") == "LIST 1\nhair #532B1E #301828* #8A5037"
+  expect refusal("designer", "PREVIEW duskDRAFT 蓮 私服") == "usage"
+  expect refusal("designer", "DISCARD") == "mode"
+  send_all("designer", "DRAFT 葵 制服\nDISCARD")
+}
+
+test "slips that would give wrong colors are stopped or reported" {
+  with_server(() => { run_two_files_together() })
+}
+
 // ## Failures
 
 // This runs many times, each with a different crash, power loss or disk fault inside `simulate`.
