@@ -1,6 +1,7 @@
 // A slow, plain model of the studio, written from README.md and NOTES.md. It uses none of the
-// server's code. It's given well-formed requests, mistyped commands and blank lines, and returns
-// the whole reply that the server should give, or just the code of a refusal.
+// server's code. It's given well-formed requests, mistyped commands, lines that have run together
+// and blank lines, and returns the whole reply that the server should give, or just the code of a
+// refusal.
 
 pub const tones: List<Text> = ["base", "shadow", "highlight"]
 
@@ -221,6 +222,22 @@ const designer_verbs: List<Text> = [
   "IMPACT", "APPROVE", "DISCARD", "LEAVE", "COPY",
 ]
 
+fn has_right_words(words: [Text]) -> Bool {
+  count = words.size - 1
+  match words[0] {
+    "EPISODE" | "SHOT" | "CHARACTER" | "WHICH" | "UNRESERVE" | "UNPART" | "UNDERIVE" | "PREVIEW" =>
+      count == 1
+    "OUTDATED" | "RESERVE" | "UNPLAN" | "REOPEN" | "RETAKE" | "DRAFT" => count == 2
+    "COPY" | "DISTINCT" | "UNDISTINCT" => count == 2
+    "NEWEST" | "UNPICK" => count == 3
+    "PART" | "PICK" => count == 4
+    "COLOR" => count == 1 or count == 2
+    "DERIVE" => count == 1 or (count == 3 and words[2].starts_with("#"))
+    "PLAN" => count >= 5 and count % 2 == 1
+    else => count == 0
+  }
+}
+
 pub type Studio {
   reserved: Map<Text, Text> = Map.of_pairs([("#000000", "outline"), ("#FFFFFF", "transparency")]),
   ever_approved: Set<Text> = Set(),
@@ -240,7 +257,11 @@ pub fn Studio.answer(edit self, connection: Str, request: Str) -> Text {
   verb = words.first() else return "ERR unknown"
   if connection.starts_with("painter") and designer_verbs.has(verb) { return "ERR denied" }
   @desk = @other_desks.swap_remove(connection) else Desk {}
-  reply = @run(words) catch refused { "ERR {refused.code}" }
+  reply = @run(words) catch refused {
+    if refused.code is "unknown" | "usage" { @desk.look = none }
+    "ERR {refused.code}"
+  }
+
   @other_desks[connection] = @desk
   reply
 }
@@ -249,11 +270,15 @@ pub fn Studio.answer(edit self, connection: Str, request: Str) -> Text {
 pub fn Studio.restart(edit self) { @other_desks.clear() }
 
 fn Studio.run(edit self, words: [Text]) -> Text {
-  if not painter_verbs.has(words[0]) and not designer_verbs.has(words[0]) {
-    @desk.look = none
-    return "ERR unknown"
+  refuse_if(not painter_verbs.has(words[0]) and not designer_verbs.has(words[0]), "unknown")
+  match words {
+    ["EPISODE", ..] => @desk = Desk { ..@desk, episode: none, cut: none, character: none }
+    ["SHOT", ..] => @desk = Desk { ..@desk, cut: none, character: none }
+    ["CHARACTER", ..] => @desk.character = none
+    else => {}
   }
 
+  refuse_if(not has_right_words(words), "usage")
   match words {
     ["RESERVED"] => return list(@reserved.map((code, purpose) => "{code} {purpose}"))
     ["RESERVE", code, purpose] => {
@@ -285,10 +310,6 @@ fn Studio.run(edit self, words: [Text]) -> Text {
       @cuts[(episode, name)] = Cut { lighting: cut.lighting, looks: cut.looks }
     }
     ["DRAFTS"] => return list(@drafts.keys().sorted())
-    ["DRAFTS", ..] => {
-      @desk.look = none
-      return "ERR usage"
-    }
     ["DRAFT", character, costume] => {
       look = "{character} {costume}"
       if not @drafts.has(look) { @drafts[look] = @approved.get(look) else Sheet {} }
@@ -499,13 +520,11 @@ fn Studio.browse(edit self, words: [Text]) -> Text {
   match words {
     ["EPISODES"] => list(Set.of(ids.map(id => id.0)).keys())
     ["EPISODE", episode] => {
-      @desk = Desk { ..@desk, episode: none, cut: none, character: none }
       refuse_if(not ids.any(id => id.0 == episode), "missing")
       @desk.episode = episode
       "OK {episode}"
     }
     ["SHOT", name] => {
-      @desk = Desk { ..@desk, cut: none, character: none }
       cut = @cut((chosen(@desk.episode), name))
       @desk.cut = name
       "OK {name} {cut.stage} {cut.lighting}"
@@ -519,7 +538,6 @@ fn Studio.browse(edit self, words: [Text]) -> Text {
 }
 
 fn Studio.in_shot(edit self, words: [Text]) -> Text {
-  if words[0] == "CHARACTER" { @desk.character = none }
   id = (chosen(@desk.episode), chosen(@desk.cut))
   cut = @cut(id)
   match words {

@@ -66,7 +66,10 @@ pub fn Session.respond(edit self, line: [u8]) -> Text {
       and @draft == if protocol.has_words(line) { none } else { old @draft }
   }
 
-  // DRAFTS with words after it is one too.
+  // So does a line that's refused as `usage`, whatever its command, since it may hide a DRAFT.
+  claim if fails Rejection { code: :usage, .. } { @draft is none }
+
+  // DRAFTS with words after it is such a line.
   claim every protocol.split returned words {
     if words.0 is :drafts and not words.1.is_empty() and @role is :designer {
       fails and @draft is none

@@ -100,7 +100,7 @@ fn Dice.task(edit self) -> List<Text> {
 }
 
 // Now and then, a line is blank, or has its first letter twice, or has lost its first space, or has
-// DRAFTS for DRAFT.
+// DRAFTS for DRAFT, or runs into a DRAFT. A PLAN doesn't, since that can read as a real plan.
 fn Dice.typed(edit self, line: Str) -> Text {
   (verb, rest) = line.cut(' ')
   match @rng.below(60) {
@@ -108,8 +108,25 @@ fn Dice.typed(edit self, line: Str) -> Text {
     1 => "{line[..1]}{line}"
     2 => "{verb}{rest else ""}"
     3 | 4 => line.replace("DRAFT ", "DRAFTS ")
+    5 | 6 if verb != "PLAN" => "{line}DRAFT {@look()}"
     else => line
   }
+}
+
+// Any line after a task's DRAFT may end drafting mode, so the DRAFT is usually sent again.
+// Otherwise few drafts would be approved.
+fn Dice.resuming(edit self, lines: [Text]) -> List<Text> {
+  var sent = List<Text>(), entered_at: Int? = none
+  for at, line in lines {
+    if line.starts_with("DRAFT ") { entered_at = at }
+    if entered_at is some(entry) and at > entry + 1 and @rng.below(4) > 0 {
+      sent.push(lines[entry])
+    }
+
+    sent.push(line)
+  }
+
+  sent
 }
 
 pub type Event = request(connection: Text, line: Text) | power_loss
@@ -164,7 +181,8 @@ pub fn events(seed: Int, has_sharing: Bool) -> List<Event> {
   }
 
   for _ in 0..200 {
-    day.append(sent_by(dice.pick(connections), dice.task().map(line => dice.typed(line))))
+    lines = dice.task().map(line => dice.typed(line))
+    day.append(sent_by(dice.pick(connections), dice.resuming(lines)))
     if has_sharing and dice.rng.below(4) == 0 {
       day.append(sent_by(dice.pick(["designer", "designer2"]), dice.sharing()))
     }
