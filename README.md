@@ -171,7 +171,9 @@ DRAFT's reply ends in `resumed` if the draft differs from the costume's approved
 | `APPROVE`, `IMPACT` | Also recalculate each of the character's approved costumes. The first line names the versions as `costume/lighting:vN`, and then any exceptions after `except`. The rows are the outdated finished shots of all those costumes, and end with the costume. Other drafts aren't changed or approved, and don't go stale |
 | `CHECK` | First `costume needs part`, for each part that a costume's own mark, approved or drafted, would lose. Then each costume's conflicts, beginning with the costume. Any row stops the whole approval |
 
-A line that's refused as `unknown` may be a mistyped DRAFT, so it ends drafting mode as LEAVE does, and its message says so. So does `DRAFTS` with words after it, which is refused as `usage`. A line with no words is refused too, but doesn't end the mode.
+A line that's refused as `unknown` or `usage`, whatever its command, may hide a DRAFT. So it ends drafting mode as LEAVE does, and its message says so. A line with no words is refused too, but doesn't end the mode.
+
+**End each file with a newline.** A PLAN that runs into the next file's DRAFT, as in `PLAN 3 010 dusk 葵 制服DRAFT 蓮 私服`, can read as a real plan, here with a costume named `制服draft`. The mode then goes on, and the lines after it go to the earlier draft.
 
 ## What's proved
 What's said here of picks and marks leaves out DISCARD, which drops all of a draft's unapproved edits.
@@ -183,7 +185,7 @@ What's said here of picks and marks leaves out DISCARD, which drops all of a dra
 - **Shared costumes.** Each approved costume has a palette for every lighting of the approved `*`. In the newest one, a shared part has the same colors as in `*`, unless the costume has its own part of that name. No mark is left without its parts, and no pick without its lighting. No edit or approval changes another costume's draft, or its own approved parts, lightings, picks and marks, though approving `*` recalculates its palettes.
 - **Copies.** COPY gives `to` the tint and saturation of `from`, and the costume's own picks in `from` wherever `to` has none. So the costume's own parts look the same in both, apart from colors that `to` had already picked. Shared parts may not. No part, mark, other lighting or earlier pick changes, and DERIVE and PICK change only the lighting that they name. An edit that's turned down, COPY included, changes nothing.
 - **Unapproved edits.** DRAFT says `resumed` exactly when the draft differs in a part, lighting, pick or mark from the approved design, or from an empty one if there's none.
-- **Mistyped commands.** An unknown command, or DRAFTS with words after it, ends drafting mode and keeps the selection. A line with no words keeps both. Only DRAFT starts the mode, and outside it nothing is edited, approved or discarded.
+- **Mistyped commands.** An unknown command ends drafting mode and keeps the selection, and a line with no words keeps both. Any line that's refused as `usage` ends the mode too, and so does a refused DRAFT. Only DRAFT starts the mode, and outside it nothing is edited, approved or discarded.
 - **Approval.** APPROVE approves the saved draft of the costume that's being drafted, and IMPACT saves nothing. That nobody else has changed the draft since you saw it is only tested. A draft that isn't stale is turned down only if it has no parts of its own, would leave a mark without its part, or would give some costume a reserved color or equal distinct parts. The conflicts that are found in a palette are exactly the colors that break those last two rules.
 - **Open shots.** Each character gets the newest palette for their costume and the lighting, when the shot opens or they join it. No command gives them another until the shot has been finished and retaken, and none changes or removes an approved palette. Those last two are also checked on every write.
 - **Reopened shots.** REOPEN makes a finished shot open, with the same plan and palette versions, and changes no other shot. It's refused for a shot that isn't finished.

@@ -262,6 +262,7 @@ test "a malformed edit is refused" {
       "PART hair #123456",
     ] {
       expect refusal("designer", request) == "usage"
+      send_all("designer", "DRAFT aoi uniform")
     }
 
     expect refusal("designer", "PREVIEW dawn") == "missing"
@@ -397,7 +398,6 @@ test "after a mistyped DRAFT, another costume's lines don't go to the draft from
     send_all("designer", "APPROVE\nDRAFT 葵 制服")
     preview = "LIST 1\nhair #532B1E #301828* #8A5037"
     expect refusal("designer", "") == "unknown"
-    expect refusal("designer", "PART hair red") == "usage"
     expect send("designer", "PREVIEW dusk") == preview
     send_all("designer", "DERIVE night")
 
@@ -436,14 +436,31 @@ test "any unknown command ends drafting mode and says so, and keeps the draft an
   })
 }
 
-test "DRAFTS with words after it ends drafting mode and says so, and no other usage does" {
+const mode_ended = "; drafting mode has ended, so send DRAFT again"
+
+test "any line that's refused as usage ends drafting mode and says so, and keeps the draft" {
+  with_server(() => {
+    draft_aoi()
+    review = send("designer", "REVIEW")
+    malformed: List<Text> = ["RESERVE red outline", "PREVIEW \u{1B}", "DRAFT ren \u{1B}"]
+    for line in protocol.Verb.all.map(verb => "{verb.name} a b c d e f") + malformed {
+      reply = send("designer", line)
+      expect (line, reply.starts_with("ERR usage ")) == (line, true)
+      for request in ["UNPART hair", "APPROVE", "DISCARD"] {
+        expect (line, refusal("designer", request)) == (line, "mode")
+      }
+
+      expect reply == send("designer", line) + mode_ended
+      send_all("designer", "DRAFT aoi uniform")
+      expect send("designer", "REVIEW") == review
+    }
+  })
+}
+
+test "DRAFTS ends drafting mode only if it has words after it" {
   with_server(() => {
     expect send("designer", "DRAFT 葵 *") == "OK drafting 葵 *"
     expect send("designer", "DRAFTS") == "LIST 1\n葵 *"
-    for verb in protocol.Verb.all.filter(verb => verb is not :draft | :drafts) {
-      expect refusal("designer", "{verb.name} a b c d e f") == "usage"
-    }
-
     send_all("designer", "DRAFTS \u{200B}\nPREVIEW normal")
     expect send("designer", "DRAFTS {each("蓮 私服", "蓮")}")
       == "ERR usage DRAFTS; drafting mode has ended, so send DRAFT again"
@@ -1474,6 +1491,7 @@ test "a refused COPY leaves the draft as it was, and isn't stale to anyone" {
       "COPY dawn normal",
     ] {
       expect (request, refusal("designer", request)) == (request, "usage")
+      send_all("designer", "DRAFT aoi uniform")
     }
 
     expect refusal("designer", "COPY dawn dusk") == "missing"
@@ -1590,6 +1608,7 @@ fn meet_refusals_and_copy_normal() {
   send_all("designer", "DRAFT 葵 制服")
   for request in ["COPY dusk", "COPY dusk dusk", "COPY dusk normal"] {
     expect (request, refusal("designer", request)) == (request, "usage")
+    send_all("designer", "DRAFT 葵 制服")
   }
 
   expect refusal("designer", "COPY dawn noon") == "missing"

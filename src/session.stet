@@ -76,6 +76,11 @@ pub fn Session.respond(edit self, line: [u8]) -> Text {
     }
   }
 
+  // A DRAFT that's refused, for any reason, leaves no draft open.
+  claim every protocol.split returned words {
+    if words.0 is :draft and @role is :designer { succeeds or @draft is none }
+  }
+
   // Only DRAFT starts the mode again, and until then no draft is edited, approved or discarded.
   claim every protocol.split returned words {
     words.0 is :draft or old @draft is not none or @draft is none
@@ -113,20 +118,18 @@ pub fn Session.respond(edit self, line: [u8]) -> Text {
   ]
 
   (verb, arguments) = protocol.split(line) catch rejection {
-    fail if protocol.has_words(line) { @refuse_typo(rejection) } else { rejection }
+    fail if protocol.has_words(line) { @stop_drafting(rejection) } else { rejection }
   }
 
   if not verb.is_allowed(@role) { fail Rejection(:denied, "only a color designer may do that") }
   @forget_choice(verb)
-  request = protocol.parse(verb, arguments) catch rejection {
-    fail if verb is :drafts { @refuse_typo(rejection) } else { rejection }
+  @run(protocol.parse(verb, arguments)) catch Rejection(rejection) {
+    fail if rejection.code is :usage { @stop_drafting(rejection) } else { rejection }
   }
-
-  @run(request)
 }
 
 // The line may have been meant as a DRAFT, and those after it for another costume.
-fn Session.refuse_typo(edit self, rejection: Rejection) -> Rejection {
+fn Session.stop_drafting(edit self, rejection: Rejection) -> Rejection {
   if @draft is none { return rejection }
   @draft = none
   Rejection(rejection.code, "{rejection.message}; drafting mode has ended, so send DRAFT again")
@@ -139,7 +142,6 @@ fn Session.forget_choice(edit self, verb: Verb) {
     :episode => @selection.forget_episode()
     :shot => @selection.forget_shot()
     :character => @selection.forget_character()
-    :draft => @draft = none
     else => {}
   }
 }
@@ -206,6 +208,7 @@ fn Session.run_designing(edit self, request: DesignRequest) -> Text {
     :retake(id) => confirm(state => shots.retake(edit state, id))
     :list_drafts => reply.list(listings.draft_names(database.state()))
     :enter_draft(look) => {
+      @draft = none  // If this is refused, the lines after it mustn't go to the draft from before.
       (handle, response) = save(state => enter_draft(edit state, look))
       @draft = handle
       response
