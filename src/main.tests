@@ -1683,8 +1683,28 @@ fn run_two_files_together() {
   send_all("designer", "DRAFT 葵 制服\nDISCARD")
 }
 
+fn mistype_a_mark() {
+  send_all("designer", "DRAFT 葵 制服\nPART brow #5A3C32 #3C2823 #96705A")
+  expect refusal("designer", "DISTINCT hair brwo") == "missing"
+  expect refusal("designer", "APPROVE") == "mode"
+  expect send("designer", "DRAFT 葵 制服") == "OK drafting 葵 制服 resumed"
+  send_all("designer", "DISTINCT hair brow")
+  expect refusal("designer", "") == "unknown"
+  expect refusal("designer", "PREVIEW dawn") == "missing"
+  expect refusal("designer", "APPROVE") == "conflict"
+  expect send("designer", "UNPART brow") == "OK"
+
+  send_all("designer2", "DRAFT 葵 制服\nDERIVE night")
+  for _ in 0..2 { expect refusal("designer", "UNPART hair") == "stale" }
+  send_all("designer2", "DISCARD")
+}
+
 test "slips that would give wrong colors are stopped or reported" {
-  with_server(() => { run_two_files_together() })
+  with_server(() => {
+    sign_in_designer("designer2")
+    run_two_files_together()
+    mistype_a_mark()
+  })
 }
 
 // ## Failures
@@ -1791,6 +1811,17 @@ test "while the disk is full, painters go on working and see nothing that wasn't
 
     set_disk_fault(:ok)
     expect send("designer", "APPROVE") == "LIST 0 approved dusk:v2"
+  })
+}
+
+test "a pick that can't be saved stops the approval after it, even if the disk has room by then" {
+  with_server(() => {
+    draft_aoi()
+    set_disk_fault(:full)
+    expect send("designer", "PICK dusk skin base #EE9977")
+      == "ERR unsaved the server can't save now, and nothing was changed{mode_ended}"
+    set_disk_fault(:ok)
+    expect refusal("designer", "APPROVE") == "mode"
   })
 }
 
