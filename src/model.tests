@@ -222,6 +222,10 @@ const designer_verbs: List<Text> = [
   "IMPACT", "APPROVE", "DISCARD", "LEAVE", "COPY",
 ]
 
+const edit_verbs: List<Text> = [
+  "PART", "UNPART", "DERIVE", "UNDERIVE", "COPY", "PICK", "UNPICK", "DISTINCT", "UNDISTINCT",
+]
+
 fn has_right_words(words: [Text]) -> Bool {
   count = words.size - 1
   match words[0] {
@@ -259,6 +263,7 @@ pub fn Studio.answer(edit self, connection: Str, request: Str) -> Text {
   @desk = @other_desks.swap_remove(connection) else Desk {}
   reply = @run(words) catch refused {
     if refused.code is "unknown" | "usage" { @desk.look = none }
+    if edit_verbs.has(verb) and refused.code != "stale" { @desk.look = none }
     "ERR {refused.code}"
   }
 

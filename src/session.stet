@@ -81,6 +81,18 @@ pub fn Session.respond(edit self, line: [u8]) -> Text {
     if words.0 is :draft and @role is :designer { succeeds or @draft is none }
   }
 
+  // **Refused edits.** One ends the mode, unless the draft is stale. Any other refusal keeps it.
+  claim if fails Rejection(rejection) {
+    every protocol.parse returned request {
+      match request {
+        :designing(:in_draft(:change(_))) => @draft
+          == if rejection.code is :stale { old @draft } else { none }
+        :designing(:enter_draft(_)) => true
+        else => rejection.code is :usage or @draft == old @draft
+      }
+    }
+  }
+
   // Only DRAFT starts the mode again, and until then no draft is edited, approved or discarded.
   claim every protocol.split returned words {
     words.0 is :draft or old @draft is not none or @draft is none

@@ -26,6 +26,9 @@ pub fn handle_connection(edit connection: listener.Connection, staff: Staff) {
       and member.role == session.role
   }
 
+  // **Refused edits.** The session knows of each refusal, since any other failure is the last.
+  claim before Session.respond { Session.respond never failed error.Error(_) }
+
   member = sign_in(edit connection, staff) else return
   connection.idle_timeout = signed_in_idle_timeout
   var session = Session(member.role)

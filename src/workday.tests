@@ -184,7 +184,8 @@ pub fn events(seed: Int, has_sharing: Bool) -> List<Event> {
     lines = dice.task().map(line => dice.typed(line))
     day.append(sent_by(dice.pick(connections), dice.resuming(lines)))
     if has_sharing and dice.rng.below(4) == 0 {
-      day.append(sent_by(dice.pick(["designer", "designer2"]), dice.sharing()))
+      sharing = dice.sharing()
+      day.append(sent_by(dice.pick(["designer", "designer2"]), dice.resuming(sharing)))
     }
 
     if dice.rng.below(40) == 0 { day.append(dice.overlap()) }
