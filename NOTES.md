@@ -12,7 +12,7 @@
 6. Only a color designer changes colors, and painters see none until it's approved.
 7. What the server has confirmed is never lost, and an approval is saved whole or not at all.
 8. DRAFT tells me whenever the draft holds changes that nobody has approved, and only then.
-9. Lines that follow a mistyped command never change or approve a draft until I send DRAFT again. A mistyped command is a line with words in it that's refused as `unknown` or `usage`.
+9. Lines that follow a mistyped command or a refused edit never change or approve a draft until I send DRAFT again. A mistyped command is a line with words in it that's refused as `unknown` or `usage`.
 10. In every lighting that `*` has, a shared part has the same colors in the newest palettes of all the character's costumes, apart from those with their own part of that name.
 11. Approving `*` reaches all of the character's approved costumes or none, even in a crash, and never approves or changes another draft. Rules 1 to 5 hold in every costume that it reaches.
 12. A costume's own mark, approved or drafted, never loses a part because `*` dropped it.

@@ -116,7 +116,7 @@ No version is named, so no color has changed. **UNPART drops the costume's own p
 ## The protocol
 A request is one line of UTF-8 words, and the first has to be `LOGIN token`. The reply is `OK …`, `ERR code message`, or `LIST n …` followed by n lines. A color is `#RRGGBB`, and a tone is `base`, `shadow` or `highlight`.
 
-A refused request changes nothing that's saved. src/rejection.stet explains the codes, apart from these: `unsaved` means that the disk or memory is full or failing, and `login`, `busy`, `long` and `down` close the connection. After `down` or no reply, a write may or may not have been saved.
+A refused request changes nothing that's saved. src/rejection.stet explains the codes, apart from `login`, `busy`, `long` and `down`, which close the connection. After `down` or no reply, a write may or may not have been saved.
 
 | Painters and designers | |
 |-|-|
@@ -173,6 +173,8 @@ DRAFT's reply ends in `resumed` if the draft differs from the costume's approved
 
 A line that's refused as `unknown` or `usage`, whatever its command, may hide a DRAFT. So it ends drafting mode as LEAVE does, and its message says so. A line with no words is refused too, but doesn't end the mode.
 
+A refused edit ends the mode in the same way, so that an APPROVE that was pasted after it can't go through without it. The edits are PART, DERIVE, COPY, PICK, DISTINCT and their UN- commands, and any code counts, even `unsaved`, apart from `stale`. After that one, every edit or approval gets `ERR stale` until you send DRAFT. Other refusals keep the mode, so CHECK works after a refused APPROVE.
+
 **End each file with a newline.** A PLAN that runs into the next file's DRAFT, as in `PLAN 3 010 dusk 葵 制服DRAFT 蓮 私服`, can read as a real plan, here with a costume named `制服draft`. The mode then goes on, and the lines after it go to the earlier draft.
 
 ## What's proved
@@ -186,6 +188,7 @@ What's said here of picks and marks leaves out DISCARD, which drops all of a dra
 - **Copies.** COPY gives `to` the tint and saturation of `from`, and the costume's own picks in `from` wherever `to` has none. So the costume's own parts look the same in both, apart from colors that `to` had already picked. Shared parts may not. No part, mark, other lighting or earlier pick changes, and DERIVE and PICK change only the lighting that they name. An edit that's turned down, COPY included, changes nothing.
 - **Unapproved edits.** DRAFT says `resumed` exactly when the draft differs in a part, lighting, pick or mark from the approved design, or from an empty one if there's none.
 - **Mistyped commands.** An unknown command ends drafting mode and keeps the selection, and a line with no words keeps both. Any line that's refused as `usage` ends the mode too, and so does a refused DRAFT. Only DRAFT starts the mode, and outside it nothing is edited, approved or discarded.
+- **Refused edits.** An edit that's refused for any reason but `stale` ends drafting mode. That a stale draft stays stale is only tested. A request other than an edit or DRAFT keeps the mode when it's refused, unless that's as `unknown` or `usage`.
 - **Approval.** APPROVE approves the saved draft of the costume that's being drafted, and IMPACT saves nothing. That nobody else has changed the draft since you saw it is only tested. A draft that isn't stale is turned down only if it has no parts of its own, would leave a mark without its part, or would give some costume a reserved color or equal distinct parts. The conflicts that are found in a palette are exactly the colors that break those last two rules.
 - **Open shots.** Each character gets the newest palette for their costume and the lighting, when the shot opens or they join it. No command gives them another until the shot has been finished and retaken, and none changes or removes an approved palette. Those last two are also checked on every write.
 - **Reopened shots.** REOPEN makes a finished shot open, with the same plan and palette versions, and changes no other shot. It's refused for a shot that isn't finished.
@@ -203,6 +206,7 @@ What's said here of picks and marks leaves out DISCARD, which drops all of a dra
 
 ### What's only tested
 - Splitting a line, folding its case and width, dropping invisible characters, parsing the other commands, and sending the reply.
+- That a refusal's message says when drafting mode has ended.
 - Finding whether a line has words and a command, and that commands such as PLAN leave drafts alone.
 - That the edits, such as PICK and COPY, and RESERVE, PLAN, UNPLAN, REOPEN and RETAKE are carried out as they were typed. What's proved of them holds once they're run.
 - That only UNRESERVE frees a reserved color.

@@ -182,6 +182,18 @@ fn refusal(connection: Str, request: Str) -> Text {
   reply.strip_prefix("ERR ")?.cut(' ').0 else reply
 }
 
+const mode_ended = "; drafting mode has ended, so send DRAFT again"
+
+// Expects each edit to be refused with this code, and to end drafting mode. Then enters it again.
+fn expect_refused(look: Str, code: Str, edits: [Str]) {
+  for request in edits {
+    reply = send("designer", request)
+    expect (request, reply.starts_with("ERR {code} ")) == (request, true)
+    expect reply.count(mode_ended) == 1 and refusal("designer", "APPROVE") == "mode"
+    send_all("designer", "DRAFT {look}")
+  }
+}
+
 fn draft_aoi() {
   send_all(
     "designer",
@@ -255,16 +267,12 @@ test "a file of commands that starts with a byte order mark goes to its own cost
 test "a malformed edit is refused" {
   with_server(() => {
     draft_aoi()
-    for request in [
+    expect_refused("aoi uniform", "usage", [
       "DERIVE dawn",
       "DERIVE dusk #808080 101",
       "PICK dusk hair rim #123456",
       "PART hair #123456",
-    ] {
-      expect refusal("designer", request) == "usage"
-      send_all("designer", "DRAFT aoi uniform")
-    }
-
+    ])
     expect refusal("designer", "PREVIEW dawn") == "missing"
   })
 }
@@ -436,8 +444,6 @@ test "any unknown command ends drafting mode and says so, and keeps the draft an
   })
 }
 
-const mode_ended = "; drafting mode has ended, so send DRAFT again"
-
 test "any line that's refused as usage ends drafting mode and says so, and keeps the draft" {
   with_server(() => {
     draft_aoi()
@@ -508,9 +514,8 @@ test "CHECK finds reserved colors, and distinct parts that a dark light has made
 
     send_all("designer", "UNDISTINCT hair ribbon\nPICK night hair shadow #000001")
     expect send("designer", "CHECK") == "LIST 1\nnormal #FFFFFF ribbon highlight is transparency"
-    expect refusal("designer", "UNDISTINCT hair ribbon") == "missing"
-    expect refusal("designer", "DISTINCT hair cape") == "missing"
-    expect refusal("designer", "DISTINCT hair HAIR") == "usage"
+    expect_refused("aoi uniform", "missing", ["UNDISTINCT hair ribbon", "DISTINCT hair cape"])
+    expect_refused("aoi uniform", "usage", ["DISTINCT hair HAIR"])
   })
 }
 
@@ -1018,7 +1023,7 @@ test "another costume's draft can't pick a shared part, or remove anything share
       "designer",
       "DRAFT 葵 制服\n{red_tie}\nDERIVE pool #80FFFF 100\nAPPROVE\nDRAFT 葵 制服",
     )
-    for request in [
+    expect_refused("葵 制服", "shared", [
       "PICK dusk hair base #123456",
       "PICK pool hair base #123456",
       "UNPICK dusk hair shadow",
@@ -1026,16 +1031,14 @@ test "another costume's draft can't pick a shared part, or remove anything share
       "UNPART hair",
       "UNDERIVE dusk",
       "UNDISTINCT skin hair",
-    ] {
-      expect (request, refusal("designer", request)) == (request, "shared")
-    }
-
-    for request in ["UNPART cape", "UNDERIVE night", "UNDISTINCT hair tie", "DISTINCT cape hair"] {
-      expect (request, refusal("designer", request)) == (request, "missing")
-    }
-
-    expect refusal("designer", "UNDERIVE pool") == "conflict"
-    expect refusal("designer", "UNDERIVE normal") == "conflict"
+    ])
+    expect_refused("葵 制服", "missing", [
+      "UNPART cape",
+      "UNDERIVE night",
+      "UNDISTINCT hair tie",
+      "DISTINCT cape hair",
+    ])
+    expect_refused("葵 制服", "conflict", ["UNDERIVE pool", "UNDERIVE normal"])
     expect send("designer", "DRAFT 葵 制服") == "OK drafting 葵 制服"
   })
 }
@@ -1270,11 +1273,10 @@ fn remove_its_exceptions() {
   send_all("designer", "DRAFT 葵 制服")
   for request in ["UNPART hair", "UNDERIVE dusk"] {
     expect send("designer", request) == "OK"
-    expect refusal("designer", request) == "shared"
+    expect_refused("葵 制服", "shared", [request])
   }
 
-  expect refusal("designer", "UNDISTINCT hair skin") == "shared"
-  expect refusal("designer", "PICK dusk hair shadow #301828") == "shared"
+  expect_refused("葵 制服", "shared", ["UNDISTINCT hair skin", "PICK dusk hair shadow #301828"])
   expect send("designer", "REVIEW")
     == "LIST 3\n{red_tie}\nPICK dusk tie shadow #601820\nDISTINCT hair tie"
   expect send("designer", "PREVIEW dusk") == """
@@ -1484,20 +1486,17 @@ test "a refused COPY leaves the draft as it was, and isn't stale to anyone" {
     sign_in_designer("other")
     send_all("other", "DRAFT aoi uniform")
     before = send("other", "REVIEW")
-    for request in [
+    expect_refused("aoi uniform", "usage", [
       "COPY dusk roof pier",
       "COPY dusk ＤＵＳＫ",
       "COPY dawn dawn",
       "COPY dawn normal",
-    ] {
-      expect (request, refusal("designer", request)) == (request, "usage")
-      send_all("designer", "DRAFT aoi uniform")
-    }
-
-    expect refusal("designer", "COPY dawn dusk") == "missing"
+    ])
+    expect_refused("aoi uniform", "missing", ["COPY dawn dusk"])
     set_disk_fault(:full)
     expect refusal("designer", "COPY dusk roof") == "unsaved"
     set_disk_fault(:ok)
+    send_all("designer", "DRAFT aoi uniform")
     for who in ["designer", "other"] { expect send(who, "REVIEW") == before }
   })
 }
@@ -1606,12 +1605,8 @@ fn meet_refusals_and_copy_normal() {
   expect refusal("designer", "COPY dusk dawn") == "mode"
   expect refusal("painter", "COPY dusk dawn") == "denied"
   send_all("designer", "DRAFT 葵 制服")
-  for request in ["COPY dusk", "COPY dusk dusk", "COPY dusk normal"] {
-    expect (request, refusal("designer", request)) == (request, "usage")
-    send_all("designer", "DRAFT 葵 制服")
-  }
-
-  expect refusal("designer", "COPY dawn noon") == "missing"
+  expect_refused("葵 制服", "usage", ["COPY dusk", "COPY dusk dusk", "COPY dusk normal"])
+  expect_refused("葵 制服", "missing", ["COPY dawn noon"])
   expect send("designer", "DRAFT 葵 制服") == "OK drafting 葵 制服"
   expect send("designer", "COPY normal noon") == "OK"
   review = send("designer", "REVIEW")
@@ -1822,6 +1817,21 @@ test "a pick that can't be saved stops the approval after it, even if the disk h
       == "ERR unsaved the server can't save now, and nothing was changed{mode_ended}"
     set_disk_fault(:ok)
     expect refusal("designer", "APPROVE") == "mode"
+  })
+}
+
+// `stale` keeps the mode, so it mustn't rest on another's edit that's then taken back.
+test "when two designers edit at once on a full disk, neither can go on to approve" {
+  with_server(() => {
+    draft_aoi()
+    sign_in_designer("other")
+    send_all("other", "DRAFT aoi uniform")
+    designers = ["designer", "other"]
+    set_disk_fault(:full)
+    replies = simulate(only: [], () => tasks.map(designers, who => refusal(who, "DERIVE night")))
+    expect replies == ["unsaved", "unsaved"]
+    set_disk_fault(:ok)
+    for who in designers { expect refusal(who, "APPROVE") == "mode" }
   })
 }
 

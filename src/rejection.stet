@@ -13,6 +13,7 @@ pub type Code =
   | shared    // Only the draft of the costume `*` can change that.
   | conflict  // It would break a rule about colors.
   | full      // It would go over a limit.
+  | unsaved   // The disk or memory is full or failing.
 
 pub data Rejection { code: Code, message: Text }
 

@@ -1,5 +1,6 @@
 // Answers the requests of someone who has signed in. A write gets its reply only once it's safely
 // on disk, and a read sees only what's on disk.
+import error
 import server/rules
 import server/saved_state
 import ./approval
@@ -140,7 +141,8 @@ pub fn Session.respond(edit self, line: [u8]) -> Text {
   }
 }
 
-// The line may have been meant as a DRAFT, and those after it for another costume.
+// The lines that were sent after a refused one may rely on it: it may have held another costume's
+// DRAFT, or an edit that APPROVE was meant to include.
 fn Session.stop_drafting(edit self, rejection: Rejection) -> Rejection {
   if @draft is none { return rejection }
   @draft = none
@@ -267,7 +269,13 @@ fn Session.run_in_draft(edit self, request: DraftRequest) -> Text {
   handle = @draft else fail Rejection(:mode, "send DRAFT character costume first")
   match request {
     :change(change) => {
-      (edited, response) = save(state => edit_draft(edit state, handle, change))
+      (edited, response) = save(
+        state => edit_draft(edit state, handle, change)
+      ) catch Rejection(rejection) {
+        // A stale handle can change nothing, so it's kept to explain the next refusals too.
+        fail if rejection.code is :stale { rejection } else { @stop_drafting(rejection) }
+      }
+
       @draft = edited
       response
     }
@@ -301,9 +309,13 @@ fn Session.run_in_draft(edit self, request: DraftRequest) -> Text {
   }
 }
 
-// Makes a change, and waits until it's on disk. If `apply` fails, its edits are discarded.
+// Makes a change, and waits until it's on disk. If this fails with a Rejection, nothing was saved.
 fn save<T: Copy + Owned>(apply: pure fn(edit State) -> T fails Rejection uses nothing) -> T {
-  database.change(rules.no_caller(), (state, _) => apply(edit state))
+  database.change(rules.no_caller(), (state, _) => apply(edit state)) catch error.Error(failure) {
+    Log.line("can't save a change: {failure}")
+    if not failure.had_no_effect() { fail failure }
+    fail Rejection(:unsaved, "the server can't save now, and nothing was changed")
+  }
 }
 
 fn confirm(apply: pure fn(edit State) fails Rejection uses nothing) -> Text {

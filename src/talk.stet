@@ -38,14 +38,8 @@ pub fn handle_connection(edit connection: listener.Connection, staff: Staff) {
     response = session.respond(line) catch e {
       match e {
         Rejection(rejection) => reply.refusal(rejection)
-        error.Error(failure) => {
-          Log.line("can't save a change: {failure}")
-          if not failure.had_no_effect() {
-            return connection.send("ERR down the change may or may not have been saved\n")
-          }
-
-          "ERR unsaved the server can't save now, and nothing was changed\n"
-        }
+        error.Error(_) =>
+          return connection.send("ERR down the change may or may not have been saved\n")
       }
     }
 
