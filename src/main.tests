@@ -1694,11 +1694,51 @@ fn mistype_a_mark() {
   send_all("designer2", "DISCARD")
 }
 
+fn drop_a_part_of_a_shared_mark() {
+  tanned_skin = "PART skin #D8A078 #B07850 #F0C8A0"
+  send_all(
+    "designer",
+    """
+      DRAFT 蓮 *
+      {green_hair}
+      {pale_skin}
+      DISTINCT hair skin
+      DERIVE dusk
+      APPROVE
+      DRAFT 蓮 私服
+      PART coat #2850A0 #1E3C78 #6488D2
+      APPROVE
+      DRAFT 蓮 水着
+      {tanned_skin}
+      APPROVE
+      DRAFT 蓮 浴衣
+      {tanned_skin}
+      DRAFT 蓮 *
+      UNPART skin
+      """,
+  )
+  expect send("designer", "CHECK") == "LIST 2\n水着 loses hair skin\n浴衣 loses hair skin"
+  for request in ["IMPACT", "APPROVE"] { expect refusal("designer", request) == "conflict" }
+}
+
+fn mark_the_swimsuit_and_go_on() {
+  send_all("designer", "DRAFT 蓮 浴衣\nDISCARD\nDRAFT 蓮 水着\nDISTINCT hair skin")
+  expect send("designer", "APPROVE") == "LIST 0 approved"
+  expect send("designer", "DRAFT 蓮 *") == "OK drafting 蓮 * resumed"
+  expect send("designer", "APPROVE")
+    == "LIST 0 approved */normal:v2 */dusk:v2 私服/normal:v2 私服/dusk:v2"
+  send_all("designer", "DRAFT 蓮 水着\nPART skin #20A040 #107028 #50D080")
+  expect refusal("designer", "APPROVE") == "conflict"
+  send_all("designer", "DISCARD")
+}
+
 test "slips that would give wrong colors are stopped or reported" {
   with_server(() => {
     sign_in_designer("designer2")
     run_two_files_together()
     mistype_a_mark()
+    drop_a_part_of_a_shared_mark()
+    mark_the_swimsuit_and_go_on()
   })
 }
 
