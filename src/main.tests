@@ -1955,7 +1955,7 @@ test "its days with sharing meet each kind of reply that sharing adds" {
 
   for sign in [
     "ERR shared\n", "OK exception\n", " except ", " needs ", " new yukata\n", " earlier uniform\n",
-    " new *\n", "approved (old)/", "trial */", "\n* dusk #", "\nuniform dusk #",
+    " new *\n", "approved (old)/", "trial */", "\n* dusk #", "\nuniform dusk #", " loses ",
   ] {
     expect (sign, replies.count(sign) >= 3) == (sign, true)
   }

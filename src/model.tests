@@ -399,7 +399,7 @@ fn Studio.family(self, look: Str) -> List<Text> {
 fn Studio.check(self, look: Str) -> List<Text> {
   if costume_of(look) != "*" { return @drafts[look].conflicts(@reserved, @star_for(look)) }
 
-  var trial = copy self, needs = Set<Text>()
+  var trial = copy self, needs = Set<Text>(), losses = Set<Text>()
   trial.approved[look] = @drafts[look]
   for sheets in [@approved, @drafts] {
     for other, sheet in sheets {
@@ -408,10 +408,18 @@ fn Studio.check(self, look: Str) -> List<Text> {
         if sheet.has_part(part) or @drafts[look].has_part(part) { continue }
         needs.add("{costume_of(other)} needs {part}")
       }
+
+      for (a, b) in @star_for(other).marks {
+        lacking = [a, b].filter(part => not @drafts[look].has_part(part))
+        if lacking.is_empty() or is_marked(sheet, a, b) { continue }
+        if lacking.all(part => sheet.has_part(part)) {
+          losses.add("{costume_of(other)} loses {a} {b}")
+        }
+      }
     }
   }
 
-  needs.keys().sorted() + trial.family(look).flat_map(other => {
+  needs.keys().sorted() + losses.keys().sorted() + trial.family(look).flat_map(other => {
     rows = trial.approved[other].conflicts(@reserved, trial.star_for(other))
     rows.map(row => "{costume_of(other)} {row}")
   })

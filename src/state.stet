@@ -43,6 +43,7 @@ pub State is saved_state.Stored {
       proved require if before.follows_designs() { after.follows_designs() }
       proved require if before.follows_designs() and before.designs_fit() { after.designs_fit() }
       proved require hands_on_designs(before, after)
+      proved require marks_outlast_shared_parts(before, after)
       proved require if before.has_every_palette() { after.has_every_palette() }
       proved require if before.has_every_palette() { shots_gain_the_newest(before, after) }
     }
@@ -81,6 +82,26 @@ spec fn hands_on_designs(before: State, after: State) -> Bool {
       (some(was), some(now)) =>
         stays_approved and was.survives_recalculation(now, before.book.shared_with(look))
       (some(ended), none) => stays_approved or after.book.designs.row(look) == ended
+    }
+  }
+}
+
+// **Distinct parts.** Dropping a part from `*` ends no mark in a costume, approved or drafted, that
+// still has both of its parts.
+pub spec fn marks_outlast_shared_parts(before: State, after: State) -> Bool {
+  every look: Look {
+    (was, now) = (before.book.shared_with(look), after.book.shared_with(look))
+    (if after.book.designs.row(look) is some(own) { keeps_shared_marks(own, was, now) })
+      and (if after.drafts.row(look) is some(draft) { keeps_shared_marks(draft.design, was, now) })
+  }
+}
+
+spec fn keeps_shared_marks(own: Design, was: Design, now: Design) -> Bool {
+  every mark in was.marks {
+    loses_a_part = (was.parts.has(mark.first) and not now.parts.has(mark.first))
+      or (was.parts.has(mark.second) and not now.parts.has(mark.second))
+    if loses_a_part and own.has_part(mark.first, now) and own.has_part(mark.second, now) {
+      own.marks.has(mark)
     }
   }
 }

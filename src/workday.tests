@@ -168,6 +168,27 @@ fn Dice.sharing(edit self) -> List<Text> {
   }
 }
 
+// Drops a part of a mark in `*`, which a costume may have its own of, or have marked itself.
+fn Dice.unsharing(edit self) -> List<Text> {
+  (character, pair) = (@pick(characters), @pair())
+  (star, costume) = ("DRAFT {character} *", "DRAFT {character} {@pick(costumes)}")
+  (a, b) = (pair.cut(' ').0, pair.cut(' ').1 else panic("a pair is two words"))
+  shared: List<Text> = [
+    star,
+    "PART {a} #A01010 #A02020 #A03030",
+    "PART {b} #10A010 #20A020 #30A030",
+    "DISTINCT {pair}",
+    "APPROVE",
+  ]
+  own: List<Text> = [
+    costume,
+    "PART {a} #1010A0 #2020A0 #3030A0",
+    "{@pick(["DISTINCT", "UNDISTINCT"])} {pair}",
+    @pick(["APPROVE", "LEAVE"]),
+  ]
+  shared + own + [star, "UNPART {a}", "CHECK", "APPROVE", "DISCARD"]
+}
+
 // On a day with no sharing, no character has a `*`.
 pub fn events(seed: Int, has_sharing: Bool) -> List<Event> {
   var dice = Dice { rng: random.new(seed) }, day = List<Event>()
@@ -184,7 +205,7 @@ pub fn events(seed: Int, has_sharing: Bool) -> List<Event> {
     lines = dice.task().map(line => dice.typed(line))
     day.append(sent_by(dice.pick(connections), dice.resuming(lines)))
     if has_sharing and dice.rng.below(4) == 0 {
-      sharing = dice.sharing()
+      sharing = if dice.rng.below(12) == 0 { dice.unsharing() } else { dice.sharing() }
       day.append(sent_by(dice.pick(["designer", "designer2"]), dice.resuming(sharing)))
     }
 
