@@ -2,6 +2,7 @@
 
 ## Open questions
 - **Should COPY replace the hand picks that `to` already has?** It doesn't. The ticket gives `to` "the same hand picks" as `from`, but rule 1 says that a pick survives any recalculation, and the ticket doesn't lift it. So `to` keeps its picks, even where `from` has another color or no pick, and gains the rest. The reply is still `OK`, though the two lightings then differ in those colors. For an exact copy, UNPICK them first.
+- **Should `*` be stopped from losing a mark when its part is removed and added again?** It isn't. `UNPART skin` and then `PART skin …` in one draft leave just what UNDISTINCT would, which the ticket allows, so approving that ends the mark in every costume. REVIEW shows that it's gone. To change a part's colors, send PART alone.
 
 ## Rules that must always hold
 1. A color that I picked by hand stays as I picked it, however its palette is recalculated.
@@ -18,6 +19,7 @@
 12. A costume's own mark, approved or drafted, never loses a part because `*` dropped it.
 13. COPY changes no part, no mark and no lighting but `to`. Afterwards the two lightings are separate, so deriving or picking in one never changes the other.
 14. A COPY that's refused, for whatever reason, leaves the draft exactly as it was.
+15. Approving `*` without one of its parts never ends a mark in a costume, approved or drafted, that still has both of the mark's parts.
 
 ## Other rules
 - Commands and names ignore case, full or half width, and invisible characters. Names are kept and shown in lower case. A radical that looks like a kanji is read as that kanji. Other symbols are kept as typed, so `12①` isn't `121`. Tokens are exact.

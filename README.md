@@ -169,7 +169,9 @@ DRAFT's reply ends in `resumed` if the draft differs from the costume's approved
 | In the draft of `*` | |
 |-|-|
 | `APPROVE`, `IMPACT` | Also recalculate each of the character's approved costumes. The first line names the versions as `costume/lighting:vN`, and then any exceptions after `except`. The rows are the outdated finished shots of all those costumes, and end with the costume. Other drafts aren't changed or approved, and don't go stale |
-| `CHECK` | First `costume needs part`, for each part that a costume's own mark, approved or drafted, would lose. Then each costume's conflicts, beginning with the costume. Any row stops the whole approval |
+| `CHECK` | First `costume needs part`, for each part that a costume's own mark, approved or drafted, would lose. Next `costume loses part part`, as below. Then each costume's conflicts, beginning with the costume. Any row stops the whole approval |
+
+Removing a part from `*` removes its shared marks, but a costume with its own part of that name still has both parts. So the approval gets `ERR conflict`, and CHECK has a `loses` row, while any such costume lacks that mark of its own. Its approved design and its draft each count. To go on, mark the parts in that costume, or first approve an UNDISTINCT in `*` while it has both parts.
 
 A line that's refused as `unknown` or `usage`, whatever its command, may hide a DRAFT. So it ends drafting mode as LEAVE does, and its message says so. A line with no words is refused too, but doesn't end the mode.
 
@@ -183,13 +185,13 @@ What's said here of picks and marks leaves out DISCARD, which drops all of a dra
 - **Hand picks.** A pick stays, from draft to approval to the next draft, until it's picked again or unpicked, or its part or lighting is removed. It also stays if a shared lighting replaces the removed one. A costume's newest palettes have its own picks, and those of the parts that it takes from `*`. A part that's an exception gets none of the picks of `*`.
 - **Calculated colors.** Every color in a newest palette that isn't picked is the part's normal color under that lighting. If the costume and `*` both have the lighting, own parts use the costume's, and shared parts use the shared one.
 - **Reserved colors.** No command leaves a reserved color in any version of an approved palette, whether the palette or the reservation comes first. RESERVE and UNRESERVE change only the color that they name.
-- **Distinct parts.** In a costume's newest palettes, two parts with an approved mark, own or shared, have no color in common in any tone. A mark stays, from draft to approval to the next draft, until it or one of its parts is removed. It also stays if a shared part replaces the removed one. Removing a part from `*` ends the shared marks on it, even in a costume that has its own part of that name.
+- **Distinct parts.** In a costume's newest palettes, two parts with an approved mark, own or shared, have no color in common in any tone. A mark stays, from draft to approval to the next draft, until it or one of its parts is removed. It also stays if a shared part replaces the removed one. When an approval takes a marked part out of `*`, each costume that still has both parts, approved or drafted, has that mark of its own.
 - **Shared costumes.** Each approved costume has a palette for every lighting of the approved `*`. In the newest one, a shared part has the same colors as in `*`, unless the costume has its own part of that name. No mark is left without its parts, and no pick without its lighting. No edit or approval changes another costume's draft, or its own approved parts, lightings, picks and marks, though approving `*` recalculates its palettes.
 - **Copies.** COPY gives `to` the tint and saturation of `from`, and the costume's own picks in `from` wherever `to` has none. So the costume's own parts look the same in both, apart from colors that `to` had already picked. Shared parts may not. No part, mark, other lighting or earlier pick changes, and DERIVE and PICK change only the lighting that they name. An edit that's turned down, COPY included, changes nothing.
 - **Unapproved edits.** DRAFT says `resumed` exactly when the draft differs in a part, lighting, pick or mark from the approved design, or from an empty one if there's none.
 - **Mistyped commands.** An unknown command ends drafting mode and keeps the selection, and a line with no words keeps both. Any line that's refused as `usage` ends the mode too, and so does a refused DRAFT. Only DRAFT starts the mode, and outside it nothing is edited, approved or discarded.
 - **Refused edits.** An edit that's refused for any reason but `stale` ends drafting mode. That a stale draft stays stale is only tested. A request other than an edit or DRAFT keeps the mode when it's refused, unless that's as `unknown` or `usage`.
-- **Approval.** APPROVE approves the saved draft of the costume that's being drafted, and IMPACT saves nothing. That nobody else has changed the draft since you saw it is only tested. A draft that isn't stale is turned down only if it has no parts of its own, would leave a mark without its part, or would give some costume a reserved color or equal distinct parts. The conflicts that are found in a palette are exactly the colors that break those last two rules.
+- **Approval.** APPROVE approves the saved draft of the costume that's being drafted, and IMPACT saves nothing. That nobody else has changed the draft since you saw it is only tested. A draft that isn't stale is turned down only if it has no parts of its own, would leave a mark without its part, would drop a shared mark's part while a costume has both parts unmarked, or would give some costume a reserved color or equal distinct parts. The conflicts that are found in a palette are exactly the colors that break those last two rules.
 - **Open shots.** Each character gets the newest palette for their costume and the lighting, when the shot opens or they join it. No command gives them another until the shot has been finished and retaken, and none changes or removes an approved palette. Those last two are also checked on every write.
 - **Reopened shots.** REOPEN makes a finished shot open, with the same plan and palette versions, and changes no other shot. It's refused for a shot that isn't finished.
 - **Lookups.** The replies to COLOR, WHICH, PALETTE and CHANGES come from the palette that the selected shot has for the selected character. COLOR gives the part and tone that were asked for, PALETTE every part, WHICH exactly the parts and tones that have the color, and CHANGES exactly the colors that differ in the newest version. Only EPISODE, SHOT and CHARACTER change the selection, and after one is refused no character is selected.
@@ -222,7 +224,7 @@ A plain model checks the whole reply to every command but HELP and QUIT, apart f
 
 ## The code
 - **talk** handles a connection, **protocol** parses its lines, and **session** runs them. A painter's requests go to **questions** and **progress**, which use **selection**, **lookups** and **listings**.
-- **design** has a costume's parts, lights, picks and marks, and **outfit** joins that to the shared design to calculate each **palette**. **drafts** keeps designs until **book** approves them, **needs** finds the parts that `*` can't drop, and **approval** reports on that.
+- **design** has a costume's parts, lights, picks and marks, and **outfit** joins that to the shared design to calculate each **palette**. **drafts** keeps designs until **book** approves them, **needs** and **losses** find the parts that `*` can't drop, and **approval** reports on that.
 - **shot** and **shots** fix a shot's palettes, and **outdated** compares them with the newest.
 - **state** has the stored tables, and the rules on every write. **privacy** is the proof that painters see nothing of a draft.
 

@@ -2,12 +2,14 @@
 // made it.
 import ./book { PaletteId, shared_lightings_stay }
 import ./design { Design, Edit, normal }
+import ./losses { Loss }
 import ./name { Look, Name }
 import ./needs { Need }
 import ./outdated
 import ./outfit { Outfit }
 import ./rejection { Rejection }
-import ./state { Draft, ShotId, State }
+import ./state { Draft, marks_outlast_shared_parts, ShotId, State }
+import ./palette { Mark }
 
 const max_drafts = 10_000
 
@@ -137,10 +139,14 @@ pub fn approve(edit state: State, handle: Handle) -> Approval {
     state.designs_fit()
   }
 
-  // A draft that has a part is approved, unless it breaks a rule or takes a part from a mark.
+  claim if succeeds { marks_outlast_shared_parts(old state, state) }
+
+  // A draft that has a part is approved, unless it breaks a rule, or takes a part from a mark or a
+  // mark from its parts.
   claim if fails and seen(old state, handle) is some(design) {
     design.parts.is_empty()
       or any need: Need { need.is_unmet(old state, handle.look, design) }
+      or any loss: Loss { loss.would_happen(old state, handle.look, design) }
       or (old state.book).would_break_a_rule(handle.look, design)
   }
 
@@ -148,8 +154,15 @@ pub fn approve(edit state: State, handle: Handle) -> Approval {
   design = design_of(state, handle)
 
   // A draft with no parts is refused for that, whatever else it would break.
-  if not design.parts.is_empty() and needs.unmet(state, handle.look, design).first() is some(need) {
-    fail Rejection(:conflict, "{need.text()}, and CHECK lists any others")
+  if not design.parts.is_empty() {
+    if needs.unmet(state, handle.look, design).first() is some(need) {
+      fail Rejection(:conflict, "{need.text()}, and CHECK lists any others")
+    }
+
+    if losses.find(state, handle.look, design).first() is some(loss) {
+      prove loss.would_happen(before, handle.look, design)
+      fail Rejection(:conflict, "{loss.text()}, and CHECK lists any others")
+    }
   }
 
   prove if not design.parts.is_empty() and before.designs_fit() {
@@ -160,12 +173,25 @@ pub fn approve(edit state: State, handle: Handle) -> Approval {
 
   added = state.book.approve(handle.look, design)
   state.drafts.remove(handle.look)
+  proof no_mark_is_lost(before, state, handle.look, design)
   proof if before.follows_designs() {
     shared_lightings_stay(before.book, state.book, handle.look, design)
     if before.designs_fit() { designs_still_fit(before, state, handle.look, design) }
   }
 
   Approval { added, finished_shots: outdated.shots(state, handle.look.reach(), :finished) }
+}
+
+proof fn no_mark_is_lost(before: State, after: State, look: Look, design: Design) {
+  require every loss: Loss { not loss.would_happen(before, look, design) }
+  require identical(after.book.designs.row(look), some(design))
+  require after.book.designs.differs_only_at(before.book.designs, look)
+  require after.drafts.differs_only_at(before.drafts, look)
+  claim marks_outlast_shared_parts(before, after)
+
+  prove every other: Look, mark: Mark {
+    not Loss { costume: other.costume, mark }.would_happen(before, look, design)
+  }
 }
 
 proof fn designs_still_fit(before: State, after: State, look: Look, design: Design) {

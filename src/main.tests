@@ -1231,6 +1231,106 @@ test "when * drops a part as a costume marks it, only one of them happens" {
   })
 }
 
+test "CHECK lists each lost mark once and in order, between the needs and the conflicts" {
+  with_server(() => {
+    share_hair_and_skin()
+    send_all(
+      "designer",
+      """
+        DRAFT 葵 *
+        {red_tie}
+        PART eyes #336699 #224466 #88AACC
+        DISTINCT tie skin
+        DISTINCT skin eyes
+        APPROVE
+        DRAFT 葵 both
+        {pale_skin}
+        APPROVE
+        DRAFT 葵 both
+        {red_tie}
+        DRAFT 葵 drafted
+        {pale_skin}
+        DISTINCT eyes skin
+        DISTINCT hair skin
+        APPROVE
+        DRAFT 葵 drafted
+        UNDISTINCT hair skin
+        DRAFT 葵 approved
+        {pale_skin}
+        DISTINCT eyes skin
+        APPROVE
+        DRAFT 葵 approved
+        DISTINCT hair skin
+        DRAFT 葵 plain
+        DISTINCT hair tie
+        DRAFT 蓮 私服
+        {brown_hair}
+        {pale_skin}
+        DRAFT 葵 *
+        UNDISTINCT hair skin
+        UNPART skin
+        UNPART tie
+        PICK dusk eyes base #000000
+        """,
+    )
+    expect send("designer", "CHECK") == """
+      LIST 10
+      plain needs tie
+      approved loses hair skin
+      both loses eyes skin
+      both loses hair skin
+      both loses skin tie
+      drafted loses hair skin
+      * dusk #000000 eyes base is outline
+      approved dusk #000000 eyes base is outline
+      both dusk #000000 eyes base is outline
+      drafted dusk #000000 eyes base is outline
+      """
+  })
+}
+
+test "* can drop a marked part once its UNDISTINCT has been approved, and not along with it" {
+  with_server(() => {
+    share_hair_and_skin()
+    send_all("designer", "DRAFT 葵 水着\n{pale_skin}\nAPPROVE")
+    send_all("designer", "DRAFT 葵 *\nUNDISTINCT hair skin\nUNPART skin")
+    expect send("designer", "APPROVE")
+      == "ERR conflict 水着 loses hair skin, and CHECK lists any others"
+    send_all("designer", "{pale_skin}\nAPPROVE\nDRAFT 葵 *\nUNPART skin")
+    expect send("designer", "APPROVE") == "LIST 0 approved */normal:v2 */dusk:v2"
+  })
+}
+
+test "CHECK's 1,000 rows include the marks that are lost" {
+  with_server(() => {
+    parts = List.filled_by(33, i => "PART p{i + 10} #{i + 10}4040 #{i + 10}2020 #{i + 10}8080")
+    marks = List.filled_by(33, i => "DISTINCT p{i + 10} skin")
+    send_all("designer", "DRAFT 葵 *\n{pale_skin}\n{(parts + marks).join("\n")}\nAPPROVE")
+    for i in 10..41 { send_all("designer", "DRAFT 葵 c{i}\n{pale_skin}") }
+    send_all("designer", "DRAFT 葵 制服\nDISTINCT p10 skin")
+    send_all("designer", "DRAFT 葵 *\nUNPART skin\nDERIVE dark #000000 0")
+
+    reply = send("designer", "CHECK")
+    expect reply.starts_with("LIST 1000\n制服 needs skin\nc10 loses p10 skin\n")
+    expect reply.ends_with("\nc40 loses p18 skin") and reply.lines().size == 1001
+  })
+}
+
+test "when * drops a marked part as a costume gets its own, it's refused unless it was first" {
+  with_server(() => {
+    share_hair_and_skin()
+    sign_in_designer("other")
+    send_all("other", "DRAFT 葵 水着")
+    send_all("designer", "DRAFT 葵 *\nUNPART skin")
+    replies = simulate(
+      only: [],
+      () => tasks.all(() => refusal("designer", "APPROVE"), () => refusal("other", pale_skin)),
+    )
+    expect replies == ("conflict", "OK exception")
+      or replies == ("LIST 0 approved */normal:v2 */dusk:v2", "OK")
+  })
+}
+
 test "when * and a costume are approved at once, the costume has both changes" {
   with_server(() => {
     share_hair_and_skin()
