@@ -1832,6 +1832,21 @@ fn mark_the_swimsuit_and_go_on() {
   send_all("designer", "DISCARD")
 }
 
+fn type_a_plural_for_a_choice() {
+  send_all("designer", "PLAN 3 010 dusk 葵 制服 蓮 私服")
+  send_all("painter", "EPISODE 3\nSHOT 010\nOPEN\nCHARACTER 葵\nCHARACTERS")
+  expect refusal("painter", "COLR hair") == "unknown"
+  expect send("painter", "COLOR hair") == "OK #532B1E #301828 #8A5037"
+  expect refusal("painter", "CHARACTERS 蓮") == "usage"
+  expect refusal("painter", "COLOR hair") == "select"
+  expect send("painter", "CHARACTER 蓮") == "OK 蓮 私服 dusk v2"
+  expect refusal("painter", "SHOTS 020") == "usage"
+  expect refusal("painter", "FINISH") == "select"
+  expect send("painter", "SHOTS") == "LIST 1\n010 open dusk"
+  expect refusal("painter", "EPISODES 4") == "usage"
+  expect refusal("painter", "SHOTS") == "select"
+}
+
 test "slips that would give wrong colors are stopped or reported" {
   with_server(() => {
     sign_in_designer("designer2")
@@ -1839,6 +1854,7 @@ test "slips that would give wrong colors are stopped or reported" {
     mistype_a_mark()
     drop_a_part_of_a_shared_mark()
     mark_the_swimsuit_and_go_on()
+    type_a_plural_for_a_choice()
   })
 }
 
