@@ -277,9 +277,14 @@ pub fn Studio.restart(edit self) { @other_desks.clear() }
 fn Studio.run(edit self, words: [Text]) -> Text {
   refuse_if(not painter_verbs.has(words[0]) and not designer_verbs.has(words[0]), "unknown")
   match words {
-    ["EPISODE", ..] => @desk = Desk { ..@desk, episode: none, cut: none, character: none }
-    ["SHOT", ..] => @desk = Desk { ..@desk, cut: none, character: none }
-    ["CHARACTER", ..] => @desk.character = none
+    ["EPISODE", ..] | ["EPISODES", _, ..] => @desk = Desk {
+      ..@desk,
+      episode: none,
+      cut: none,
+      character: none,
+    }
+    ["SHOT", ..] | ["SHOTS", _, ..] => @desk = Desk { ..@desk, cut: none, character: none }
+    ["CHARACTER", ..] | ["CHARACTERS", _, ..] => @desk.character = none
     else => {}
   }
 

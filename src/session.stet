@@ -8,7 +8,7 @@ import ./book { Book }
 import ./design { Edit }
 import ./drafts
 import ./listings
-import ./name { Look }
+import ./name { Look, Name }
 import ./progress
 import ./protocol { DesignRequest, DraftRequest, Question, Request, Verb }
 import ./questions
@@ -28,6 +28,22 @@ pub type Session {
 }
 
 pub fn Session.new(role: Role) -> Session { Session { role } }
+
+// What's selected of the kind that the command chooses or lists.
+spec fn chosen_by(selection: Selection, verb: Verb) -> Name? {
+  match verb {
+    :episode | :episodes => selection.episode
+    :shot | :shots => selection.shot
+    :character | :characters => selection.character
+    else => none
+  }
+}
+
+spec fn is_cleared_by(now: Selection, was: Selection, verb: Verb) -> Bool {
+  now.character is none
+    and now.shot == (if verb is :character | :characters { was.shot } else { none })
+    and now.episode == (if verb is :episode | :episodes { none } else { was.episode })
+}
 
 pub fn Session.respond(edit self, line: [u8]) -> Text {
   // **Lookups.** The reply is from the saved palette of the shot and character that are selected.
@@ -49,13 +65,22 @@ pub fn Session.respond(edit self, line: [u8]) -> Text {
     }
   }
 
-  // Only EPISODE, SHOT and CHARACTER change the selection. If one is refused, there's no character
-  // to look up.
+  // Only a choice changes the selection, and a plural with words after it is a mistyped choice. One
+  // that's refused leaves nothing selected at its level or below.
   claim every protocol.split returned words {
-    if words.0 is :episode | :shot | :character {
-      succeeds or @selection.character is none
-    } else {
-      @selection == old @selection
+    is_cleared = is_cleared_by(@selection, old @selection, words.0)
+    match words.0 {
+      :episode | :shot | :character => succeeds or is_cleared
+      :episodes | :shots | :characters if not words.1.is_empty() =>
+        fails Rejection { code: :usage, .. } and is_cleared
+      else => @selection == old @selection
+    }
+  }
+
+  // Once a line has named an episode, a shot or a character, no other is left selected.
+  claim every protocol.split returned words {
+    if words.1.first() is some(word) and chosen_by(@selection, words.0) is some(chosen) {
+      name.parse(word) == chosen
     }
   }
 

@@ -100,14 +100,14 @@ fn Dice.task(edit self) -> List<Text> {
 }
 
 // Now and then, a line is blank, or has its first letter twice, or has lost its first space, or has
-// DRAFTS for DRAFT, or runs into a DRAFT. A PLAN doesn't, since that can read as a real plan.
+// a plural for a choice, or runs into a DRAFT. A PLAN doesn't, since that can read as a real plan.
 fn Dice.typed(edit self, line: Str) -> Text {
   (verb, rest) = line.cut(' ')
   match @rng.below(60) {
     0 => ""
     1 => "{line[..1]}{line}"
     2 => "{verb}{rest else ""}"
-    3 | 4 => line.replace("DRAFT ", "DRAFTS ")
+    3 | 4 if verb is "DRAFT" | "EPISODE" | "SHOT" | "CHARACTER" => "{verb}S {rest else ""}"
     5 | 6 if verb != "PLAN" => "{line}DRAFT {@look()}"
     else => line
   }
