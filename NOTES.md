@@ -20,11 +20,11 @@
 13. COPY changes no part, no mark and no lighting but `to`. Afterwards the two lightings are separate, so deriving or picking in one never changes the other.
 14. A COPY that's refused, for whatever reason, leaves the draft exactly as it was.
 15. Approving `*` without one of its parts never ends a mark in a costume, approved or drafted, that still has both of the mark's parts.
+16. After a refused DRAFT, EPISODE, SHOT or CHARACTER, or its plural with words after it, no line acts on the one that I had chosen before.
 
 ## Other rules
 - Commands and names ignore case, full or half width, and invisible characters. Names are kept and shown in lower case. A radical that looks like a kanji is read as that kanji. Other symbols are kept as typed, so `12①` isn't `121`. Tokens are exact.
 - Episodes and shots are names, sorted as text, so `10` and `010` are different shots.
-- A refused EPISODE, SHOT, CHARACTER or DRAFT leaves nothing selected at that level or below, so the lines sent after it can't act on the wrong thing.
 - An unknown command leaves the episode, shot and character selected, so after `SHOTT 020` a FINISH finishes the shot from before.
 - A line that has only spaces and invisible characters has no words.
 - A scene is its lighting. A shot names one lighting, such as `dusk` or `ep3-rooftop`, and a costume for each character.

@@ -160,7 +160,7 @@ pub fn Session.respond(edit self, line: [u8]) -> Text {
   }
 
   if not verb.is_allowed(@role) { fail Rejection(:denied, "only a color designer may do that") }
-  @forget_choice(verb)
+  @forget_choice(verb, arguments)
   @run(protocol.parse(verb, arguments)) catch Rejection(rejection) {
     fail if rejection.code is :usage { @stop_drafting(rejection) } else { rejection }
   }
@@ -175,12 +175,13 @@ fn Session.stop_drafting(edit self, rejection: Rejection) -> Rejection {
 }
 
 // A client may send more lines before it sees that a choice was refused, and they mustn't go to
-// what it had chosen before.
-fn Session.forget_choice(edit self, verb: Verb) {
+// what it had chosen before. A plural with words after it was meant as a choice.
+fn Session.forget_choice(edit self, verb: Verb, arguments: [Text]) {
   match verb {
-    :episode => @selection.forget_episode()
-    :shot => @selection.forget_shot()
-    :character => @selection.forget_character()
+    :episodes | :shots | :characters if arguments.is_empty() => {}
+    :episode | :episodes => @selection.forget_episode()
+    :shot | :shots => @selection.forget_shot()
+    :character | :characters => @selection.forget_character()
     else => {}
   }
 }
