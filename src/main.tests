@@ -1847,6 +1847,28 @@ fn type_a_plural_for_a_choice() {
   expect refusal("painter", "SHOTS") == "select"
 }
 
+fn copy_again_after_a_new_pick() {
+  send_all("designer", "DRAFT 葵 制服")
+  expect send("designer", "COPY dusk roof") == "OK"
+  send_all("designer", "PICK dusk hair shadow #401020")
+  expect send("designer", "COPY dusk roof") == "OK differs"
+  expect send("designer", "PREVIEW roof") == "LIST 1\nhair #532B1E #301828* #8A5037"
+  for request in ["UNPICK roof hair shadow", "PICK roof hair base #532B1E"] {
+    send_all("designer", request)
+    expect send("designer", "COPY dusk roof") == "OK"
+  }
+}
+
+fn copy_without_the_shared_picks() {
+  send_all(
+    "designer",
+    "DRAFT 蓮 *\nDERIVE night\nPICK dusk hair shadow #184018\nAPPROVE\nDRAFT 蓮 私服",
+  )
+  expect send("designer", "COPY night cave") == "OK"
+  expect send("designer", "COPY dusk pier") == "OK differs"
+  expect send("designer", "COPY dusk night") == "OK exception differs"
+}
+
 test "slips that would give wrong colors are stopped or reported" {
   with_server(() => {
     sign_in_designer("designer2")
@@ -1855,6 +1877,8 @@ test "slips that would give wrong colors are stopped or reported" {
     drop_a_part_of_a_shared_mark()
     mark_the_swimsuit_and_go_on()
     type_a_plural_for_a_choice()
+    copy_again_after_a_new_pick()
+    copy_without_the_shared_picks()
   })
 }
 
