@@ -2073,9 +2073,10 @@ test "that comparison has every command accepted, and meets each refusal and kin
   }
 
   expect protocol.Verb.all.filter(verb => not accepted.has(verb.name.upper_ascii())) == []
-  for ending in "resumed,new,earlier,open,finished,removed,outdated aoi,outdated ren aoi".split(
-    ','
-  ) {
+  for ending in [
+    "resumed", "new", "earlier", "open", "finished", "removed", "outdated aoi", "outdated ren aoi",
+    "differs",
+  ] {
     expect (ending, replies.count(" {ending}\n") >= 3) == (ending, true)
   }
 
@@ -2094,8 +2095,19 @@ test "its days with sharing meet each kind of reply that sharing adds" {
   }
 
   for sign in [
-    "ERR shared\n", "OK exception\n", " except ", " needs ", " new yukata\n", " earlier uniform\n",
-    " new *\n", "approved (old)/", "trial */", "\n* dusk #", "\nuniform dusk #", " loses ",
+    "ERR shared\n",
+    "OK exception\n",
+    " except ",
+    " needs ",
+    " new yukata\n",
+    " earlier uniform\n",
+    " new *\n",
+    "approved (old)/",
+    "trial */",
+    "\n* dusk #",
+    "\nuniform dusk #",
+    " loses ",
+    "OK exception differs\n",
   ] {
     expect (sign, replies.count(sign) >= 3) == (sign, true)
   }

@@ -354,7 +354,9 @@ fn Studio.in_draft(edit self, words: [Text]) -> Text {
     ["COPY", from, to] => {
       @drafts[look].retype(from, to, star)
       @make_stale(look)
-      if star.lights.has(to) { return "OK exception" }
+      shown = [from, to].map(name => @drafts[look].preview(name, star).replace("*", ""))
+      reply = if star.lights.has(to) { "OK exception" } else { "OK" }
+      return if shown[0] == shown[1] { reply } else { "{reply} differs" }
     }
     else => {
       is_shared_light = words[1] != "normal" and star.lights.has(words[1])

@@ -97,6 +97,13 @@ pub proof fn a_copy_looks_alike(before: Outfit, own: Design, from: Name, to: Nam
   }
 }
 
+// Whether every part has the same colors in both lightings, picked or not.
+pub spec fn Outfit.looks_the_same_in(self, one: Name, other: Name) -> Bool {
+  every part: Name, tone: Tone {
+    @color_at(Spot { lighting: one, part, tone }) == @color_at(Spot { lighting: other, part, tone })
+  }
+}
+
 // Whether the palette has this outfit's colors for the lighting, and no others.
 pub spec fn Outfit.gives(self, lighting: Name, palette: Palette) -> Bool {
   every part: Name, tone: Tone {

@@ -128,7 +128,8 @@ pub fn Session.respond(edit self, line: [u8]) -> Text {
   claim before drafts.approve { old @draft is not none }
   claim before drafts.discard { old @draft is not none }
 
-  // **Finished shots** and **unapproved edits.** These replies are passed on as they were made.
+  // **Finished shots,** **unapproved edits** and **copies.** These replies are passed on as they
+  // were made.
   claim if succeeds {
     any protocol.parse returned request {
       match request {
@@ -139,6 +140,7 @@ pub fn Session.respond(edit self, line: [u8]) -> Text {
         :designing(:enter_draft(look)) => any enter_draft returned entered {
           entered.0.look == look and entered.0 == @draft and entered.1 == result
         }
+        :designing(:in_draft(:change(_))) => any edit_draft returned edited { edited.1 == result }
         else => true
       }
     }
@@ -276,6 +278,17 @@ fn enter_draft(edit state: State, look: Look) -> (drafts.Handle, Text) {
 }
 
 fn edit_draft(edit state: State, handle: drafts.Handle, change: Edit) -> (drafts.Handle, Text) {
+  // **Copies.** The reply ends in `differs` just if a COPY has left any color different.
+  claim if succeeds {
+    drafts.seen(state, result.0) is some(design)
+      and if change is :copy_lighting(from, to)
+          and not state.book.outfit(handle.look, design).looks_the_same_in(from, to) {
+            result.1 == "OK differs\n" or result.1 == "OK exception differs\n"
+          } else {
+            result.1 == "OK\n" or result.1 == "OK exception\n"
+          }
+  }
+
   edited = drafts.apply(edit state, handle, change)
   is_exception = change.is_exception_to(state.book.shared_with(handle.look))
   (edited, reply.ok(if is_exception { "exception" } else { "" }))
