@@ -1,7 +1,6 @@
 # Notes
 
 ## Open questions
-- **Should COPY replace the hand picks that `to` already has?** It doesn't. The ticket gives `to` "the same hand picks" as `from`, but rule 1 says that a pick survives any recalculation, and the ticket doesn't lift it. So `to` keeps its picks, even where `from` has another color or no pick, and gains the rest. The reply is still `OK`, though the two lightings then differ in those colors. For an exact copy, UNPICK them first.
 - **Should `*` be stopped from losing a mark when its part is removed and added again?** It isn't. `UNPART skin` and then `PART skin …` in one draft leave just what UNDISTINCT would, which the ticket allows, so approving that ends the mark in every costume. REVIEW shows that it's gone. To change a part's colors, send PART alone.
 
 ## Rules that must always hold
@@ -21,6 +20,7 @@
 14. A COPY that's refused, for whatever reason, leaves the draft exactly as it was.
 15. Approving `*` without one of its parts never ends a mark in a costume, approved or drafted, that still has both of the mark's parts.
 16. After a refused DRAFT, EPISODE, SHOT or CHARACTER, or its plural with words after it, no line acts on the one that I had chosen before.
+17. COPY tells me whenever the two lightings don't look the same afterwards, and only then.
 
 ## Other rules
 - Commands and names ignore case, full or half width, and invisible characters. Names are kept and shown in lower case. A radical that looks like a kanji is read as that kanji. Other symbols are kept as typed, so `12①` isn't `121`. Tokens are exact.

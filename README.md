@@ -149,7 +149,7 @@ DRAFT's reply ends in `resumed` if the draft differs from the costume's approved
 |-|-|
 | `PART part base shadow highlight` | Set a part's colors under the lighting `normal`. Every other lighting is calculated from them |
 | `DERIVE lighting [tint saturation]` | Add or recalculate a lighting. Each color keeps that percent of its saturation, and is multiplied by the tint. `dusk` alone is `#F0B496 90`, and `night` is `#6478B4 60` |
-| `COPY from to` | Add or recalculate the lighting `to`, with the tint, saturation and hand picks that `from` has in the draft now. The two are separate afterwards. **A pick that `to` already has is kept,** so UNPICK it first for an exact copy |
+| `COPY from to` | Add or recalculate the lighting `to`, with the tint, saturation and hand picks that `from` has in the draft now. The two are separate afterwards. **A pick that `to` already has is kept,** so UNPICK it first for an exact copy. The reply ends in `differs` if PREVIEW of the two would now differ in any color, whether or not it's picked |
 | `PICK lighting part tone color` | Pick one color by hand |
 | `DISTINCT part part` | Mark two parts as never sharing a value |
 | `UNPART part`, `UNDERIVE lighting`, `UNPICK lighting part tone`, `UNDISTINCT part part` | Remove one of those |
@@ -164,7 +164,7 @@ DRAFT's reply ends in `resumed` if the draft differs from the costume's approved
 |-|-|
 | `PREVIEW`, `CHECK`, `IMPACT`, `APPROVE` | Include what's shared. REVIEW, `resumed`, the limits and the need for one part concern only the costume's own |
 | `PART`, `DERIVE` | Reply `OK exception` for a shared name |
-| `COPY` | `from` may be shared, and an exception to it counts instead. A shared name as `to` replies `OK exception`. Only the costume's own picks are copied, so to keep a shared part's picks, copy in the draft of `*` |
+| `COPY` | `from` may be shared, and an exception to it counts instead. A shared name as `to` replies `OK exception`, or `OK exception differs`. Only the costume's own picks are copied, so to keep a shared part's picks, copy in the draft of `*` |
 | `PICK`, `UNPICK`, `DISTINCT` | Pick an own part in any lighting, and mark any two parts. Picking or unpicking a shared part gets `ERR shared` |
 | `UNPART`, `UNDERIVE`, `UNDISTINCT` | Get `ERR shared` for anything shared. Removing an exception brings back the shared one, even after approval |
 
@@ -189,7 +189,7 @@ What's said here of picks and marks leaves out DISCARD, which drops all of a dra
 - **Reserved colors.** No command leaves a reserved color in any version of an approved palette, whether the palette or the reservation comes first. RESERVE and UNRESERVE change only the color that they name.
 - **Distinct parts.** In a costume's newest palettes, two parts with an approved mark, own or shared, have no color in common in any tone. A mark stays, from draft to approval to the next draft, until it or one of its parts is removed. It also stays if a shared part replaces the removed one. When an approval takes a marked part out of `*`, each costume that still has both parts, approved or drafted, has that mark of its own.
 - **Shared costumes.** Each approved costume has a palette for every lighting of the approved `*`. In the newest one, a shared part has the same colors as in `*`, unless the costume has its own part of that name. No mark is left without its parts, and no pick without its lighting. No edit or approval changes another costume's draft, or its own approved parts, lightings, picks and marks, though approving `*` recalculates its palettes.
-- **Copies.** COPY gives `to` the tint and saturation of `from`, and the costume's own picks in `from` wherever `to` has none. So the costume's own parts look the same in both, apart from colors that `to` had already picked. Shared parts may not. No part, mark, other lighting or earlier pick changes, and DERIVE and PICK change only the lighting that they name. An edit that's turned down, COPY included, changes nothing.
+- **Copies.** COPY gives `to` the tint and saturation of `from`, and the costume's own picks in `from` wherever `to` has none. So the costume's own parts look the same in both, apart from colors that `to` had already picked. Shared parts may not. The reply ends in `differs` exactly when some part, own or shared, then has a different color in the two lightings. No part, mark, other lighting or earlier pick changes, and DERIVE and PICK change only the lighting that they name. An edit that's turned down, COPY included, changes nothing.
 - **Unapproved edits.** DRAFT says `resumed` exactly when the draft differs in a part, lighting, pick or mark from the approved design, or from an empty one if there's none.
 - **Mistyped commands.** An unknown command ends drafting mode and keeps the selection, and a line with no words keeps both. Any line that's refused as `usage` ends the mode too, and so does a refused DRAFT. Only DRAFT starts the mode, and outside it nothing is edited, approved or discarded.
 - **Refused edits.** An edit that's refused for any reason but `stale` ends drafting mode. That a stale draft stays stale is only tested. A request other than an edit or DRAFT keeps the mode when it's refused, unless that's as `unknown` or `usage`.

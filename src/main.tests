@@ -1534,7 +1534,7 @@ test "COPY keeps the picks that a lighting has, in their places, and adds the ot
         """,
     )
     if each(false, true) { send_all("designer", "APPROVE\nDRAFT aoi uniform") }
-    expect send("designer", "COPY night dusk") == "OK"
+    expect send("designer", "COPY night dusk") == "OK differs"
     expect send("designer", "REVIEW") == """
       LIST 11
       PART hair #404040 #202020 #808080
@@ -1568,7 +1568,7 @@ test "COPY takes an exception's light, and keeps a costume's picks in a shared l
         PICK night tie shadow #200810
         """,
     )
-    expect send("designer", "COPY dusk night") == "OK exception"
+    expect send("designer", "COPY dusk night") == "OK exception differs"
     expect send("designer", "REVIEW") == """
       LIST 5
       {red_tie}
@@ -1577,6 +1577,29 @@ test "COPY takes an exception's light, and keeps a costume's picks in a shared l
       PICK dusk tie shadow #601820
       PICK night tie shadow #200810
       """
+  })
+}
+
+test "COPY doesn't say differs for another light or a shared pick, if the colors come out the same" {
+  with_server(() => {
+    send_all(
+      "designer",
+      """
+        DRAFT 葵 *
+        PART hair #400000 #200000 #800000
+        DERIVE red #FF0000 100
+        DERIVE yellow #FFFF00 100
+        PICK red hair base #400000
+        APPROVE
+        DRAFT 葵 制服
+        {red_tie}
+        """,
+    )
+    expect send("designer", "COPY red roof") == "OK"
+    expect send("designer", "COPY red yellow") == "OK exception"
+
+    send_all("designer", "DRAFT 蓮 私服")  // This has no parts.
+    expect send("designer", "COPY normal noon") == "OK"
   })
 }
 
@@ -1732,9 +1755,9 @@ fn copy_a_shared_lighting() {
       """,
   )
   coat = "coat #303868* #1F2A43 #616077"
-  expect send("designer", "COPY dusk pier") == "OK"
+  expect send("designer", "COPY dusk pier") == "OK differs"
   expect send("designer", "PREVIEW pier") == "LIST 2\nskin #EE9F77 #D57D5B #EFAD8B\n{coat}"
-  expect send("designer", "COPY dusk night") == "OK exception"
+  expect send("designer", "COPY dusk night") == "OK exception differs"
   expect send("designer", "PREVIEW night") == "LIST 2\nskin #606B96 #545575 #6374A9\n{coat}"
   expect send("designer", "APPROVE") == "LIST 0 approved normal:v1 dusk:v1 night:v1 pier:v1"
 }

@@ -131,6 +131,13 @@ pub fn Outfit.calculate(self, lighting: Name) -> Palette {
   Palette { parts }
 }
 
+pub fn Outfit.has_same_colors(self, one: Name, other: Name) -> Bool {
+  require @has_lighting(one), @has_lighting(other)
+  claim result == @looks_the_same_in(one, other)
+
+  @calculate(one) == @calculate(other)
+}
+
 fn light_for(design: Design, other: Design, lighting: Name) -> Light {
   require design.has_lighting(lighting, other)
 

@@ -291,7 +291,16 @@ fn edit_draft(edit state: State, handle: drafts.Handle, change: Edit) -> (drafts
 
   edited = drafts.apply(edit state, handle, change)
   is_exception = change.is_exception_to(state.book.shared_with(handle.look))
-  (edited, reply.ok(if is_exception { "exception" } else { "" }))
+  differs = change is :copy_lighting(from, to)
+    and not drafts.outfit_of(state, edited).has_same_colors(from, to)
+  (edited, reply.ok(warnings(is_exception, differs)))
+}
+
+table warnings(is_exception: Bool, differs: Bool) -> Str {
+  false | false => ""
+  true  | false => "exception"
+  false | true  => "differs"
+  true  | true  => "exception differs"
 }
 
 fn Session.run_in_draft(edit self, request: DraftRequest) -> Text {
