@@ -35,16 +35,22 @@ def expect_full(request):
     assert designer.receive()[0].startswith("ERR full"), request
 
 
+def expect_full_draft(edit):
+    """A refused edit ends drafting mode, so this enters it again."""
+    expect_full(edit)
+    designer.ask(f"DRAFT {look}")
+
+
 def copy_the_largest_lighting():
     """Uses up the draft's last 1,200 picks, and then frees them."""
     empty, target, source = lightings[-3:]
     tones = ["base", "shadow", "highlight"]
     designer.ask(*(f"PICK {source} {part} {tone} #123456" for part, tone in product(parts, tones)))
-    expect_full(f"COPY {source} another")  # This would be its 101st lighting.
+    expect_full_draft(f"COPY {source} another")  # This would be its 101st lighting.
     expect(f"COPY {source} {target}", "OK")
     assert designer.ask(f"PREVIEW {target}") == designer.ask(f"PREVIEW {source}")
     before = designer.ask("REVIEW")
-    expect_full(f"COPY {source} {empty}")
+    expect_full_draft(f"COPY {source} {empty}")
     assert designer.ask("REVIEW") == before
     for name in [target, source]:
         designer.ask(f"UNDERIVE {name}", f"DERIVE {name} #FFC0C0 100")
@@ -55,6 +61,24 @@ def finish_episode(episode):
     for shot in shots:
         client.ask(f"PLAN {episode} {shot} {lightings[0]} {look}")
         client.ask(f"EPISODE {episode}", f"SHOT {shot}", "OPEN", "FINISH")
+
+
+def lose_the_most_marks():
+    """Drops the parts of 2,000 shared marks, which each of 9,998 drafts has its own of."""
+    lines = part_lines[:64]
+    marks = [f"DISTINCT {a} {b}" for a, b in islice(combinations(parts[:64], 2), 2000)]
+    designer.ask("DRAFT crowd *", *lines, part_lines[64], *marks, "APPROVE")
+
+    def draft(costume):
+        Client(DESIGNER).ask(f"DRAFT crowd {costume}", *lines)
+
+    with ThreadPoolExecutor(16) as pool:
+        timed("9,998 drafts", lambda: list(pool.map(draft, names("costume", 9998))))
+    designer.ask("DRAFT crowd *", *(f"UNPART {part}" for part in parts[:64]))
+    expect("CHECK", "LIST 1000")
+    for request in ["IMPACT", "APPROVE"]:
+        designer.send(request)
+        assert timed(f"{request}, refused", designer.receive)[0].startswith("ERR conflict")
 
 
 parts, lightings, characters = names("part", 200), names("light", 99), names("character", 100)
@@ -77,7 +101,7 @@ try:
     timed("the first 8,800 picks", lambda: designer.ask(*picks[:8800]))
     copy_the_largest_lighting()
     timed("the last 1,200 picks", lambda: designer.ask(*picks[8800:]))
-    expect_full(f"DISTINCT {parts[-1]} {parts[-2]}")
+    expect_full_draft(f"DISTINCT {parts[-1]} {parts[-2]}")
     expect(picks[0], "OK")
     expect(f"DRAFT {look}", f"OK drafting {look} resumed")
     expect("REVIEW", "LIST 12299")
@@ -132,9 +156,10 @@ try:
     expect("APPROVE", "LIST 250000")
     designer.ask(f"DRAFT {look}")
     expect(f"PREVIEW {lightings[0]}", "LIST 400")
-    expect_full(shared_parts[0])  # An exception would be its 201st part.
+    expect_full_draft(shared_parts[0])  # An exception would be its 201st part.
     expect(f"UNPART {parts[-1]}", "OK")
     expect(shared_parts[0], "OK exception")
+    expect(f"COPY {lightings[0]} {lightings[1]}", "OK differs")
     expect("CHECK", "LIST 0")
     designer.ask(f"DRAFT {star}", shared_parts[1].replace("4040", "4141"))
     expect("APPROVE", "LIST 250000")
@@ -146,5 +171,6 @@ try:
     server = timed("a restart", start_server)
     designer = Client(DESIGNER)
     expect(f"OUTDATED {look}", "LIST 250000")
+    lose_the_most_marks()
 finally:
     server.kill()

@@ -159,7 +159,7 @@ pub fn approve(edit state: State, handle: Handle) -> Approval {
       fail Rejection(:conflict, "{need.text()}, and CHECK lists any others")
     }
 
-    if losses.find(state, handle.look, design).first() is some(loss) {
+    if losses.find(state, handle.look, design, wanted: 1).first() is some(loss) {
       prove loss.would_happen(before, handle.look, design)
       fail Rejection(:conflict, "{loss.text()}, and CHECK lists any others")
     }

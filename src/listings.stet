@@ -139,8 +139,8 @@ pub fn review(draft: Design) -> List<Text> {
 pub fn check(state: State, look: Look, design: Design) -> List<Text> {
   book = state.book
   var rows = needs.unmet(state, look, design).first_items(max_conflicts).map(need => need.text())
-  lost = losses.find(state, look, design)
-  rows.append(lost.first_items(max_conflicts - rows.size).map(loss => loss.text()))
+  room = max_conflicts - rows.size
+  rows.append(losses.find(state, look, design, room).first_items(room).map(loss => loss.text()))
   for reached in book.reached_by(look) {
     label = if look.is_shared() { "{reached.costume} " } else { "" }
     outfit = book.outfit_after(look, design, reached)

@@ -27,9 +27,13 @@ pub spec fn Loss.would_happen(self, state: State, look: Look, shared: Design) ->
       or is_unmarked(state.drafts.row(other)?.design, @mark, shared))
 }
 
-// Returns what would be lost if this design were approved for `look`, sorted and once each.
-pub fn find(state: State, look: Look, shared: Design) -> List<Loss> {
-  claim every loss: Loss { result.has(loss) == loss.would_happen(state, look, shared) }
+// Returns what would be lost if this design were approved for `look`, sorted and once each. There
+// can be millions, so it stops after the costume that brings the count to `wanted`.
+pub fn find(state: State, look: Look, shared: Design, wanted: Int) -> List<Loss> {
+  claim every loss in result { loss.would_happen(state, look, shared) }
+  claim result.size >= wanted or every loss: Loss {
+    if loss.would_happen(state, look, shared) { result.has(loss) }
+  }
 
   if not look.is_shared() { return [] }
   approved = state.book.designs.get(look) else return []
@@ -38,7 +42,7 @@ pub fn find(state: State, look: Look, shared: Design) -> List<Loss> {
   )
   if dropped.is_empty() { return [] }
 
-  costumes = Set.of(state.book.designs.all().keys() + state.drafts.all().keys())
+  costumes = Set.of((state.book.designs.all().keys() + state.drafts.all().keys()).sorted())
   var found = Set<Loss>()
   for other in costumes {
     invariant every loss: Loss {
@@ -47,6 +51,7 @@ pub fn find(state: State, look: Look, shared: Design) -> List<Loss> {
           and not _rest.has(Look { character: look.character, costume: loss.costume }))
     }
 
+    if found.size >= wanted { break }
     if other.character != look.character or other == look { continue }
     if state.book.designs.get(other) is some(design) {
       add_lost(edit found, other.costume, design, shared, dropped)

@@ -1306,7 +1306,11 @@ test "CHECK's 1,000 rows include the marks that are lost" {
     parts = List.filled_by(33, i => "PART p{i + 10} #{i + 10}4040 #{i + 10}2020 #{i + 10}8080")
     marks = List.filled_by(33, i => "DISTINCT p{i + 10} skin")
     send_all("designer", "DRAFT 葵 *\n{pale_skin}\n{(parts + marks).join("\n")}\nAPPROVE")
-    for i in 10..41 { send_all("designer", "DRAFT 葵 c{i}\n{pale_skin}") }
+    for i in 10..45 {
+      send_all("designer", "DRAFT 葵 c{i}\n{pale_skin}")
+      if i % 2 == 1 { send_all("designer", "APPROVE") }
+    }
+
     send_all("designer", "DRAFT 葵 制服\nDISTINCT p10 skin")
     send_all("designer", "DRAFT 葵 *\nUNPART skin\nDERIVE dark #000000 0")
 
