@@ -193,11 +193,11 @@ What's said here of picks and marks leaves out DISCARD, which drops all of a dra
 - **Unapproved edits.** DRAFT says `resumed` exactly when the draft differs in a part, lighting, pick or mark from the approved design, or from an empty one if there's none.
 - **Mistyped commands.** An unknown command ends drafting mode and keeps the selection, and a line with no words keeps both. Any line that's refused as `usage` ends the mode too, and so does a refused DRAFT. Only DRAFT starts the mode, and outside it nothing is edited, approved or discarded.
 - **Refused edits.** An edit that's refused for any reason but `stale` ends drafting mode. That a stale draft stays stale is only tested. A request other than an edit or DRAFT keeps the mode when it's refused, unless that's as `unknown` or `usage`.
-- **Approval.** APPROVE approves the saved draft of the costume that's being drafted, and IMPACT saves nothing. That nobody else has changed the draft since you saw it is only tested. A draft that isn't stale is turned down only if it has no parts of its own, would leave a mark without its part, would drop a shared mark's part while a costume has both parts unmarked, or would give some costume a reserved color or equal distinct parts. The conflicts that are found in a palette are exactly the colors that break those last two rules.
+- **Approval.** APPROVE approves the saved draft of the costume that's being drafted, and IMPACT saves nothing. That nobody else has changed the draft since you saw it is only tested. A draft that isn't stale is turned down only if it has no parts of its own, would leave a mark without its part, would drop a shared mark's part while a costume has both parts and no such mark of its own, or would give some costume a reserved color or equal distinct parts. The conflicts that are found in a palette are exactly the colors that break those last two rules.
 - **Open shots.** Each character gets the newest palette for their costume and the lighting, when the shot opens or they join it. No command gives them another until the shot has been finished and retaken, and none changes or removes an approved palette. Those last two are also checked on every write.
 - **Reopened shots.** REOPEN makes a finished shot open, with the same plan and palette versions, and changes no other shot. It's refused for a shot that isn't finished.
 - **Lookups.** The replies to COLOR, WHICH, PALETTE and CHANGES come from the palette that the selected shot has for the selected character. COLOR gives the part and tone that were asked for, PALETTE every part, WHICH exactly the parts and tones that have the color, and CHANGES exactly the colors that differ in the newest version.
-- **Selections.** Only EPISODE, SHOT and CHARACTER change the selection, and their plurals with words after them, which are always refused as `usage`. When any of those is refused, nothing is selected at its level or below, and the levels above are kept.
+- **Selections.** EPISODES, SHOTS or CHARACTERS with words after it is always refused as `usage`. Only such a line, or EPISODE, SHOT or CHARACTER, changes the selection. When any of those is refused, nothing is selected at its level or below, and the levels above are kept.
 - **Finished shots.** APPROVE and IMPACT list exactly the finished shots in which one of the costume's colors is different or gone in the newest version. A part that was added after the shot opened doesn't count. For `*`, that covers all of the character's costumes. A row says `new` exactly when this approval changed such a color. FINISH names exactly the characters who have one. PLAN, UNPLAN, OPEN and FINISH leave a finished shot as it is.
 - **Roles.** No request is run before a token is accepted, and it's run in the role whose list has that token. A painter can read, open a shot and finish one, and nothing else. Opening or finishing changes no palette, reserved color, draft, plan or other shot. Drafts make no difference to a painter's replies or refusals.
 

@@ -1,4 +1,5 @@
 # Reviews
+The owner has decided every case below. Cases 1, 2 and 5 of the first review and 1, 2 and 7 of the second were fixed, and the others are accepted as they are.
 
 ## 2027-01-07, after COPY was added
 **No bug was found.** These were tried on the built server:

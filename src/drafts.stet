@@ -7,9 +7,9 @@ import ./name { Look, Name }
 import ./needs { Need }
 import ./outdated
 import ./outfit { Outfit }
+import ./palette { Mark }
 import ./rejection { Rejection }
 import ./state { Draft, marks_outlast_shared_parts, ShotId, State }
-import ./palette { Mark }
 
 const max_drafts = 10_000
 
