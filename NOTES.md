@@ -1,8 +1,5 @@
 # Notes
 
-## Open questions
-- **Should `*` be stopped from losing a mark when its part is removed and added again?** It isn't. `UNPART skin` and then `PART skin …` in one draft leave just what UNDISTINCT would, which the ticket allows, so approving that ends the mark in every costume. REVIEW shows that it's gone. To change a part's colors, send PART alone.
-
 ## Rules that must always hold
 1. A color that I picked by hand stays as I picked it, however its palette is recalculated.
 2. No approved color is ever a reserved outline or transparency color.

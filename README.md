@@ -175,6 +175,8 @@ DRAFT's reply ends in `resumed` if the draft differs from the costume's approved
 
 Removing a part from `*` removes its shared marks, but a costume with its own part of that name still has both parts. So the approval gets `ERR conflict`, and CHECK has a `loses` row, while any such costume lacks that mark of its own. Its approved design and its draft each count. To go on, mark the parts in that costume, or first approve an UNDISTINCT in `*` while it has both parts.
 
+**To change a part's colors, send PART alone.** UNPART and then PART of the same part ends its picks and marks, and nothing stops you from approving that. In a draft of `*`, it ends the shared marks in every costume.
+
 A line that's refused as `unknown` or `usage`, whatever its command, may hide a DRAFT. So it ends drafting mode as LEAVE does, and its message says so. A line with no words is refused too, but doesn't end the mode.
 
 A refused edit ends the mode in the same way, so that an APPROVE that was pasted after it can't go through without it. The edits are PART, DERIVE, COPY, PICK, DISTINCT and their UN- commands, and any code counts, even `unsaved`, apart from `stale`. After that one, every edit or approval gets `ERR stale` until you send DRAFT. Other refusals keep the mode, so CHECK works after a refused APPROVE.
