@@ -12,7 +12,7 @@ with scenarios
 const painter_token = "Painter-token-0123456789"
 const designer_token = "Designer-token-0123456789"
 
-// Starts the server, with a painter signed in as "painter" and a designer as "designer".
+// Starts the server, with the connections "painter", "designer" and "designer2" signed in.
 fn with_server(scenario: fn()) {
   scenarios.run(
     main,
@@ -23,8 +23,7 @@ fn with_server(scenario: fn()) {
       "DESIGNERS=michiyo:{designer_token}",
     ],
     () => {
-      sign_in_painter("painter")
-      sign_in_designer("designer")
+      sign_in_everyone()
       scenario()
     },
   )
@@ -44,14 +43,18 @@ fn sign_in_designer(connection: Str) {
   expect send(connection, "LOGIN {designer_token}") == "OK designer michiyo"
 }
 
-// Cuts the power, and then everyone signs in again.
-fn restart() {
-  power_loss()
-  for connection in workday.connections { close(connection) }
-  start([])
+fn sign_in_everyone() {
   sign_in_painter("painter")
   sign_in_designer("designer")
   sign_in_designer("designer2")
+}
+
+// Cuts the power, and then everyone signs in again.
+fn restart() {
+  power_loss()
+  for connection in ["painter", "designer", "designer2"] { close(connection) }
+  start([])
+  sign_in_everyone()
 }
 
 // ## Connections
@@ -113,16 +116,12 @@ test "a silent connection is closed after a minute, or after 12 hours if it has 
   })
 }
 
-test "a line of 16,384 bytes is read" {
+test "a line of 16,384 bytes is read, and a longer one closes the connection" {
   with_server(() => {
     expect send("painter", "EPISODES".pad_end(16_384)) == "LIST 0"
-    expect refusal("painter", "EPISODES".pad_end(16_385)) == "long"
-  })
-}
 
-test "a line that's too long closes the connection" {
-  with_server(() => {
-    reply = write_bytes("painter", "{"a ".repeat(10_000)}\n", 1s)
+    line = each("EPISODES".pad_end(16_385), "a ".repeat(10_000))
+    reply = write_bytes("painter", "{line}\n", 1s)
     expect reply.bytes() == "ERR long the line is too long\n"
     expect reply.is_closed()
   })
@@ -146,10 +145,8 @@ test "black and white are reserved from the start, and the designer's changes ar
     expect send("designer", "UNRESERVE #000000") == "OK"
     expect send("designer", "UNRESERVE #000000") == "ERR missing #000000 isn't reserved"
 
-    power_loss()
-    start([])
-    sign_in_painter("after")
-    expect send("after", "RESERVED") == "LIST 2\n#FFFFFF transparency\n#0000FF outline"
+    restart()
+    expect send("painter", "RESERVED") == "LIST 2\n#FFFFFF transparency\n#0000FF outline"
   })
 }
 
@@ -222,11 +219,9 @@ test "a draft outlasts a power failure, and its review can be pasted into anothe
   with_server(() => {
     draft_aoi()
     send_all("designer", "DERIVE night")
-    power_loss()
-    start([])
+    restart()
 
-    sign_in_designer("after")
-    expect send("after", "DRAFT AOI Uniform") == "OK drafting aoi uniform resumed"
+    expect send("designer", "DRAFT AOI Uniform") == "OK drafting aoi uniform resumed"
     commands = """
       PART hair #404040 #202020 #808080
       PART skin #FFE0C0 #E0B090 #FFF0E0
@@ -234,11 +229,11 @@ test "a draft outlasts a power failure, and its review can be pasted into anothe
       DERIVE night #6478B4 60
       PICK dusk hair shadow #301828
       """
-    expect send("after", "REVIEW") == "LIST 5\n{commands}"
+    expect send("designer", "REVIEW") == "LIST 5\n{commands}"
 
-    send_all("after", "DRAFT ｱｵｲ 水着\n{commands}")
-    expect send("after", "REVIEW") == "LIST 5\n{commands}"
-    expect send("after", "DRAFTS") == "LIST 2\naoi uniform\nアオイ 水着"
+    send_all("designer", "DRAFT ｱｵｲ 水着\n{commands}")
+    expect send("designer", "REVIEW") == "LIST 5\n{commands}"
+    expect send("designer", "DRAFTS") == "LIST 2\naoi uniform\nアオイ 水着"
   })
 }
 
@@ -280,11 +275,10 @@ test "a malformed edit is refused" {
 test "when two designers edit one draft at once, the second has to look at it again" {
   with_server(() => {
     draft_aoi()
-    sign_in_designer("other")
-    send_all("other", "DRAFT aoi uniform")
+    send_all("designer2", "DRAFT aoi uniform")
     replies = simulate(
       only: [],
-      () => tasks.map(["designer", "other"], who => refusal(who, "DERIVE night")),
+      () => tasks.map(["designer", "designer2"], who => refusal(who, "DERIVE night")),
     )
     expect replies.sorted() == ["OK", "stale"]
   })
@@ -292,10 +286,9 @@ test "when two designers edit one draft at once, the second has to look at it ag
 
 test "a draft that's discarded and started again is stale to whoever had the first" {
   with_server(() => {
-    sign_in_designer("other")
-    send_all("other", "DRAFT aoi uniform")
+    send_all("designer2", "DRAFT aoi uniform")
     send_all("designer", "DRAFT aoi uniform\nDISCARD\nDRAFT aoi uniform")
-    expect refusal("other", "DISCARD") == "stale"
+    expect refusal("designer2", "DISCARD") == "stale"
   })
 }
 
@@ -310,7 +303,6 @@ fn draft_brown_hair() {
 
 test "DRAFT says that it resumed a draft with edits in it, whoever made them" {
   with_server(() => {
-    sign_in_designer("designer2")
     draft_brown_hair()
     send_all("designer", "LEAVE")
     expect send("designer", "DRAFT 葵 制服") == "OK drafting 葵 制服 resumed"
@@ -382,13 +374,12 @@ test "a costume that was never approved is compared with an empty design" {
 test "a designer who enters a draft during another's edit is told of it, or can't approve it" {
   with_server(() => {
     approve_aoi()
-    sign_in_designer("other")
-    send_all("other", "DRAFT aoi uniform")
+    send_all("designer2", "DRAFT aoi uniform")
     (entered, edited) = simulate(
       only: [],
       () => tasks.all(
         () => send("designer", "DRAFT aoi uniform"),
-        () => send("other", "DERIVE night"),
+        () => send("designer2", "DERIVE night"),
       ),
     )
     expect edited == "OK"
@@ -483,9 +474,8 @@ test "a line with no words doesn't end drafting mode, and nor does another desig
       expect send("designer", blank) == unknown
     }
 
-    sign_in_designer("other")
-    send_all("other", "DRAFT aoi uniform")
-    expect refusal("other", "DRAFTren coat") == "unknown"
+    send_all("designer2", "DRAFT aoi uniform")
+    expect refusal("designer2", "DRAFTren coat") == "unknown"
     send_all("designer", "APPROVE")
   })
 }
@@ -616,12 +606,11 @@ test "a color can't be reserved if even an old version has it" {
 test "when a color is approved and reserved at once, only one of them happens" {
   with_server(() => {
     draft_aoi()
-    sign_in_designer("other")
     (approved, reserved) = simulate(
       only: [],
       () => tasks.all(
         () => refusal("designer", "APPROVE"),
-        () => refusal("other", "RESERVE #301828 outline"),
+        () => refusal("designer2", "RESERVE #301828 outline"),
       ),
     )
     expect (approved == "conflict") != (reserved == "conflict")
@@ -741,12 +730,10 @@ test "an open shot's colors outlast an approval and a power failure" {
     plan_aoi()
     send_all("painter", "OPEN")
     send_all("designer", "DRAFT aoi uniform\nDERIVE dusk\nUNPART skin\nAPPROVE")
-    power_loss()
-    start([])
+    restart()
 
-    sign_in_painter("after")
-    send_all("after", "EPISODE 3\nSHOT 010\nCHARACTER aoi")
-    expect send("after", "PALETTE")
+    send_all("painter", "EPISODE 3\nSHOT 010\nCHARACTER aoi")
+    expect send("painter", "PALETTE")
       == "LIST 2 aoi uniform dusk v1\nhair #402020 #301828 #804040\nskin #FF7060 #E05848 #FF7870"
   })
 }
@@ -867,7 +854,6 @@ test "when a shot finishes during an approval, either the painter or the designe
 
 test "a FINISH by mistake is taken back, and the shot has the colors that it started with" {
   with_server(() => {
-    sign_in_designer("designer2")
     draft_brown_hair()
     send_all("designer", "APPROVE\nPLAN 3 010 dusk 葵 制服")
     expect refusal("designer", "REOPEN 3 010") == "stage"
@@ -940,12 +926,11 @@ test "when a shot is reopened and retaken at once, only one of them happens" {
     plan_aoi()
     send_all("painter", "OPEN\nFINISH")
     _ = repick_aoi("#111111")
-    sign_in_designer("other")
     replies = simulate(
       only: [],
       () => tasks.all(
         () => refusal("designer", "REOPEN 3 010"),
-        () => refusal("other", "RETAKE 3 010"),
+        () => refusal("designer2", "RETAKE 3 010"),
       ),
     )
     send_all("painter", "OPEN")
@@ -1045,7 +1030,6 @@ test "another costume's draft can't pick a shared part, or remove anything share
 
 test "removing an exception keeps the marks and a lighting's picks, and drops a part's picks" {
   with_server(() => {
-    sign_in_designer("designer2")
     share_hair_and_skin()
     send_all("designer", "DRAFT 葵 制服")
     expect send("designer", red_tie) == "OK"
@@ -1216,14 +1200,13 @@ test "CHECK's 1,000 rows include the parts that are needed" {
 test "when * drops a part as a costume marks it, only one of them happens" {
   with_server(() => {
     share_hair_and_skin()
-    sign_in_designer("other")
-    send_all("other", "DRAFT 葵 制服\n{red_tie}")
+    send_all("designer2", "DRAFT 葵 制服\n{red_tie}")
     send_all("designer", "DRAFT 葵 *\nUNPART skin")
     replies = simulate(
       only: [],
       () => tasks.all(
         () => refusal("designer", "APPROVE"),
-        () => refusal("other", "DISTINCT skin tie"),
+        () => refusal("designer2", "DISTINCT skin tie"),
       ),
     )
     expect replies == ("conflict", "OK")
@@ -1323,12 +1306,11 @@ test "CHECK's 1,000 rows include the marks that are lost" {
 test "when * drops a marked part as a costume gets its own, it's refused unless it was first" {
   with_server(() => {
     share_hair_and_skin()
-    sign_in_designer("other")
-    send_all("other", "DRAFT 葵 水着")
+    send_all("designer2", "DRAFT 葵 水着")
     send_all("designer", "DRAFT 葵 *\nUNPART skin")
     replies = simulate(
       only: [],
-      () => tasks.all(() => refusal("designer", "APPROVE"), () => refusal("other", pale_skin)),
+      () => tasks.all(() => refusal("designer", "APPROVE"), () => refusal("designer2", pale_skin)),
     )
     expect replies == ("conflict", "OK exception")
       or replies == ("LIST 0 approved */normal:v2 */dusk:v2", "OK")
@@ -1338,11 +1320,10 @@ test "when * drops a marked part as a costume gets its own, it's refused unless 
 test "when * and a costume are approved at once, the costume has both changes" {
   with_server(() => {
     share_hair_and_skin()
-    sign_in_designer("other")
-    send_all("other", "DRAFT 葵 制服\n{red_tie}")
+    send_all("designer2", "DRAFT 葵 制服\n{red_tie}")
     send_all("designer", "DRAFT 葵 *\nUNPART skin")
     replies =
-      simulate(only: [], () => tasks.map(["designer", "other"], who => send(who, "APPROVE")))
+      simulate(only: [], () => tasks.map(["designer", "designer2"], who => send(who, "APPROVE")))
     expect replies.all(reply => reply.starts_with("LIST 0 approved "))
     expect send("painter", "NEWEST 葵 制服 normal").lines()[1..]
       == ["hair #5A3C32 #3C2823 #96705A", "tie #B42828 #821E1E #DC6464"]
@@ -1510,7 +1491,6 @@ fn mistype_a_draft() {
 
 test "a character's hair, skin and lightings move into *, and are then changed in one place" {
   with_server(() => {
-    sign_in_designer("designer2")
     share_beside_an_old_costume()
     remove_its_exceptions()
     add_a_costume_with_exceptions()
@@ -1610,9 +1590,8 @@ test "COPY doesn't say differs for another light or a shared pick, if the colors
 test "a refused COPY leaves the draft as it was, and isn't stale to anyone" {
   with_server(() => {
     draft_aoi()
-    sign_in_designer("other")
-    send_all("other", "DRAFT aoi uniform")
-    before = send("other", "REVIEW")
+    send_all("designer2", "DRAFT aoi uniform")
+    before = send("designer2", "REVIEW")
     expect_refused("aoi uniform", "usage", [
       "COPY dusk roof pier",
       "COPY dusk ＤＵＳＫ",
@@ -1624,20 +1603,19 @@ test "a refused COPY leaves the draft as it was, and isn't stale to anyone" {
     expect refusal("designer", "COPY dusk roof") == "unsaved"
     set_disk_fault(:ok)
     send_all("designer", "DRAFT aoi uniform")
-    for who in ["designer", "other"] { expect send(who, "REVIEW") == before }
+    for who in ["designer", "designer2"] { expect send(who, "REVIEW") == before }
   })
 }
 
 test "when a lighting is copied and picked in at once, only one of them happens" {
   with_server(() => {
     draft_aoi()
-    sign_in_designer("other")
-    send_all("other", "DRAFT aoi uniform")
+    send_all("designer2", "DRAFT aoi uniform")
     replies = simulate(
       only: [],
       () => tasks.all(
         () => refusal("designer", "COPY dusk roof"),
-        () => refusal("other", "PICK dusk hair shadow #111111"),
+        () => refusal("designer2", "PICK dusk hair shadow #111111"),
       ),
     )
     send_all("designer", "DRAFT aoi uniform")
@@ -1778,7 +1756,6 @@ fn copy_in_the_shared_costume_and_restart() {
 
 test "a tuned dusk is copied to new, approved and shared lightings" {
   with_server(() => {
-    sign_in_designer("designer2")
     copy_dusk_to_the_roof()
     redden_the_roof()
     copy_over_an_approved_night()
@@ -1898,7 +1875,6 @@ fn copy_without_the_shared_picks() {
 
 test "slips that would give wrong colors are stopped or reported" {
   with_server(() => {
-    sign_in_designer("designer2")
     run_two_files_together()
     mistype_a_mark()
     drop_a_part_of_a_shared_mark()
@@ -2031,9 +2007,8 @@ test "a pick that can't be saved stops the approval after it, even if the disk h
 test "when two designers edit at once on a full disk, neither can go on to approve" {
   with_server(() => {
     draft_aoi()
-    sign_in_designer("other")
-    send_all("other", "DRAFT aoi uniform")
-    designers = ["designer", "other"]
+    send_all("designer2", "DRAFT aoi uniform")
+    designers = ["designer", "designer2"]
     set_disk_fault(:full)
     replies = simulate(only: [], () => tasks.map(designers, who => refusal(who, "DERIVE night")))
     expect replies == ["unsaved", "unsaved"]
@@ -2055,7 +2030,6 @@ fn without_message(reply: Str) -> Text {
 fn play(day: [Event]) -> List<Text> {
   var replies = List<Text>()
   with_server(() => {
-    sign_in_designer("designer2")
     for event in day {
       match event {
         :request(connection, line) => replies.push(send(connection, line))

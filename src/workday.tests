@@ -131,7 +131,7 @@ fn Dice.resuming(edit self, lines: [Text]) -> List<Text> {
 
 pub type Event = request(connection: Text, line: Text) | power_loss
 
-pub const connections: List<Text> = ["designer", "designer2", "painter"]
+const connections: List<Text> = ["designer", "designer2", "painter"]
 
 fn sent_by(connection: Str, lines: [Text]) -> List<Event> {
   lines.map(line => Event.request(connection, line))
