@@ -192,10 +192,10 @@ fn expect_refused(look: Str, code: Str, edits: [Str]) {
 }
 
 fn draft_aoi() {
+  expect send("designer", "DRAFT aoi uniform") == "OK drafting aoi uniform"
   send_all(
     "designer",
     """
-      DRAFT aoi uniform
       PART hair #404040 #202020 #808080
       PART skin #FFE0C0 #E0B090 #FFF0E0
       DERIVE dusk #FF8080 100
@@ -204,11 +204,13 @@ fn draft_aoi() {
   )
 }
 
+// The reply to PREVIEW dusk in that draft.
+const aoi_at_dusk = "LIST 2\nhair #402020 #301828* #804040\nskin #FF7060 #E05848 #FF7870"
+
 test "a preview stars the hand-picked color, which survives a recalculation" {
   with_server(() => {
     draft_aoi()
-    expect send("designer", "PREVIEW dusk")
-      == "LIST 2\nhair #402020 #301828* #804040\nskin #FF7060 #E05848 #FF7870"
+    expect send("designer", "PREVIEW dusk") == aoi_at_dusk
 
     send_all("designer", "DERIVE dusk #8080FF 100\nPART hair #606060 #303030 #A0A0A0\nUNPART skin")
     expect send("designer", "PREVIEW dusk") == "LIST 1\nhair #303060 #301828* #5050A0"
@@ -272,6 +274,31 @@ test "a malformed edit is refused" {
   })
 }
 
+test "a refused edit stops the APPROVE after it, and other refusals keep the mode" {
+  with_server(() => {
+    approve_aoi()
+    send_all("designer", "DRAFT aoi uniform\nPART brow #404040 #202020 #808080")
+    expect refusal("designer", "DISTINCT hair brwo") == "missing"
+    expect refusal("designer", "APPROVE") == "mode"
+    expect send("designer", "DRAFT aoi uniform") == "OK drafting aoi uniform resumed"
+
+    send_all("designer", "DISTINCT hair brow")
+    expect refusal("designer", "") == "unknown"
+    expect refusal("designer", "PREVIEW dawn") == "missing"
+    expect refusal("designer", "APPROVE") == "conflict"
+    expect send("designer", "UNPART brow") == "OK"
+  })
+}
+
+test "an edit that's refused as stale keeps the mode, and so does the next" {
+  with_server(() => {
+    draft_aoi()
+    send_all("designer2", "DRAFT aoi uniform\nDERIVE night")
+    for _ in 0..2 { expect refusal("designer", "UNPART hair") == "stale" }
+    send_all("designer2", "DISCARD")
+  })
+}
+
 test "when two designers edit one draft at once, the second has to look at it again" {
   with_server(() => {
     draft_aoi()
@@ -296,30 +323,27 @@ test "a draft that's discarded and started again is stale to whoever had the fir
 
 const brown_hair = "PART hair #5A3C32 #3C2823 #96705A"
 
-fn draft_brown_hair() {
-  expect send("designer", "DRAFT 葵 制服") == "OK drafting 葵 制服"
-  send_all("designer", "{brown_hair}\nDERIVE dusk\nPICK dusk hair shadow #301828")
-}
+const green_hair = "PART hair #20A040 #107028 #50D080"
 
 test "DRAFT says that it resumed a draft with edits in it, whoever made them" {
   with_server(() => {
-    draft_brown_hair()
+    draft_aoi()
     send_all("designer", "LEAVE")
-    expect send("designer", "DRAFT 葵 制服") == "OK drafting 葵 制服 resumed"
+    expect send("designer", "DRAFT aoi uniform") == "OK drafting aoi uniform resumed"
     expect send("designer", "APPROVE") == "LIST 0 approved normal:v1 dusk:v1"
 
-    expect send("designer2", "DRAFT 葵 制服") == "OK drafting 葵 制服"
-    expect send("designer", "DRAFT 葵 制服") == "OK drafting 葵 制服"
-    send_all("designer2", "PART hair #20A040 #107028 #50D080")
+    expect send("designer2", "DRAFT aoi uniform") == "OK drafting aoi uniform"
+    expect send("designer", "DRAFT aoi uniform") == "OK drafting aoi uniform"
+    send_all("designer2", green_hair)
     restart()
-    expect send("designer", "DRAFT 葵 制服") == "OK drafting 葵 制服 resumed"
-    send_all("designer", brown_hair)
-    expect send("designer", "DRAFT 葵 制服") == "OK drafting 葵 制服"
+    expect send("designer", "DRAFT aoi uniform") == "OK drafting aoi uniform resumed"
+    send_all("designer", "PART hair #404040 #202020 #808080")
+    expect send("designer", "DRAFT aoi uniform") == "OK drafting aoi uniform"
 
-    send_all("designer", "PICK dusk hair base #532B1E")  // This is the calculated color.
-    expect send("designer", "DRAFT 葵 制服") == "OK drafting 葵 制服 resumed"
+    send_all("designer", "PICK dusk hair base #402020")  // This is the calculated color.
+    expect send("designer", "DRAFT aoi uniform") == "OK drafting aoi uniform resumed"
     send_all("designer", "UNPICK dusk hair base")
-    expect send("designer", "DRAFT 葵 制服") == "OK drafting 葵 制服"
+    expect send("designer", "DRAFT aoi uniform") == "OK drafting aoi uniform"
   })
 }
 
@@ -393,19 +417,32 @@ test "a designer who enters a draft during another's edit is told of it, or can'
 
 test "after a mistyped DRAFT, another costume's lines don't go to the draft from before" {
   with_server(() => {
-    draft_brown_hair()
-    send_all("designer", "APPROVE\nDRAFT 葵 制服")
-    preview = "LIST 1\nhair #532B1E #301828* #8A5037"
+    draft_aoi()
+    send_all("designer", "APPROVE\nDRAFT aoi uniform")
     expect refusal("designer", "") == "unknown"
-    expect send("designer", "PREVIEW dusk") == preview
+    expect send("designer", "PREVIEW dusk") == aoi_at_dusk
     send_all("designer", "DERIVE night")
 
     expect refusal("designer", "DRAFT蓮 私服") == "unknown"
     expect refusal("designer", "PICK dusk hair shadow #111122") == "mode"
     expect refusal("designer", "APPROVE") == "mode"
-    expect send("designer", "DRAFT 葵 制服") == "OK drafting 葵 制服 resumed"
-    expect send("designer", "PREVIEW dusk") == preview
+    expect send("designer", "DRAFT aoi uniform") == "OK drafting aoi uniform resumed"
+    expect send("designer", "PREVIEW dusk") == aoi_at_dusk
     send_all("designer", "DISCARD")
+  })
+}
+
+test "a DRAFT that runs into the line before it ends drafting mode" {
+  with_server(() => {
+    approve_aoi()
+    send_all("designer", "DRAFT aoi uniform\nDERIVE night")
+    expect refusal("designer", "{red_tie}DRAFT 蓮 私服") == "usage"
+    for request in [green_hair, "APPROVE"] { expect refusal("designer", request) == "mode" }
+    expect send("designer", "DRAFT aoi uniform") == "OK drafting aoi uniform resumed"
+    expect send("designer", "PREVIEW dusk") == aoi_at_dusk
+    expect refusal("designer", "PREVIEW duskDRAFT 蓮 私服") == "usage"
+    expect refusal("designer", "DISCARD") == "mode"
+    send_all("designer", "DRAFT aoi uniform\nDISCARD")
   })
 }
 
@@ -747,6 +784,26 @@ test "after a refused selection, no lookup is answered from the one before" {
   })
 }
 
+test "a plural with words after it clears the selection, and an unknown command doesn't" {
+  with_server(() => {
+    approve_aoi()
+    send_all("designer", "DRAFT 蓮 私服\n{green_hair}\nDERIVE dusk\nAPPROVE")
+    send_all("designer", "PLAN 3 010 dusk aoi uniform 蓮 私服")
+    send_all("painter", "EPISODE 3\nSHOT 010\nOPEN\nCHARACTER aoi\nCHARACTERS")
+    expect refusal("painter", "COLR hair") == "unknown"
+    expect send("painter", "COLOR hair") == "OK #402020 #301828 #804040"
+
+    expect refusal("painter", "CHARACTERS 蓮") == "usage"
+    expect refusal("painter", "COLOR hair") == "select"
+    expect send("painter", "CHARACTER 蓮") == "OK 蓮 私服 dusk v1"
+    expect refusal("painter", "SHOTS 020") == "usage"
+    expect refusal("painter", "FINISH") == "select"
+    expect send("painter", "SHOTS") == "LIST 1\n010 open dusk"
+    expect refusal("painter", "EPISODES 4") == "usage"
+    expect refusal("painter", "SHOTS") == "select"
+  })
+}
+
 test "painters who open a shot during an approval all get the same colors" {
   with_server(() => {
     plan_aoi()
@@ -854,35 +911,35 @@ test "when a shot finishes during an approval, either the painter or the designe
 
 test "a FINISH by mistake is taken back, and the shot has the colors that it started with" {
   with_server(() => {
-    draft_brown_hair()
-    send_all("designer", "APPROVE\nPLAN 3 010 dusk 葵 制服")
+    draft_aoi()
+    send_all("designer", "APPROVE\nPLAN 3 010 dusk aoi uniform")
     expect refusal("designer", "REOPEN 3 010") == "stage"
     expect refusal("designer", "REOPEN 3 020") == "missing"
-    send_all("painter", "EPISODE 3\nSHOT 010\nOPEN\nCHARACTER 葵")
+    send_all("painter", "EPISODE 3\nSHOT 010\nOPEN\nCHARACTER aoi")
     expect refusal("painter", "COLR hair") == "unknown"
-    expect send("painter", "COLOR hair") == "OK #532B1E #301828 #8A5037"
+    expect send("painter", "COLOR hair") == "OK #402020 #301828 #804040"
     send_all("painter", "FINISH")
     expect refusal("painter", "REOPEN 3 010") == "denied"
 
-    send_all("designer", "DRAFT 葵 制服\nDERIVE dusk #F0A080 90")
+    send_all("designer", "DRAFT aoi uniform\nDERIVE dusk #8080FF 100")
     expect send("designer", "APPROVE") == "LIST 1 approved dusk:v2\n3 010 dusk v1 new"
     expect send("designer", "REOPEN 3 010") == "OK"
     expect refusal("designer", "REOPEN 3 010") == "stage"
     restart()
     send_all("painter", "EPISODE 3")
     expect send("painter", "SHOT 010") == "OK 010 open dusk"
-    expect send("painter", "CHARACTER 葵") == "OK 葵 制服 dusk v1"
-    expect send("painter", "COLOR hair") == "OK #532B1E #301828 #8A5037"
-    expect send("painter", "OUTDATED 葵 制服") == "LIST 1\n3 010 dusk v1 open"
+    expect send("painter", "CHARACTER aoi") == "OK aoi uniform dusk v1"
+    expect send("painter", "COLOR hair") == "OK #402020 #301828 #804040"
+    expect send("painter", "OUTDATED aoi uniform") == "LIST 1\n3 010 dusk v1 open"
 
-    send_all("designer", "DRAFT 葵 制服")
+    send_all("designer", "DRAFT aoi uniform")
     expect send("designer", "IMPACT") == "LIST 0 trial"
-    expect send("painter", "FINISH") == "OK outdated 葵"
+    expect send("painter", "FINISH") == "OK outdated aoi"
     expect send("designer", "IMPACT") == "LIST 1 trial\n3 010 dusk v1 earlier"
     send_all("designer", "RETAKE 3 010")
     expect refusal("designer", "REOPEN 3 010") == "stage"
     send_all("painter", "OPEN")
-    expect send("painter", "COLOR hair") == "OK #53261A #301828 #8A472F"
+    expect send("painter", "COLOR hair") == "OK #202040 #301828 #404080"
   })
 }
 
@@ -943,6 +1000,8 @@ test "when a shot is reopened and retaken at once, only one of them happens" {
 
 const pale_skin = "PART skin #FFE1C8 #E6AF96 #FFF5EB"
 const red_tie = "PART tie #B42828 #821E1E #DC6464"
+
+const tanned_skin = "PART skin #D8A078 #B07850 #F0C8A0"
 
 fn share_hair_and_skin() {
   send_all(
@@ -1284,6 +1343,44 @@ test "* can drop a marked part once its UNDISTINCT has been approved, and not al
   })
 }
 
+test "* can drop a marked part once each costume that has its own has marked it too" {
+  with_server(() => {
+    send_all(
+      "designer",
+      """
+        DRAFT 蓮 *
+        {green_hair}
+        {pale_skin}
+        DISTINCT hair skin
+        DERIVE dusk
+        APPROVE
+        DRAFT 蓮 私服
+        PART coat #2850A0 #1E3C78 #6488D2
+        APPROVE
+        DRAFT 蓮 水着
+        {tanned_skin}
+        APPROVE
+        DRAFT 蓮 浴衣
+        {tanned_skin}
+        DRAFT 蓮 *
+        UNPART skin
+        """,
+    )
+    expect send("designer", "CHECK") == "LIST 2\n水着 loses hair skin\n浴衣 loses hair skin"
+    for request in ["IMPACT", "APPROVE"] { expect refusal("designer", request) == "conflict" }
+
+    send_all("designer", "DRAFT 蓮 浴衣\nDISCARD\nDRAFT 蓮 水着\nDISTINCT hair skin")
+    expect send("designer", "APPROVE") == "LIST 0 approved"
+    expect send("designer", "DRAFT 蓮 *") == "OK drafting 蓮 * resumed"
+    expect send("designer", "APPROVE")
+      == "LIST 0 approved */normal:v2 */dusk:v2 私服/normal:v2 私服/dusk:v2"
+
+    send_all("designer", "DRAFT 蓮 水着\nPART skin #20A040 #107028 #50D080")
+    expect refusal("designer", "APPROVE") == "conflict"
+    send_all("designer", "DISCARD")
+  })
+}
+
 test "CHECK's 1,000 rows include the marks that are lost" {
   with_server(() => {
     parts = List.filled_by(33, i => "PART p{i + 10} #{i + 10}4040 #{i + 10}2020 #{i + 10}8080")
@@ -1564,6 +1661,34 @@ test "COPY takes an exception's light, and keeps a costume's picks in a shared l
   })
 }
 
+test "copying again after a new pick says differs, until the old pick is gone" {
+  with_server(() => {
+    approve_aoi()
+    send_all("designer", "DRAFT aoi uniform")
+    expect send("designer", "COPY dusk roof") == "OK"
+    send_all("designer", "PICK dusk hair shadow #401020")
+    expect send("designer", "COPY dusk roof") == "OK differs"
+    expect send("designer", "PREVIEW roof") == aoi_at_dusk
+
+    // The second of these picks the calculated color.
+    for request in ["UNPICK roof hair shadow", "PICK roof hair base #402020"] {
+      send_all("designer", request)
+      expect send("designer", "COPY dusk roof") == "OK"
+    }
+  })
+}
+
+test "COPY says differs when it leaves a shared part's pick behind" {
+  with_server(() => {
+    share_hair_and_skin()
+    send_all("designer", "DRAFT 葵 制服\n{red_tie}\nAPPROVE")
+    send_all("designer", "DRAFT 葵 *\nDERIVE night\nAPPROVE\nDRAFT 葵 制服")
+    expect send("designer", "COPY night cave") == "OK"
+    expect send("designer", "COPY dusk pier") == "OK differs"
+    expect send("designer", "COPY dusk night") == "OK exception differs"
+  })
+}
+
 test "COPY doesn't say differs for another light or a shared pick, if the colors come out the same" {
   with_server(() => {
     send_all(
@@ -1762,126 +1887,6 @@ test "a tuned dusk is copied to new, approved and shared lightings" {
     meet_refusals_and_copy_normal()
     copy_a_shared_lighting()
     copy_in_the_shared_costume_and_restart()
-  })
-}
-
-// ## A day of slips
-// These steps run in order on one server.
-
-const green_hair = "PART hair #20A040 #107028 #50D080"
-
-fn run_two_files_together() {
-  draft_brown_hair()
-  send_all("designer", "APPROVE\nDRAFT 葵 制服\nDERIVE night")
-  expect refusal("designer", "{red_tie}DRAFT 蓮 私服") == "usage"
-  for request in [green_hair, "APPROVE"] { expect refusal("designer", request) == "mode" }
-  expect send("designer", "DRAFT 葵 制服") == "OK drafting 葵 制服 resumed"
-  expect send("designer", "PREVIEW dusk") == "LIST 1\nhair #532B1E #301828* #8A5037"
-  expect refusal("designer", "PREVIEW duskDRAFT 蓮 私服") == "usage"
-  expect refusal("designer", "DISCARD") == "mode"
-  send_all("designer", "DRAFT 葵 制服\nDISCARD")
-}
-
-fn mistype_a_mark() {
-  send_all("designer", "DRAFT 葵 制服\nPART brow #5A3C32 #3C2823 #96705A")
-  expect refusal("designer", "DISTINCT hair brwo") == "missing"
-  expect refusal("designer", "APPROVE") == "mode"
-  expect send("designer", "DRAFT 葵 制服") == "OK drafting 葵 制服 resumed"
-  send_all("designer", "DISTINCT hair brow")
-  expect refusal("designer", "") == "unknown"
-  expect refusal("designer", "PREVIEW dawn") == "missing"
-  expect refusal("designer", "APPROVE") == "conflict"
-  expect send("designer", "UNPART brow") == "OK"
-
-  send_all("designer2", "DRAFT 葵 制服\nDERIVE night")
-  for _ in 0..2 { expect refusal("designer", "UNPART hair") == "stale" }
-  send_all("designer2", "DISCARD")
-}
-
-fn drop_a_part_of_a_shared_mark() {
-  tanned_skin = "PART skin #D8A078 #B07850 #F0C8A0"
-  send_all(
-    "designer",
-    """
-      DRAFT 蓮 *
-      {green_hair}
-      {pale_skin}
-      DISTINCT hair skin
-      DERIVE dusk
-      APPROVE
-      DRAFT 蓮 私服
-      PART coat #2850A0 #1E3C78 #6488D2
-      APPROVE
-      DRAFT 蓮 水着
-      {tanned_skin}
-      APPROVE
-      DRAFT 蓮 浴衣
-      {tanned_skin}
-      DRAFT 蓮 *
-      UNPART skin
-      """,
-  )
-  expect send("designer", "CHECK") == "LIST 2\n水着 loses hair skin\n浴衣 loses hair skin"
-  for request in ["IMPACT", "APPROVE"] { expect refusal("designer", request) == "conflict" }
-}
-
-fn mark_the_swimsuit_and_go_on() {
-  send_all("designer", "DRAFT 蓮 浴衣\nDISCARD\nDRAFT 蓮 水着\nDISTINCT hair skin")
-  expect send("designer", "APPROVE") == "LIST 0 approved"
-  expect send("designer", "DRAFT 蓮 *") == "OK drafting 蓮 * resumed"
-  expect send("designer", "APPROVE")
-    == "LIST 0 approved */normal:v2 */dusk:v2 私服/normal:v2 私服/dusk:v2"
-  send_all("designer", "DRAFT 蓮 水着\nPART skin #20A040 #107028 #50D080")
-  expect refusal("designer", "APPROVE") == "conflict"
-  send_all("designer", "DISCARD")
-}
-
-fn type_a_plural_for_a_choice() {
-  send_all("designer", "PLAN 3 010 dusk 葵 制服 蓮 私服")
-  send_all("painter", "EPISODE 3\nSHOT 010\nOPEN\nCHARACTER 葵\nCHARACTERS")
-  expect refusal("painter", "COLR hair") == "unknown"
-  expect send("painter", "COLOR hair") == "OK #532B1E #301828 #8A5037"
-  expect refusal("painter", "CHARACTERS 蓮") == "usage"
-  expect refusal("painter", "COLOR hair") == "select"
-  expect send("painter", "CHARACTER 蓮") == "OK 蓮 私服 dusk v2"
-  expect refusal("painter", "SHOTS 020") == "usage"
-  expect refusal("painter", "FINISH") == "select"
-  expect send("painter", "SHOTS") == "LIST 1\n010 open dusk"
-  expect refusal("painter", "EPISODES 4") == "usage"
-  expect refusal("painter", "SHOTS") == "select"
-}
-
-fn copy_again_after_a_new_pick() {
-  send_all("designer", "DRAFT 葵 制服")
-  expect send("designer", "COPY dusk roof") == "OK"
-  send_all("designer", "PICK dusk hair shadow #401020")
-  expect send("designer", "COPY dusk roof") == "OK differs"
-  expect send("designer", "PREVIEW roof") == "LIST 1\nhair #532B1E #301828* #8A5037"
-  for request in ["UNPICK roof hair shadow", "PICK roof hair base #532B1E"] {
-    send_all("designer", request)
-    expect send("designer", "COPY dusk roof") == "OK"
-  }
-}
-
-fn copy_without_the_shared_picks() {
-  send_all(
-    "designer",
-    "DRAFT 蓮 *\nDERIVE night\nPICK dusk hair shadow #184018\nAPPROVE\nDRAFT 蓮 私服",
-  )
-  expect send("designer", "COPY night cave") == "OK"
-  expect send("designer", "COPY dusk pier") == "OK differs"
-  expect send("designer", "COPY dusk night") == "OK exception differs"
-}
-
-test "slips that would give wrong colors are stopped or reported" {
-  with_server(() => {
-    run_two_files_together()
-    mistype_a_mark()
-    drop_a_part_of_a_shared_mark()
-    mark_the_swimsuit_and_go_on()
-    type_a_plural_for_a_choice()
-    copy_again_after_a_new_pick()
-    copy_without_the_shared_picks()
   })
 }
 
