@@ -1,4 +1,4 @@
-// These tests run the real main on a simulated network, disk and clock.
+// Runs the real main on a simulated network, disk and clock, for the tests here and in scenes/.
 import tasks
 import server/scenarios {
   checkpoint, close, power_loss, send_sigterm, set_disk_fault, start, wait, write_bytes,
@@ -6,14 +6,20 @@ import server/scenarios {
 import ./model { Studio }
 import ./protocol
 import ./workday { Event }
+import ./scenes/fixtures {
+  aoi_at_dusk, approve_aoi, brown_hair, draft_aoi, finish_shot, green_hair, navy_suit, open_shot,
+  pale_skin, plan_aoi, red_tie, repick_aoi, share_hair_and_skin, tanned_skin,
+}
 
 with scenarios
 
 const painter_token = "Painter-token-0123456789"
-const designer_token = "Designer-token-0123456789"
+pub const designer_token = "Designer-token-0123456789"
+
+// ## The server
 
 // Starts the server, with the connections "painter", "designer" and "designer2" signed in.
-fn with_server(scenario: fn()) {
+pub fn with_server(scenario: fn()) {
   scenarios.run(
     main,
     settings: [
@@ -29,18 +35,12 @@ fn with_server(scenario: fn()) {
   )
 }
 
-// Sends a request on the named connection, which stays open. Returns the reply, which is empty if
-// there wasn't one.
-fn send(connection: Str, request: Str) -> Text {
-  write_bytes(connection, "{request}\n", 10s).bytes().utf8_lossy().trim_end()
-}
-
-fn sign_in_painter(connection: Str) {
-  expect send(connection, "LOGIN {painter_token}") == "OK painter ken"
-}
-
-fn sign_in_designer(connection: Str) {
-  expect send(connection, "LOGIN {designer_token}") == "OK designer michiyo"
+// Cuts the power, and then everyone signs in again.
+pub fn restart() {
+  power_loss()
+  for connection in ["painter", "designer", "designer2"] { close(connection) }
+  start([])
+  sign_in_everyone()
 }
 
 fn sign_in_everyone() {
@@ -49,12 +49,47 @@ fn sign_in_everyone() {
   sign_in_designer("designer2")
 }
 
-// Cuts the power, and then everyone signs in again.
-fn restart() {
-  power_loss()
-  for connection in ["painter", "designer", "designer2"] { close(connection) }
-  start([])
-  sign_in_everyone()
+pub fn sign_in_painter(connection: Str) {
+  expect send(connection, "LOGIN {painter_token}") == "OK painter ken"
+}
+
+pub fn sign_in_designer(connection: Str) {
+  expect send(connection, "LOGIN {designer_token}") == "OK designer michiyo"
+}
+
+// ## Requests
+
+// Sends a request on the named connection, which stays open. Returns the reply, which is empty if
+// there wasn't one.
+pub fn send(connection: Str, request: Str) -> Text {
+  write_bytes(connection, "{request}\n", 10s).bytes().utf8_lossy().trim_end()
+}
+
+// Sends each line, and expects it to be accepted.
+pub fn send_all(connection: Str, requests: Str) {
+  for request in requests.lines() {
+    reply = send(connection, request)
+    expect (request, reply.starts_with("OK") or reply.starts_with("LIST")) == (request, true)
+  }
+}
+
+// Returns the code that the request is refused with, or else its whole reply.
+pub fn refusal(connection: Str, request: Str) -> Text {
+  reply = send(connection, request)
+  reply.strip_prefix("ERR ")?.cut(' ').0 else reply
+}
+
+pub const unknown_reply = "ERR unknown there's no such command, and HELP lists them"
+pub const mode_ended = "; drafting mode has ended, so send DRAFT again"
+
+// Expects each edit to be refused with this code, and to end drafting mode. Then enters it again.
+pub fn expect_refused(look: Str, code: Str, edits: [Str]) {
+  for request in edits {
+    reply = send("designer", request)
+    expect (request, reply.starts_with("ERR {code} ")) == (request, true)
+    expect reply.count(mode_ended) == 1 and refusal("designer", "APPROVE") == "mode"
+    send_all("designer", "DRAFT {look}")
+  }
 }
 
 // ## Connections
@@ -87,7 +122,7 @@ test "a painter is refused every command but their own" {
 
 test "a mistyped command is explained, and the connection goes on until QUIT" {
   with_server(() => {
-    expect send("designer", "PAINT") == "ERR unknown there's no such command, and HELP lists them"
+    expect send("designer", "PAINT") == unknown_reply
     expect send("designer", "RESERVE") == "ERR usage RESERVE color outline|transparency"
     expect send("designer", "RESERVE red outline") == "ERR usage a color is written #RRGGBB"
     expect send("designer", "ｒｅｓｅｒｖｅ　＃ｆｆ００００　Outline\r") == "OK"
@@ -164,48 +199,6 @@ test "with 256 reserved colors another is refused, but one of them can change it
 }
 
 // ## Drafts
-
-// Sends each line, and expects it to be accepted.
-fn send_all(connection: Str, requests: Str) {
-  for request in requests.lines() {
-    reply = send(connection, request)
-    expect (request, reply.starts_with("OK") or reply.starts_with("LIST")) == (request, true)
-  }
-}
-
-// Returns the code that the request is refused with, or else its whole reply.
-fn refusal(connection: Str, request: Str) -> Text {
-  reply = send(connection, request)
-  reply.strip_prefix("ERR ")?.cut(' ').0 else reply
-}
-
-const mode_ended = "; drafting mode has ended, so send DRAFT again"
-
-// Expects each edit to be refused with this code, and to end drafting mode. Then enters it again.
-fn expect_refused(look: Str, code: Str, edits: [Str]) {
-  for request in edits {
-    reply = send("designer", request)
-    expect (request, reply.starts_with("ERR {code} ")) == (request, true)
-    expect reply.count(mode_ended) == 1 and refusal("designer", "APPROVE") == "mode"
-    send_all("designer", "DRAFT {look}")
-  }
-}
-
-fn draft_aoi() {
-  expect send("designer", "DRAFT aoi uniform") == "OK drafting aoi uniform"
-  send_all(
-    "designer",
-    """
-      PART hair #404040 #202020 #808080
-      PART skin #FFE0C0 #E0B090 #FFF0E0
-      DERIVE dusk #FF8080 100
-      PICK dusk hair shadow #301828
-      """,
-  )
-}
-
-// The reply to PREVIEW dusk in that draft.
-const aoi_at_dusk = "LIST 2\nhair #402020 #301828* #804040\nskin #FF7060 #E05848 #FF7870"
 
 test "a preview stars the hand-picked color, which survives a recalculation" {
   with_server(() => {
@@ -320,10 +313,6 @@ test "a draft that's discarded and started again is stale to whoever had the fir
 }
 
 // ## Edits that nobody has approved
-
-const brown_hair = "PART hair #5A3C32 #3C2823 #96705A"
-
-const green_hair = "PART hair #20A040 #107028 #50D080"
 
 test "DRAFT says that it resumed a draft with edits in it, whoever made them" {
   with_server(() => {
@@ -446,8 +435,6 @@ test "a DRAFT that runs into the line before it ends drafting mode" {
   })
 }
 
-const unknown = "ERR unknown there's no such command, and HELP lists them"
-
 test "any unknown command ends drafting mode and says so, and keeps the draft and the selection" {
   with_server(() => {
     plan_aoi()
@@ -460,7 +447,7 @@ test "any unknown command ends drafting mode and says so, and keeps the draft an
     for typo in typos + [concat(["#"]), concat(["LOGIN {designer_token}"]), [0], [0xFF]] {
       reply = write_bytes("designer", concat([typo, "\n"]), 10s).bytes().utf8_lossy()
       expect reply.starts_with("ERR unknown ") and reply.contains("drafting mode has ended")
-      expect send("designer", "PAINT") == unknown
+      expect send("designer", "PAINT") == unknown_reply
       for request in ["UNPART hair", "APPROVE", "DISCARD"] {
         expect refusal("designer", request) == "mode"
       }
@@ -508,7 +495,7 @@ test "a line with no words doesn't end drafting mode, and nor does another desig
   with_server(() => {
     draft_aoi()
     for blank in ["", "\r", " \t", "\u{3000}", "\u{FEFF}", "\u{200B} \u{200E}"] {
-      expect send("designer", blank) == unknown
+      expect send("designer", blank) == unknown_reply
     }
 
     send_all("designer2", "DRAFT aoi uniform")
@@ -580,11 +567,6 @@ test "CHECK lists only the first 1,000 conflicts" {
 
 // ## Approval
 
-fn approve_aoi() {
-  draft_aoi()
-  expect send("designer", "APPROVE") == "LIST 0 approved normal:v1 dusk:v1"
-}
-
 test "painters see a draft's colors only once it's approved" {
   with_server(() => {
     draft_aoi()
@@ -655,18 +637,6 @@ test "when a color is approved and reserved at once, only one of them happens" {
 }
 
 // ## Shots
-
-// Leaves the painter with Aoi selected in shot 010 of episode 3, which is at dusk.
-fn plan_aoi() {
-  approve_aoi()
-  send_all("designer", "PLAN 3 010 dusk aoi uniform")
-  send_all("painter", "EPISODE 3\nSHOT 010\nCHARACTER aoi")
-}
-
-fn repick_aoi(color: Str) -> Text {
-  send_all("designer", "DRAFT aoi uniform\nPICK dusk hair shadow {color}")
-  send("designer", "APPROVE")
-}
 
 test "a painter browses episodes, shots and characters" {
   with_server(() => {
@@ -824,17 +794,6 @@ test "painters who open a shot during an approval all get the same colors" {
 }
 
 // ## Outdated shots
-
-// Plans and opens a shot of episode 3, and leaves it selected.
-fn open_shot(shot: Str, plan: Str) {
-  send_all("designer", "PLAN 3 {shot} {plan}")
-  send_all("painter", "EPISODE 3\nSHOT {shot}\nOPEN")
-}
-
-fn finish_shot(shot: Str, plan: Str) {
-  open_shot(shot, plan)
-  expect send("painter", "FINISH") == "OK"
-}
 
 test "approval lists the finished shots whose colors changed, and IMPACT says so beforehand" {
   with_server(() => {
@@ -998,26 +957,6 @@ test "when a shot is reopened and retaken at once, only one of them happens" {
 
 // ## The shared costume
 
-const pale_skin = "PART skin #FFE1C8 #E6AF96 #FFF5EB"
-const red_tie = "PART tie #B42828 #821E1E #DC6464"
-
-const tanned_skin = "PART skin #D8A078 #B07850 #F0C8A0"
-
-fn share_hair_and_skin() {
-  send_all(
-    "designer",
-    """
-      DRAFT 葵 *
-      {brown_hair}
-      {pale_skin}
-      DISTINCT hair skin
-      DERIVE dusk
-      PICK dusk hair shadow #301828
-      APPROVE
-      """,
-  )
-}
-
 test "a new costume has what's shared before its own, and REVIEW has only its own" {
   with_server(() => {
     share_hair_and_skin()
@@ -1135,8 +1074,6 @@ test "a mark that's both own and shared is checked once, and still holds when th
     expect send("designer", "CHECK") == conflicts
   })
 }
-
-const navy_suit = "PART suit #2850A0 #1E3C78 #6488D2"
 
 test "approving * names its costumes in text order, and exceptions in the shared order" {
   with_server(() => {
