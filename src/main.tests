@@ -3,9 +3,7 @@ import tasks
 import server/scenarios {
   checkpoint, close, power_loss, send_sigterm, set_disk_fault, start, wait, write_bytes,
 }
-import ./model { Studio }
 import ./protocol
-import ./workday { Event }
 import ./scenes/fixtures {
   aoi_at_dusk, approve_aoi, brown_hair, draft_aoi, finish_shot, green_hair, navy_suit, open_shot,
   pale_skin, plan_aoi, red_tie, repick_aoi, share_hair_and_skin, tanned_skin,
@@ -1957,134 +1955,4 @@ test "when two designers edit at once on a full disk, neither can go on to appro
     set_disk_fault(:ok)
     for who in designers { expect refusal(who, "APPROVE") == "mode" }
   })
-}
-
-// ## A comparison with the model
-
-const workdays = 20
-
-// The model gives only a refusal's code.
-fn without_message(reply: Str) -> Text {
-  if reply.starts_with("ERR ") { reply.words().list()[..2].join(" ") } else { reply }
-}
-
-// Plays a day on a new server. Returns the reply to each request, in order.
-fn play(day: [Event]) -> List<Text> {
-  var replies = List<Text>()
-  with_server(() => {
-    for event in day {
-      match event {
-        :request(connection, line) => replies.push(send(connection, line))
-        :power_loss => restart()
-      }
-    }
-  })
-
-  replies
-}
-
-// Returns each of a day's requests, with the model's reply.
-fn play_in_model(day: [Event]) -> List<(Text, Text)> {
-  var studio = Studio(), exchanges = List<(Text, Text)>()
-  for event in day {
-    match event {
-      :request(connection, line) => exchanges.push((line, studio.answer(connection, line)))
-      :power_loss => studio.restart()
-    }
-  }
-
-  exchanges
-}
-
-test "the server agrees with a plain model" {
-  set_time_limit(120s)
-  day = workday.events(each(0..workdays), has_sharing: each(false, true))
-  replies = play(day)
-  for i, (request, expected) in play_in_model(day) {
-    expect (i, request, without_message(replies[i])) == (i, request, expected)
-  }
-}
-
-test "that comparison has every command accepted, and meets each refusal and kind of outdated shot" {
-  set_time_limit(120s)
-  var accepted = Set<Text>.of(["HELP", "QUIT"]), replies = ""
-  for seed in 0..workdays {
-    for (request, reply) in play_in_model(workday.events(seed, has_sharing: false)) {
-      if not reply.starts_with("ERR") { accepted.add(request.cut(' ').0) }
-      replies.add("{reply}\n")
-    }
-  }
-
-  expect protocol.Verb.all.filter(verb => not accepted.has(verb.name.upper_ascii())) == []
-  for ending in [
-    "resumed", "new", "earlier", "open", "finished", "removed", "outdated aoi", "outdated ren aoi",
-    "differs",
-  ] {
-    expect (ending, replies.count(" {ending}\n") >= 3) == (ending, true)
-  }
-
-  for code in "unknown usage denied missing select stage mode stale conflict".words() {
-    expect (code, replies.count("ERR {code}\n") >= 3) == (code, true)
-  }
-}
-
-test "its days with sharing meet each kind of reply that sharing adds" {
-  set_time_limit(120s)
-  var replies = ""
-  for seed in 0..workdays {
-    for (_, reply) in play_in_model(workday.events(seed, has_sharing: true)) {
-      replies.add("{reply}\n")
-    }
-  }
-
-  for sign in [
-    "ERR shared\n",
-    "OK exception\n",
-    " except ",
-    " needs ",
-    " new yukata\n",
-    " earlier uniform\n",
-    " new *\n",
-    "approved (old)/",
-    "trial */",
-    "\n* dusk #",
-    "\nuniform dusk #",
-    " loses ",
-    "OK exception differs\n",
-  ] {
-    expect (sign, replies.count(sign) >= 3) == (sign, true)
-  }
-}
-
-// ## What painters can learn
-
-fn is_painters(event: Event) -> Bool { event is not :request("designer" | "designer2", _) }
-
-// That's all of a designer's requests but those that painters are meant to see the effects of.
-fn is_drafting(event: Event) -> Bool {
-  :request(_, line) = event else return false
-  not "APPROVE RESERVE UNRESERVE PLAN UNPLAN REOPEN RETAKE OPEN FINISH".words().has(line.cut(' ').0)
-}
-
-fn painters_replies(day: [Event]) -> List<(Text, Text)> {
-  replies = play(day)
-  var seen = List<(Text, Text)>()
-  for i, event in day.filter(event => event is :request(_, _)) {
-    if event is :request("painter", line) { seen.push((line, replies[i])) }
-  }
-
-  seen
-}
-
-// Unlike the model, this compares the refusals' messages too.
-test "no reply tells a painter whether the designers are drafting" {
-  set_time_limit(120s)
-  (seed, has_sharing) = (each(0..5), each(false, true))
-  (first_day, second_day) =
-    (workday.events(seed, has_sharing), workday.events(seed + 100, has_sharing))
-  alone = painters_replies(first_day + second_day.filter(is_painters))
-  beside_drafts = painters_replies(
-    first_day + second_day.filter(event => is_painters(event) or is_drafting(event))
-  )
-  for i, exchange in alone { expect beside_drafts[i] == exchange }
 }

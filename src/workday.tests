@@ -1,6 +1,7 @@
-// Makes up a day's requests at the studio. There are few names and colors, and some lights only
-// mask a channel, so that requests often meet and colors often collide.
+// Makes up a day's requests at the studio, and plays them. There are few names and colors, and some
+// lights only mask a channel, so that requests often meet and colors often collide.
 import random
+import ./main { restart, send, with_server }
 import ./model
 
 const episodes: List<Text> = ["1", "10"]
@@ -222,4 +223,19 @@ pub fn events(seed: Int, has_sharing: Bool) -> List<Event> {
   }
 
   day
+}
+
+// Plays a day on a new server. Returns the reply to each request, in order.
+pub fn play(day: [Event]) -> List<Text> {
+  var replies = List<Text>()
+  with_server(() => {
+    for event in day {
+      match event {
+        :request(connection, line) => replies.push(send(connection, line))
+        :power_loss => restart()
+      }
+    }
+  })
+
+  replies
 }
