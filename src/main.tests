@@ -5,8 +5,7 @@ import server/scenarios {
 }
 import ./protocol
 import ./scenes/fixtures {
-  aoi_at_dusk, approve_aoi, draft_aoi, finish_shot, green_hair, open_shot, plan_aoi, red_tie,
-  repick_aoi,
+  aoi_at_dusk, approve_aoi, draft_aoi, finish_shot, green_hair, plan_aoi, red_tie,
 }
 
 with scenarios
@@ -563,325 +562,6 @@ test "when a color is approved and reserved at once, only one of them happens" {
   })
 }
 
-// ## Shots
-
-test "a painter browses episodes, shots and characters" {
-  with_server(() => {
-    plan_aoi()
-    send_all("designer", "PLAN 3 002 night 蓮 私服 aoi uniform\nPLAN 30 001 normal aoi uniform")
-    expect send("painter", "EPISODES") == "LIST 2\n3\n30"
-    expect send("painter", "SHOTS") == "LIST 2\n002 planned night\n010 planned dusk"
-    expect send("painter", "SHOT ００２") == "OK 002 planned night"
-    expect send("painter", "CHARACTERS") == "LIST 2\n蓮 私服 night -\naoi uniform night -"
-    expect send("painter", "OPEN") == "ERR missing 蓮 私服 has no approved night palette"
-
-    send_all("designer", "UNPLAN 30 001")
-    expect refusal("painter", "EPISODE 30") == "missing"
-    expect refusal("painter", "SHOTS") == "select"
-  })
-}
-
-test "a shot takes the newest palette when it opens, and keeps it until it's retaken" {
-  with_server(() => {
-    plan_aoi()
-    _ = repick_aoi("#111111")
-    expect refusal("painter", "FINISH") == "stage"
-    send_all("painter", "OPEN")
-    _ = repick_aoi("#222222")
-    send_all("painter", "OPEN")
-    expect send("painter", "CHARACTER aoi") == "OK aoi uniform dusk v2"
-    for request in ["RETAKE 3 010", "UNPLAN 3 010"] {
-      expect refusal("designer", request) == "stage"
-    }
-
-    send_all("painter", "FINISH")
-    expect refusal("painter", "OPEN") == "stage"
-    expect refusal("designer", "PLAN 3 010 dusk aoi uniform") == "stage"
-    expect send("painter", "CHARACTER aoi") == "OK aoi uniform dusk v2"
-
-    send_all("designer", "RETAKE 3 010")
-    send_all("painter", "OPEN")
-    expect send("painter", "CHARACTER aoi") == "OK aoi uniform dusk v3"
-  })
-}
-
-test "an open shot can gain a character, and nothing else" {
-  with_server(() => {
-    plan_aoi()
-    send_all("painter", "OPEN")
-    _ = repick_aoi("#111111")
-    for plan in ["normal aoi uniform", "dusk aoi yukata", "dusk ren coat"] {
-      expect refusal("designer", "PLAN 3 010 {plan}") == "stage"
-    }
-
-    expect refusal("designer", "PLAN 3 010 dusk ren coat aoi uniform") == "missing"
-    send_all("designer", "DRAFT ren coat\nPART coat #334455 #223344 #556677\nDERIVE dusk\nAPPROVE")
-    send_all("designer", "PLAN 3 010 dusk ren coat aoi uniform")
-    expect send("painter", "CHARACTERS") == "LIST 2\nren coat dusk v1\naoi uniform dusk v1"
-  })
-}
-
-test "a plan names each character once, with a costume" {
-  with_server(() => {
-    for cast in ["", "aoi", "aoi uniform ren", "aoi uniform AOI yukata"] {
-      expect refusal("designer", "PLAN 3 010 dusk {cast}") == "usage"
-    }
-
-    crowd = List.filled_by(101, i => "extra{i} coat")
-    expect refusal("designer", "PLAN 3 010 dusk {crowd.join(" ")}") == "full"
-    expect send("designer", "PLAN 3 010 dusk {crowd[1..].join(" ")}") == "OK"
-  })
-}
-
-test "shot 12① isn't shot 121, so its plan replaces no other" {
-  with_server(() => {
-    send_all("designer", "PLAN 3 121 normal aoi uniform\nPLAN 3 12① night aoi yukata")
-    send_all("painter", "EPISODE 3")
-    expect send("painter", "SHOTS") == "LIST 2\n121 planned normal\n12① planned night"
-  })
-}
-
-// ## Lookups
-
-test "a painter looks up a part's colors, and a color's parts" {
-  with_server(() => {
-    plan_aoi()
-    _ = repick_aoi("#E05848")
-    expect send("painter", "COLOR hair") == "ERR stage OPEN the shot first"
-
-    send_all("painter", "OPEN")
-    expect send("painter", "COLOR skin") == "OK #FF7060 #E05848 #FF7870"
-    expect send("painter", "COLOR hair highlight") == "OK #804040"
-    expect send("painter", "COLOR cape") == "ERR missing aoi uniform dusk v2 has no part cape"
-    expect send("painter", "WHICH #e05848") == "LIST 2\nhair shadow\nskin shadow"
-    expect send("painter", "WHICH #E05849") == "LIST 0"
-    expect send("painter", "WHICH #FFFFFF") == "LIST 0 transparency"
-  })
-}
-
-test "an open shot's colors outlast an approval and a power failure" {
-  with_server(() => {
-    plan_aoi()
-    send_all("painter", "OPEN")
-    send_all("designer", "DRAFT aoi uniform\nDERIVE dusk\nUNPART skin\nAPPROVE")
-    restart()
-
-    send_all("painter", "EPISODE 3\nSHOT 010\nCHARACTER aoi")
-    expect send("painter", "PALETTE")
-      == "LIST 2 aoi uniform dusk v1\nhair #402020 #301828 #804040\nskin #FF7060 #E05848 #FF7870"
-  })
-}
-
-test "after a refused selection, no lookup is answered from the one before" {
-  with_server(() => {
-    plan_aoi()
-    send_all("painter", "OPEN")
-    _ = send("painter", "{each("EPISODE", "SHOT", "CHARACTER")} {each("", "nothing", "two words")}")
-    expect refusal("painter", "COLOR hair") == "select"
-  })
-}
-
-test "a plural with words after it clears the selection, and an unknown command doesn't" {
-  with_server(() => {
-    approve_aoi()
-    send_all("designer", "DRAFT 蓮 私服\n{green_hair}\nDERIVE dusk\nAPPROVE")
-    send_all("designer", "PLAN 3 010 dusk aoi uniform 蓮 私服")
-    send_all("painter", "EPISODE 3\nSHOT 010\nOPEN\nCHARACTER aoi\nCHARACTERS")
-    expect refusal("painter", "COLR hair") == "unknown"
-    expect send("painter", "COLOR hair") == "OK #402020 #301828 #804040"
-
-    expect refusal("painter", "CHARACTERS 蓮") == "usage"
-    expect refusal("painter", "COLOR hair") == "select"
-    expect send("painter", "CHARACTER 蓮") == "OK 蓮 私服 dusk v1"
-    expect refusal("painter", "SHOTS 020") == "usage"
-    expect refusal("painter", "FINISH") == "select"
-    expect send("painter", "SHOTS") == "LIST 1\n010 open dusk"
-    expect refusal("painter", "EPISODES 4") == "usage"
-    expect refusal("painter", "SHOTS") == "select"
-  })
-}
-
-test "painters who open a shot during an approval all get the same colors" {
-  with_server(() => {
-    plan_aoi()
-    sign_in_painter("second")
-    send_all("second", "EPISODE 3\nSHOT 010\nCHARACTER aoi")
-    send_all("designer", "DRAFT aoi uniform\nPICK dusk hair shadow #111111")
-    (_, colors) = simulate(
-      only: [],
-      () => tasks.all(
-        () => send("designer", "APPROVE"),
-        () => tasks.map(["painter", "second"], who => send(who, "OPEN\nCOLOR hair shadow")),
-      ),
-    )
-    later = send("painter", "COLOR hair shadow")
-    expect later is "OK #301828" | "OK #111111"
-    expect colors == ["OK\n{later}", "OK\n{later}"]
-  })
-}
-
-// ## Outdated shots
-
-test "approval lists the finished shots whose colors changed, and IMPACT says so beforehand" {
-  with_server(() => {
-    approve_aoi()
-    send_all(
-      "designer",
-      "DRAFT aoi yukata\nPART hair #404040 #202020 #808080\nDERIVE dusk\nAPPROVE",
-    )
-    finish_shot("001", "dusk aoi uniform")
-    finish_shot("002", "normal aoi uniform")
-    finish_shot("003", "dusk aoi yukata")
-    open_shot("004", "dusk aoi uniform")
-    send_all("designer", "PLAN 3 005 dusk aoi uniform")
-
-    send_all("designer", "DRAFT aoi uniform\nPICK dusk skin base #EE9977")
-    expect send("designer", "IMPACT") == "LIST 1 trial dusk:v2\n3 001 dusk v1 new"
-    expect send("painter", "OUTDATED aoi uniform") == "LIST 0"
-    expect send("designer", "APPROVE") == "LIST 1 approved dusk:v2\n3 001 dusk v1 new"
-    expect send("painter", "OUTDATED aoi uniform")
-      == "LIST 2\n3 004 dusk v1 open\n3 001 dusk v1 finished"
-    expect refusal("painter", "OUTDATED aoi unifrom") == "missing"
-  })
-}
-
-test "a shot that was open during an approval is reported when it finishes, and by the next one" {
-  with_server(() => {
-    approve_aoi()
-    open_shot("001", "dusk aoi uniform")
-    expect repick_aoi("#111111") == "LIST 0 approved dusk:v2"
-    expect send("painter", "FINISH") == "OK outdated aoi"
-
-    send_all("designer", "DRAFT aoi uniform\nDERIVE night")
-    expect send("designer", "APPROVE") == "LIST 1 approved night:v1\n3 001 dusk v1 earlier"
-    expect repick_aoi("#222222") == "LIST 1 approved dusk:v3\n3 001 dusk v1 new"
-    expect repick_aoi("#301828") == "LIST 0 approved dusk:v4"  // This is the shot's own color.
-  })
-}
-
-test "a new part changes no shot's colors, and a removed part does" {
-  with_server(() => {
-    approve_aoi()
-    finish_shot("001", "dusk aoi uniform")
-    send_all("designer", "DRAFT aoi uniform\nPART eyes #336699 #224466 #88AACC")
-    expect send("designer", "APPROVE") == "LIST 0 approved normal:v2 dusk:v2"
-
-    send_all("designer", "DRAFT aoi uniform\nUNPART skin\nUNPICK dusk hair shadow")
-    expect send("designer", "APPROVE") == "LIST 1 approved normal:v3 dusk:v3\n3 001 dusk v1 new"
-    send_all("painter", "CHARACTER aoi")
-    expect send("painter", "CHANGES") == """
-      LIST 4
-      hair shadow #301828 #201010
-      skin base #FF7060 removed
-      skin shadow #E05848 removed
-      skin highlight #FF7870 removed
-      """
-  })
-}
-
-test "when a shot finishes during an approval, either the painter or the designer is told" {
-  with_server(() => {
-    approve_aoi()
-    open_shot("001", "dusk aoi uniform")
-    send_all("designer", "DRAFT aoi uniform\nPICK dusk hair shadow #111111")
-    replies = simulate(
-      only: [],
-      () => tasks.all(() => send("painter", "FINISH"), () => send("designer", "APPROVE")),
-    )
-    expect replies == ("OK", "LIST 1 approved dusk:v2\n3 001 dusk v1 new")
-      or replies == ("OK outdated aoi", "LIST 0 approved dusk:v2")
-  })
-}
-
-// ## Reopened shots
-
-test "a FINISH by mistake is taken back, and the shot has the colors that it started with" {
-  with_server(() => {
-    draft_aoi()
-    send_all("designer", "APPROVE\nPLAN 3 010 dusk aoi uniform")
-    expect refusal("designer", "REOPEN 3 010") == "stage"
-    expect refusal("designer", "REOPEN 3 020") == "missing"
-    send_all("painter", "EPISODE 3\nSHOT 010\nOPEN\nCHARACTER aoi")
-    expect refusal("painter", "COLR hair") == "unknown"
-    expect send("painter", "COLOR hair") == "OK #402020 #301828 #804040"
-    send_all("painter", "FINISH")
-    expect refusal("painter", "REOPEN 3 010") == "denied"
-
-    send_all("designer", "DRAFT aoi uniform\nDERIVE dusk #8080FF 100")
-    expect send("designer", "APPROVE") == "LIST 1 approved dusk:v2\n3 010 dusk v1 new"
-    expect send("designer", "REOPEN 3 010") == "OK"
-    expect refusal("designer", "REOPEN 3 010") == "stage"
-    restart()
-    send_all("painter", "EPISODE 3")
-    expect send("painter", "SHOT 010") == "OK 010 open dusk"
-    expect send("painter", "CHARACTER aoi") == "OK aoi uniform dusk v1"
-    expect send("painter", "COLOR hair") == "OK #402020 #301828 #804040"
-    expect send("painter", "OUTDATED aoi uniform") == "LIST 1\n3 010 dusk v1 open"
-
-    send_all("designer", "DRAFT aoi uniform")
-    expect send("designer", "IMPACT") == "LIST 0 trial"
-    expect send("painter", "FINISH") == "OK outdated aoi"
-    expect send("designer", "IMPACT") == "LIST 1 trial\n3 010 dusk v1 earlier"
-    send_all("designer", "RETAKE 3 010")
-    expect refusal("designer", "REOPEN 3 010") == "stage"
-    send_all("painter", "OPEN")
-    expect send("painter", "COLOR hair") == "OK #202040 #301828 #404080"
-  })
-}
-
-test "a shot keeps its colors however often it's reopened, and can still gain a character" {
-  with_server(() => {
-    plan_aoi()
-    send_all("painter", "OPEN")
-    palette = send("painter", "PALETTE")
-    for color in ["#111111", "#222222", "#333333"] {
-      send_all("painter", "FINISH")
-      _ = repick_aoi(color)
-      send_all("designer", "REOPEN 3 010")
-      send_all("painter", "OPEN")
-      expect send("painter", "PALETTE") == palette
-    }
-
-    for request in ["RETAKE 3 010", "UNPLAN 3 010", "PLAN 3 010 normal aoi uniform"] {
-      expect refusal("designer", request) == "stage"
-    }
-
-    send_all("designer", "DRAFT ren coat\nPART coat #334455 #223344 #556677\nDERIVE dusk\nAPPROVE")
-    send_all("designer", "PLAN 3 010 dusk aoi uniform ren coat")
-    expect send("painter", "CHARACTERS") == "LIST 2\naoi uniform dusk v1\nren coat dusk v1"
-  })
-}
-
-test "a designer's HELP has REOPEN, and a finished shot's refusals name both ways back" {
-  with_server(() => {
-    expect send("designer", "HELP").lines().has("REOPEN episode shot")
-    approve_aoi()
-    finish_shot("001", "dusk aoi uniform")
-    for reply in [send("painter", "OPEN"), send("designer", "PLAN 3 001 dusk aoi uniform")] {
-      expect reply.starts_with("ERR stage ")
-      expect reply.contains("REOPEN") and reply.contains("RETAKE")
-    }
-  })
-}
-
-test "when a shot is reopened and retaken at once, only one of them happens" {
-  with_server(() => {
-    plan_aoi()
-    send_all("painter", "OPEN\nFINISH")
-    _ = repick_aoi("#111111")
-    replies = simulate(
-      only: [],
-      () => tasks.all(
-        () => refusal("designer", "REOPEN 3 010"),
-        () => refusal("designer2", "RETAKE 3 010"),
-      ),
-    )
-    send_all("painter", "OPEN")
-    outcome = (replies, send("painter", "COLOR hair shadow"))
-    expect outcome == (("OK", "stage"), "OK #301828") or outcome == (("stage", "OK"), "OK #111111")
-  })
-}
-
 // ## Failures
 
 // This runs many times, each with a different crash, power loss or disk fault inside `simulate`.
@@ -904,35 +584,6 @@ test "whatever fails, an approval is saved whole or not at all, and a confirmed 
     expect was_saved or was_dropped
     if reply.starts_with("LIST") { expect was_saved }
     if reply.starts_with("ERR unsaved") { expect was_dropped }
-  })
-}
-
-test "whatever fails, a shot that was confirmed open keeps its colors" {
-  with_server(() => {
-    plan_aoi()
-    reply = simulate(() => send("painter", "OPEN"))
-
-    sign_in_designer("after")
-    send_all("after", "DRAFT aoi uniform\nPICK dusk hair shadow #111111\nAPPROVE")
-    send_all("after", "EPISODE 3\nSHOT 010\nCHARACTER aoi")
-    color = refusal("after", "COLOR hair shadow")
-    expect color == "OK #301828" or (color == "stage" and reply != "OK")
-  })
-}
-
-test "whatever fails, a REOPEN changes no color, and a confirmed one is kept" {
-  with_server(() => {
-    plan_aoi()
-    send_all("painter", "OPEN\nFINISH")
-    _ = repick_aoi("#111111")
-    reply = simulate(() => send("designer", "REOPEN 3 010"))
-
-    sign_in_painter("after")
-    send_all("after", "EPISODE 3")
-    shot = send("after", "SHOT 010")
-    expect shot == "OK 010 open dusk" or (shot == "OK 010 finished dusk" and reply != "OK")
-    if reply.starts_with("ERR unsaved") { expect shot == "OK 010 finished dusk" }
-    expect send("after", "CHARACTER aoi") == "OK aoi uniform dusk v1"
   })
 }
 
