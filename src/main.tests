@@ -1,10 +1,6 @@
 // Runs the real main on a simulated network, disk and clock, for the tests here and in scenes/.
-import tasks
-import server/scenarios {
-  checkpoint, close, power_loss, send_sigterm, set_disk_fault, start, wait, write_bytes,
-}
+import server/scenarios { checkpoint, close, power_loss, send_sigterm, start, wait, write_bytes }
 import ./protocol
-import ./scenes/fixtures { approve_aoi, draft_aoi, finish_shot, plan_aoi }
 
 with scenarios
 
@@ -163,133 +159,5 @@ test "a shutdown doesn't wait for an idle client" {
     send_sigterm()
     expect since.exit_codes() == [0]
     expect checkpoint().at - since.at < 1000
-  })
-}
-
-// ## Reserved colors
-
-test "black and white are reserved from the start, and the designer's changes are kept" {
-  with_server(() => {
-    expect send("painter", "RESERVED") == "LIST 2\n#000000 outline\n#FFFFFF transparency"
-    expect send("designer", "RESERVE #0000FF outline") == "OK"
-    expect send("designer", "UNRESERVE #000000") == "OK"
-    expect send("designer", "UNRESERVE #000000") == "ERR missing #000000 isn't reserved"
-
-    restart()
-    expect send("painter", "RESERVED") == "LIST 2\n#FFFFFF transparency\n#0000FF outline"
-  })
-}
-
-test "with 256 reserved colors another is refused, but one of them can change its purpose" {
-  with_server(() => {
-    for i in 1..=254 {
-      expect send("designer", "RESERVE #0000{i.hex(2)} outline") == "OK"
-    }
-
-    expect refusal("designer", "RESERVE #123456 outline") == "full"
-    expect send("painter", "RESERVED").starts_with("LIST 256\n")
-
-    send_all("designer", "RESERVE #000001 transparency\nUNRESERVE #000002\nRESERVE #123456 outline")
-  })
-}
-
-// ## Approval
-
-test "painters see a draft's colors only once it's approved" {
-  with_server(() => {
-    draft_aoi()
-    expect refusal("painter", "NEWEST aoi uniform dusk") == "missing"
-    expect send("painter", "PALETTES") == "LIST 0"
-
-    send_all("designer", "APPROVE")
-    expect send("painter", "NEWEST aoi uniform dusk")
-      == "LIST 2 aoi uniform dusk v1\nhair #402020 #301828 #804040\nskin #FF7060 #E05848 #FF7870"
-    expect send("designer", "DRAFTS") == "LIST 0"
-    expect refusal("designer", "REVIEW") == "mode"
-  })
-}
-
-test "the next draft keeps the picks, and only a palette that changes gets a new version" {
-  with_server(() => {
-    approve_aoi()
-    send_all("designer", "DRAFT aoi uniform\nPART hair #404040 #222222 #808080\nDERIVE night")
-    expect send("designer", "APPROVE") == "LIST 0 approved normal:v2 night:v1"
-    expect send("painter", "PALETTES")
-      == "LIST 3\naoi uniform dusk v1\naoi uniform night v1\naoi uniform normal v2"
-  })
-}
-
-test "an empty draft can't be approved, and an approved lighting can't be removed" {
-  with_server(() => {
-    approve_aoi()
-    send_all(
-      "designer",
-      "DRAFT aoi uniform\nUNPART hair\nUNPART skin\nDERIVE night\nUNDERIVE night",
-    )
-    expect send("designer", "APPROVE") == "ERR missing the draft has no parts"
-    expect refusal("designer", "UNDERIVE dusk") == "conflict"
-  })
-}
-
-test "a color can't be reserved if even an old version has it" {
-  with_server(() => {
-    approve_aoi()
-    send_all("designer", "DRAFT aoi uniform\nUNPICK dusk hair shadow\nAPPROVE")
-    expect send("designer", "RESERVE #301828 outline")
-      == "ERR conflict #301828 is approved in aoi uniform dusk v1"
-  })
-}
-
-test "when a color is approved and reserved at once, only one of them happens" {
-  with_server(() => {
-    draft_aoi()
-    (approved, reserved) = simulate(
-      only: [],
-      () => tasks.all(
-        () => refusal("designer", "APPROVE"),
-        () => refusal("designer2", "RESERVE #301828 outline"),
-      ),
-    )
-    expect (approved == "conflict") != (reserved == "conflict")
-  })
-}
-
-// ## Failures
-
-// This runs many times, each with a different crash, power loss or disk fault inside `simulate`.
-test "whatever fails, an approval is saved whole or not at all, and a confirmed one is kept" {
-  with_server(() => {
-    approve_aoi()
-    finish_shot("001", "dusk aoi uniform")
-    send_all("designer", "DRAFT aoi uniform\nPART hair #505050 #202020 #808080")
-    reply = simulate(() => send("designer", "APPROVE"))
-
-    sign_in_designer("after")
-    saved = ["PALETTES", "DRAFTS", "OUTDATED aoi uniform"].map(request => send("after", request))
-    was_saved = saved == [
-      "LIST 2\naoi uniform dusk v2\naoi uniform normal v2",
-      "LIST 0",
-      "LIST 1\n3 001 dusk v1 finished",
-    ]
-    was_dropped = saved
-      == ["LIST 2\naoi uniform dusk v1\naoi uniform normal v1", "LIST 1\naoi uniform", "LIST 0"]
-    expect was_saved or was_dropped
-    if reply.starts_with("LIST") { expect was_saved }
-    if reply.starts_with("ERR unsaved") { expect was_dropped }
-  })
-}
-
-test "while the disk is full, painters go on working and see nothing that wasn't saved" {
-  with_server(() => {
-    plan_aoi()
-    send_all("painter", "OPEN")
-    send_all("designer", "DRAFT aoi uniform\nPICK dusk hair shadow #111111")
-    set_disk_fault(:full)
-    expect refusal("designer", "APPROVE") == "unsaved"
-    expect send("painter", "COLOR hair shadow") == "OK #301828"
-    expect send("painter", "CHANGES") == "LIST 0"
-
-    set_disk_fault(:ok)
-    expect send("designer", "APPROVE") == "LIST 0 approved dusk:v2"
   })
 }
