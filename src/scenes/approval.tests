@@ -1,7 +1,7 @@
 // What an approval saves, and when painters see it.
 import server/scenarios { set_disk_fault }
-import ../main { refusal, send, send_all, sign_in_designer, with_server }
-import ./fixtures { approve_aoi, draft_aoi, finish_shot, plan_aoi }
+import ../main { mode_ended, refusal, send, send_all, sign_in_designer, with_server }
+import ./fixtures { approve_aoi, brown_hair, draft_aoi, finish_shot, flat_pupil, plan_aoi }
 
 with scenarios
 
@@ -29,6 +29,17 @@ test "the next draft keeps the picks, and only a palette that changes gets a new
   })
 }
 
+test "a palette whose parts have only changed their order gets no new version" {
+  with_server(() => {
+    send_all("designer", "DRAFT 葵 制服\nPART hair 5a3c32 3c2823 96705a\n{flat_pupil}\nAPPROVE")
+    send_all("designer", "DRAFT 葵 制服\nUNPART hair\n{brown_hair}")
+    expect send("designer", "REVIEW") == "LIST 2\n{flat_pupil}\n{brown_hair}"
+    expect send("designer", "APPROVE") == "LIST 0 approved"
+    expect send("painter", "NEWEST 葵 制服 normal")
+      == "LIST 2 葵 制服 normal v1\nhair #5A3C32 #3C2823 #96705A\npupil #202020 #202020 #202020"
+  })
+}
+
 test "an empty draft can't be approved, and an approved lighting can't be removed" {
   with_server(() => {
     approve_aoi()
@@ -38,6 +49,20 @@ test "an empty draft can't be approved, and an approved lighting can't be remove
     )
     expect send("designer", "APPROVE") == "ERR missing the draft has no parts"
     expect refusal("designer", "UNDERIVE dusk") == "conflict"
+  })
+}
+
+test "UNDERIVE normal is refused as usage until the costume is approved, and then as a conflict" {
+  with_server(() => {
+    send_all("designer", "DRAFT 葵 制服\nPART hair 5a3c32 3c2823 96705a\n{flat_pupil}")
+    expect refusal("designer", "UNDERIVE normal") == "usage"
+    expect send("designer", "DRAFT 葵 制服") == "OK drafting 葵 制服 resumed"
+    expect send("designer", "APPROVE") == "LIST 0 approved normal:v1"
+
+    send_all("designer", "DRAFT 葵 制服")
+    expect send("designer", "UNDERIVE normal")
+      == "ERR conflict normal has been approved, and shots may need it{mode_ended}"
+    expect refusal("designer", "REVIEW") == "mode"
   })
 }
 

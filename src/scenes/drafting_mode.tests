@@ -20,6 +20,17 @@ test "LEAVE, DISCARD and a refused DRAFT each end drafting mode" {
   })
 }
 
+test "a DRAFT that can't be saved ends the mode in the draft from before" {
+  with_server(() => {
+    draft_aoi()
+    set_disk_fault(:full)
+    expect send("designer", "DRAFT ren coat")
+      == "ERR unsaved the server can't save now, and nothing was changed"
+    set_disk_fault(:ok)
+    expect refusal("designer", "APPROVE") == "mode"
+  })
+}
+
 // ## Mistyped commands
 
 test "after a mistyped DRAFT, another costume's lines don't go to the draft from before" {

@@ -53,6 +53,21 @@ test "a file of commands that starts with a byte order mark goes to its own cost
 
 // ## Stale drafts
 
+test "a stale draft can't be checked, previewed, tried or discarded, but it can be left" {
+  with_server(() => {
+    approve_aoi()
+    for who in ["designer", "designer2"] { send_all(who, "DRAFT aoi uniform") }
+    send_all("designer2", "DERIVE dusk")
+    for request in ["CHECK", "PREVIEW normal", "IMPACT", "DISCARD"] {
+      expect (request, refusal("designer", request)) == (request, "stale")
+    }
+
+    expect send("designer", "LEAVE") == "OK"
+    expect refusal("designer", "CHECK") == "mode"
+    send_all("designer2", "DISCARD")
+  })
+}
+
 test "when two designers edit one draft at once, the second has to look at it again" {
   with_server(() => {
     draft_aoi()

@@ -7,6 +7,7 @@ pub const brown_hair = "PART hair #5A3C32 #3C2823 #96705A"
 pub const green_hair = "PART hair #20A040 #107028 #50D080"
 pub const pale_skin = "PART skin #FFE1C8 #E6AF96 #FFF5EB"
 pub const tanned_skin = "PART skin #D8A078 #B07850 #F0C8A0"
+pub const flat_pupil = "PART pupil #202020 #202020 #202020"
 pub const red_tie = "PART tie #B42828 #821E1E #DC6464"
 pub const navy_suit = "PART suit #2850A0 #1E3C78 #6488D2"
 

@@ -3,7 +3,7 @@ import tasks
 import server/scenarios
 import ../main { expect_refused, refusal, send, send_all, with_server }
 import ./fixtures {
-  brown_hair, draft_aoi, green_hair, navy_suit, pale_skin, red_tie, share_hair_and_skin,
+  brown_hair, draft_aoi, flat_pupil, green_hair, navy_suit, pale_skin, red_tie, share_hair_and_skin,
   tanned_skin,
 }
 
@@ -45,7 +45,7 @@ test "CHECK lists each tone of a flat part that equals a distinct part's color" 
       """
         DRAFT aoi uniform
         PART hair #404040 #202020 #808080
-        PART pupil #202020 #202020 #202020
+        {flat_pupil}
         DISTINCT hair pupil
         """,
     )
@@ -77,6 +77,19 @@ test "a conflict in one lighting stops all of an approval, and leaves the draft 
     expect refusal("designer", "APPROVE") == "conflict"
     expect send("painter", "PALETTES") == "LIST 0"
     send_all("designer", "UNPICK dusk skin base\nAPPROVE")
+  })
+}
+
+test "a color that only a draft has can be reserved, and stops its approval until it's freed" {
+  with_server(() => {
+    send_all("designer", "DRAFT 葵 制服\n{brown_hair}\nAPPROVE")
+    send_all("designer", "DRAFT 葵 制服\n{red_tie}\nRESERVE #821E1E outline")
+    expect send("designer", "APPROVE")
+      == "ERR conflict normal #821E1E tie shadow is outline, and CHECK lists any others"
+    send_all("designer", "RESERVE #821E1E transparency")
+    expect send("designer", "CHECK") == "LIST 1\nnormal #821E1E tie shadow is transparency"
+    send_all("designer", "UNRESERVE #821E1E")
+    expect send("designer", "APPROVE") == "LIST 0 approved normal:v2"
   })
 }
 
@@ -226,6 +239,79 @@ test "* can drop a marked part once each costume that has its own has marked it 
   })
 }
 
+test "CHECK's 1,000 rows include the marks that are lost" {
+  with_server(() => {
+    parts = List.filled_by(33, i => "PART p{i + 10} #{i + 10}4040 #{i + 10}2020 #{i + 10}8080")
+    marks = List.filled_by(33, i => "DISTINCT p{i + 10} skin")
+    send_all("designer", "DRAFT 葵 *\n{pale_skin}\n{(parts + marks).join("\n")}\nAPPROVE")
+    for i in 10..45 {
+      send_all("designer", "DRAFT 葵 c{i}\n{pale_skin}")
+      if i % 2 == 1 { send_all("designer", "APPROVE") }
+    }
+
+    send_all("designer", "DRAFT 葵 制服\nDISTINCT p10 skin")
+    send_all("designer", "DRAFT 葵 *\nUNPART skin\nDERIVE dark #000000 0")
+
+    reply = send("designer", "CHECK")
+    expect reply.starts_with("LIST 1000\n制服 needs skin\nc10 loses p10 skin\n")
+    expect reply.ends_with("\nc40 loses p18 skin") and reply.lines().size == 1001
+  })
+}
+
+test "when * drops a marked part as a costume gets its own, it's refused unless it was first" {
+  with_server(() => {
+    share_hair_and_skin()
+    send_all("designer2", "DRAFT 葵 水着")
+    send_all("designer", "DRAFT 葵 *\nUNPART skin")
+    replies = simulate(
+      only: [],
+      () => tasks.all(() => refusal("designer", "APPROVE"), () => refusal("designer2", pale_skin)),
+    )
+    expect replies == ("conflict", "OK exception")
+      or replies == ("LIST 0 approved */normal:v2 */dusk:v2", "OK")
+  })
+}
+
+test "removing a part from * and adding it again ends its marks in every costume" {
+  with_server(() => {
+    share_hair_and_skin()
+    send_all("designer", "DRAFT 葵 水着\n{tanned_skin}\nAPPROVE")
+    send_all("designer", "DRAFT 葵 *\nUNPART skin\n{pale_skin}")
+    expect not send("designer", "REVIEW").contains("DISTINCT")
+    expect send("designer", "APPROVE") == "LIST 0 approved except 水着/skin"
+
+    send_all("designer", "DRAFT 葵 水着")
+    expect send("designer", "PART skin #5A3C32 #3C2823 #96705A") == "OK exception"
+    expect send("designer", "CHECK") == "LIST 0"
+  })
+}
+
+// ## Their order
+
+// Expects APPROVE to be refused for this row, and CHECK to list it first.
+fn expect_first_obstacle(row: Str) {
+  expect send("designer", "APPROVE") == "ERR conflict {row}, and CHECK lists any others"
+  expect send("designer", "CHECK").lines()[1] == row
+}
+
+test "APPROVE is refused for CHECK's first row: a need, then a loss, then a conflict" {
+  with_server(() => {
+    send_all("designer", "DRAFT 蓮 *\n{green_hair}\n{pale_skin}\nDISTINCT hair skin\nAPPROVE")
+    send_all("designer", "DRAFT 蓮 水着\n{tanned_skin}\nAPPROVE")
+    send_all("designer2", "DRAFT 蓮 私服\nDISTINCT hair skin")
+    send_all("designer", "DRAFT 蓮 *\nUNPART skin\nPART eyes #000000 #224466 #88AACC")
+    expect_first_obstacle("私服 needs skin")
+    send_all("designer2", "DISCARD")
+    expect_first_obstacle("水着 loses hair skin")
+    send_all("designer", pale_skin)
+    expect_first_obstacle("* normal #000000 eyes base is outline")
+
+    send_all("designer", "UNPART eyes")
+    expect send("designer", "REVIEW") == "LIST 2\n{green_hair}\n{pale_skin}"
+    expect send("designer", "APPROVE") == "LIST 0 approved except 水着/skin"
+  })
+}
+
 test "CHECK lists each lost mark once and in order, between the needs and the conflicts" {
   with_server(() => {
     share_hair_and_skin()
@@ -281,38 +367,5 @@ test "CHECK lists each lost mark once and in order, between the needs and the co
       both dusk #000000 eyes base is outline
       drafted dusk #000000 eyes base is outline
       """
-  })
-}
-
-test "CHECK's 1,000 rows include the marks that are lost" {
-  with_server(() => {
-    parts = List.filled_by(33, i => "PART p{i + 10} #{i + 10}4040 #{i + 10}2020 #{i + 10}8080")
-    marks = List.filled_by(33, i => "DISTINCT p{i + 10} skin")
-    send_all("designer", "DRAFT 葵 *\n{pale_skin}\n{(parts + marks).join("\n")}\nAPPROVE")
-    for i in 10..45 {
-      send_all("designer", "DRAFT 葵 c{i}\n{pale_skin}")
-      if i % 2 == 1 { send_all("designer", "APPROVE") }
-    }
-
-    send_all("designer", "DRAFT 葵 制服\nDISTINCT p10 skin")
-    send_all("designer", "DRAFT 葵 *\nUNPART skin\nDERIVE dark #000000 0")
-
-    reply = send("designer", "CHECK")
-    expect reply.starts_with("LIST 1000\n制服 needs skin\nc10 loses p10 skin\n")
-    expect reply.ends_with("\nc40 loses p18 skin") and reply.lines().size == 1001
-  })
-}
-
-test "when * drops a marked part as a costume gets its own, it's refused unless it was first" {
-  with_server(() => {
-    share_hair_and_skin()
-    send_all("designer2", "DRAFT 葵 水着")
-    send_all("designer", "DRAFT 葵 *\nUNPART skin")
-    replies = simulate(
-      only: [],
-      () => tasks.all(() => refusal("designer", "APPROVE"), () => refusal("designer2", pale_skin)),
-    )
-    expect replies == ("conflict", "OK exception")
-      or replies == ("LIST 0 approved */normal:v2 */dusk:v2", "OK")
   })
 }

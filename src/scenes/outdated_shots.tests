@@ -2,7 +2,7 @@
 import tasks
 import server/scenarios
 import ../main { refusal, send, send_all, with_server }
-import ./fixtures { approve_aoi, finish_shot, open_shot, repick_aoi }
+import ./fixtures { approve_aoi, brown_hair, finish_shot, flat_pupil, open_shot, repick_aoi }
 
 with scenarios
 
@@ -60,6 +60,22 @@ test "a new part changes no shot's colors, and a removed part does" {
       skin shadow #E05848 removed
       skin highlight #FF7870 removed
       """
+  })
+}
+
+test "outdated shots are sorted as text, and OUTDATED has the open ones first" {
+  with_server(() => {
+    send_all("designer", "DRAFT 葵 制服\n{brown_hair}\n{flat_pupil}\nAPPROVE")
+    for shot in ["10", "010"] { finish_shot(shot, "normal 葵 制服") }
+    open_shot("9", "normal 葵 制服")
+    send_all("painter", "CHARACTER 葵")
+
+    send_all("designer", "DRAFT 葵 制服\nUNPART pupil")
+    expect send("designer", "APPROVE")
+      == "LIST 2 approved normal:v2\n3 010 normal v1 new\n3 10 normal v1 new"
+    expect send("painter", "WHICH 202020") == "LIST 3\npupil base\npupil shadow\npupil highlight"
+    expect send("painter", "OUTDATED 葵 制服")
+      == "LIST 3\n3 9 normal v1 open\n3 010 normal v1 finished\n3 10 normal v1 finished"
   })
 }
 
