@@ -11,11 +11,7 @@ from concurrent.futures import ThreadPoolExecutor
 from itertools import combinations, islice, product
 
 sys.path.insert(0, os.path.join(os.path.dirname(__file__), "..", "test"))
-from client import DESIGNER, Client, start_server
-
-
-def names(prefix, count):
-    return [f"{prefix}{i:06}".ljust(64, "x") for i in range(count)]
+from client import DESIGNER, Client, longest_names, start_server
 
 
 def timed(label, work):
@@ -73,7 +69,7 @@ def lose_the_most_marks():
         Client(DESIGNER).ask(f"DRAFT crowd {costume}", *lines)
 
     with ThreadPoolExecutor(16) as pool:
-        timed("9,998 drafts", lambda: list(pool.map(draft, names("costume", 9998))))
+        timed("9,998 drafts", lambda: list(pool.map(draft, longest_names("costume", 9998))))
     designer.ask("DRAFT crowd *", *(f"UNPART {part}" for part in parts[:64]))
     expect("CHECK", "LIST 1000")
     for request in ["IMPACT", "APPROVE"]:
@@ -81,9 +77,10 @@ def lose_the_most_marks():
         assert timed(f"{request}, refused", designer.receive)[0].startswith("ERR conflict")
 
 
-parts, lightings, characters = names("part", 200), names("light", 99), names("character", 100)
-episodes, shots = names("episode", 100), names("shot", 2500)
-costume = names("costume", 1)[0]
+parts, lightings = longest_names("part", 200), longest_names("light", 99)
+characters = longest_names("character", 100)
+episodes, shots = longest_names("episode", 100), longest_names("shot", 2500)
+costume = longest_names("costume", 1)[0]
 look = f"{characters[0]} {costume}"
 part_lines = [f"PART {part} #{i + 1:02X}4040 #{i + 1:02X}2020 #{i + 1:02X}8080" for i, part in enumerate(parts)]
 
@@ -149,7 +146,8 @@ try:
     # The largest * doubles the costume's parts and lightings, and a shared part is then changed.
     star = f"{characters[0]} *"
     shared_parts = [line.replace("PART part", "PART star") for line in part_lines]
-    designer.ask(f"DRAFT {star}", *shared_parts, *(f"DERIVE {name} #FFC0C0 100" for name in names("star", 99)))
+    shared_lights = [f"DERIVE {name} #FFC0C0 100" for name in longest_names("star", 99)]
+    designer.ask(f"DRAFT {star}", *shared_parts, *shared_lights)
     designer.ask(*(mark.replace(" part", " star") for mark in marks))
     expect("CHECK", "LIST 0")
     expect("IMPACT", "LIST 250000")

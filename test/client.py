@@ -1,4 +1,4 @@
-"""Starts the built server and talks to it, for the scripts beside this file."""
+"""Starts the built server and talks to it, for the scripts here and in slow/."""
 import os
 import socket
 import subprocess
@@ -6,6 +6,11 @@ import subprocess
 PAINTER = "painter-token-0123456789"
 DESIGNER = "designer-token-0123456789"
 PORT = int(os.environ["PORT"])
+
+
+def longest_names(prefix, count):
+    """Returns different names of 64 bytes each, in sorted order."""
+    return [f"{prefix}{i:06}".ljust(64, "x") for i in range(count)]
 
 
 def start_server(**settings):

@@ -1,18 +1,14 @@
 #!/usr/bin/env python3
 """Approves the largest * for 15 of the largest costumes, which writes about 100 MB in one change."""
-from client import DESIGNER, Client, start_server
-
-
-def names(prefix, count):
-    return [f"{prefix}{i:03}".ljust(64, "x") for i in range(count)]
+from client import DESIGNER, Client, longest_names, start_server
 
 
 def largest_design(prefix):
-    parts = [f"PART {part} #404040 #202020 #808080" for part in names(prefix, 200)]
-    return parts + [f"DERIVE {lighting} #FFC0C0 100" for lighting in names(prefix, 99)]
+    parts = [f"PART {part} #404040 #202020 #808080" for part in longest_names(prefix, 200)]
+    return parts + [f"DERIVE {lighting} #FFC0C0 100" for lighting in longest_names(prefix, 99)]
 
 
-costumes = names("costume", 15)
+costumes = longest_names("costume", 15)
 server = start_server()
 try:
     designer = Client(DESIGNER)
