@@ -5,10 +5,10 @@ import server/rules
 import server/saved_state
 import ./approval
 import ./book { Book }
-import ./design { Edit }
 import ./drafts
+import ./editing
 import ./listings
-import ./name { Look, Name }
+import ./name { Name }
 import ./progress
 import ./protocol { DesignRequest, DraftRequest, Question, Request, Verb }
 import ./questions
@@ -137,10 +137,12 @@ pub fn Session.respond(edit self, line: [u8]) -> Text {
         :designing(:in_draft(:approve | :impact)) => any approval.approve returned text {
           text == result
         }
-        :designing(:enter_draft(look)) => any enter_draft returned entered {
+        :designing(:enter_draft(look)) => any editing.enter returned entered {
           entered.0.look == look and entered.0 == @draft and entered.1 == result
         }
-        :designing(:in_draft(:change(_))) => any edit_draft returned edited { edited.1 == result }
+        :designing(:in_draft(:change(_))) => any editing.apply returned edited {
+          edited.1 == result
+        }
         else => true
       }
     }
@@ -251,56 +253,12 @@ fn Session.run_designing(edit self, request: DesignRequest) -> Text {
     :list_drafts => reply.list(listings.draft_names(database.state()))
     :enter_draft(look) => {
       @draft = none  // If this is refused, the lines after it mustn't go to the draft from before.
-      (handle, response) = save(state => enter_draft(edit state, look))
+      (handle, response) = save(state => editing.enter(edit state, look))
       @draft = handle
       response
     }
     :in_draft(draft_request) => @run_in_draft(draft_request)
   }
-}
-
-// The reply is made in the same change as the handle, so that no edit can come in between.
-fn enter_draft(edit state: State, look: Look) -> (drafts.Handle, Text) {
-  // **Unapproved edits.** The reply says `resumed` just if the draft that's entered has any.
-  claim if succeeds {
-    result.0.look == look
-      and drafts.seen(state, result.0) is some(design)
-      and if drafts.is_unapproved(state, look, design) {
-        result.1 == "OK drafting {look.text()} resumed\n"
-      } else {
-        result.1 == "OK drafting {look.text()}\n"
-      }
-  }
-
-  handle = drafts.enter(edit state, look)
-  warning = if drafts.has_changes(state, handle) { " resumed" } else { "" }
-  (handle, reply.ok("drafting {look.text()}{warning}"))
-}
-
-fn edit_draft(edit state: State, handle: drafts.Handle, change: Edit) -> (drafts.Handle, Text) {
-  // **Copies.** The reply ends in `differs` just if a COPY has left any color different.
-  claim if succeeds {
-    drafts.seen(state, result.0) is some(design)
-      and if change is :copy_lighting(from, to)
-          and not state.book.outfit(handle.look, design).looks_the_same_in(from, to) {
-            result.1 == "OK differs\n" or result.1 == "OK exception differs\n"
-          } else {
-            result.1 == "OK\n" or result.1 == "OK exception\n"
-          }
-  }
-
-  edited = drafts.apply(edit state, handle, change)
-  is_exception = change.is_exception_to(state.book.shared_with(handle.look))
-  differs = change is :copy_lighting(from, to)
-    and not drafts.outfit_of(state, edited).has_same_colors(from, to)
-  (edited, reply.ok(warnings(is_exception, differs)))
-}
-
-table warnings(is_exception: Bool, differs: Bool) -> Str {
-  false | false => ""
-  true  | false => "exception"
-  false | true  => "differs"
-  true  | true  => "exception differs"
 }
 
 fn Session.run_in_draft(edit self, request: DraftRequest) -> Text {
@@ -318,7 +276,7 @@ fn Session.run_in_draft(edit self, request: DraftRequest) -> Text {
   match request {
     :change(change) => {
       (edited, response) = save(
-        state => edit_draft(edit state, handle, change)
+        state => editing.apply(edit state, handle, change)
       ) catch Rejection(rejection) {
         // A stale handle can change nothing, so it's kept to explain the next refusals too.
         fail if rejection.code is :stale { rejection } else { @stop_drafting(rejection) }
