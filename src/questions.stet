@@ -8,17 +8,6 @@ import ./selection { Selection }
 import ./shots
 import ./state { State }
 
-// A choice replaces the one at its level and clears those below, and nothing else changes any.
-pub spec fn is_selected_by(now: Selection, was: Selection, question: Question) -> Bool {
-  match question {
-    :select_episode(name) => now.episode == name and now.shot is none and now.character is none
-    :select_shot(name) => now.episode == was.episode and now.shot == name and now.character is none
-    :select_character(name) =>
-      now.episode == was.episode and now.shot == was.shot and now.character == name
-    else => now == was
-  }
-}
-
 // **Lookups.** Whether this is the reply from the selected shot's palette for the selected
 // character.
 pub spec fn is_from_shot(text: Text, selection: Selection, state: State, lookup: Lookup) -> Bool {
@@ -26,7 +15,7 @@ pub spec fn is_from_shot(text: Text, selection: Selection, state: State, lookup:
 }
 
 pub fn answer(edit selection: Selection, state: State, question: Question) -> Text {
-  claim if succeeds { is_selected_by(selection, old selection, question) }
+  claim if succeeds { selection.is_after(old selection, question) }
   claim if fails { selection == old selection }
   claim if succeeds and question is :look_up(lookup) {
     is_from_shot(result, selection, state, lookup)

@@ -2,6 +2,7 @@
 // request sees the shot as it's saved.
 import ./book { PaletteId }
 import ./name { Name }
+import ./protocol { Question, Verb }
 import ./rejection { Rejection }
 import ./shot { Shot }
 import ./shots
@@ -15,11 +16,20 @@ pub type Selection {
 
 pub fn Selection.new() -> Selection { Selection {} }
 
-pub fn Selection.forget_episode(edit self) { self = Selection {} }
+// ## Choosing
 
-pub fn Selection.forget_shot(edit self) { self = Selection { episode: @episode } }
-
-pub fn Selection.forget_character(edit self) { @character = none }
+// This comes before a line is parsed. A client may send more lines before it sees that a choice was
+// refused, and they mustn't go to what it had chosen before. A plural with words after it was meant
+// as a choice.
+pub fn Selection.forget_choice(edit self, verb: Verb, arguments: [Text]) {
+  match verb {
+    :episodes | :shots | :characters if arguments.is_empty() => {}
+    :episode | :episodes => self = Selection {}
+    :shot | :shots => self = Selection { episode: @episode }
+    :character | :characters => @character = none
+    else => {}
+  }
+}
 
 pub fn Selection.select_episode(edit self, state: State, episode: Name) {
   shots.check_episode(state, episode)
@@ -38,6 +48,8 @@ pub fn Selection.select_character(edit self, state: State, character: Name) -> S
   @character = character
   shot
 }
+
+// ## What's selected
 
 pub fn Selection.episode_name(self) -> Name {
   @episode else fail Rejection(:select, "select an EPISODE first")
@@ -67,5 +79,61 @@ pub fn Selection.palette_id(self, state: State) -> PaletteId {
 fn check_is_in(shot: Shot, character: Name) {
   if not shot.plan.costumes.has(character) {
     fail Rejection(:missing, "{character} isn't in this shot")
+  }
+}
+
+// ## What a line may do to a selection
+// `Session.respond` claims these of the line that it has split and parsed.
+
+// A choice replaces the one at its level and clears those below, and nothing else changes any.
+pub spec fn Selection.is_after(self, was: Selection, question: Question) -> Bool {
+  match question {
+    :select_episode(name) => @episode == name and @shot is none and @character is none
+    :select_shot(name) => @episode == was.episode and @shot == name and @character is none
+    :select_character(name) => @episode == was.episode and @shot == was.shot and @character == name
+    else => self == was
+  }
+}
+
+pub spec fn Selection.follows_request(self, was: Selection) -> Bool {
+  any protocol.parse returned request {
+    if request is :ask(question) { @is_after(was, question) }
+  }
+}
+
+// Only a choice, or its plural with words after it, changes the selection. Unless it's an accepted
+// choice, it leaves nothing selected at its level or below.
+pub spec fn Selection.follows_words(self, was: Selection, is_accepted: Bool) -> Bool {
+  every protocol.split returned words {
+    match words.0 {
+      :episode | :shot | :character => is_accepted or @is_cleared_by(was, words.0)
+      :episodes | :shots | :characters if not words.1.is_empty() => @is_cleared_by(was, words.0)
+      else => self == was
+    }
+  }
+}
+
+spec fn Selection.is_cleared_by(self, was: Selection, verb: Verb) -> Bool {
+  @character is none
+    and @shot == (if verb is :character | :characters { was.shot } else { none })
+    and @episode == (if verb is :episode | :episodes { none } else { was.episode })
+}
+
+// Once a line has named an episode, a shot or a character, no other is left selected.
+pub spec fn Selection.has_no_other_choice(self) -> Bool {
+  every protocol.split returned words {
+    if words.1.first() is some(word) and @chosen_by(words.0) is some(chosen) {
+      name.parse(word) == chosen
+    }
+  }
+}
+
+// What's selected of the kind that the command chooses or lists.
+spec fn Selection.chosen_by(self, verb: Verb) -> Name? {
+  match verb {
+    :episode | :episodes => @episode
+    :shot | :shots => @shot
+    :character | :characters => @character
+    else => none
   }
 }

@@ -8,7 +8,6 @@ import ./book { Book }
 import ./drafts
 import ./editing
 import ./listings
-import ./name { Name }
 import ./progress
 import ./protocol { DesignRequest, DraftRequest, Question, Request, Verb }
 import ./questions
@@ -29,22 +28,6 @@ pub type Session {
 
 pub fn Session.new(role: Role) -> Session { Session { role } }
 
-// What's selected of the kind that the command chooses or lists.
-spec fn chosen_by(selection: Selection, verb: Verb) -> Name? {
-  match verb {
-    :episode | :episodes => selection.episode
-    :shot | :shots => selection.shot
-    :character | :characters => selection.character
-    else => none
-  }
-}
-
-spec fn is_cleared_by(now: Selection, was: Selection, verb: Verb) -> Bool {
-  now.character is none
-    and now.shot == (if verb is :character | :characters { was.shot } else { none })
-    and now.episode == (if verb is :episode | :episodes { none } else { was.episode })
-}
-
 pub fn Session.respond(edit self, line: [u8]) -> Text {
   // **Lookups.** The reply is from the saved palette of the shot and character that are selected.
   claim if succeeds {
@@ -57,30 +40,15 @@ pub fn Session.respond(edit self, line: [u8]) -> Text {
     }
   }
 
-  claim if succeeds {
-    any protocol.parse returned request {
-      if request is :ask(question) {
-        questions.is_selected_by(@selection, old @selection, question)
-      }
-    }
-  }
+  // **Selections.**
+  claim if succeeds { @selection.follows_request(old @selection) }
+  claim @selection.follows_words(old @selection, succeeds)
+  claim @selection.has_no_other_choice()
 
-  // Only a choice changes the selection, and a plural with words after it is a mistyped choice. One
-  // that's refused leaves nothing selected at its level or below.
+  // A plural with words after it is a mistyped choice.
   claim every protocol.split returned words {
-    is_cleared = is_cleared_by(@selection, old @selection, words.0)
-    match words.0 {
-      :episode | :shot | :character => succeeds or is_cleared
-      :episodes | :shots | :characters if not words.1.is_empty() =>
-        fails Rejection { code: :usage, .. } and is_cleared
-      else => @selection == old @selection
-    }
-  }
-
-  // Once a line has named an episode, a shot or a character, no other is left selected.
-  claim every protocol.split returned words {
-    if words.1.first() is some(word) and chosen_by(@selection, words.0) is some(chosen) {
-      name.parse(word) == chosen
+    if words.0 is :episodes | :shots | :characters and not words.1.is_empty() {
+      fails Rejection { code: :usage, .. }
     }
   }
 
@@ -164,7 +132,7 @@ pub fn Session.respond(edit self, line: [u8]) -> Text {
   }
 
   if not verb.is_allowed(@role) { fail Rejection(:denied, "only a color designer may do that") }
-  @forget_choice(verb, arguments)
+  @selection.forget_choice(verb, arguments)
   @run(protocol.parse(verb, arguments)) catch Rejection(rejection) {
     fail if rejection.code is :usage { @stop_drafting(rejection) } else { rejection }
   }
@@ -176,18 +144,6 @@ fn Session.stop_drafting(edit self, rejection: Rejection) -> Rejection {
   if @draft is none { return rejection }
   @draft = none
   Rejection(rejection.code, "{rejection.message}; drafting mode has ended, so send DRAFT again")
-}
-
-// A client may send more lines before it sees that a choice was refused, and they mustn't go to
-// what it had chosen before. A plural with words after it was meant as a choice.
-fn Session.forget_choice(edit self, verb: Verb, arguments: [Text]) {
-  match verb {
-    :episodes | :shots | :characters if arguments.is_empty() => {}
-    :episode | :episodes => @selection.forget_episode()
-    :shot | :shots => @selection.forget_shot()
-    :character | :characters => @selection.forget_character()
-    else => {}
-  }
 }
 
 fn Session.run(edit self, request: Request) -> Text {
