@@ -8,6 +8,7 @@ import ./book { Book }
 import ./drafts
 import ./editing
 import ./listings
+import ./mode
 import ./progress
 import ./protocol { DesignRequest, DraftRequest, Question, Request, Verb }
 import ./questions
@@ -128,22 +129,28 @@ pub fn Session.respond(edit self, line: [u8]) -> Text {
   ]
 
   (verb, arguments) = protocol.split(line) catch rejection {
-    fail if protocol.has_words(line) { @stop_drafting(rejection) } else { rejection }
+    fail mode.refuse(
+      edit @draft,
+      if protocol.has_words(line) { :unknown } else { :blank },
+      rejection,
+    )
   }
 
   if not verb.is_allowed(@role) { fail Rejection(:denied, "only a color designer may do that") }
   @selection.forget_choice(verb, arguments)
-  @run(protocol.parse(verb, arguments)) catch Rejection(rejection) {
-    fail if rejection.code is :usage { @stop_drafting(rejection) } else { rejection }
+  request = protocol.parse(verb, arguments) catch rejection {
+    fail mode.refuse(edit @draft, :other, rejection)
   }
-}
 
-// The lines that were sent after a refused one may rely on it: it may have held another costume's
-// DRAFT, or an edit that APPROVE was meant to include.
-fn Session.stop_drafting(edit self, rejection: Rejection) -> Rejection {
-  if @draft is none { return rejection }
-  @draft = none
-  Rejection(rejection.code, "{rejection.message}; drafting mode has ended, so send DRAFT again")
+  @run(request) catch e {
+    match e {
+      Rejection(rejection) => fail mode.refuse(edit @draft, mode.kind_of(request), rejection)
+      error.Error(failure) => {
+        @draft = none  // Nobody knows what was saved, so the session can't go on from here.
+        fail failure
+      }
+    }
+  }
 }
 
 fn Session.run(edit self, request: Request) -> Text {
@@ -208,7 +215,6 @@ fn Session.run_designing(edit self, request: DesignRequest) -> Text {
     :retake(id) => confirm(state => shots.retake(edit state, id))
     :list_drafts => reply.list(listings.draft_names(database.state()))
     :enter_draft(look) => {
-      @draft = none  // If this is refused, the lines after it mustn't go to the draft from before.
       (handle, response) = save(state => editing.enter(edit state, look))
       @draft = handle
       response
@@ -231,13 +237,7 @@ fn Session.run_in_draft(edit self, request: DraftRequest) -> Text {
   handle = @draft else fail Rejection(:mode, "send DRAFT character costume first")
   match request {
     :change(change) => {
-      (edited, response) = save(
-        state => editing.apply(edit state, handle, change)
-      ) catch Rejection(rejection) {
-        // A stale handle can change nothing, so it's kept to explain the next refusals too.
-        fail if rejection.code is :stale { rejection } else { @stop_drafting(rejection) }
-      }
-
+      (edited, response) = save(state => editing.apply(edit state, handle, change))
       @draft = edited
       response
     }
