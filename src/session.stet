@@ -30,92 +30,27 @@ pub type Session {
 pub fn Session.new(role: Role) -> Session { Session { role } }
 
 pub fn Session.respond(edit self, line: [u8]) -> Text {
-  // **Lookups.** The reply is from the saved palette of the shot and character that are selected.
-  claim if succeeds {
-    any protocol.parse returned request {
-      if request is :ask(:look_up(lookup)) {
-        any saved_state.Database<State>.state returned state {
-          questions.is_from_shot(result, old @selection, state, lookup)
-        }
-      }
-    }
-  }
+  claim if succeeds { answers_any_lookup(result, old @selection) }
+  claim if succeeds { passes_on_reply(result, @draft) }
 
-  // **Selections.**
+  // **Selections,** as selection.stet says.
   claim if succeeds { @selection.follows_request(old @selection) }
   claim @selection.follows_words(old @selection, succeeds)
   claim @selection.has_no_other_choice()
 
-  // A plural with words after it is a mistyped choice.
-  claim every protocol.split returned words {
-    if words.0 is :episodes | :shots | :characters and not words.1.is_empty() {
-      fails Rejection { code: :usage, .. }
-    }
-  }
-
-  // **Mistyped commands.** One ends drafting mode and keeps the selection, and a blank line keeps
-  // both.
+  // **Mistyped commands** and **refused edits,** as mode.stet says.
   claim if protocol.split failed _ {
-    fails
-      and @selection == old @selection
-      and @draft == if protocol.has_words(line) { none } else { old @draft }
+    fails and @selection == old @selection and mode.follows_unknown(@draft, old @draft, line)
   }
 
-  // So does a line that's refused as `usage`, whatever its command, since it may hide a DRAFT.
-  claim if fails Rejection { code: :usage, .. } { @draft is none }
+  claim fails Rejection { code: :usage, .. } or not has_needless_words(@role)
+  claim if fails Rejection(rejection) { mode.follows_refusal(@draft, old @draft, rejection.code) }
+  claim mode.follows_verb(@draft, old @draft, @role, succeeds)
 
-  // DRAFTS with words after it is such a line.
-  claim every protocol.split returned words {
-    if words.0 is :drafts and not words.1.is_empty() and @role is :designer {
-      fails and @draft is none
-    }
-  }
-
-  // A DRAFT that's refused, for any reason, leaves no draft open.
-  claim every protocol.split returned words {
-    if words.0 is :draft and @role is :designer { succeeds or @draft is none }
-  }
-
-  // **Refused edits.** One ends the mode, unless the draft is stale. Any other refusal keeps it.
-  claim if fails Rejection(rejection) {
-    every protocol.parse returned request {
-      match request {
-        :designing(:in_draft(:change(_))) => @draft
-          == if rejection.code is :stale { old @draft } else { none }
-        :designing(:enter_draft(_)) => true
-        else => rejection.code is :usage or @draft == old @draft
-      }
-    }
-  }
-
-  // Only DRAFT starts the mode again, and until then no draft is edited, approved or discarded.
-  claim every protocol.split returned words {
-    words.0 is :draft or old @draft is not none or @draft is none
-  }
-
+  // Outside drafting mode, no draft is edited, approved or discarded.
   claim before drafts.apply { old @draft is not none }
   claim before drafts.approve { old @draft is not none }
   claim before drafts.discard { old @draft is not none }
-
-  // **Finished shots,** **unapproved edits** and **copies.** These replies are passed on as they
-  // were made.
-  claim if succeeds {
-    any protocol.parse returned request {
-      match request {
-        :finish => any progress.finish returned text { text == result }
-        :designing(:in_draft(:approve | :impact)) => any approval.approve returned text {
-          text == result
-        }
-        :designing(:enter_draft(look)) => any editing.enter returned entered {
-          entered.0.look == look and entered.0 == @draft and entered.1 == result
-        }
-        :designing(:in_draft(:change(_))) => any editing.apply returned edited {
-          edited.1 == result
-        }
-        else => true
-      }
-    }
-  }
 
   // **Roles.** A painter's request reaches the store only by these three ways, which privacy.stet
   // and progress.stet cover.
@@ -150,6 +85,44 @@ pub fn Session.respond(edit self, line: [u8]) -> Text {
         fail failure
       }
     }
+  }
+}
+
+// **Lookups.** The reply is from the saved palette of the shot and character that are selected.
+spec fn answers_any_lookup(response: Text, selection: Selection) -> Bool {
+  any protocol.parse returned request {
+    if request is :ask(:look_up(lookup)) {
+      any saved_state.Database<State>.state returned state {
+        questions.is_from_shot(response, selection, state, lookup)
+      }
+    }
+  }
+}
+
+// **Finished shots,** **unapproved edits** and **copies.** These replies are passed on as they were
+// made.
+spec fn passes_on_reply(response: Text, draft: drafts.Handle?) -> Bool {
+  any protocol.parse returned request {
+    match request {
+      :finish => any progress.finish returned text { text == response }
+      :designing(:in_draft(:approve | :impact)) => any approval.approve returned text {
+        text == response
+      }
+      :designing(:enter_draft(look)) => any editing.enter returned entered {
+        entered.0.look == look and entered.0 == draft and entered.1 == response
+      }
+      :designing(:in_draft(:change(_))) => any editing.apply returned edited {
+        edited.1 == response
+      }
+      else => true
+    }
+  }
+}
+
+// Whether the line has words after a command that takes none, as when SHOTS is typed for SHOT.
+spec fn has_needless_words(role: Role) -> Bool {
+  any protocol.split returned words {
+    words.0.is_allowed(role) and words.0.arguments.is_empty() and not words.1.is_empty()
   }
 }
 
