@@ -46,8 +46,8 @@ pub spec fn follows_unknown(now: Handle?, was: Handle?, line: [u8]) -> Bool {
 }
 
 // A line that's refused as `usage` ends the mode too, whatever its command, since it may hide a
-// DRAFT. **Refused edits** end it unless the draft is stale. Any other refusal but DRAFT's keeps
-// it.
+// DRAFT. **Refused edits** end it unless the draft is stale, and DRAFT is covered below. Any other
+// refusal keeps it.
 pub spec fn follows_refusal(now: Handle?, was: Handle?, code: Code) -> Bool {
   (if code is :usage { now is none }) and every protocol.parse returned request {
     match request {

@@ -163,6 +163,9 @@ spec fn is_asked_for(request: Request, verb: Verb, arguments: [Text]) -> Bool {
 
 pub fn parse(verb: Verb, arguments: [Text]) -> Request {
   claim if succeeds { is_asked_for(result, verb, arguments) }
+  claim if verb.arguments.is_empty() and not arguments.is_empty() {
+    fails Rejection { code: :usage, .. }
+  }
 
   match (verb, arguments) {
     (:help, []) => :help

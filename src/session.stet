@@ -43,7 +43,7 @@ pub fn Session.respond(edit self, line: [u8]) -> Text {
     fails and @selection == old @selection and mode.follows_unknown(@draft, old @draft, line)
   }
 
-  claim fails Rejection { code: :usage, .. } or not has_needless_words(@role)
+  claim if has_needless_words(@role) { fails Rejection { code: :usage, .. } }
   claim if fails Rejection(rejection) { mode.follows_refusal(@draft, old @draft, rejection.code) }
   claim mode.follows_verb(@draft, old @draft, @role, succeeds)
 
@@ -119,10 +119,14 @@ spec fn passes_on_reply(response: Text, draft: drafts.Handle?) -> Bool {
   }
 }
 
-// Whether the line has words after a command that takes none, as when SHOTS is typed for SHOT.
+// Whether the line has words after one of the role's commands that takes none, as when SHOTS is
+// typed for SHOT.
 spec fn has_needless_words(role: Role) -> Bool {
   any protocol.split returned words {
-    words.0.is_allowed(role) and words.0.arguments.is_empty() and not words.1.is_empty()
+    (verb, arguments) = words
+    (role is :designer or verb.role is :painter)
+      and verb.arguments.is_empty()
+      and not arguments.is_empty()
   }
 }
 
