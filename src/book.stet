@@ -209,21 +209,14 @@ pub fn Book.approve(edit self, look: Look, design: Design) -> List<PaletteId> {
         and own.has_lighting(lighting, design))
   }
 
-  // A design that has a part and breaks no rule is approved.
-  claim if fails {
-    design.parts.is_empty() or (old self).would_break_a_rule(look, design)
-  }
+  // A design that breaks no rule is approved.
+  claim if fails { (old self).would_break_a_rule(look, design) }
 
   claim if succeeds { identical(@designs.row(look), some(design)) }
   claim if succeeds { @designs.differs_only_at(old @designs, look) }
   claim if succeeds { @has_added(old self, result) }
   claim if succeeds and old @is_numbered() { @is_numbered() }
   claim @keeps_palettes_of(old self)
-
-  if design.parts.is_empty() {
-    ending = if @shared_with(look).parts.is_empty() { "" } else { " of its own" }
-    fail Rejection(:missing, "the draft has no parts{ending}")
-  }
 
   looks = @reached_by(look)
   var added = List<PaletteId>()

@@ -152,22 +152,21 @@ pub fn approve(edit state: State, handle: Handle) -> Approval {
 
   spec before = state
   design = design_of(state, handle)
-
-  // A draft with no parts is refused for that, whatever else it would break.
-  if not design.parts.is_empty() {
-    if needs.unmet(state, handle.look, design).first() is some(need) {
-      fail Rejection(:conflict, "{need.text()}, and CHECK lists any others")
-    }
-
-    if losses.find(state, handle.look, design, wanted: 1).first() is some(loss) {
-      prove loss.would_happen(before, handle.look, design)
-      fail Rejection(:conflict, "{loss.text()}, and CHECK lists any others")
-    }
+  if design.parts.is_empty() {
+    ending = if state.book.shared_with(handle.look).parts.is_empty() { "" } else { " of its own" }
+    fail Rejection(:missing, "the draft has no parts{ending}")
   }
 
-  prove if not design.parts.is_empty() and before.designs_fit() {
-    needs.are_met(before, handle.look, design)
-  } by {
+  if needs.unmet(state, handle.look, design).first() is some(need) {
+    fail Rejection(:conflict, "{need.text()}, and CHECK lists any others")
+  }
+
+  if losses.find(state, handle.look, design, wanted: 1).first() is some(loss) {
+    prove loss.would_happen(before, handle.look, design)
+    fail Rejection(:conflict, "{loss.text()}, and CHECK lists any others")
+  }
+
+  prove if before.designs_fit() { needs.are_met(before, handle.look, design) } by {
     needs.none_unmet_means_met(before, handle.look, design)
   }
 
