@@ -2,9 +2,8 @@
 // made it.
 import ./book { PaletteId, shared_lightings_stay }
 import ./design { Design, Edit, normal }
-import ./losses { Loss }
+import ./harms { Harm }
 import ./name { Look, Name }
-import ./needs { Need }
 import ./outdated
 import ./outfit { Outfit }
 import ./palette { Mark }
@@ -145,8 +144,7 @@ pub fn approve(edit state: State, handle: Handle) -> Approval {
   // mark from its parts.
   claim if fails and seen(old state, handle) is some(design) {
     design.parts.is_empty()
-      or any need: Need { need.is_unmet(old state, handle.look, design) }
-      or any loss: Loss { loss.would_happen(old state, handle.look, design) }
+      or any harm: Harm { harm.would_happen(old state, handle.look, design) }
       or (old state.book).would_break_a_rule(handle.look, design)
   }
 
@@ -157,17 +155,9 @@ pub fn approve(edit state: State, handle: Handle) -> Approval {
     fail Rejection(:missing, "the draft has no parts{ending}")
   }
 
-  if needs.unmet(state, handle.look, design).first() is some(need) {
-    fail Rejection(:conflict, "{need.text()}, and CHECK lists any others")
-  }
-
-  if losses.find(state, handle.look, design, wanted: 1).first() is some(loss) {
-    prove loss.would_happen(before, handle.look, design)
-    fail Rejection(:conflict, "{loss.text()}, and CHECK lists any others")
-  }
-
-  prove if before.designs_fit() { needs.are_met(before, handle.look, design) } by {
-    needs.none_unmet_means_met(before, handle.look, design)
+  if harms.find(state, handle.look, design, wanted: 1).first() is some(harm) {
+    prove harm.would_happen(before, handle.look, design)
+    fail Rejection(:conflict, "{harm.text()}, and CHECK lists any others")
   }
 
   added = state.book.approve(handle.look, design)
@@ -182,25 +172,27 @@ pub fn approve(edit state: State, handle: Handle) -> Approval {
 }
 
 proof fn no_mark_is_lost(before: State, after: State, look: Look, design: Design) {
-  require every loss: Loss { not loss.would_happen(before, look, design) }
+  require every harm: Harm { not harm.would_happen(before, look, design) }
   require identical(after.book.designs.row(look), some(design))
   require after.book.designs.differs_only_at(before.book.designs, look)
   require after.drafts.differs_only_at(before.drafts, look)
   claim marks_outlast_shared_parts(before, after)
 
   prove every other: Look, mark: Mark {
-    not Loss { costume: other.costume, mark }.would_happen(before, look, design)
+    not Harm { costume: other.costume, kind: :loses(mark) }.would_happen(before, look, design)
   }
 }
 
 proof fn designs_still_fit(before: State, after: State, look: Look, design: Design) {
-  require before.follows_designs(), before.designs_fit(), needs.are_met(before, look, design)
+  require before.follows_designs(), before.designs_fit()
+  require every harm: Harm { not harm.would_happen(before, look, design) }
   require identical(before.drafts.row(look)?.design, some(design))
   require identical(after.book.designs.row(look), some(design)), after.drafts.row(look) is none
   require after.book.designs.differs_only_at(before.book.designs, look)
   require after.drafts.differs_only_at(before.drafts, look)
   claim after.designs_fit()
 
+  harms.none_means_marks_have_parts(before, look, design)
   shared_lightings_stay(before.book, after.book, look, design)
   prove every other: Look {
     shared = after.book.shared_with(other)

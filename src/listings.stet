@@ -3,9 +3,8 @@ import ./book { PaletteId }
 import ./conflicts
 import ./design { Design, Spot }
 import ./drafts { Approval }
-import ./losses
+import ./harms
 import ./name { Look, Name }
-import ./needs
 import ./outdated
 import ./outfit { Outfit }
 import ./palette { Palette, Tone }
@@ -138,9 +137,9 @@ pub fn review(draft: Design) -> List<Text> {
 // Lists only the first conflicts, since a black tint can make hundreds of thousands.
 pub fn check(state: State, look: Look, design: Design) -> List<Text> {
   book = state.book
-  var rows = needs.unmet(state, look, design).first_items(max_conflicts).map(need => need.text())
-  room = max_conflicts - rows.size
-  rows.append(losses.find(state, look, design, room).first_items(room).map(loss => loss.text()))
+  var rows = harms.find(state, look, design, max_conflicts)
+    .first_items(max_conflicts)
+    .map(harm => harm.text())
   for reached in book.reached_by(look) {
     label = if look.is_shared() { "{reached.costume} " } else { "" }
     outfit = book.outfit_after(look, design, reached)
