@@ -237,16 +237,15 @@ pub fn Book.approve(edit self, look: Look, design: Design) -> List<PaletteId> {
     invariant if old @is_numbered() { @is_numbered() }
     invariant @keeps_palettes_of(old self)
 
-    label = if look.is_shared() { "{reached.costume} " } else { "" }
-    added.append(@publish_all(reached, @outfit_after(look, design, reached), label))
+    added.append(@publish_all(reached, @outfit_after(look, design, reached), approving: look))
   }
 
   @designs.put(look, design)
   added
 }
 
-// Publishes each of one costume's palettes. A refusal's message begins with `label`.
-fn Book.publish_all(edit self, look: Look, outfit: Outfit, label: Str) -> List<PaletteId> {
+// Publishes each of one costume's palettes. `approving` is that costume, or its `*`.
+fn Book.publish_all(edit self, look: Look, outfit: Outfit, approving: Look) -> List<PaletteId> {
   claim if succeeds { @follows_all(look, outfit) }
   claim if fails { outfit.breaks_a_rule(old @reserved) }
   claim if succeeds { @has_added(old self, result) }
@@ -271,7 +270,7 @@ fn Book.publish_all(edit self, look: Look, outfit: Outfit, label: Str) -> List<P
     palette = outfit.calculate(lighting)
     proof marks_hold_together(outfit, marks, palette)
     if conflicts.find(palette, @reserved, marks).first() is some(conflict) {
-      fail Rejection(:conflict, "{label}{lighting} {conflict.text()}, and CHECK lists any others")
+      fail conflicts.refusal(conflict.row(approving, look, lighting))
     }
 
     if @publish(look, lighting, palette) is some(id) { added.push(id) }

@@ -1,13 +1,23 @@
 // Finds what stops a palette from being approved.
 import ./color { Color, Purpose, Reserved }
-import ./name { Name }
+import ./name { Look, Name }
 import ./palette { Mark, Palette, Tone, Tones }
+import ./rejection { Rejection }
 
 pub type Conflict =
   | reserved(part: Name, tone: Tone, color: Color, purpose: Purpose)
   | same(mark: Mark, first_tone: Tone, second_tone: Tone, color: Color)
 
-pub fn Conflict.text(self) -> Text {
+// How CHECK and APPROVE tell of a conflict in the costume that approving `look` has reached.
+pub fn Conflict.row(self, look: Look, reached: Look, lighting: Name) -> Text {
+  label = if look.is_shared() { "{reached.costume} " } else { "" }
+  "{label}{lighting} {@text()}"
+}
+
+// What APPROVE says of the first of CHECK's rows.
+pub fn refusal(row: Str) -> Rejection { Rejection(:conflict, "{row}, and CHECK lists any others") }
+
+fn Conflict.text(self) -> Text {
   match self {
     :reserved(part, tone, color, purpose) => "{color.code()} {part} {tone.name} is {purpose.name}"
     :same(mark, first_tone, second_tone, color) =>

@@ -4,6 +4,7 @@ import ./book { PaletteId, shared_lightings_stay }
 import ./design { Design, Edit, normal }
 import ./harms { Harm }
 import ./name { Look, Name }
+import ./obstacles
 import ./outdated
 import ./outfit { Outfit }
 import ./palette { Mark }
@@ -155,11 +156,7 @@ pub fn approve(edit state: State, handle: Handle) -> Approval {
     fail Rejection(:missing, "the draft has no parts{ending}")
   }
 
-  if harms.find(state, handle.look, design, wanted: 1).first() is some(harm) {
-    prove harm.would_happen(before, handle.look, design)
-    fail Rejection(:conflict, "{harm.text()}, and CHECK lists any others")
-  }
-
+  obstacles.check_no_harm(state, handle.look, design)
   added = state.book.approve(handle.look, design)
   state.drafts.remove(handle.look)
   proof no_mark_is_lost(before, state, handle.look, design)

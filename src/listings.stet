@@ -1,9 +1,7 @@
 // The rows of the replies that are lists.
 import ./book { PaletteId }
-import ./conflicts
 import ./design { Design, Spot }
 import ./drafts { Approval }
-import ./harms
 import ./name { Look, Name }
 import ./outdated
 import ./outfit { Outfit }
@@ -11,8 +9,6 @@ import ./palette { Palette, Tone }
 import ./rejection { Rejection }
 import ./shot { Shot, Stage }
 import ./state { ShotId, State }
-
-const max_conflicts = 1_000
 
 pub fn episodes(state: State) -> List<Text> {
   var rows = List<Text>(), first_shots = state.shots.all().limit(1).keys()
@@ -132,25 +128,4 @@ pub fn review(draft: Design) -> List<Text> {
   }
 
   rows + draft.marks.map(mark => "DISTINCT {mark.first} {mark.second}")
-}
-
-// Lists only the first conflicts, since a black tint can make hundreds of thousands.
-pub fn check(state: State, look: Look, design: Design) -> List<Text> {
-  book = state.book
-  var rows = harms.find(state, look, design, max_conflicts)
-    .first_items(max_conflicts)
-    .map(harm => harm.text())
-  for reached in book.reached_by(look) {
-    label = if look.is_shared() { "{reached.costume} " } else { "" }
-    outfit = book.outfit_after(look, design, reached)
-    marks = outfit.marks()
-    for lighting in outfit.lightings() {
-      for conflict in conflicts.find(outfit.calculate(lighting), book.reserved, marks) {
-        if rows.size == max_conflicts { return rows }
-        rows.push("{label}{lighting} {conflict.text()}")
-      }
-    }
-  }
-
-  rows
 }

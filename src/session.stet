@@ -9,6 +9,7 @@ import ./drafts
 import ./editing
 import ./listings
 import ./mode
+import ./obstacles
 import ./progress
 import ./protocol { DesignRequest, DraftRequest, Question, Request, Verb }
 import ./questions
@@ -223,7 +224,7 @@ fn Session.run_in_draft(edit self, request: DraftRequest) -> Text {
     :review => reply.list(listings.review(drafts.design_of(database.state(), handle)))
     :check => {
       state = database.state()
-      reply.list(listings.check(state, handle.look, drafts.design_of(state, handle)))
+      reply.list(obstacles.list(state, handle.look, drafts.design_of(state, handle)))
     }
     :impact => {
       var trial = copy database.state().value
