@@ -189,7 +189,7 @@ pub spec fn Design.survives_recalculation(self, later: Design, shared: Design) -
 }
 
 // `shared` is what the costume builds on, which an edit may refer to but never changes.
-pub fn Design.apply(edit self, change: Edit, shared: Design = Design()) {
+pub fn Design.apply(edit self, change: Edit, shared: Design) {
   claim if succeeds { @is_after(old self, change, shared) }
   claim if fails { identical(self, old self) }
   claim if old @fits(shared) { @fits(shared) }

@@ -10,12 +10,8 @@ const shot_id: ShotId = ("3", "010")
 
 fn approve_hair(edit state: State, base: Int) {
   var design = Design()
-  design.apply(:set_part("hair", Tones {
-    base: Color(base),
-    shadow: Color(1),
-    highlight: Color(2),
-  }))
-
+  tones = Tones { base: Color(base), shadow: Color(1), highlight: Color(2) }
+  design.apply(:set_part("hair", tones), shared: Design())
   _ = state.book.approve(aoi, design)
 }
 
