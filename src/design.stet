@@ -196,80 +196,90 @@ pub fn Design.apply(edit self, change: Edit, shared: Design) {
   claim (old self).survives_recalculation(self, shared)
 
   match change {
-    :set_part(part, tones) => {
-      if @parts.size >= max_parts and not @parts.has(part) {
-        fail Rejection(:full, "a costume can have at most {max_parts} parts")
-      }
-
-      @parts[part] = tones
-    }
-    :remove_part(part) => {
-      @check_is_not_shared(part, shared)
-      @check_has_part(part, shared)
-      @picks.retain((spot, _) => spot.part != part)
-      if not shared.parts.has(part) {
-        @marks.retain(mark => mark.first != part and mark.second != part)
-      }
-
-      @parts.retain((each, _) => each != part)
-    }
-    :derive(lighting, light) => {
-      check_is_derived(lighting)
-      @check_room_for_lighting(lighting)
-      @lightings[lighting] = light
-    }
-    :remove_lighting(lighting) => {
-      check_is_derived(lighting)
-      @check_has_lighting(lighting, shared)
-      if not @lightings.has(lighting) { fail refuse_shared(lighting) }
-      if not shared.lightings.has(lighting) {
-        @picks.retain((spot, _) => spot.lighting != lighting)
-      }
-
-      @lightings.retain((each, _) => each != lighting)
-    }
-    :copy_lighting(from, to) => {
-      check_is_derived(to)
-      if from == to { fail Rejection(:usage, "name two different lightings") }
-      @check_has_lighting(from, shared)
-      @check_room_for_lighting(to)
-      gained = @picks_to_copy(from, to)
-      @check_room_for_picks(gained.size)
-
-      @lightings[to] = @lightings.get(from) else shared.lightings[from]
-      add_picks(edit @picks, gained)
-    }
-    :pick(spot, color) => {
-      check_is_derived(spot.lighting)
-      @check_is_not_shared(spot.part, shared)
-      @check_has_lighting(spot.lighting, shared)
-      @check_has_part(spot.part, shared)
-      if not @picks.has(spot) { @check_room_for_picks(1) }
-      @picks[spot] = color
-    }
-    :unpick(spot) => {
-      @check_is_not_shared(spot.part, shared)
-      if not @picks.has(spot) { fail Rejection(:missing, "that color isn't hand-picked") }
-      @picks.retain((each, _) => each != spot)
-    }
-    :mark(mark) => {
-      @check_has_part(mark.first, shared)
-      @check_has_part(mark.second, shared)
-      if @marks.size >= max_marks and not @marks.has(mark) {
-        fail Rejection(:full, "a costume can have at most {max_marks} pairs of distinct parts")
-      }
-
-      @marks.push_unique(mark)
-    }
-    :unmark(mark) => {
-      if not @marks.has(mark) {
-        if shared.marks.has(mark) { fail refuse_shared("that mark") }
-        fail Rejection(:missing, "those parts aren't marked as distinct")
-      }
-
-      @marks.retain(each => each != mark)
-    }
+    :set_part(part, tones) => @set_part(part, tones)
+    :remove_part(part) => @remove_part(part, shared)
+    :derive(lighting, light) => @derive(lighting, light)
+    :remove_lighting(lighting) => @remove_lighting(lighting, shared)
+    :copy_lighting(from, to) => @copy_lighting(from, to, shared)
+    :pick(spot, color) => @pick(spot, color, shared)
+    :unpick(spot) => @unpick(spot, shared)
+    :mark(mark) => @mark(mark, shared)
+    :unmark(mark) => @unmark(mark, shared)
   }
+}
+
+fn Design.set_part(edit self, part: Name, tones: Tones) {
+  @check_room_for_part(part)
+  @parts[part] = tones
+}
+
+fn Design.remove_part(edit self, part: Name, shared: Design) {
+  @check_is_not_shared(part, shared)
+  @check_has_part(part, shared)
+  @picks.retain((spot, _) => spot.part != part)
+  if not shared.parts.has(part) {
+    @marks.retain(mark => mark.first != part and mark.second != part)
+  }
+
+  @parts.retain((each, _) => each != part)
+}
+
+fn Design.derive(edit self, lighting: Name, light: Light) {
+  check_is_derived(lighting)
+  @check_room_for_lighting(lighting)
+  @lightings[lighting] = light
+}
+
+fn Design.remove_lighting(edit self, lighting: Name, shared: Design) {
+  check_is_derived(lighting)
+  @check_has_lighting(lighting, shared)
+  if not @lightings.has(lighting) { fail refuse_shared(lighting) }
+  if not shared.lightings.has(lighting) { @picks.retain((spot, _) => spot.lighting != lighting) }
+
+  @lightings.retain((each, _) => each != lighting)
+}
+
+fn Design.copy_lighting(edit self, from: Name, to: Name, shared: Design) {
+  check_is_derived(to)
+  if from == to { fail Rejection(:usage, "name two different lightings") }
+  @check_has_lighting(from, shared)
+  @check_room_for_lighting(to)
+  gained = @picks_to_copy(from, to)
+  @check_room_for_picks(gained.size)
+
+  @lightings[to] = @lightings.get(from) else shared.lightings[from]
+  add_picks(edit @picks, gained)
+}
+
+fn Design.pick(edit self, spot: Spot, color: Color, shared: Design) {
+  check_is_derived(spot.lighting)
+  @check_is_not_shared(spot.part, shared)
+  @check_has_lighting(spot.lighting, shared)
+  @check_has_part(spot.part, shared)
+  if not @picks.has(spot) { @check_room_for_picks(1) }
+  @picks[spot] = color
+}
+
+fn Design.unpick(edit self, spot: Spot, shared: Design) {
+  @check_is_not_shared(spot.part, shared)
+  if not @picks.has(spot) { fail Rejection(:missing, "that color isn't hand-picked") }
+  @picks.retain((each, _) => each != spot)
+}
+
+fn Design.mark(edit self, mark: Mark, shared: Design) {
+  @check_has_part(mark.first, shared)
+  @check_has_part(mark.second, shared)
+  @check_room_for_mark(mark)
+  @marks.push_unique(mark)
+}
+
+fn Design.unmark(edit self, mark: Mark, shared: Design) {
+  if not @marks.has(mark) {
+    if shared.marks.has(mark) { fail refuse_shared("that mark") }
+    fail Rejection(:missing, "those parts aren't marked as distinct")
+  }
+
+  @marks.retain(each => each != mark)
 }
 
 spec fn Design.pick_gained(self, spot: Spot, from: Name, to: Name) -> Color? {
@@ -305,6 +315,8 @@ fn add_picks(edit picks: Map<Spot, Color>, added: Map<Spot, Color>) {
   for spot, color in added { picks[spot] = color }
 }
 
+// ## What an edit checks first
+
 pub fn Design.has_part(self, part: Name, shared: Design) -> Bool {
   @parts.has(part) or shared.parts.has(part)
 }
@@ -323,6 +335,12 @@ pub fn Design.check_has_lighting(self, lighting: Name, shared: Design) {
   }
 }
 
+fn Design.check_room_for_part(self, part: Name) {
+  if @parts.size >= max_parts and not @parts.has(part) {
+    fail Rejection(:full, "a costume can have at most {max_parts} parts")
+  }
+}
+
 fn Design.check_room_for_lighting(self, lighting: Name) {
   if @lightings.size >= max_lightings and not @lightings.has(lighting) {
     fail Rejection(:full, "a costume can have at most {max_lightings} lightings")
@@ -332,6 +350,12 @@ fn Design.check_room_for_lighting(self, lighting: Name) {
 fn Design.check_room_for_picks(self, count: Size) {
   if @picks.size + count > max_picks {
     fail Rejection(:full, "a costume can have at most {max_picks} hand-picked colors")
+  }
+}
+
+fn Design.check_room_for_mark(self, mark: Mark) {
+  if @marks.size >= max_marks and not @marks.has(mark) {
+    fail Rejection(:full, "a costume can have at most {max_marks} pairs of distinct parts")
   }
 }
 
