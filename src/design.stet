@@ -189,7 +189,8 @@ pub spec fn Design.survives_recalculation(self, later: Design, shared: Design) -
 }
 
 // `shared` is what the costume builds on, which an edit may refer to but never changes.
-pub fn Design.apply(edit self, change: Edit, shared: Design) {
+// `is_approved` says whether the costume has an approved palette for a lighting.
+pub fn Design.apply(edit self, change: Edit, shared: Design, is_approved: fn(Name) -> Bool) {
   claim if succeeds { @is_after(old self, change, shared) }
   claim if fails { identical(self, old self) }
   claim if old @fits(shared) { @fits(shared) }
@@ -199,7 +200,7 @@ pub fn Design.apply(edit self, change: Edit, shared: Design) {
     :set_part(part, tones) => @set_part(part, tones)
     :remove_part(part) => @remove_part(part, shared)
     :derive(lighting, light) => @derive(lighting, light)
-    :remove_lighting(lighting) => @remove_lighting(lighting, shared)
+    :remove_lighting(lighting) => @remove_lighting(lighting, shared, is_approved(lighting))
     :copy_lighting(from, to) => @copy_lighting(from, to, shared)
     :pick(spot, color) => @pick(spot, color, shared)
     :unpick(spot) => @unpick(spot, shared)
@@ -230,7 +231,12 @@ fn Design.derive(edit self, lighting: Name, light: Light) {
   @lightings[lighting] = light
 }
 
-fn Design.remove_lighting(edit self, lighting: Name, shared: Design) {
+fn Design.remove_lighting(edit self, lighting: Name, shared: Design, is_approved: Bool) {
+  // An exception can go even after approval, since the shared lighting takes its place.
+  if is_approved and not shared.derives(lighting) {
+    fail Rejection(:conflict, "{lighting} has been approved, and shots may need it")
+  }
+
   check_is_derived(lighting)
   @check_has_lighting(lighting, shared)
   if not @lightings.has(lighting) { fail refuse_shared(lighting) }
@@ -323,6 +329,12 @@ pub fn Design.has_part(self, part: Name, shared: Design) -> Bool {
 
 pub fn Design.has_lighting(self, lighting: Name, shared: Design) -> Bool {
   @lightings.has(lighting) or shared.lightings.has(lighting)
+}
+
+// Only a shared lighting like this can have an exception. Every design has `normal`, so a costume's
+// own replaces nothing.
+pub fn Design.derives(self, lighting: Name) -> Bool {
+  lighting != normal and @lightings.has(lighting)
 }
 
 fn Design.check_has_part(self, part: Name, shared: Design) {

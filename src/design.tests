@@ -1,8 +1,10 @@
 import ./outfit { Outfit }
 import ./palette { Palette }
 
-// Edits a costume that shares nothing, unless the test says otherwise.
-fn Design.make(edit self, change: Edit, shared: Design = Design()) { @apply(change, shared) }
+// Edits a costume that was never approved. It shares nothing, unless the test says otherwise.
+fn Design.make(edit self, change: Edit, shared: Design = Design()) {
+  @apply(change, shared, is_approved: _ => false)
+}
 
 fn Design.calculate(self, lighting: Name) -> Palette {
   Outfit { own: self, shared: Design() }.calculate(lighting)

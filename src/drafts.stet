@@ -1,7 +1,7 @@
 // Drafts, which painters never see. A costume has at most one, and it outlasts the connection that
 // made it.
 import ./book { PaletteId, shared_lightings_stay }
-import ./design { Design, Edit, normal }
+import ./design { Design, Edit }
 import ./harms { Harm }
 import ./name { Look, Name }
 import ./obstacles
@@ -85,15 +85,7 @@ pub fn apply(edit state: State, handle: Handle, change: Edit) -> Handle {
 
   var design = design_of(state, handle)
   shared = state.book.shared_with(handle.look)
-
-  // An exception can go even after approval, since the shared lighting takes its place.
-  if change is :remove_lighting(lighting)
-      and state.book.newest.has((handle.look, lighting))
-      and (lighting == normal or not shared.lightings.has(lighting)) {
-    fail Rejection(:conflict, "{lighting} has been approved, and shots may need it")
-  }
-
-  design.apply(change, shared)
+  design.apply(change, shared, lighting => state.book.newest.has((handle.look, lighting)))
   save(edit state, handle.look, design)
 }
 

@@ -30,7 +30,7 @@ pub fn Outfit.marks(self) -> List<Mark> {
 // The shared parts that the costume has replaced with its own, and then the lightings.
 pub fn Outfit.exceptions(self) -> List<Name> {
   @shared.parts.keys().filter(part => @own.parts.has(part))
-    + @shared.lightings.keys().filter(name => name != normal and @own.lightings.has(name))
+    + @shared.lightings.keys().filter(name => @shared.derives(name) and @own.lightings.has(name))
 }
 
 pub fn Outfit.is_picked(self, spot: Spot) -> Bool {

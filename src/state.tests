@@ -11,7 +11,7 @@ const shot_id: ShotId = ("3", "010")
 fn approve_hair(edit state: State, base: Int) {
   var design = Design()
   tones = Tones { base: Color(base), shadow: Color(1), highlight: Color(2) }
-  design.apply(:set_part("hair", tones), shared: Design())
+  design.apply(:set_part("hair", tones), shared: Design(), is_approved: _ => false)
   _ = state.book.approve(aoi, design)
 }
 
