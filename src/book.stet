@@ -341,7 +341,5 @@ fn Book.palette_with(self, color: Color) -> PaletteId? {
     }
   }
 
-  @palettes.all().keys().first_where(id => {
-    @palette(id).parts.any((_, tones) => tones.tone_of(color) is not none)
-  })
+  @palettes.all().keys().first_where(id => not @palette(id).uses_of(color).is_empty())
 }

@@ -67,7 +67,7 @@ pub fn find(palette: Palette, reserved: Reserved, marks: [Mark]) -> List<Conflic
 
     if palette.parts.get(mark.first) is some(first)
         and palette.parts.get(mark.second) is some(second) {
-      found.append(shared_tones(mark, first, second))
+      found.append(equal_tones(mark, first, second))
     }
   }
 
@@ -93,7 +93,7 @@ fn reserved_tones(part: Name, tones: Tones, reserved: Reserved) -> List<Conflict
   found
 }
 
-fn shared_tones(mark: Mark, first: Tones, second: Tones) -> List<Conflict> {
+fn equal_tones(mark: Mark, first: Tones, second: Tones) -> List<Conflict> {
   claim result.is_empty() == first.is_apart_from(second)
   claim every conflict: Conflict {
     result.has(conflict)

@@ -1,4 +1,4 @@
-// The rows of the replies that are lists.
+// Words the rows of the lists that show what's saved.
 import ./book { PaletteId }
 import ./design { Design, Spot }
 import ./drafts { Approval }
@@ -21,19 +21,17 @@ pub fn episodes(state: State) -> List<Text> {
 }
 
 pub fn shots(state: State, episode: Name) -> List<Text> {
-  state.shots.all().under(episode).map(row => describe_shot(row.key().1, row.value()))
+  state.shots.all().under(episode).map(row => shot_row(row.key().1, row.value()))
 }
 
-pub fn describe_shot(name: Name, shot: Shot) -> Text {
-  "{name} {shot.stage.name} {shot.plan.lighting}"
-}
+pub fn shot_row(name: Name, shot: Shot) -> Text { "{name} {shot.stage.name} {shot.plan.lighting}" }
 
 pub fn characters(shot: Shot) -> List<Text> {
-  shot.plan.costumes.map((character, _) => describe_character(character, shot))
+  shot.plan.costumes.map((character, _) => character_row(character, shot))
 }
 
 // A planned shot has no version yet.
-pub fn describe_character(character: Name, shot: Shot) -> Text {
+pub fn character_row(character: Name, shot: Shot) -> Text {
   shot.palette_id(character)?.text()
     else "{character} {shot.plan.costumes[character]} {shot.plan.lighting} -"
 }

@@ -14,13 +14,6 @@ pub fn Tones.get(self, tone: Tone) -> Color {
   }
 }
 
-// Returns the first tone that has this color.
-pub fn Tones.tone_of(self, color: Color) -> Tone? {
-  if color == @base { return :base }
-  if color == @shadow { return :shadow }
-  if color == @highlight { :highlight } else { none }
-}
-
 pub fn Tones.codes(self) -> Text { "{@base.code()} {@shadow.code()} {@highlight.code()}" }
 
 // The parts are in the order that the designer added them.
@@ -44,6 +37,21 @@ pub fn Palette.uses_of(self, color: Color) -> List<(Name, Tone)> {
   }
 
   found
+}
+
+// ## Marks
+
+// Two parts that the designer has marked as distinct. They're in order, so a mark has one spelling.
+pub data Mark { first: Name, second: Name } where first < second
+
+pub fn Mark.between(a: Name, b: Name) -> Mark? {
+  if a < b {
+    Mark { first: a, second: b }
+  } else if b < a {
+    Mark { first: b, second: a }
+  } else {
+    none
+  }
 }
 
 // ## Changes
@@ -97,19 +105,6 @@ pub fn Palette.changes_to(self, later: Palette) -> List<Change> {
 // ## The rules for an approved palette
 // Claims and the store's rules use these. Approval finds its conflicts without them, so that one
 // slip can't be in both.
-
-// Two parts that the designer has marked as distinct. They're in order, so a mark has one spelling.
-pub data Mark { first: Name, second: Name } where first < second
-
-pub fn Mark.between(a: Name, b: Name) -> Mark? {
-  if a < b {
-    Mark { first: a, second: b }
-  } else if b < a {
-    Mark { first: b, second: a }
-  } else {
-    none
-  }
-}
 
 pub fn Tones.avoids(self, reserved: Reserved) -> Bool {
   not reserved.has(@base) and not reserved.has(@shadow) and not reserved.has(@highlight)

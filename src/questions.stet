@@ -31,6 +31,7 @@ pub fn answer(edit selection: Selection, state: State, question: Question) -> Te
       and lookups.is_answer(result, state.book, PaletteId { look, lighting, version }, :palette)
   }
 
+  // The reply to a choice is `OK`, and then the row that its list has for it.
   match question {
     :list_episodes => reply.list(listings.episodes(state))
     :select_episode(episode) => {
@@ -38,10 +39,10 @@ pub fn answer(edit selection: Selection, state: State, question: Question) -> Te
       reply.ok(episode)
     }
     :list_shots => reply.list(listings.shots(state, selection.episode_name()))
-    :select_shot(name) => reply.ok(listings.describe_shot(name, selection.select_shot(state, name)))
+    :select_shot(name) => reply.ok(listings.shot_row(name, selection.select_shot(state, name)))
     :list_characters => reply.list(listings.characters(shots.get(state, selection.shot_id())))
     :select_character(name) =>
-      reply.ok(listings.describe_character(name, selection.select_character(state, name)))
+      reply.ok(listings.character_row(name, selection.select_character(state, name)))
     :look_up(lookup) => lookups.answer(state, selection.palette_id(state), lookup)
     :list_outdated(look) => reply.list(listings.outdated_shots(state, look))
     :list_palettes => reply.list(listings.palettes(state))

@@ -22,7 +22,7 @@ pub State is store.Tables
 pub const database = saved_state.Database<State>.new()
 
 pub State is saved_state.Stored {
-  // This runs after every change, and nothing is saved if a rule is broken.
+  // This runs after every change, and nothing is saved if either of the first two rules is broken.
   fn rules(before: State, after: State, edit tx: saved_state.Tx) {
     // **Open shots.** A shot refers to its palettes, so this takes two rules.
     palettes_are_fixed = after.book.palettes.all_old_rows(before.book.palettes, _ => false)
@@ -38,6 +38,9 @@ pub State is saved_state.Stored {
     )
     proved require kept_shots
 
+    // These rules are only proved, and never run. The `if` leaves out the tests that break a rule
+    // on purpose, as `keeps_rule` does above. No real change gets past them that way, since
+    // package.stet forbids `skip_proof`.
     if not tx.skips_proof {
       proved require if before.book.avoids_reserved() { after.book.avoids_reserved() }
       proved require if before.follows_designs() { after.follows_designs() }
