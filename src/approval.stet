@@ -9,7 +9,13 @@ import ./state { ShotId, State }
 
 spec fn is_row_for(row: Text, id: ShotId, look: Look, before: Book, after: State) -> Bool {
   used = after.shots.row(id)?.palette_id(look.character) else return false
-  listings.is_shot_row(row, id, look, used, outdated.is_newly_outdated(before, after.book, used))
+  listings.is_approval_row(
+    row,
+    id,
+    look,
+    used,
+    outdated.is_newly_outdated(before, after.book, used),
+  )
 }
 
 // Returns the reply, which is made in the same change so that no shot can finish in between.

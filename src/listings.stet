@@ -49,7 +49,13 @@ pub fn outdated_shots(state: State, look: Look) -> List<Text> {
 }
 
 // When `look` is `*`, a row ends with the shot's costume.
-pub spec fn is_shot_row(row: Text, id: ShotId, look: Look, used: PaletteId, is_new: Bool) -> Bool {
+pub spec fn is_approval_row(
+  row: Text,
+  id: ShotId,
+  look: Look,
+  used: PaletteId,
+  is_new: Bool,
+) -> Bool {
   age = if is_new { "new" } else { "earlier" }
   if look.is_shared() {
     row == "{id.0} {id.1} {used.lighting} v{used.version} {age} {used.look.costume}"
@@ -62,7 +68,7 @@ pub fn approval_shots(state: State, look: Look, approval: Approval) -> List<Text
   claim result.size == approval.finished_shots.size
   claim every i, id in approval.finished_shots {
     state.shots.row(id)?.palette_id(look.character) is some(used)
-      and is_shot_row(result[i], id, look, used, any newest in approval.added {
+      and is_approval_row(result[i], id, look, used, any newest in approval.added {
         outdated.is_due_to(state.book, used, newest)
       })
   }
