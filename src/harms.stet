@@ -108,13 +108,14 @@ fn search_costumes(state: State, look: Look, shared: Design, search: Search) -> 
 
     if search is :losses(_, wanted) and found.size >= wanted { break }
     if other == look { continue }
-    if state.book.designs.get(other) is some(design) {
-      add_harms(edit found, other.costume, design, shared, search)
-    }
-
-    if state.drafts.get(other) is some(draft) {
-      add_harms(edit found, other.costume, draft.design, shared, search)
-    }
+    _ = state.book.designs.read(
+      other,
+      own => add_harms(edit found, other.costume, own, shared, search),
+    )
+    _ = state.drafts.read(
+      other,
+      draft => add_harms(edit found, other.costume, draft.design, shared, search),
+    )
   }
 
   found.keys().sorted_by(harm => harm.sort_key())
