@@ -26,7 +26,7 @@ class Client:
     def __init__(self, token):
         self.socket = socket.create_connection(("127.0.0.1", PORT), timeout=120)
         self.replies = self.socket.makefile(encoding="utf-8")
-        self.ask(f"LOGIN {token}")
+        self.greeting = self.ask(f"LOGIN {token}")
 
     def send(self, *requests):
         self.socket.sendall("".join(f"{request}\n" for request in requests).encode())
