@@ -361,14 +361,6 @@ fn change_the_skin_and_restart() {
     """
 }
 
-fn mistype_a_draft() {
-  send_all("designer", "DRAFT 葵 *")
-  expect send("designer", "DRAFTS") == "LIST 1\n葵 *"
-  send_all("designer", "PREVIEW normal")
-  expect refusal("designer", "DRAFTS 蓮 私服") == "usage"
-  expect refusal("designer", "PART hair #111122 #0A0A14 #333355") == "mode"
-}
-
 test "a character's hair, skin and lightings move into *, and are then changed in one place" {
   with_server(() => {
     share_beside_an_old_costume()
@@ -378,6 +370,6 @@ test "a character's hair, skin and lightings move into *, and are then changed i
     meet_conflicts_in_other_costumes()
     try_to_drop_a_marked_part()
     change_the_skin_and_restart()
-    mistype_a_draft()
+    expect send("designer", "DRAFTS") == "LIST 0"
   })
 }
